@@ -1,0 +1,103 @@
+// One record as it lies in the file. Numbers are little-endian.
+//
+//   bytes       what                                       changes in place?
+//   32          the bottom link                            yes
+//   4           a CRC-32C of the next five fields          no
+//   1           the height: how many upper links it has    no
+//   4 and 4     the sizes of the key and of the value      no
+//   any         the key, and then the value                no
+//   8 for each  the upper links, lowest level first        yes
+//
+// An upper link has no check of its own. It's only a hint, which a search tests before it jumps.
+must not panic
+
+import crc
+import ./link
+import ./word
+
+const checksum_at = link.size
+const height_at = checksum_at + 4
+const key_size_at = height_at + 1
+const value_size_at = key_size_at + 4
+pub const fixed_size = value_size_at + 4
+const upper_link_size = 8
+
+// Each level has a quarter of the nodes of the one below, so this suits up to 4^16 records.
+pub const max_height = 15
+
+pub type Height = Int where 0 <= it <= max_height
+pub type Field = List<u8> where it.size <= 0xffff_ffff
+pub data Record { key: Field, value: Field }
+
+// A node that was read whole, with a good checksum and a readable bottom link.
+pub type Node {
+  pub readonly at: Size,
+  pub readonly next: Size,
+  pub readonly height: Height,
+  key_size: u32,
+  value_size: u32,
+  bytes: List<u8>,
+} where bytes.size == size_with(key_size, value_size, u8(height))
+
+fn size_with(key_size: u32, value_size: u32, height: u8) -> Size {
+  fixed_size + Int(key_size) + Int(value_size) + upper_link_size * Int(height)
+}
+
+// Returns the size that a node's first bytes state. Nothing has checked them yet.
+pub fn stated_size(start: [u8]) -> Size {
+  require start.size >= fixed_size
+  claim result >= fixed_size
+
+  size_with(start.load_le32(key_size_at), start.load_le32(value_size_at), start[height_at])
+}
+
+// The offset is part of the checksum, so a copy of a node's bytes elsewhere isn't a node.
+fn checksum(at: Size, covered: [u8]) -> u32 { crc.crc32c(u32.wrap(at), covered) }
+
+pub fn encode(at: Size, record: Record, next: Size, upper_links: [u64]) -> List<u8> {
+  require upper_links.size <= max_height
+
+  var bytes = link.encode(next)
+  bytes.put_le32(0)
+  bytes.push(u8(upper_links.size))
+  bytes.put_le32(u32(record.key.size))
+  bytes.put_le32(u32(record.value.size))
+  bytes.extend(record.key)
+  bytes.extend(record.value)
+  bytes.store_le32(checksum_at, checksum(at, bytes[height_at..]))
+  for target in upper_links { bytes.put_le64(target) }
+  bytes
+}
+
+// Returns none for a node that's half-written, damaged or removed.
+pub fn decode(at: Size, take bytes: List<u8>) -> Node? {
+  claim if result is some(node) { node.at == at }
+
+  if bytes.size < fixed_size or bytes.size != stated_size(bytes) { return none }
+  height = try Height.of(bytes[height_at])
+  covered = bytes[height_at..bytes.size - upper_link_size * height]
+  if bytes.load_le32(checksum_at) != checksum(at, covered) { return none }
+
+  next = try link.decode(bytes[..link.size])
+  (key_size, value_size) = (bytes.load_le32(key_size_at), bytes.load_le32(value_size_at))
+  Node { at, next, height, key_size, value_size, bytes }
+}
+
+pub fn Node.key(self) -> [u8] { @bytes[fixed_size..fixed_size + Int(@key_size)] }
+
+pub fn Node.value(self) -> [u8] {
+  start = fixed_size + Int(@key_size)
+  @bytes[start..start + Int(@value_size)]
+}
+
+pub fn Node.record(self) -> Record { Record { key: @key(), value: @value() } }
+
+// Levels count from 0, which is the one just above the bottom chain.
+pub fn Node.upper_link(self, level: Int) -> u64 {
+  require 0 <= level < @height
+
+  @bytes.load_le64(@bytes.size - upper_link_size * (@height - level))
+}
+
+// Whether the bottom link's second copy could stand in while the first is being overwritten.
+pub fn Node.has_spare_link(self) -> Bool { word.decode(@bytes[word.size..link.size]) == @next }
