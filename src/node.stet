@@ -43,6 +43,10 @@ fn size_with(key_size: u32, value_size: u32, height: u8) -> Size {
   fixed_size + Int(key_size) + Int(value_size) + upper_link_size * Int(height)
 }
 
+pub fn size_for(record: Record, height: Height) -> Size {
+  size_with(u32(record.key.size), u32(record.value.size), u8(height))
+}
+
 // Returns the size that a node's first bytes state. Nothing has checked them yet.
 pub fn stated_size(start: [u8]) -> Size {
   require start.size >= fixed_size

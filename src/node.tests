@@ -11,6 +11,7 @@ test "a node reads back as it was written" (
   upper_links = targets.first_items(max_height)
   bytes = encode(at, record, next, upper_links)
   expect stated_size(bytes[..fixed_size]) == bytes.size
+  expect size_for(record, upper_links.size) == bytes.size
 
   node = decode(at, bytes) else panic("the node is unreadable")
   expect node.record() == record and node.next == next and node.has_spare_link()

@@ -1,0 +1,49 @@
+// The file as a whole: a magic line, the seal, the head node, and then the other nodes.
+//
+// The seal is a checked word with the file's size. It's broken while a change is under way, so a
+// file whose seal matches its size was left by a change that finished. The head has an empty key
+// and every upper link, and all the chains start from it.
+import xxh
+import ./link
+import ./node { Height, Record }
+import ./word
+
+pub const magic = "turf skiplist 1\n"
+pub const seal_at: Size = 16
+pub const head_at: Size = seal_at + word.size
+
+const head = Record { key: [], value: [] }
+
+// The key's hash stands in for a coin toss, so the same records always give the same chains.
+pub fn height_for(key: [u8]) -> Height {
+  min(Int(xxh.xxh64(key).trailing_zeros()) / 2, node.max_height)
+}
+
+// Returns a sealed file with just these records, which have to be in the order of their keys.
+pub fn build(records: [Record]) -> List<u8> {
+  first_at = head_at + node.size_for(head, node.max_height)
+  size = first_at + records.sum(record => node.size_for(record, height_for(record.key)))
+  var bytes = List.filled(size, u8(0))
+
+  // Links lead forward, so going backward means that each one's target is already known.
+  var at = size, next = link.end, upper_links = [u64(link.end); node.max_height]
+  for record in reverse records {
+    height = height_for(record.key)
+    end = at
+    at -= node.size_for(record, height)
+    bytes[at..end].copy_from(node.encode(at, record, next, upper_links[..height]))
+    next = at
+    upper_links[..height].fill(u64(at))
+  }
+
+  bytes[head_at..first_at].copy_from(node.encode(head_at, head, next, upper_links))
+  bytes[seal_at..head_at].copy_from(word.encode(size))
+  bytes[..seal_at].copy_from(magic)
+  bytes
+}
+
+test "each level has about a quarter of the keys of the one below" {
+  heights = List.filled_by(16_000, number => height_for("key {number}"))
+  expect 3_800 < heights.count(height => height >= 1) < 4_200
+  expect 900 < heights.count(height => height >= 2) < 1_100
+}

@@ -1,0 +1,87 @@
+// Reads a skip list where it lies in its file, a node at a time.
+import io
+import ./layout
+import ./link
+import ./model { is_bottom_chain, node_in }
+import ./node { Node }
+import ./word
+
+pub type Unreadable = not_a_skip_list | damaged(at: Size)
+
+pub Unreadable is Shown {
+  fn text(self) -> LogLine {
+    match self {
+      :not_a_skip_list => "the file isn't a skip list in this program's format"
+      :damaged(at) => "the file is damaged at the node that starts at byte {at}"
+    }
+  }
+}
+
+// The file as it was when it was opened. Whoever opens it has to keep writers out meanwhile.
+pub type SkipList {
+  pub readonly file: io.File,
+  pub readonly size: Size,
+  pub readonly is_sealed: Bool,
+}
+
+pub fn open(take file: io.File) -> SkipList {
+  size = file.size()
+  header = file.read_exact(0, layout.head_at) else fail Unreadable.not_a_skip_list
+  if not header.starts_with(layout.magic) { fail Unreadable.not_a_skip_list }
+
+  SkipList { file, size, is_sealed: word.decode(header[layout.seal_at..]) == size }
+}
+
+// Whether the list's reads so far have all been of a file with these contents.
+pub spec fn SkipList.holds(self, contents: [u8]) -> Bool {
+  io.holds(@file.name, contents) and @size == contents.size
+}
+
+// Returns none if there's no whole node there.
+pub fn SkipList.node_at(self, at: Size) -> Node? {
+  claim never uses files except [files.read]
+  claim every contents: List<u8> {
+    if succeeds and @holds(contents) { result == node_in(contents, at) }
+  }
+
+  start = try @file.read_exact(at, node.fixed_size)
+  size = node.stated_size(start)
+  if size > @size - at { return none }  // A damaged size mustn't be allocated.
+  node.decode(at, try @file.read_exact(at, size))
+}
+
+pub fn SkipList.head(self) -> Node {
+  @node_at(layout.head_at) else fail Unreadable.damaged(layout.head_at)
+}
+
+// Takes one step along the bottom chain. Keys have to rise, so a walk can't go in circles.
+pub fn SkipList.successor(self, current: Node) -> Node? {
+  if current.next == link.end { return none }
+  next = @node_at(current.next) else fail Unreadable.damaged(current.next)
+  if next.key() <= current.key() { fail Unreadable.damaged(current.at) }
+  next
+}
+
+// Returns every record's node, by the bottom chain alone.
+pub fn SkipList.walk(self) -> List<Node> {
+  claim never uses files except [files.read]
+  claim every contents: List<u8>, chain: List<Node> {
+    if @holds(contents) and is_bottom_chain(contents, chain) {
+      fails io.Error or (succeeds and result == chain[1..])
+    }
+  }
+
+  var nodes = List<Node>(), current = @head()
+  loop {
+    invariant every contents: List<u8>, chain: List<Node> {
+      if @holds(contents) and is_bottom_chain(contents, chain) {
+        nodes.size < chain.size
+          and current == chain[nodes.size]
+          and nodes == chain[1..nodes.size + 1]
+      }
+    }
+
+    current = @successor(current) else return nodes
+    nodes.push(current)
+  }
+}
