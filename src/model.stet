@@ -18,7 +18,25 @@ pub spec fn is_bottom_chain(contents: [u8], chain: [Node]) -> Bool {
     and chain[chain.size - 1].next == link.end
     and (every i in 0..chain.size { node_in(contents, chain[i].at) == chain[i] })
     and (every i in 1..chain.size { chain[i - 1].next == chain[i].at and chain[i].at != link.end })
-    and (every j in 0..chain.size {
-      every i in 0..j { chain[i].key() < chain[j].key() }
-    })
+    and keys_rise(chain)
+}
+
+pub spec fn keys_rise(chain: [Node]) -> Bool {
+  every j in 0..chain.size {
+    every i in 0..j { chain[i].key() < chain[j].key() }
+  }
+}
+
+pub spec fn follows(chain: [Node], current: Node, next: Node?) -> Bool {
+  every i in 0..chain.size {
+    if chain[i] == current { next == chain.get(i + 1) }
+  }
+}
+
+// What a seal promises: no node off the chain is readable. A removed one has lost its bottom link,
+// and none is waiting to be linked in.
+pub spec fn has_no_stray_node(contents: [u8], chain: [Node]) -> Bool {
+  every at: Size {
+    if node_in(contents, at) is some(found) { chain.has(found) }
+  }
 }

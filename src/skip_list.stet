@@ -2,7 +2,7 @@
 import io
 import ./layout
 import ./link
-import ./model { is_bottom_chain, node_in }
+import ./model { follows, is_bottom_chain, node_in }
 import ./node { Node }
 import ./word
 
@@ -56,6 +56,12 @@ pub fn SkipList.head(self) -> Node {
 
 // Takes one step along the bottom chain. Keys have to rise, so a walk can't go in circles.
 pub fn SkipList.successor(self, current: Node) -> Node? {
+  claim every contents: List<u8>, chain: List<Node> {
+    if @holds(contents) and is_bottom_chain(contents, chain) and chain.has(current) {
+      fails io.Error or (succeeds and follows(chain, current, result))
+    }
+  }
+
   if current.next == link.end { return none }
   next = @node_at(current.next) else fail Unreadable.damaged(current.next)
   if next.key() <= current.key() { fail Unreadable.damaged(current.at) }
