@@ -1,4 +1,5 @@
 import io
+import ./link
 import ./node { Record }
 import ./skip_list { SkipList }
 
@@ -19,3 +20,25 @@ pub fn open_bytes(bytes: [u8]) -> SkipList {
 }
 
 pub fn walked(list: SkipList) -> List<Record> { list.walk().map(found => found.record()) }
+
+// Checks all that a seal promises, and that each upper link leads to the next node that's as tall.
+pub fn expect_sound(list: SkipList) {
+  expect list.is_sealed
+  chain = [list.head()] + list.walk()
+  for index, owner in chain {
+    expect owner.has_spare_link()
+    for level in 0..owner.height {
+      next = chain[index + 1..].first_where(later => later.height > level)
+      expect owner.upper_link(level) == u64(next?.at else link.end)
+    }
+  }
+
+  bytes = list.file.read_all()
+  var readable = 0
+  for at in 0..=bytes.size - node.fixed_size {
+    candidate = bytes.slice(at, at + node.stated_size(bytes[at..])) else continue
+    if node.decode(at, candidate) is not none { readable += 1 }
+  }
+
+  expect readable == chain.size
+}

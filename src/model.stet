@@ -15,6 +15,7 @@ pub spec fn node_in(contents: [u8], at: Size) -> Node? {
 pub spec fn is_bottom_chain(contents: [u8], chain: [Node]) -> Bool {
   chain.size > 0
     and chain[0].at == layout.head_at
+    and chain[0].is_head()
     and chain[chain.size - 1].next == link.end
     and (every i in 0..chain.size { node_in(contents, chain[i].at) == chain[i] })
     and (every i in 1..chain.size { chain[i - 1].next == chain[i].at and chain[i].at != link.end })

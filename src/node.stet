@@ -103,5 +103,14 @@ pub fn Node.upper_link(self, level: Int) -> u64 {
   @bytes.load_le64(@bytes.size - upper_link_size * (@height - level))
 }
 
+// Returns where that link is in the file.
+pub fn Node.upper_link_at(self, level: Int) -> Int {
+  require 0 <= level < @height
+
+  @at + @bytes.size - upper_link_size * (@height - level)
+}
+
+pub fn Node.is_head(self) -> Bool { @key_size == 0 and @height == max_height }
+
 // Whether the bottom link's second copy could stand in while the first is being overwritten.
 pub fn Node.has_spare_link(self) -> Bool { word.decode(@bytes[word.size..link.size]) == @next }

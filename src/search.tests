@@ -14,8 +14,7 @@ fn expect_answers(list: SkipList, records: [Record], from: [u8], below: [u8]) {
 }
 
 fn point_upper_links(edit bytes: List<u8>, owner: Node, target: u64) {
-  end = owner.at + node.size_for(owner.record(), owner.height)
-  for level in 0..owner.height { bytes.store_le64(end - 8 * (level + 1), target) }
+  for level in 0..owner.height { bytes.store_le64(owner.upper_link_at(level), target) }
 }
 
 test "searches agree with a sorted list" (numbers: List<u8>, from: u8, below: u8) {

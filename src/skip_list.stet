@@ -51,7 +51,8 @@ pub fn SkipList.node_at(self, at: Size) -> Node? {
 }
 
 pub fn SkipList.head(self) -> Node {
-  @node_at(layout.head_at) else fail Unreadable.damaged(layout.head_at)
+  if @node_at(layout.head_at) is some(head) and head.is_head() { return head }
+  fail Unreadable.damaged(layout.head_at)
 }
 
 // Takes one step along the bottom chain. Keys have to rise, so a walk can't go in circles.

@@ -1,0 +1,76 @@
+// The storage engine: an ordered set of records, kept in a folder. Each call takes the folder's
+// lock and opens the file afresh, so no state outlives a failure.
+import io
+import ./change
+import ./layout
+import ./node { Record }
+import ./search
+import ./skip_list { SkipList }
+
+fn file_in(folder: Path) -> Path { "{folder}/records.skip" }
+
+// The lock is on the folder, because a rebuild puts a new file in the old one's place.
+fn read_with<T: Owned, E>(folder: Path, look: fn(SkipList) -> T fails E) -> T {
+  _lock = io.lock("{folder}/", shared: true)
+  look(skip_list.open(io.open(file_in(folder))))
+}
+
+pub fn find(folder: Path, key: [u8]) -> Record? {
+  read_with(folder, list => search.find(list, key).map(found => found.record()))
+}
+
+// Returns the records whose keys are at least `from` and less than `below`, in order.
+pub fn range(folder: Path, from: [u8], below: [u8]) -> List<Record> {
+  read_with(folder, list => search.range(list, from, below).map(found => found.record()))
+}
+
+// Writes a new file from the bottom chain alone. Repairs in place wouldn't do, since after a failed
+// sync a file can read back bytes that will never reach the disk.
+fn rebuild(folder: Path) -> Size {
+  records = skip_list.open(io.open(file_in(folder))).walk().map(found => found.record())
+  io.save(file_in(folder), layout.build(records))
+  records.size
+}
+
+// Rebuilds the upper links, frees the space of removed records, and returns how many records there
+// are. A change does this first if the one before it was cut off.
+pub fn recover(folder: Path) -> Size {
+  _lock = io.lock("{folder}/")
+  rebuild(folder)
+}
+
+// The caller has to hold the lock.
+fn open_to_change(folder: Path) -> SkipList {
+  file = file_in(folder)
+  if not skip_list.open(io.open(file)).is_sealed { _ = rebuild(folder) }
+
+  // An earlier rebuild may have been killed before the new file's name was durable.
+  io.sync_parent(file)
+  skip_list.open(io.open_to_write(file, create: false))
+}
+
+// Makes the store if there's none. Returns false, and changes nothing, if the key is taken.
+pub fn insert(folder: Path, record: Record) -> Bool {
+  require not record.key.is_empty()
+
+  io.make_folders(folder)
+  _lock = io.lock("{folder}/")
+  if not io.exists(file_in(folder)) { io.save_new(file_in(folder), layout.build([])) }
+
+  list = open_to_change(folder)
+  place = search.locate(list, record.key)
+  if place.after is some(next) and next.key() == record.key { return false }
+  change.insert(list, place, record)
+  true
+}
+
+// Returns the record that was removed, or none if no record has this key.
+pub fn remove(folder: Path, key: [u8]) -> Record? {
+  _lock = io.lock("{folder}/")
+  list = open_to_change(folder)
+  place = search.locate(list, key)
+  next = try place.after
+  if next.key() != key { return none }
+  change.remove(list, place, next)
+  next.record()
+}
