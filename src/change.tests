@@ -1,0 +1,165 @@
+// These tests stop a change at each of its disk operations in turn.
+import system { FakeDisk }
+import ./helpers { expect_sound, key_for, open_bytes, record_for, records_for, walked }
+import ./store
+
+with Fs, Disk, FileInfo, FileControl = FakeDisk.new()
+
+const file = "log/records.skip"
+const starting: List<u8> = [2, 4, 6, 8, 10, 12, 14]
+
+// This is more than a change makes, even if it has to recover first.
+const max_operations = 24
+
+// There are few keys, so that changes often name the same one. Only 9 and 14 have upper links.
+type Number = u8 where it < 16
+data Change { number: Number, is_insert: Bool }
+
+// Inserts and removes at the start of the chain, at its end, and at a tall node.
+fn each_change() -> Change {
+  number = each(0, 9, 15, 2, 8, 14)
+  Change { number: Number(number), is_insert: not starting.has(u8(number)) }
+}
+
+// Returns whether the change was reported as done.
+fn Change.attempt(self) -> Bool {
+  {
+    if @is_insert {
+      _ = store.insert("log", record_for(@number))
+    } else {
+      _ = store.remove("log", key_for(@number))
+    }
+  } catch _ {
+    return false
+  }
+
+  true
+}
+
+fn Change.applied_to(self, numbers: [u8]) -> List<u8> {
+  if @is_insert { numbers + [@number] } else { numbers.filter(number => number != @number) }
+}
+
+fn start() {
+  io.make_folders("log")
+  io.save(file, layout.build(records_for(starting)))
+}
+
+// Returns the list's records, once a search for each key has agreed with the walk.
+fn records_in(list: SkipList) -> List<Record> {
+  records = walked(list)
+  for number in 0..16 {
+    expect search.find(list, key_for(number)).map(found => found.record())
+      == records.first_where(record => record.key == key_for(number))
+  }
+
+  records
+}
+
+fn saved_list() -> SkipList { skip_list.open(io.open(file)) }
+
+fn expect_all_or_nothing(list: SkipList, change: Change, was_done: Bool) {
+  records = records_in(list)
+  expect records == records_for(change.applied_to(starting))
+    or (not was_done and records == records_for(starting))
+  if list.is_sealed { expect_sound(list) }
+}
+
+test "a kill at any byte of any write leaves all of the change or none" {
+  start()
+  change = each_change()
+  var bytes = copy Fs.files[file]
+
+  // The change has to cope with a copy of a link that had already gone bad.
+  if each(none, some(0), some(word.size)) is some(copy_at) {
+    owner = search.locate(saved_list(), key_for(change.number)).before
+    bytes[owner.at + copy_at] ^= 1
+    io.save(file, bytes)
+  }
+
+  earlier_writes = Disk.write_at.calls.size
+  expect change.attempt()
+  writes = Disk.write_at.calls[earlier_writes..].map(call => Write {
+    at: call.args.at,
+    bytes: call.args.data,
+  })
+
+  expect writes.size >= 5
+
+  outcomes = [records_for(starting), records_for(change.applied_to(starting))]
+  for write in writes {
+    for index, byte in write.bytes {
+      at = write.at + index
+      if at == bytes.size { bytes.push(byte) } else { bytes[at] = byte }
+      expect outcomes.has(records_in(open_bytes(bytes)))
+    }
+  }
+
+  expect bytes == Fs.files[file]
+  expect_sound(saved_list())
+}
+
+test "a power cut at any moment leaves all of the change or none, and recovery keeps that" {
+  start()
+  change = each_change()
+  Disk.garbles_torn_writes = true
+  Disk.power_loss_after = each(0..=max_operations)
+  is_cut = Disk.power_loss_after < max_operations
+  was_done = change.attempt()
+  expect was_done or is_cut
+  Disk.restart(each(0..8))
+  expect_all_or_nothing(saved_list(), change, was_done)
+
+  records = records_in(saved_list())
+  expect store.recover("log") == records.size
+  expect records_in(saved_list()) == records
+  expect_sound(saved_list())
+}
+
+test "what's done after a failed write or sync survives a power cut" {
+  start()
+  change = each_change()
+  Fs.failing_changes = [each(0..max_operations)]
+  was_done = change.attempt()
+  Fs.failing_changes = []
+  if each(false, true) { Disk.lose_added_bytes() }
+  if each(false, true) { Disk.drop_cache() }
+  expect_all_or_nothing(saved_list(), change, was_done)
+
+  expect change.attempt() and store.insert("log", record_for(7))
+  Disk.restart(0)
+  expect records_in(saved_list()) == records_for(change.applied_to(starting) + [7])
+  expect_sound(saved_list())
+}
+
+type Operation = Int where 0 <= it < max_operations
+type Fault = no_fault | failure(Operation) | power_cut(Operation, seed: u8)
+
+test "through any run of faults, what was reported as done holds" (steps: List<(Change, Fault)>) {
+  start()
+  Disk.garbles_torn_writes = true
+
+  // Whether each key has to be there. It's none while the last change to it is in doubt.
+  var promised = List.filled_by(16, number => some(starting.has(u8(number))))
+  for (change, fault) in steps {
+    if fault is :failure(operation) { Fs.failing_changes = [operation] }
+    if fault is :power_cut(operation, _) { Disk.power_loss_after = operation }
+    was_done = change.attempt()
+    Fs.failing_changes = []
+    if fault is :power_cut(_, seed) { Disk.restart(seed) }
+
+    expect was_done or fault is not :no_fault
+    if was_done {
+      promised[change.number] = change.is_insert
+    } else if promised[change.number] != change.is_insert {
+      promised[change.number] = none
+    }
+
+    records = records_in(saved_list())
+    expect records == records_for(
+      List
+        .filled_by(16, number => u8(number))
+        .filter(number => promised[number] else records.has(record_for(number)))
+    )
+  }
+}
