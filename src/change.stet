@@ -24,13 +24,31 @@ fn upper_link_write(owner: Node, level: Int, target: u64) -> Write {
   Write { at: owner.upper_link_at(level), bytes: target.le_bytes() }
 }
 
+pub spec fn was_written(offset: Int, bytes: [u8]) -> Bool {
+  any io.File.write_at(_, at, data) returned _ { at == offset and data == bytes }
+}
+
+pub spec fn was_relinked(owner: Node, target: Size) -> Bool {
+  was_written(owner.at, word.encode(target))
+}
+
 fn save(file: io.File, writes: [Write]) {
+  claim if succeeds {
+    every write in writes { was_written(write.at, write.bytes) }
+  }
+
+  claim if succeeds {
+    after io.File.write_at(_, _, _) returned _ { io.File.sync returned _ }
+  }
+
   for write in writes { file.write_at(write.at, write.bytes) }
   file.sync()
 }
 
 // Points the bottom link of `owner` at `target`, and then makes the `follow_up` writes.
 fn relink(file: io.File, owner: Node, target: Size, follow_up: [Write], final_size: Size) {
+  claim if succeeds { was_relinked(owner, target) }
+
   second_copy_at = owner.at + word.size
   var preparation: List<Write> = [zeros(layout.seal_at, word.size)]
   if not owner.has_spare_link() {
@@ -50,6 +68,7 @@ fn relink(file: io.File, owner: Node, target: Size, follow_up: [Write], final_si
 // Adds a record at the place that a search found for its key.
 pub fn insert(take list: SkipList, place: Place, record: Record) {
   require list.is_sealed
+  claim if succeeds { was_relinked(place.before, old list.size) }
 
   at = list.size
   height = layout.height_for(record.key)
@@ -69,6 +88,7 @@ pub fn insert(take list: SkipList, place: Place, record: Record) {
 // Removes the node that follows a place.
 pub fn remove(take list: SkipList, place: Place, removed: Node) {
   require list.is_sealed, place.before.next == removed.at
+  claim if succeeds { was_relinked(place.before, removed.next) }
 
   // With no bottom link the node is unreadable, even if a stale upper link still leads to it.
   var follow_up: List<Write> = [zeros(removed.at, link.size)]

@@ -16,11 +16,15 @@ fn read_with<T: Owned, E>(folder: Path, look: fn(SkipList) -> T fails E) -> T {
 }
 
 pub fn find(folder: Path, key: [u8]) -> Record? {
+  claim never uses files except [files.read, io.lock]
+
   read_with(folder, list => search.find(list, key).map(found => found.record()))
 }
 
 // Returns the records whose keys are at least `from` and less than `below`, in order.
 pub fn range(folder: Path, from: [u8], below: [u8]) -> List<Record> {
+  claim never uses files except [files.read, io.lock]
+
   read_with(folder, list => search.range(list, from, below).map(found => found.record()))
 }
 
@@ -52,6 +56,11 @@ fn open_to_change(folder: Path) -> SkipList {
 // Makes the store if there's none. Returns false, and changes nothing, if the key is taken.
 pub fn insert(folder: Path, record: Record) -> Bool {
   require not record.key.is_empty()
+  claim if succeeds {
+    after io.File.write_at(_, _, _) returned _ { io.File.sync returned _ }
+  }
+
+  claim if succeeds and result { change.insert returned _ }
 
   io.make_folders(folder)
   _lock = io.lock("{folder}/")
@@ -66,6 +75,12 @@ pub fn insert(folder: Path, record: Record) -> Bool {
 
 // Returns the record that was removed, or none if no record has this key.
 pub fn remove(folder: Path, key: [u8]) -> Record? {
+  claim if succeeds {
+    after io.File.write_at(_, _, _) returned _ { io.File.sync returned _ }
+  }
+
+  claim if succeeds and result is not none { change.remove returned _ }
+
   _lock = io.lock("{folder}/")
   list = open_to_change(folder)
   place = search.locate(list, key)
