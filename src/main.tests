@@ -74,7 +74,7 @@ test "a missing, foreign or damaged log is reported and left alone" with scenari
     var bytes = read_file_bytes(file) else panic("there's no file")
     key_at = bytes.find_bytes("green-7\t2027-03-01") else panic("there's no key")
     bytes[key_at] = 'G'
-    message = "the file is damaged at the node that starts at byte {key_at - node.fixed_size}"
+    message = "the file is damaged in the part that starts at byte {key_at - node.fixed_size}"
     write_file(file, bytes)
     for command in ["scan", "recover", "add green-1 2027-03-01 mow"] {
       expect_error("log {command}", 3, message)

@@ -12,7 +12,7 @@ pub Unreadable is Shown {
   fn text(self) -> LogLine {
     match self {
       :not_a_skip_list => "the file isn't a skip list in this program's format"
-      :damaged(at) => "the file is damaged at the node that starts at byte {at}"
+      :damaged(at) => "the file is damaged in the part that starts at byte {at}"
     }
   }
 }

@@ -30,8 +30,8 @@ pub fn range(folder: Path, from: [u8], below: [u8]) -> List<Record> {
 
 // Writes a new file from the bottom chain alone. Repairs in place wouldn't do, since after a failed
 // sync a file can read back bytes that will never reach the disk.
-fn rebuild(folder: Path) -> Size {
-  records = skip_list.open(io.open(file_in(folder))).walk().map(found => found.record())
+fn rebuild(folder: Path, take list: SkipList) -> Size {
+  records = list.walk().map(found => found.record())
   io.save(file_in(folder), layout.build(records))
   records.size
 }
@@ -40,17 +40,22 @@ fn rebuild(folder: Path) -> Size {
 // are. A change does this first if the one before it was cut off.
 pub fn recover(folder: Path) -> Size {
   _lock = io.lock("{folder}/")
-  rebuild(folder)
+  rebuild(folder, skip_list.open(io.open(file_in(folder))))
 }
 
 // The caller has to hold the lock.
 fn open_to_change(folder: Path) -> SkipList {
-  file = file_in(folder)
-  if not skip_list.open(io.open(file)).is_sealed { _ = rebuild(folder) }
+  claim if succeeds { result.is_sealed }
 
-  // An earlier rebuild may have been killed before the new file's name was durable.
-  io.sync_parent(file)
-  skip_list.open(io.open_to_write(file, create: false))
+  file = file_in(folder)
+  io.sync_parent(file)  // An earlier rebuild may have been killed before its rename was durable.
+  list = skip_list.open(io.open_to_write(file, create: false))
+  if list.is_sealed { return list }
+
+  _ = rebuild(folder, list)
+  rebuilt = skip_list.open(io.open_to_write(file, create: false))
+  if not rebuilt.is_sealed { fail skip_list.Unreadable.damaged(layout.seal_at) }
+  rebuilt
 }
 
 // Makes the store if there's none. Returns false, and changes nothing, if the key is taken.

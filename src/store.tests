@@ -86,3 +86,10 @@ test "a full disk refuses an insert, and records can still be removed" {
   expect all_records() == [record_for(1)]
   expect remove("log", key_for(1)) == record_for(1)
 }
+
+test "a file that's still unsealed after a rebuild is reported as damaged" {
+  expect insert("log", record_for(1))
+  for _ in 0..2 { Disk.size.answer_next(:ok(1000)) }
+  expect remove("log", key_for(1)) fails skip_list.Unreadable.damaged(_)
+  expect all_records() == [record_for(1)]
+}
