@@ -1,5 +1,9 @@
 // These tests run the real main on a simulated machine.
-import server/scenarios { CommandResult, read_file_bytes, run_command, write_file }
+import tasks
+import server/scenarios {
+  CommandResult, check_all_or_nothing, check_concurrent, power_loss, read_file_bytes, run_command,
+  write_file,
+}
 
 const file = "log/records.skip"
 const iron = "green-7\t2027-03-01\tfertilize\tiron, 2 kg\n"
@@ -84,5 +88,71 @@ test "a missing, foreign or damaged log is reported and left alone" with scenari
 
     write_file(file, "some other program's file, which mustn't be overwritten")
     expect_error("log add a 2027-03-01 b", 3, "the file isn't a skip list in this program's format")
+  })
+}
+
+table Action | arguments: Str {
+  add        | "log add green-7 2027-03-08 mow"
+  add_beside | "log add green-7 2027-03-09 mow"
+  remove     | "log remove green-7 2027-03-01 fertilize"
+  recover    | "log recover"
+  scan       | "log scan green-7"
+}
+
+// Leaves the start of a node at the end of the file, as a kill in the middle of an add does.
+fn leave_half_a_node() {
+  bytes = read_file_bytes(file) else panic("there's no file")
+  write_file(file, bytes + List.filled(20, u8(7)))
+}
+
+test "whatever fails, a command does all of its work or none" with scenarios {
+  set_time_limit(120s)
+  with_log(() => {
+    if each(false, true) { leave_half_a_node() }
+    action = each(Action.add, Action.remove, Action.recover)
+    check_all_or_nothing(action.arguments, reads: [
+      "log scan",
+      "log scan green-7 --from 2027-03-02",
+    ])
+  })
+}
+
+test "whatever fails as the log is made, the first treatment can be added for good" with scenarios {
+  scenarios.run(main, autostart: false, () => {
+    command = "log add tee-1 2027-03-10 aerate"
+    first = simulate(() => run_command(command))
+    if first.exit_code != 0 {
+      second = run_command(command)
+      expect second.stdout == "added\n" or second.stderr.contains("already logged")
+    }
+
+    power_loss()
+    expect_output("log scan", aeration)
+  })
+}
+
+test "two commands at once act as if one ran after the other" with scenarios {
+  set_time_limit(120s)
+  with_log(() => {
+    check_concurrent(each(Action.all).arguments, each(Action.all).arguments, reads: ["log scan"])
+  })
+}
+
+test "of several commands that race to make the log, none is lost" with scenarios {
+  scenarios.run(main, autostart: false, () => {
+    results = simulate(only: [], () => {
+      tasks.map(["a", "b", "c", "a"], plot => run_command("log add {plot} 2027-03-01 mow"))
+    })
+
+    expect results.map(outcome => outcome.exit_code).sorted() == [0, 0, 0, 1]
+    expect_output("log scan", ["a", "b", "c"].map(plot => "{plot}\t2027-03-01\tmow\t\n").join(""))
+  })
+}
+
+test "a change that may have been saved has its own exit code" with scenarios {
+  with_log(() => {
+    scenarios.main_host().edit_disk((edit disk) => disk.syncs_before_failure = 2)
+    outcome = run_command(Action.remove.arguments)
+    expect outcome.exit_code == 4 and outcome.stderr.contains("may not have been saved")
   })
 }
