@@ -14,23 +14,9 @@ spec fn is_partway(chain: [Node], from: [u8], below: [u8], nodes: [Node], next: 
   }
 }
 
-proof fn nothing_between(nodes: [Node], from: [u8], below: [u8]) {
-  claim if nodes.all(found => found.key() < from or below <= found.key()) {
-    between(nodes, from, below) == []
-  }
-}
-
 proof fn a_range_starts_at_its_place(chain: [Node], from: [u8], below: [u8], place: Place) {
   claim if keys_rise(chain) and is_place_for(from, chain, place) {
     is_partway(chain, from, below, [], place.after)
-  }
-
-  prove every i in 0..chain.size {
-    if keys_rise(chain) and (i == 0 or chain[i].key() < from) {
-      between(chain[1..i + 1], from, below) == []
-    }
-  } by {
-    nothing_between(chain[1..i + 1], from, below)
   }
 }
 
@@ -48,14 +34,6 @@ proof fn a_range_grows_by_a_step(
       and follows(chain, current, next) {
     is_partway(chain, from, below, nodes + [current], next)
   }
-
-  prove every i in 1..chain.size {
-    if from <= chain[i].key() < below {
-      between(chain[1..i + 1], from, below) == between(chain[1..i], from, below) + [chain[i]]
-    }
-  } by {
-    prove chain[1..i + 1] == chain[1..i] + [chain[i]]
-  }
 }
 
 proof fn a_range_ends_at_its_bound(
@@ -68,13 +46,4 @@ proof fn a_range_ends_at_its_bound(
   require keys_rise(chain), is_partway(chain, from, below, nodes, next)
   require if next is some(found) { below <= found.key() }
   claim nodes == between(chain[1..], from, below)
-
-  prove every i in 1..=chain.size {
-    if next == chain.get(i) {
-      between(chain[1..i], from, below) == between(chain[1..], from, below)
-    }
-  } by {
-    nothing_between(chain[i..], from, below)
-    prove chain[1..] == chain[1..i] + chain[i..]
-  }
 }

@@ -39,7 +39,6 @@ pub proof fn a_torn_word_is_old_new_or_unreadable(was: [u8], now: [u8], cut: Int
   }
 
   a_check_gives_back_its_number(torn(was, now, cut).load_le64(0))
-  a_check_gives_back_its_number(was.load_le64(0))
 }
 
 spec fn number_with(check: u64) -> u64 {
