@@ -16,3 +16,19 @@
 5. Recovery keeps exactly the records on the bottom chain, and rebuilds every upper link from them.
 6. If the file is damaged, I'm told so. Damage is never passed off as a shorter or different log.
 7. Commands that run at the same time act as if they took turns.
+
+## Other rules
+- Plots and names are compared byte by byte, so case matters and `green-10` sorts before `green-2`.
+- A plot or a name can't be empty, or start or end with a space. Nor can it, or a note, have a tab, a
+  line break or a control character. Dates are YYYY-MM-DD, and may be in the future.
+- A second `add` of a treatment is refused even if its note differs. To change a note, remove the
+  treatment and add it again.
+- Only `add` makes a log. The other commands report a missing one, so that a mistyped folder doesn't
+  look like an empty log. A `scan` that matches nothing prints nothing, and exits with 0.
+- `find` and `scan` never recover, so they work on a full disk. After a crash they're slower until
+  the next `add`, `remove` or `recover`.
+- Recovery needs room on the disk for a second copy of the records.
+- A crash never breaks the bottom chain. If something else does, a command that reaches the break
+  fails and prints no records, and recovery leaves the file as it is, since it would lose all that
+  follows. Commands whose search jumps past the break still work.
+- A command waits for as long as another is changing the log, and a change also waits for readers.
