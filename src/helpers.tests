@@ -1,6 +1,6 @@
 import io
 import ./link
-import ./node { Record }
+import ./node { Node, Record }
 import ./skip_list { SkipList }
 
 pub fn key_for(number: Int) -> List<u8> { copy "key {number.zero_pad(3)}".bytes }
@@ -20,6 +20,10 @@ pub fn open_bytes(bytes: [u8]) -> SkipList {
 }
 
 pub fn walked(list: SkipList) -> List<Record> { list.walk().map(found => found.record()) }
+
+pub fn point_upper_links(edit bytes: List<u8>, owner: Node, target: u64) {
+  for level in 0..owner.height { bytes.store_le64(owner.upper_link_at(level), target) }
+}
 
 // Checks all that a seal promises, and that each upper link leads to the next node that's as tall.
 pub fn expect_sound(list: SkipList) {

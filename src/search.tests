@@ -1,5 +1,5 @@
 import system { FakeDisk }
-import ./helpers { key_for, open_bytes, record_for, records_for }
+import ./helpers { key_for, open_bytes, point_upper_links, record_for, records_for }
 import ./layout
 import ./link
 import ./node { Record }
@@ -11,10 +11,6 @@ fn expect_answers(list: SkipList, records: [Record], from: [u8], below: [u8]) {
     == records.first_where(record => record.key == from)
   expect range(list, from, below).map(found => found.record())
     == records.filter(record => from <= record.key[..] < below)
-}
-
-fn point_upper_links(edit bytes: List<u8>, owner: Node, target: u64) {
-  for level in 0..owner.height { bytes.store_le64(owner.upper_link_at(level), target) }
 }
 
 test "searches agree with a sorted list" (numbers: List<u8>, from: u8, below: u8) {

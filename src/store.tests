@@ -1,5 +1,5 @@
 import system { FakeDisk }
-import ./helpers { expect_sound, key_for, record_for, records_for }
+import ./helpers { expect_sound, key_for, point_upper_links, record_for, records_for, walked }
 
 with Fs, Disk, FileInfo, FileControl = FakeDisk.new()
 
@@ -61,6 +61,90 @@ test "a stale upper link doesn't bring back a removed record" {
   for number in 0..30 {
     expect (find("log", key_for(number)) is not none) == (number % 2 == 1 and number != 7)
   }
+}
+
+// Half of these keys have upper links, so that most changes write some.
+const tall_and_short: List<u8> = numbers_of_height(0, 8)
+  + numbers_of_height(1, 4)
+  + numbers_of_height(2, 3)
+  + numbers_of_height(3, 1)
+
+fn numbers_of_height(height: Int, count: Size) -> List<u8> {
+  numbers = List.filled_by(256, number => u8(number))
+  copy numbers.filter(number => layout.height_for(key_for(number)) == height)[..count]
+}
+
+// A wrong link leads to a node, which may have been removed, to just beside one, to where the next
+// node will be added, or to any offset at all.
+type WrongTarget = node(u8) | beside_node(u8, by: i8) | end_of_file | offset(u64)
+type Pick = u8 where it < 16
+
+// Adds the key if it's missing and otherwise removes it, and then checks every record and search.
+fn toggle(edit numbers: List<u8>, number: u8) {
+  if numbers.has(number) {
+    expect remove("log", key_for(number)) == record_for(number)
+    numbers.retain(other => other != number)
+  } else {
+    expect insert("log", record_for(number))
+    numbers.push(number)
+  }
+
+  list = skip_list.open(io.open(file))
+  expect list.is_sealed and walked(list) == records_for(numbers)
+  for other in tall_and_short {
+    expect search.find(list, key_for(other)).map(found => found.record())
+      == if numbers.has(other) { some(record_for(other)) } else { none }
+  }
+}
+
+fn start_with(numbers: [u8]) -> List<node.Node> {
+  io.make_folders("log")
+  io.save(file, layout.build(records_for(numbers)))
+  saved_chain()
+}
+
+fn saved_chain() -> List<node.Node> {
+  list = skip_list.open(io.open(file))
+  [list.head()] + list.walk()
+}
+
+type Misled = List<(List<(u8, WrongTarget)>, Pick)> where it.size <= 24
+
+test "changes that follow wrong upper links harm no record" (steps: Misled) {
+  var numbers = copy tall_and_short
+  var offsets = Set.of(start_with(numbers).map(found => found.at))
+  for (wrong, pick) in steps {
+    chain = saved_chain()
+    offsets.extend(chain.map(found => found.at))
+    (owners, nodes) = (chain.filter(found => found.height > 0), offsets.keys())
+    for (owner, target) in wrong {
+      offset = match target {
+        :node(index) => u64(nodes[Int(index) % nodes.size])
+        :beside_node(index, by) => u64.wrap(nodes[Int(index) % nodes.size] + by)
+        :end_of_file => u64(Fs.files[file].size)
+        :offset(at) => at
+      }
+
+      point_upper_links(edit Fs.files[file], owners[Int(owner) % owners.size], offset)
+    }
+
+    toggle(edit numbers, tall_and_short[pick])
+  }
+
+  expect recover("log") == numbers.size
+  expect Fs.files[file] == layout.build(records_for(numbers))
+}
+
+test "a node is removed and added again while every upper link leads to one node" {
+  var numbers = copy tall_and_short
+  chain = start_with(numbers)
+  target = chain[each(0..chain.size)]
+  for owner in chain {
+    point_upper_links(edit Fs.files[file], owner, u64(target.at))
+  }
+
+  number = tall_and_short[each(0, 8, 12, 15)]
+  for _ in 0..2 { toggle(edit numbers, number) }
 }
 
 test "recovery frees the space of removed records" {
