@@ -3,6 +3,7 @@
 part search_proofs
 
 import io
+import ./link
 import ./model { follows, has_no_stray_node, is_bottom_chain, keys_rise }
 import ./node { Node }
 import ./skip_list { SkipList }
@@ -31,7 +32,9 @@ fn jump(list: SkipList, current: Node, level: Int, key: [u8]) -> Node? {
   }
 
   if not list.is_sealed { return none }
-  target = try list.node_at(try Size.of(current.upper_link(level)))
+  at = try Size.of(current.upper_link(level))
+  if at == link.end { return none }
+  target = try list.node_at(at)
   if target.height > level and current.key() < target.key() < key { target } else { none }
 }
 

@@ -1,8 +1,8 @@
 import system { FakeDisk }
 import ./helpers { key_for, open_bytes, point_upper_links, record_for, records_for }
 import ./layout
-import ./link
 import ./node { Record }
+import ./word
 
 with Fs, Disk, FileInfo, FileControl = FakeDisk.new()
 
@@ -52,4 +52,21 @@ test "a search reads few of the nodes" {
   reads_before = Disk.read_at.calls.size
   expect find(list, key) is not none
   expect 0 < Disk.read_at.calls.size - reads_before < 100
+}
+
+// Read as a node, the header states a size that depends on where the first record is.
+test "the end of an upper chain doesn't lead a search into the header" {
+  first_at = 0x7_ffff
+  var bytes = layout.build([])
+  bytes[layout.head_at..][..link.size].copy_from(link.encode(first_at))
+  bytes.grow_to(first_at, 0)
+  bytes.extend(node.encode(first_at, record_for(1), link.end, []))
+  bytes[layout.seal_at..layout.head_at].copy_from(word.encode(bytes.size))
+
+  list = open_bytes(bytes)
+  reads_before = Disk.read_at.calls.size
+  expect list.is_sealed and find(list, key_for(1)) is not none
+  reads = Disk.read_at.calls[reads_before..]
+  expect reads.sum(call => if call.result is some(:ok(count)) { count } else { 0 }) < 1000
+  expect reads.all(call => call.args.at >= layout.head_at)
 }
