@@ -60,6 +60,18 @@ fn checksum(at: Size, covered: [u8]) -> u32 { crc.crc32c(u32.wrap(at), covered) 
 
 pub fn encode(at: Size, record: Record, next: Size, upper_links: [u64]) -> List<u8> {
   require upper_links.size <= max_height
+  claim result.size == size_for(record, upper_links.size) and stated_size(result) == result.size
+
+  // A node reads back as it was written.
+  claim decode(at, result) is some(node)
+    and node.record() == record
+    and node.next == next
+    and node.has_spare_link()
+    and node.height == upper_links.size
+
+  claim if decode(at, result) is some(node) {
+    every level in 0..node.height { node.upper_link(level) == upper_links[level] }
+  }
 
   var bytes = link.encode(next)
   bytes.put_le32(0)
@@ -69,7 +81,16 @@ pub fn encode(at: Size, record: Record, next: Size, upper_links: [u64]) -> List<
   bytes.extend(record.key)
   bytes.extend(record.value)
   bytes.store_le32(checksum_at, checksum(at, bytes[height_at..]))
-  for target in upper_links { bytes.put_le64(target) }
+  spec start = bytes
+  for done, target in upper_links {
+    invariant bytes.size == start.size + upper_link_size * done and bytes[..start.size] == start
+    invariant every level in 0..done {
+      bytes.load_le64(start.size + upper_link_size * level) == upper_links[level]
+    }
+
+    bytes.put_le64(target)
+  }
+
   bytes
 }
 
