@@ -1,8 +1,7 @@
-// What a file's bytes mean, in the terms that the claims about searches use. Nothing here runs, and
-// nothing here looks at an upper link.
+// What a file's bytes mean, in the terms that the claims use. Nothing here runs.
 import ./layout
 import ./link
-import ./node { Node }
+import ./node { Entry, Node, Record }
 
 pub spec fn node_in(contents: [u8], at: Size) -> Node? {
   if at + node.fixed_size > contents.size { return none }
@@ -11,33 +10,82 @@ pub spec fn node_in(contents: [u8], at: Size) -> Node? {
   node.decode(at, contents[at..at + size])
 }
 
+// Whether the entry's node is readable, and its bottom link leads to `next`.
+pub spec fn has_node(contents: [u8], entry: Entry, next: Size) -> Bool {
+  node_in(contents, entry.at) is some(found) and found.entry() == entry and found.next == next
+}
+
+pub spec fn offset_after(chain: [Entry], index: Int) -> Size {
+  chain.get(index + 1)?.at else link.end
+}
+
 // Whether `chain` is what a plain walk along the bottom links finds, starting with the head.
-pub spec fn is_bottom_chain(contents: [u8], chain: [Node]) -> Bool {
+pub spec fn is_bottom_chain(contents: [u8], chain: [Entry]) -> Bool {
   chain.size > 0
     and chain[0].at == layout.head_at
-    and chain[0].is_head()
-    and chain[chain.size - 1].next == link.end
-    and (every i in 0..chain.size { node_in(contents, chain[i].at) == chain[i] })
-    and (every i in 1..chain.size { chain[i - 1].next == chain[i].at and chain[i].at != link.end })
+    and chain[0].record.key.is_empty()
+    and chain[0].height == node.max_height
+    and (every i in 0..chain.size { has_node(contents, chain[i], offset_after(chain, i)) })
+    and (every entry in chain { entry.at != link.end })
     and keys_rise(chain)
 }
 
-pub spec fn keys_rise(chain: [Node]) -> Bool {
+pub spec fn keys_rise(chain: [Entry]) -> Bool {
   every j in 0..chain.size {
-    every i in 0..j { chain[i].key() < chain[j].key() }
+    every i in 0..j { chain[i].record.key < chain[j].record.key }
   }
 }
 
-pub spec fn follows(chain: [Node], current: Node, next: Node?) -> Bool {
+pub spec fn records_on(chain: [Entry]) -> [Record] {
+  require chain.size > 0
+
+  chain[1..].map(entry => entry.record)
+}
+
+// Whether `found` is one of the chain's nodes, just as the file has it.
+pub spec fn is_on_chain(contents: [u8], chain: [Entry], found: Node) -> Bool {
+  chain.has(found.entry()) and node_in(contents, found.at) == found
+}
+
+// Whether `found` is the entry at this index, or is none and the chain ends before it.
+pub spec fn is_at(chain: [Entry], index: Int, found: Node?) -> Bool {
+  if found is some(read) { chain.get(index) == read.entry() } else { index == chain.size }
+}
+
+pub spec fn follows(chain: [Entry], current: Node, next: Node?) -> Bool {
   every i in 0..chain.size {
-    if chain[i] == current { next == chain.get(i + 1) }
+    if chain[i] == current.entry() { is_at(chain, i + 1, next) }
   }
 }
 
-// What a seal promises: no node off the chain is readable. A removed one has lost its bottom link,
-// and none is waiting to be linked in.
-pub spec fn has_no_stray_node(contents: [u8], chain: [Node]) -> Bool {
-  every at: Size {
-    if node_in(contents, at) is some(found) { chain.has(found) }
+pub spec fn upper_link_in(contents: [u8], owner: Entry, level: Int) -> u64 {
+  contents.le64(owner.upper_link_at(level)) else 0
+}
+
+// All that a search needs of the upper links. They may lead to any node of the chain, or to bytes
+// that aren't a node, but not to a readable node that's off the chain.
+pub spec fn no_link_leads_astray(contents: [u8], chain: [Entry]) -> Bool {
+  every owner in chain {
+    every level in 0..owner.height {
+      not is_stray(contents, chain, upper_link_in(contents, owner, level))
+    }
+  }
+}
+
+pub spec fn is_stray(contents: [u8], chain: [Entry], target: u64) -> Bool {
+  Size.of(target) is some(at)
+    and at != link.end
+    and node_in(contents, at) is some(found)
+    and not chain.has(found.entry())
+}
+
+// What a node that was read has to do with the bytes where it lies.
+pub proof fn a_node_is_its_bytes(contents: [u8], found: Node) {
+  require node_in(contents, found.at) == found
+  claim found.entry().end() <= contents.size
+  claim link.decode(contents[found.at..found.at + link.size]) == found.next
+  claim every level in 0..found.height {
+    found.upper_link_at(level) == found.entry().upper_link_at(level)
+      and found.upper_link(level) == upper_link_in(contents, found.entry(), level)
   }
 }

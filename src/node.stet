@@ -135,3 +135,14 @@ pub fn Node.is_head(self) -> Bool { @key_size == 0 and @height == max_height }
 
 // Whether the bottom link's second copy could stand in while the first is being overwritten.
 pub fn Node.has_spare_link(self) -> Bool { word.decode(@bytes[word.size..link.size]) == @next }
+
+// The parts of a node that never change, by which the claims follow it from one change to the next.
+pub spec data Entry { at: Size, height: Height, record: Record }
+
+pub spec fn Node.entry(self) -> Entry { Entry { at: @at, height: @height, record: @record() } }
+
+pub spec fn Entry.upper_link_at(self, level: Int) -> Int {
+  @at + fixed_size + @record.key.size + @record.value.size + upper_link_size * level
+}
+
+pub spec fn Entry.end(self) -> Int { @upper_link_at(@height) }

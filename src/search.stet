@@ -4,15 +4,17 @@ part search_proofs
 
 import io
 import ./link
-import ./model { follows, has_no_stray_node, is_bottom_chain, keys_rise }
-import ./node { Node }
+import ./model {
+  follows, is_at, is_bottom_chain, is_on_chain, keys_rise, no_link_leads_astray, records_on,
+}
+import ./node { Entry, Node, Record }
 import ./skip_list { SkipList }
 
-// Whether the list is a sound file with this bottom chain. Its upper links may hold anything.
-pub spec fn has_chain(list: SkipList, contents: [u8], chain: [Node]) -> Bool {
+// Whether the list is a file with this bottom chain. Its upper links may be stale or wrong.
+pub spec fn has_chain(list: SkipList, contents: [u8], chain: [Entry]) -> Bool {
   list.holds(contents)
     and is_bottom_chain(contents, chain)
-    and (not list.is_sealed or has_no_stray_node(contents, chain))
+    and (not list.is_sealed or no_link_leads_astray(contents, chain))
 }
 
 // Where a key is, or would go.
@@ -25,10 +27,15 @@ pub data Place {
 // Returns the node that an upper link leads to, if it's safe to jump there on the way to `key`.
 // Without the seal, the file may hold whole nodes that aren't on the chain, so no link is.
 fn jump(list: SkipList, current: Node, level: Int, key: [u8]) -> Node? {
-  claim every contents: List<u8>, chain: List<Node> {
-    if succeeds and result is some(target) and has_chain(list, contents, chain) {
-      chain.has(target) and target.key() < key
+  claim every contents: List<u8>, chain: List<Entry> {
+    if succeeds
+        and result is some(target)
+        and has_chain(list, contents, chain)
+        and is_on_chain(contents, chain, current) {
+      is_on_chain(contents, chain, target) and target.key() < key
     }
+  } by {
+    if is_on_chain(contents, chain, current) { model.a_node_is_its_bytes(contents, current) }
   }
 
   if not list.is_sealed { return none }
@@ -40,21 +47,22 @@ fn jump(list: SkipList, current: Node, level: Int, key: [u8]) -> Node? {
 
 pub fn locate(list: SkipList, key: [u8]) -> Place {
   claim never uses files except [files.read]
-  claim every contents: List<u8>, chain: List<Node> {
+  claim every contents: List<u8>, chain: List<Entry> {
     if has_chain(list, contents, chain) {
-      fails io.Error or (succeeds and is_place_for(key, chain, result))
+      fails io.Error
+        or (succeeds and is_place_for(key, chain, result) and was_read(contents, chain, result))
     }
   }
 
   var current = list.head(), above = List<Node>()
   for level in reverse 0..current.height {
-    invariant every contents: List<u8>, chain: List<Node> {
-      if has_chain(list, contents, chain) { is_start_for(key, chain, current) }
+    invariant every contents: List<u8>, chain: List<Entry> {
+      if has_chain(list, contents, chain) { is_start_for(key, contents, chain, current) }
     }
 
     loop {
-      invariant every contents: List<u8>, chain: List<Node> {
-        if has_chain(list, contents, chain) { is_start_for(key, chain, current) }
+      invariant every contents: List<u8>, chain: List<Entry> {
+        if has_chain(list, contents, chain) { is_start_for(key, contents, chain, current) }
       }
 
       current = jump(list, current, level, key) else break
@@ -64,8 +72,8 @@ pub fn locate(list: SkipList, key: [u8]) -> Place {
   }
 
   loop {
-    invariant every contents: List<u8>, chain: List<Node> {
-      if has_chain(list, contents, chain) { is_start_for(key, chain, current) }
+    invariant every contents: List<u8>, chain: List<Entry> {
+      if has_chain(list, contents, chain) { is_start_for(key, contents, chain, current) }
     }
 
     after = list.successor(current)
@@ -78,24 +86,36 @@ pub fn locate(list: SkipList, key: [u8]) -> Place {
 }
 
 // Whether a walk from `start` would miss nothing from `key` on.
-spec fn is_start_for(key: [u8], chain: [Node], start: Node) -> Bool {
-  chain.has(start) and (start == chain[0] or start.key() < key)
+spec fn is_start_for(key: [u8], contents: [u8], chain: [Entry], start: Node) -> Bool {
+  is_on_chain(contents, chain, start) and (start.entry() == chain[0] or start.key() < key)
 }
 
-pub spec fn is_place_for(key: [u8], chain: [Node], place: Place) -> Bool {
+pub spec fn is_place_for(key: [u8], chain: [Entry], place: Place) -> Bool {
   any i in 0..chain.size {
-    chain[i] == place.before
-      and chain.get(i + 1) == place.after
-      and (i == 0 or chain[i].key() < key)
-      and (i + 1 == chain.size or key <= chain[i + 1].key())
+    chain[i] == place.before.entry()
+      and is_at(chain, i + 1, place.after)
+      and (i == 0 or chain[i].record.key < key)
+      and (i + 1 == chain.size or key <= chain[i + 1].record.key)
   }
+}
+
+// Whether a place's nodes are the chain's own, just as the file has them.
+pub spec fn was_read(contents: [u8], chain: [Entry], place: Place) -> Bool {
+  is_on_chain(contents, chain, place.before)
+    and (if place.after is some(next) { is_on_chain(contents, chain, next) })
+}
+
+spec fn record_of(found: Node?) -> Record? {
+  if found is some(read) { read.record() } else { none }
 }
 
 pub fn find(list: SkipList, key: [u8]) -> Node? {
   claim never uses files except [files.read]
-  claim every contents: List<u8>, chain: List<Node> {
+  claim every contents: List<u8>, chain: List<Entry> {
     if has_chain(list, contents, chain) {
-      fails io.Error or (succeeds and result == chain[1..].first_where(found => found.key() == key))
+      fails io.Error
+        or (succeeds
+          and record_of(result) == records_on(chain).first_where(record => record.key == key))
     }
   }
 
@@ -103,18 +123,23 @@ pub fn find(list: SkipList, key: [u8]) -> Node? {
   if after.key() == key { after } else { none }
 }
 
+pub spec fn between(records: [Record], from: [u8], below: [u8]) -> [Record] {
+  records.filter(record => from <= record.key < below)
+}
+
 // Returns the nodes whose keys are at least `from` and less than `below`, in order.
 pub fn range(list: SkipList, from: [u8], below: [u8]) -> List<Node> {
   claim never uses files except [files.read]
-  claim every contents: List<u8>, chain: List<Node> {
+  claim every contents: List<u8>, chain: List<Entry> {
     if has_chain(list, contents, chain) {
       fails io.Error
-        or (succeeds and result == chain[1..].filter(found => from <= found.key() < below))
+        or (succeeds
+          and result.map(found => found.record()) == between(records_on(chain), from, below))
     }
   }
 
   place = locate(list, from)
-  prove every contents: List<u8>, chain: List<Node> {
+  prove every contents: List<u8>, chain: List<Entry> {
     if has_chain(list, contents, chain) { is_partway(chain, from, below, [], place.after) }
   } by {
     a_range_starts_at_its_place(chain, from, below, place)
@@ -122,12 +147,15 @@ pub fn range(list: SkipList, from: [u8], below: [u8]) -> List<Node> {
 
   var nodes = List<Node>(), next = place.after
   while next is some(current) and current.key() < below {
-    invariant every contents: List<u8>, chain: List<Node> {
-      if has_chain(list, contents, chain) { is_partway(chain, from, below, nodes, next) }
+    invariant every contents: List<u8>, chain: List<Entry> {
+      if has_chain(list, contents, chain) {
+        is_partway(chain, from, below, nodes, next)
+          and (if next is some(found) { is_on_chain(contents, chain, found) })
+      }
     }
 
     after = list.successor(current)
-    prove every contents: List<u8>, chain: List<Node> {
+    prove every contents: List<u8>, chain: List<Entry> {
       if has_chain(list, contents, chain) {
         is_partway(chain, from, below, nodes + [current], after)
       }
@@ -139,8 +167,10 @@ pub fn range(list: SkipList, from: [u8], below: [u8]) -> List<Node> {
     next = after
   }
 
-  prove every contents: List<u8>, chain: List<Node> {
-    if has_chain(list, contents, chain) { nodes == between(chain[1..], from, below) }
+  prove every contents: List<u8>, chain: List<Entry> {
+    if has_chain(list, contents, chain) {
+      nodes.map(found => found.record()) == between(records_on(chain), from, below)
+    }
   } by {
     if has_chain(list, contents, chain) {
       a_range_ends_at_its_bound(chain, from, below, nodes, next)

@@ -1,27 +1,23 @@
 // The lemmas behind the claim on `range`.
 part of search
 
-spec fn between(nodes: [Node], from: [u8], below: [u8]) -> [Node] {
-  nodes.filter(found => from <= found.key() < below)
-}
-
 // Whether `nodes` is all of the range that comes before `next`.
-spec fn is_partway(chain: [Node], from: [u8], below: [u8], nodes: [Node], next: Node?) -> Bool {
+spec fn is_partway(chain: [Entry], from: [u8], below: [u8], nodes: [Node], next: Node?) -> Bool {
   any i in 1..=chain.size {
-    next == chain.get(i)
-      and (i == chain.size or from <= chain[i].key())
-      and nodes == between(chain[1..i], from, below)
+    is_at(chain, i, next)
+      and (i == chain.size or from <= chain[i].record.key)
+      and nodes.map(found => found.record()) == between(records_on(chain[..i]), from, below)
   }
 }
 
-proof fn a_range_starts_at_its_place(chain: [Node], from: [u8], below: [u8], place: Place) {
+proof fn a_range_starts_at_its_place(chain: [Entry], from: [u8], below: [u8], place: Place) {
   claim if keys_rise(chain) and is_place_for(from, chain, place) {
     is_partway(chain, from, below, [], place.after)
   }
 }
 
 proof fn a_range_grows_by_a_step(
-  chain: [Node],
+  chain: [Entry],
   from: [u8],
   below: [u8],
   nodes: [Node],
@@ -37,7 +33,7 @@ proof fn a_range_grows_by_a_step(
 }
 
 proof fn a_range_ends_at_its_bound(
-  chain: [Node],
+  chain: [Entry],
   from: [u8],
   below: [u8],
   nodes: [Node],
@@ -45,5 +41,5 @@ proof fn a_range_ends_at_its_bound(
 ) {
   require keys_rise(chain), is_partway(chain, from, below, nodes, next)
   require if next is some(found) { below <= found.key() }
-  claim nodes == between(chain[1..], from, below)
+  claim nodes.map(found => found.record()) == between(records_on(chain), from, below)
 }

@@ -2,8 +2,8 @@
 import io
 import ./layout
 import ./link
-import ./model { follows, is_bottom_chain, node_in }
-import ./node { Node }
+import ./model { follows, is_bottom_chain, is_on_chain, node_in, records_on }
+import ./node { Entry, Node }
 import ./word
 
 pub type Unreadable = not_a_skip_list | damaged(at: Size)
@@ -57,10 +57,16 @@ pub fn SkipList.head(self) -> Node {
 
 // Takes one step along the bottom chain. Keys have to rise, so a walk can't go in circles.
 pub fn SkipList.successor(self, current: Node) -> Node? {
-  claim every contents: List<u8>, chain: List<Node> {
-    if @holds(contents) and is_bottom_chain(contents, chain) and chain.has(current) {
+  claim every contents: List<u8>, chain: List<Entry> {
+    if @holds(contents)
+        and is_bottom_chain(contents, chain)
+        and is_on_chain(contents, chain, current) {
       fails io.Error or (succeeds and follows(chain, current, result))
     }
+  }
+
+  claim every contents: List<u8> {
+    if succeeds and @holds(contents) and result is some(next) { node_in(contents, next.at) == next }
   }
 
   if current.next == link.end { return none }
@@ -72,19 +78,20 @@ pub fn SkipList.successor(self, current: Node) -> Node? {
 // Returns every record's node, by the bottom chain alone.
 pub fn SkipList.walk(self) -> List<Node> {
   claim never uses files except [files.read]
-  claim every contents: List<u8>, chain: List<Node> {
+  claim every contents: List<u8>, chain: List<Entry> {
     if @holds(contents) and is_bottom_chain(contents, chain) {
-      fails io.Error or (succeeds and result == chain[1..])
+      fails io.Error or (succeeds and result.map(found => found.record()) == records_on(chain))
     }
   }
 
   var nodes = List<Node>(), current = @head()
   loop {
-    invariant every contents: List<u8>, chain: List<Node> {
+    invariant every contents: List<u8>, chain: List<Entry> {
       if @holds(contents) and is_bottom_chain(contents, chain) {
         nodes.size < chain.size
-          and current == chain[nodes.size]
-          and nodes == chain[1..nodes.size + 1]
+          and current.entry() == chain[nodes.size]
+          and node_in(contents, current.at) == current
+          and nodes.map(found => found.record()) == records_on(chain[..nodes.size + 1])
       }
     }
 
