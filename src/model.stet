@@ -2,8 +2,19 @@
 import ./layout
 import ./link
 import ./node { Entry, Node, Record }
+import ./word
+
+pub spec fn has_header(contents: [u8]) -> Bool {
+  contents.size >= layout.head_at and contents[..layout.seal_at] == layout.magic
+}
+
+pub spec fn is_sealed(contents: [u8]) -> Bool {
+  opaque
+  has_header(contents) and word.decode(contents[layout.seal_at..layout.head_at]) == contents.size
+}
 
 pub spec fn node_in(contents: [u8], at: Size) -> Node? {
+  opaque
   if at + node.fixed_size > contents.size { return none }
   size = node.stated_size(contents[at..at + node.fixed_size])
   if at + size > contents.size { return none }
@@ -12,6 +23,7 @@ pub spec fn node_in(contents: [u8], at: Size) -> Node? {
 
 // Whether the entry's node is readable, and its bottom link leads to `next`.
 pub spec fn has_node(contents: [u8], entry: Entry, next: Size) -> Bool {
+  opaque
   node_in(contents, entry.at) is some(found) and found.entry() == entry and found.next == next
 }
 
@@ -77,6 +89,13 @@ pub spec fn is_stray(contents: [u8], chain: [Entry], target: u64) -> Bool {
     and at != link.end
     and node_in(contents, at) is some(found)
     and not chain.has(found.entry())
+}
+
+// Whether the file has this bottom chain, and nothing that could mislead a search.
+pub spec fn is_searchable(contents: [u8], chain: [Entry]) -> Bool {
+  has_header(contents)
+    and is_bottom_chain(contents, chain)
+    and (not is_sealed(contents) or no_link_leads_astray(contents, chain))
 }
 
 // What a node that was read has to do with the bytes where it lies.

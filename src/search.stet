@@ -4,17 +4,13 @@ part search_proofs
 
 import io
 import ./link
-import ./model {
-  follows, is_at, is_bottom_chain, is_on_chain, keys_rise, no_link_leads_astray, records_on,
-}
+import ./model { follows, is_at, is_on_chain, keys_rise, records_on }
 import ./node { Entry, Node, Record }
 import ./skip_list { SkipList }
 
 // Whether the list is a file with this bottom chain. Its upper links may be stale or wrong.
 pub spec fn has_chain(list: SkipList, contents: [u8], chain: [Entry]) -> Bool {
-  list.holds(contents)
-    and is_bottom_chain(contents, chain)
-    and (not list.is_sealed or no_link_leads_astray(contents, chain))
+  list.holds(contents) and model.is_searchable(contents, chain)
 }
 
 // Where a key is, or would go.

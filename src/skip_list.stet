@@ -25,6 +25,13 @@ pub type SkipList {
 }
 
 pub fn open(take file: io.File) -> SkipList {
+  claim if succeeds { result.file.name == file.name }
+  claim every contents: List<u8> {
+    if io.holds(file.name, contents) and model.has_header(contents) {
+      fails io.Error or (succeeds and result.holds(contents))
+    }
+  }
+
   size = file.size()
   header = file.read_exact(0, layout.head_at) else fail Unreadable.not_a_skip_list
   if not header.starts_with(layout.magic) { fail Unreadable.not_a_skip_list }
@@ -34,7 +41,9 @@ pub fn open(take file: io.File) -> SkipList {
 
 // Whether the list's reads so far have all been of a file with these contents.
 pub spec fn SkipList.holds(self, contents: [u8]) -> Bool {
-  io.holds(@file.name, contents) and @size == contents.size
+  io.holds(@file.name, contents)
+    and @size == contents.size
+    and @is_sealed == model.is_sealed(contents)
 }
 
 // Returns none if there's no whole node there.

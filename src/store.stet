@@ -3,11 +3,17 @@
 import io
 import ./change
 import ./layout
-import ./node { Record }
+import ./model { records_on }
+import ./node { Entry, Record }
 import ./search
 import ./skip_list { SkipList }
 
 fn file_in(folder: Path) -> Path { "{folder}/records.skip" }
+
+// Whether all that's been read of the store was of this file, with this bottom chain.
+pub spec fn has_chain(folder: Path, contents: [u8], chain: [Entry]) -> Bool {
+  io.holds(file_in(folder).display(), contents) and model.is_searchable(contents, chain)
+}
 
 // The lock is on the folder, because a rebuild puts a new file in the old one's place.
 fn read_with<T: Owned, E>(folder: Path, look: fn(SkipList) -> T fails E) -> T {
@@ -17,6 +23,12 @@ fn read_with<T: Owned, E>(folder: Path, look: fn(SkipList) -> T fails E) -> T {
 
 pub fn find(folder: Path, key: [u8]) -> Record? {
   claim never uses files except [files.read, io.lock]
+  claim every contents: List<u8>, chain: List<Entry> {
+    if has_chain(folder, contents, chain) {
+      fails io.Error
+        or (succeeds and result == records_on(chain).first_where(record => record.key == key))
+    }
+  }
 
   read_with(folder, list => search.find(list, key).map(found => found.record()))
 }
@@ -24,6 +36,11 @@ pub fn find(folder: Path, key: [u8]) -> Record? {
 // Returns the records whose keys are at least `from` and less than `below`, in order.
 pub fn range(folder: Path, from: [u8], below: [u8]) -> List<Record> {
   claim never uses files except [files.read, io.lock]
+  claim every contents: List<u8>, chain: List<Entry> {
+    if has_chain(folder, contents, chain) {
+      fails io.Error or (succeeds and result == search.between(records_on(chain), from, below))
+    }
+  }
 
   read_with(folder, list => search.range(list, from, below).map(found => found.record()))
 }
