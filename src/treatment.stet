@@ -2,6 +2,8 @@
 //
 // A record's key is the plot, the date as YYYY-MM-DD and the name, with tabs between them. A tab
 // sorts before anything that a name can hold, so each plot's treatments are together, by date.
+part treatment_proofs
+
 import time { Date }
 import ./node { Record }
 
@@ -16,14 +18,38 @@ pub type Name = Note
 pub data Id { plot: Name, date: Date, name: Name }
 pub data Treatment { id: Id, note: Note }
 
-pub fn Id.key(self) -> List<u8> { "{@plot}\t{@date}\t{@name}".into_bytes() }
+pub fn Id.key(self) -> List<u8> {
+  claim result == key_of(self)
 
-pub fn Treatment.record(self) -> Record { Record { key: @id.key(), value: @note.bytes } }
+  "{@plot}\t{@date}\t{@name}".into_bytes()
+}
+
+pub spec fn key_of(id: Id) -> [u8] {
+  id.plot.bytes + ['\t'] + time.date_text(id.date) + ['\t'] + id.name.bytes
+}
+
+pub spec fn is_record_of(treatment: Treatment, record: Record) -> Bool {
+  record.key == key_of(treatment.id) and record.value == treatment.note.bytes
+}
+
+pub fn Treatment.record(self) -> Record {
+  claim is_record_of(self, result)
+
+  Record { key: @id.key(), value: @note.bytes }
+}
 
 // Returns none for a record that something else put in the store.
 pub fn from_record(record: Record) -> Treatment? {
+  claim if result is some(treatment) { is_record_of(treatment, record) }
+  claim every treatment: Treatment {
+    if is_record_of(treatment, record) { result == treatment }
+  } by {
+    a_key_splits_into_its_parts(treatment.id)
+  }
+
   key = try record.key.utf8()
   [plot, date, name] = key.split('\t').list() else return none
+  proof parts_rejoin(key, key.parts('\t'), "\t")
   id = Id { plot: try Name.of(plot), date: try Date.parse(date), name: try Name.of(name) }
   Treatment { id, note: try Note.of(try record.value.utf8()) }
 }
@@ -33,12 +59,26 @@ pub fn Treatment.line(self) -> Text { "{@id.plot}\t{@id.date}\t{@id.name}\t{@not
 // Both dates are included. A part that's none matches everything.
 pub data Query { plot: Name?, from: Date?, to: Date? }
 
+pub spec fn is_wanted(query: Query, id: Id) -> Bool {
+  (if query.plot is some(plot) { id.plot == plot })
+    and (if query.from is some(first) { time.epoch_day(first) <= time.epoch_day(id.date) })
+    and (if query.to is some(last) { time.epoch_day(id.date) <= time.epoch_day(last) })
+}
+
 pub fn Query.matches(self, id: Id) -> Bool {
+  claim result == is_wanted(self, id)
+
   (@plot is none or @plot == id.plot) and (@from else id.date) <= id.date <= (@to else id.date)
 }
 
 // Every match has a key that's at least the first of these and less than the second.
 pub fn Query.key_range(self) -> (List<u8>, List<u8>) {
+  claim every id: Id {
+    if is_wanted(self, id) { result.0 <= key_of(id) < result.1 }
+  } by {
+    if is_wanted(self, id) { a_wanted_key_is_in_range(self, id) }
+  }
+
   past_any_text: List<u8> = [0xff]  // UTF-8 never has this byte.
   plot = @plot else return ([], past_any_text)
   (
@@ -48,5 +88,7 @@ pub fn Query.key_range(self) -> (List<u8>, List<u8>) {
 }
 
 fn date_or_nothing(date: Date?) -> Text {
+  claim result == date_bytes(date)
+
   if date is some(day) { "{day}" } else { "" }
 }
