@@ -1,13 +1,17 @@
 // The command line of the treatment log.
+part main_proofs
+
 import cli
 import io
 import system
 import time { Date }
 import ./change
-import ./node { Record }
+import ./model { records_on }
+import ./node { Entry, Record }
+import ./search
 import ./skip_list
 import ./store
-import ./treatment { Id, Name, Note, Query, Treatment }
+import ./treatment { Id, Name, Note, Query, Treatment, is_record_of, is_wanted, line_of }
 
 // Keeps a golf course's turf treatments in a folder, in order of plot, date and name.
 data Options { folder: cli.File, command: Command }
@@ -49,21 +53,84 @@ fn run(folder: Path, command: Command) -> List<Text> {
       if store.remove(folder, Id { plot, date, name }.key()) is none { fail Refusal.not_logged }
       ["removed"]
     }
-    :find(plot, date, name) => {
-      record = store.find(folder, Id { plot, date, name }.key()) else fail Refusal.not_logged
-      [read_treatment(record).line()]
-    }
+    :find(plot, date, name) => [find(folder, Id { plot, date, name })]
     :scan(plot, dates) => scan(folder, Query { plot, from: dates.from, to: dates.to })
     :recover => ["recovered {store.recover(folder).with_noun("treatment", "treatments")}"]
   }
 }
 
+spec fn are_records_of(logged: [Treatment], records: [Record]) -> Bool {
+  logged.size == records.size and every i in 0..logged.size { is_record_of(logged[i], records[i]) }
+}
+
+// Whether all that's been read of the log was of this file, whose chain has just these treatments.
+spec fn has_logged(folder: Path, contents: [u8], chain: [Entry], logged: [Treatment]) -> Bool {
+  store.has_chain(folder, contents, chain) and are_records_of(logged, records_on(chain))
+}
+
+spec fn lines_for(query: Query, logged: [Treatment]) -> [[u8]] {
+  logged.filter(found => is_wanted(query, found.id)).map(found => line_of(found))
+}
+
+fn find(folder: Path, id: Id) -> Text {
+  claim never uses files except [files.read, io.lock]
+  claim every contents: List<u8>, chain: List<Entry>, logged: List<Treatment> {
+    if has_logged(folder, contents, chain, logged) {
+      fails io.Error
+        or if logged.first_where(found => found.id == id) is some(found) {
+          succeeds and result == line_of(found)
+        } else {
+          fails Refusal.not_logged
+        }
+    }
+  } by {
+    if are_records_of(logged, records_on(chain)) {
+      finding_a_key_finds_its_id(id, logged, records_on(chain))
+    }
+  }
+
+  record = store.find(folder, id.key()) else fail Refusal.not_logged
+  read_treatment(record).line()
+}
+
 fn scan(folder: Path, query: Query) -> List<Text> {
+  claim never uses files except [files.read, io.lock]
+  claim every contents: List<u8>, chain: List<Entry>, logged: List<Treatment> {
+    if has_logged(folder, contents, chain, logged) {
+      fails io.Error or (succeeds and result == lines_for(query, logged))
+    }
+  }
+
   (from, below) = query.key_range()
-  store.range(folder, from, below).filter_map(record => {
+  records = store.range(folder, from, below)
+  prove every contents: List<u8>, chain: List<Entry>, logged: List<Treatment> {
+    if has_logged(folder, contents, chain, logged) {
+      are_records_of(within(logged, from, below), records)
+        and lines_for(query, within(logged, from, below)) == lines_for(query, logged)
+    }
+  } by {
+    a_range_loses_no_match(query, from, below, logged, records_on(chain))
+  }
+
+  matching_lines(query, records)
+}
+
+fn matching_lines(query: Query, records: [Record]) -> List<Text> {
+  claim every logged: List<Treatment> {
+    if are_records_of(logged, records) { succeeds and result == lines_for(query, logged) }
+  }
+
+  var lines = List<Text>()
+  for done, record in records {
+    invariant every logged: List<Treatment> {
+      if are_records_of(logged, records) { lines == lines_for(query, logged[..done]) }
+    }
+
     found = read_treatment(record)
-    if query.matches(found.id) { found.line() } else { none }
-  })
+    if query.matches(found.id) { lines.push(found.line()) }
+  }
+
+  lines
 }
 
 fn main() -> u8 {

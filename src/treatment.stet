@@ -28,6 +28,14 @@ pub spec fn key_of(id: Id) -> [u8] {
   id.plot.bytes + ['\t'] + time.date_text(id.date) + ['\t'] + id.name.bytes
 }
 
+// Different treatments are never taken for one.
+pub proof fn a_key_has_one_id(a: Id, b: Id) {
+  claim (key_of(a) == key_of(b)) == (a == b)
+
+  a_key_splits_into_its_parts(a)
+  a_key_splits_into_its_parts(b)
+}
+
 pub spec fn is_record_of(treatment: Treatment, record: Record) -> Bool {
   record.key == key_of(treatment.id) and record.value == treatment.note.bytes
 }
@@ -54,7 +62,15 @@ pub fn from_record(record: Record) -> Treatment? {
   Treatment { id, note: try Note.of(try record.value.utf8()) }
 }
 
-pub fn Treatment.line(self) -> Text { "{@id.plot}\t{@id.date}\t{@id.name}\t{@note}" }
+pub fn Treatment.line(self) -> Text {
+  claim result == line_of(self)
+
+  "{@id.plot}\t{@id.date}\t{@id.name}\t{@note}"
+}
+
+pub spec fn line_of(treatment: Treatment) -> [u8] {
+  key_of(treatment.id) + ['\t'] + treatment.note.bytes
+}
 
 // Both dates are included. A part that's none matches everything.
 pub data Query { plot: Name?, from: Date?, to: Date? }
