@@ -3,9 +3,12 @@
 // The seal is a checked word with the file's size. It's broken while a change is under way, so a
 // file whose seal matches its size was left by a change that finished. The head has an empty key
 // and every upper link, and all the chains start from it.
+part layout_proofs
+
 import xxh
 import ./link
-import ./node { Height, Record }
+import ./model
+import ./node { Entry, Height, Record }
 import ./word
 
 pub const magic = "turf skiplist 1\n"
@@ -19,26 +22,50 @@ pub fn height_for(key: [u8]) -> Height {
   min(Int(xxh.xxh64(key).trailing_zeros()) / 2, node.max_height)
 }
 
+fn stored_size(record: Record) -> Size { node.size_for(record, height_for(record.key)) }
+
 // Returns a sealed file with just these records, which have to be in the order of their keys.
 pub fn build(records: [Record]) -> List<u8> {
+  claim if model.are_in_order(records) { model.is_fresh(result, records) }
+
   first_at = head_at + node.size_for(head, node.max_height)
-  size = first_at + records.sum(record => node.size_for(record, height_for(record.key)))
+  size = first_at + records.sum(record => stored_size(record))
   var bytes = List.filled(size, u8(0))
 
   // Links lead forward, so going backward means that each one's target is already known.
   var at = size, next = link.end, upper_links = [u64(link.end); node.max_height]
-  for record in reverse records {
+  spec var built = List<Entry>()
+  for left, record in reverse records {
+    invariant bytes.size == size and at == first_at + records[..left].sum(each => stored_size(each))
+    invariant built.map(entry => entry.record) == records[left..]
+    invariant is_built(bytes, at, built) and lead_to(next, upper_links, built)
+
     height = height_for(record.key)
     end = at
-    at -= node.size_for(record, height)
-    bytes[at..end].copy_from(node.encode(at, record, next, upper_links[..height]))
+    at -= stored_size(record)
+    spec entry = Entry { at: Size(at), height, record }
+    spec was = bytes
+    encoded = node.encode(at, record, next, upper_links[..height])
+    bytes[at..end].copy_from(encoded)
+    prove model.is_image_of(encoded, entry, next, upper_links[..height])
+    proof a_node_goes_in_front(was, bytes, encoded, entry, built, next, upper_links)
     next = at
     upper_links[..height].fill(u64(at))
+    spec built = [entry] + built
   }
 
-  bytes[head_at..first_at].copy_from(node.encode(head_at, head, next, upper_links))
+  spec entry = Entry { at: head_at, height: node.max_height, record: head }
+  spec was = bytes
+  encoded = node.encode(head_at, head, next, upper_links)
+  bytes[head_at..first_at].copy_from(encoded)
+  prove model.is_image_of(encoded, entry, next, upper_links)
+  proof a_node_goes_in_front(was, bytes, encoded, entry, built, next, upper_links)
+  spec unsealed = bytes
   bytes[seal_at..head_at].copy_from(word.encode(size))
   bytes[..seal_at].copy_from(magic)
+  proof what_is_built_stays(unsealed, bytes, head_at, [entry] + built)
+  prove model.is_sealed(bytes)
+  proof if model.are_in_order(records) { a_built_file_is_fresh(bytes, [entry] + built, records) }
   bytes
 }
 

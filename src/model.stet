@@ -1,4 +1,6 @@
 // What a file's bytes mean, in the terms that the claims use. Nothing here runs.
+part model_proofs
+
 import ./layout
 import ./link
 import ./node { Entry, Node, Record }
@@ -98,13 +100,87 @@ pub spec fn is_searchable(contents: [u8], chain: [Entry]) -> Bool {
     and (not is_sealed(contents) or no_link_leads_astray(contents, chain))
 }
 
-// What a node that was read has to do with the bytes where it lies.
-pub proof fn a_node_is_its_bytes(contents: [u8], found: Node) {
-  require node_in(contents, found.at) == found
-  claim found.entry().end() <= contents.size
-  claim link.decode(contents[found.at..found.at + link.size]) == found.next
-  claim every level in 0..found.height {
-    found.upper_link_at(level) == found.entry().upper_link_at(level)
-      and found.upper_link(level) == upper_link_in(contents, found.entry(), level)
+// Whether no node overlaps the header or another node, so that a write to one harms no other.
+pub spec fn nodes_are_apart(chain: [Entry]) -> Bool {
+  (every entry in chain { layout.head_at <= entry.at })
+    and (every j in 0..chain.size {
+      every i in 0..j {
+        chain[i].end() <= chain[j].at or chain[j].end() <= chain[i].at
+      }
+    })
+}
+
+// Whether a removal has left zeros here in place of a bottom link, where no change will write
+// again.
+pub spec fn is_erased(contents: [u8], chain: [Entry], at: Int) -> Bool {
+  layout.head_at <= at <= contents.size - link.size
+    and (every index in at..at + link.size { contents[index] == 0 })
+    and (every entry in chain { at + link.size <= entry.at or entry.end() <= at })
+}
+
+// The targets that the program's own links have, however stale they get.
+pub spec fn is_safe_target(contents: [u8], chain: [Entry], target: Int) -> Bool {
+  target == link.end
+    or (any entry in chain { entry.at == target })
+    or is_erased(contents, chain, target)
+}
+
+pub spec fn upper_links_are_safe(contents: [u8], chain: [Entry]) -> Bool {
+  every owner in chain {
+    every level in 0..owner.height {
+      is_safe_target(contents, chain, upper_link_in(contents, owner, level))
+    }
+  }
+}
+
+pub spec fn first_above(entries: [Entry], level: Int) -> Size {
+  entries.first_where(entry => entry.height > level)?.at else link.end
+}
+
+// Whether each upper link leads to the next node that's as tall.
+pub spec fn upper_links_are_exact(contents: [u8], chain: [Entry]) -> Bool {
+  every i in 0..chain.size {
+    every level in 0..chain[i].height {
+      upper_link_in(contents, chain[i], level) == first_above(chain[i + 1..], level)
+    }
+  }
+}
+
+// Whether the file has this bottom chain, and it can be changed in place.
+pub spec fn is_whole(contents: [u8], chain: [Entry]) -> Bool {
+  has_header(contents) and is_bottom_chain(contents, chain) and nodes_are_apart(chain)
+}
+
+// What the program keeps true of its file, even through a crash.
+pub spec fn is_sound(contents: [u8], chain: [Entry]) -> Bool {
+  is_whole(contents, chain) and (not is_sealed(contents) or upper_links_are_safe(contents, chain))
+}
+
+// So the claims on searches apply to every file that the program leaves.
+pub proof fn a_sound_file_is_searchable(contents: [u8], chain: [Entry]) {
+  require is_sound(contents, chain)
+  claim is_searchable(contents, chain)
+
+  prove every target: u64 {
+    if is_safe_target(contents, chain, target) { not is_stray(contents, chain, target) }
+  } by {
+    a_safe_target_is_not_stray(contents, chain, target)
+  }
+}
+
+// Whether this is what recovery should make of these records.
+pub spec fn is_fresh(contents: [u8], records: [Record]) -> Bool {
+  any chain: List<Entry> {
+    is_sound(contents, chain)
+      and records_on(chain) == records
+      and is_sealed(contents)
+      and upper_links_are_exact(contents, chain)
+  }
+}
+
+// The empty key is the head's, so a record can't have it.
+pub spec fn are_in_order(records: [Record]) -> Bool {
+  every j in 0..records.size {
+    not records[j].key.is_empty() and every i in 0..j { records[i].key < records[j].key }
   }
 }

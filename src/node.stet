@@ -146,3 +146,17 @@ pub spec fn Entry.upper_link_at(self, level: Int) -> Int {
 }
 
 pub spec fn Entry.end(self) -> Int { @upper_link_at(@height) }
+
+pub proof fn only_the_links_differ(entry: Entry, was: [u8], now: [u8], next: Size) {
+  spec fixed_end = entry.upper_link_at(0) - entry.at
+
+  require was.size == entry.end() - entry.at, now.size == was.size
+  require decode(entry.at, was) is some(found) and found.entry() == entry
+  require now[link.size..fixed_end] == was[link.size..fixed_end]
+  require link.decode(now[..link.size]) == next
+
+  claim decode(entry.at, now) is some(found) and found.entry() == entry and found.next == next
+
+  prove now[height_at..fixed_end] == was[height_at..fixed_end]
+  prove stated_size(now) == stated_size(was)
+}

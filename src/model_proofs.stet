@@ -1,0 +1,105 @@
+// Lemmas on how a node depends on the bytes where it lies.
+part of model
+
+pub spec fn link_in(contents: [u8], at: Size) -> Size? {
+  if at + link.size > contents.size { return none }
+  link.decode(contents[at..at + link.size])
+}
+
+pub spec fn agree(was: [u8], now: [u8], from: Int, below: Int) -> Bool {
+  0 <= from
+    and below <= was.size
+    and below <= now.size
+    and every at in from..below { now[at] == was[at] }
+}
+
+pub proof fn a_node_is_its_bytes(contents: [u8], found: Node) {
+  require node_in(contents, found.at) == found
+  claim found.entry().end() <= contents.size
+  claim link_in(contents, found.at) == found.next
+  claim every level in 0..found.height {
+    found.upper_link_at(level) == found.entry().upper_link_at(level)
+      and found.upper_link(level) == upper_link_in(contents, found.entry(), level)
+  }
+}
+
+pub proof fn a_node_is_in_the_file(contents: [u8], entry: Entry, next: Size) {
+  require has_node(contents, entry, next)
+  claim entry.end() <= contents.size and link_in(contents, entry.at) == next
+
+  if node_in(contents, entry.at) is some(found) { a_node_is_its_bytes(contents, found) }
+}
+
+// While its fixed part is left alone, a node is readable if its bottom link is.
+pub proof fn a_node_outlasts_its_links(
+  was: [u8],
+  now: [u8],
+  entry: Entry,
+  old_next: Size,
+  next: Size,
+) {
+  require has_node(was, entry, old_next), entry.end() <= now.size
+  require agree(was, now, entry.at + link.size, entry.upper_link_at(0))
+  require link_in(now, entry.at) == next
+  claim has_node(now, entry, next)
+
+  a_node_is_in_the_file(was, entry, old_next)
+  spec at = entry.at
+  prove was[at + link.size..entry.upper_link_at(0)] == now[at + link.size..entry.upper_link_at(0)]
+  prove node.stated_size(was[at..at + node.fixed_size]) == entry.end() - at
+  prove node.stated_size(now[at..at + node.fixed_size]) == entry.end() - at
+  node.only_the_links_differ(entry, was[at..entry.end()], now[at..entry.end()], next)
+}
+
+pub proof fn an_untouched_node_is_the_same(was: [u8], now: [u8], entry: Entry, next: Size) {
+  require has_node(was, entry, next), agree(was, now, entry.at, entry.end())
+  claim has_node(now, entry, next)
+  claim every level in 0..entry.height {
+    upper_link_in(now, entry, level) == upper_link_in(was, entry, level)
+  }
+
+  a_node_is_in_the_file(was, entry, next)
+  prove now[entry.at..entry.at + link.size] == was[entry.at..entry.at + link.size]
+  a_node_outlasts_its_links(was, now, entry, next, next)
+}
+
+// Whether these bytes are a node for the entry, with these links.
+pub spec fn is_image_of(bytes: [u8], entry: Entry, next: Size, upper_links: [u64]) -> Bool {
+  opaque
+  bytes.size == entry.end() - entry.at
+    and upper_links.size == entry.height
+    and node.decode(entry.at, bytes) is some(found)
+    and found.entry() == entry
+    and found.next == next
+    and every level in 0..entry.height { found.upper_link(level) == upper_links[level] }
+}
+
+pub proof fn an_image_is_a_node(
+  contents: [u8],
+  bytes: [u8],
+  entry: Entry,
+  next: Size,
+  upper_links: [u64],
+) {
+  require is_image_of(bytes, entry, next, upper_links), appears_at(contents, bytes, entry.at)
+  claim has_node(contents, entry, next) and upper_links.size == entry.height
+  claim every level in 0..entry.height {
+    upper_link_in(contents, entry, level) == upper_links[level]
+  }
+
+  prove contents[entry.at..entry.end()] == bytes
+  prove node.stated_size(contents[entry.at..entry.at + node.fixed_size]) == bytes.size
+  prove node_in(contents, entry.at) == node.decode(entry.at, bytes)
+
+  if node_in(contents, entry.at) is some(found) { a_node_is_its_bytes(contents, found) }
+}
+
+proof fn a_safe_target_is_not_stray(contents: [u8], chain: [Entry], target: u64) {
+  require is_bottom_chain(contents, chain), is_safe_target(contents, chain, target)
+  claim not is_stray(contents, chain, target)
+
+  if Size.of(target) is some(at) and node_in(contents, at) is some(found) {
+    a_node_is_its_bytes(contents, found)
+    prove not is_erased(contents, chain, at)
+  }
+}
