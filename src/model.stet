@@ -56,6 +56,12 @@ pub spec fn records_on(chain: [Entry]) -> [Record] {
   chain[1..].map(entry => entry.record)
 }
 
+pub spec fn has_records(contents: [u8], records: [Record]) -> Bool {
+  any chain: List<Entry> {
+    is_bottom_chain(contents, chain) and records_on(chain) == records
+  }
+}
+
 // Whether `found` is one of the chain's nodes, just as the file has it.
 pub spec fn is_on_chain(contents: [u8], chain: [Entry], found: Node) -> Bool {
   chain.has(found.entry()) and node_in(contents, found.at) == found

@@ -103,3 +103,51 @@ proof fn a_safe_target_is_not_stray(contents: [u8], chain: [Entry], target: u64)
     prove not is_erased(contents, chain, at)
   }
 }
+
+// Whether a walk has found these entries so far, and is to go on from `next`.
+pub spec fn is_chain_up_to(contents: [u8], chain: [Entry], next: Size) -> Bool {
+  chain.size > 0
+    and chain[0].at == layout.head_at
+    and chain[0].record.key.is_empty()
+    and chain[0].height == node.max_height
+    and (every i in 0..chain.size { has_node(contents, chain[i], chain.get(i + 1)?.at else next) })
+    and (every entry in chain { entry.at != link.end })
+    and keys_rise(chain)
+}
+
+pub proof fn a_walk_grows_by_a_step(contents: [u8], chain: [Entry], found: Node) {
+  require is_chain_up_to(contents, chain, found.at), node_in(contents, found.at) == found
+  require found.at != link.end, chain[chain.size - 1].record.key < found.key()
+  claim is_chain_up_to(contents, chain + [found.entry()], found.next)
+}
+
+pub proof fn a_finished_walk_has_the_records(contents: [u8], chain: [Entry], nodes: [Node]) {
+  require is_chain_up_to(contents, chain, link.end), chain[1..] == nodes.map(found => found.entry())
+  require contents.size <= Size.max_items()
+  claim has_records(contents, nodes.map(found => found.record()))
+
+  prove is_bottom_chain(contents, chain)
+
+  a_chain_fits_in_its_file(contents, chain)
+  prove records_on(chain) == nodes.map(found => found.record())
+}
+
+pub proof fn a_chain_fits_in_its_file(contents: [u8], chain: [Entry]) {
+  require is_bottom_chain(contents, chain)
+  claim every entry in chain { entry.end() <= contents.size }
+  claim every j in 0..chain.size {
+    every i in 0..j { chain[i].at != chain[j].at }
+  }
+
+  claim chain.size <= contents.size
+
+  prove every i in 0..chain.size { chain[i].end() <= contents.size } by {
+    a_node_is_in_the_file(contents, chain[i], offset_after(chain, i))
+  }
+
+  prove every j in 0..chain.size {
+    every i in 0..j { chain[i].at != chain[j].at }
+  }
+
+  pigeonhole_in_range(chain, entry => entry.at, 0, contents.size)
+}

@@ -93,8 +93,23 @@ pub fn SkipList.walk(self) -> List<Node> {
     }
   }
 
+  // A walk never passes off part of a broken chain as the whole.
+  claim every contents: List<u8> {
+    if succeeds and @holds(contents) {
+      model.has_records(contents, result.map(found => found.record()))
+    }
+  }
+
   var nodes = List<Node>(), current = @head()
+  spec var passed = List<Entry>()
   loop {
+    invariant (passed + [current.entry()])[1..] == nodes.map(found => found.entry())
+    invariant every contents: List<u8> {
+      if @holds(contents) {
+        model.is_chain_up_to(contents, passed + [current.entry()], current.next)
+      }
+    }
+
     invariant every contents: List<u8>, chain: List<Entry> {
       if @holds(contents) and is_bottom_chain(contents, chain) {
         nodes.size < chain.size
@@ -104,7 +119,29 @@ pub fn SkipList.walk(self) -> List<Node> {
       }
     }
 
-    current = @successor(current) else return nodes
+    after = @successor(current)
+    prove every contents: List<u8> {
+      if @holds(contents) and after is none {
+        model.has_records(contents, nodes.map(found => found.record()))
+      }
+    } by {
+      if @holds(contents) and after is none {
+        model.a_finished_walk_has_the_records(contents, passed + [current.entry()], nodes)
+      }
+    }
+
+    prove every contents: List<u8> {
+      if @holds(contents) and after is some(next) {
+        model.is_chain_up_to(contents, passed + [current.entry()] + [next.entry()], next.next)
+      }
+    } by {
+      if @holds(contents) and after is some(next) {
+        model.a_walk_grows_by_a_step(contents, passed + [current.entry()], next)
+      }
+    }
+
+    spec passed = passed + [current.entry()]
+    current = after else return nodes
     nodes.push(current)
   }
 }

@@ -45,9 +45,32 @@ pub fn range(folder: Path, from: [u8], below: [u8]) -> List<Record> {
   read_with(folder, list => search.range(list, from, below).map(found => found.record()))
 }
 
+// Whether the old file has a whole bottom chain, and the new one has just that chain's records.
+spec fn is_rebuilt_from(contents: [u8], rebuilt: [u8]) -> Bool {
+  any chain: List<Entry> {
+    model.is_bottom_chain(contents, chain) and model.is_fresh(rebuilt, records_on(chain))
+  }
+}
+
 // Writes a new file from the bottom chain alone. Repairs in place wouldn't do, since after a failed
 // sync a file can read back bytes that will never reach the disk.
 fn rebuild(folder: Path, take list: SkipList) -> Size {
+  claim never uses files except [files.read, io.save]
+  claim if succeeds { io.save returned _ }
+  claim io.save.calls.size <= 1
+  claim before io.save(path, rebuilt, durable) {
+    path == file_in(folder) and durable and every contents: List<u8> {
+      if list.holds(contents) { is_rebuilt_from(contents, rebuilt) }
+    }
+  }
+
+  // Only a failing disk or a broken bottom chain stops it.
+  claim every contents: List<u8>, chain: List<Entry> {
+    if list.holds(contents) and model.is_bottom_chain(contents, chain) {
+      fails io.Error or (succeeds and result == records_on(chain).size)
+    }
+  }
+
   records = list.walk().map(found => found.record())
   io.save(file_in(folder), layout.build(records))
   records.size
@@ -56,6 +79,12 @@ fn rebuild(folder: Path, take list: SkipList) -> Size {
 // Rebuilds the upper links, frees the space of removed records, and returns how many records there
 // are. A change does this first if the one before it was cut off.
 pub fn recover(folder: Path) -> Size {
+  claim never uses files except [files.read, io.lock, rebuild]
+  claim if succeeds { rebuild returned result }
+  claim before rebuild(into, list) {
+    into == folder and list.file.name == file_in(folder).display()
+  }
+
   _lock = io.lock("{folder}/")
   rebuild(folder, skip_list.open(io.open(file_in(folder))))
 }
