@@ -1,100 +1,133 @@
-// Changes a sealed file in place. Every change goes through the same four stages, with a sync after
-// each, so a crash can only tear the writes of one stage.
-//
-//   1. Break the seal, so that searches stop using the upper links. A new node is saved here too.
-//   2. Overwrite the first copy of one bottom link. This is the moment when the change happens.
-//   3. Bring the rest into line: that link's second copy, the upper links and a removed node.
-//   4. Seal the file again.
+// Changes a sealed file in place, by making a plan's writes a stage at a time.
 import io
-import ./layout
-import ./link
-import ./node { Node, Record }
-import ./search { Place }
+import ./node { Record }
+import ./plan { Plan, Write }
+import ./search
 import ./skip_list { SkipList }
-import ./word
 
 // The disk failed after the first stage, so the change may have happened.
 pub data Unconfirmed { cause: io.Error }
 
-data Write { at: Int, bytes: List<u8> }
+// Each stage ends with a sync, so the syncs so far tell which one is under way.
+spec fn current_stage() -> Int { io.File.sync.calls.size + 1 }
 
-fn zeros(at: Int, size: Size) -> Write { Write { at, bytes: List.filled(size, u8(0)) } }
-
-fn upper_link_write(owner: Node, level: Int, target: u64) -> Write {
-  Write { at: owner.upper_link_at(level), bytes: target.le_bytes() }
+spec fn writes_before(steps: Plan, stage: Int) -> Int {
+  (if stage > 1 { steps.stage(1).size } else { 0 })
+    + (if stage > 2 { steps.stage(2).size } else { 0 })
+    + (if stage > 3 { steps.stage(3).size } else { 0 })
+    + (if stage > 4 { steps.stage(4).size } else { 0 })
 }
 
-pub spec fn was_written(offset: Int, bytes: [u8]) -> Bool {
-  any io.File.write_at(_, at, data) returned _ { at == offset and data == bytes }
-}
+spec fn nothing_failed() -> Bool { io.File.write_at never failed and io.File.sync never failed }
 
-pub spec fn was_relinked(owner: Node, target: Size) -> Bool {
-  was_written(owner.at, word.encode(target))
+fn carry_out(file: io.File, steps: Plan) {
+  claim never uses files except [io.File.write_at, io.File.sync, io.File.resize]
+
+  // Each write is the plan's next, and waits until all those of earlier stages have been synced.
+  claim before io.File.write_at(to, at, bytes) {
+    index = io.File.write_at.calls.size - writes_before(steps, current_stage())
+    to == file
+      and nothing_failed()
+      and steps.stage(current_stage()).get(index) is some(write)
+      and write.at == at
+      and write.bytes == bytes
+  }
+
+  claim before io.File.sync(synced) {
+    synced == file
+      and nothing_failed()
+      and io.File.write_at.calls.size == writes_before(steps, current_stage() + 1)
+  }
+
+  // All that's ever cut off is a new node that couldn't be written.
+  claim before io.File.resize(resized, size) {
+    resized == file
+      and io.File.write_at never returned _
+      and steps.new_node is some(write)
+      and size == write.at
+  }
+
+  // It's only done once the last stage is on the disk.
+  claim if succeeds { nothing_failed() and io.File.sync.calls.size == 4 }
+  claim if succeeds {
+    after io.File.write_at(_, _, _) returned _ { io.File.sync returned _ }
+  }
+
+  // A plain disk error means that it never got past the first stage.
+  claim if fails io.Error(_) { io.File.sync never returned _ }
+
+  if steps.new_node is some(write) {
+    file.write_at(write.at, write.bytes) catch e {
+      // At its old size the file is sealed again, so a full disk doesn't call for a recovery, which
+      // would need more room still. If this fails too, the next change recovers.
+      file.resize(write.at) catch _ {}
+      fail e
+    }
+  }
+
+  save(file, steps.preparation)
+  {
+    save(file, [steps.commit])
+    save(file, steps.follow_up)
+    save(file, [steps.seal])
+  } catch cause {
+    fail Unconfirmed { cause }
+  }
 }
 
 fn save(file: io.File, writes: [Write]) {
+  claim before io.File.write_at(to, at, bytes) {
+    to == file
+      and nothing_failed()
+      and io.File.sync never called
+      and writes.get(io.File.write_at.calls.size) is some(write)
+      and write.at == at
+      and write.bytes == bytes
+  }
+
+  claim before io.File.sync(synced) {
+    synced == file
+      and nothing_failed()
+      and io.File.sync never called
+      and io.File.write_at.calls.size == writes.size
+  }
+
   claim if succeeds {
-    every write in writes { was_written(write.at, write.bytes) }
+    nothing_failed() and io.File.write_at.calls.size == writes.size and io.File.sync.calls.size == 1
   }
 
   claim if succeeds {
     after io.File.write_at(_, _, _) returned _ { io.File.sync returned _ }
   }
 
-  for write in writes { file.write_at(write.at, write.bytes) }
+  claim if fails { io.File.sync never returned _ }
+
+  for done, write in writes {
+    invariant io.File.write_at.calls.size == done and nothing_failed()
+
+    file.write_at(write.at, write.bytes)
+  }
+
   file.sync()
 }
 
-// Points the bottom link of `owner` at `target`, and then makes the `follow_up` writes.
-fn relink(file: io.File, owner: Node, target: Size, follow_up: [Write], final_size: Size) {
-  claim if succeeds { was_relinked(owner, target) }
-
-  second_copy_at = owner.at + word.size
-  var preparation: List<Write> = [zeros(layout.seal_at, word.size)]
-  if not owner.has_spare_link() {
-    preparation.push(Write { at: second_copy_at, bytes: word.encode(owner.next) })
-  }
-
-  save(file, preparation)
-  {
-    save(file, [Write { at: owner.at, bytes: word.encode(target) }])
-    save(file, [Write { at: second_copy_at, bytes: word.encode(target) }] + follow_up)
-    save(file, [Write { at: layout.seal_at, bytes: word.encode(final_size) }])
-  } catch cause {
-    fail Unconfirmed { cause }
-  }
-}
-
-// Adds a record at the place that a search found for its key.
-pub fn insert(take list: SkipList, place: Place, record: Record) {
+// Returns false, and changes nothing, if the key is taken.
+pub fn insert(take list: SkipList, record: Record) -> Bool {
   require list.is_sealed
-  claim if succeeds { was_relinked(place.before, old list.size) }
 
-  at = list.size
-  height = layout.height_for(record.key)
-  upper_links = List.filled_by(height, level => place.above[level].upper_link(level))
-  bytes = node.encode(at, record, place.before.next, upper_links)
-  list.file.write_at(at, bytes) catch e {
-    // At its old size the file is sealed again, so a full disk doesn't call for a recovery, which
-    // would need more room still. If this fails too, the next change recovers.
-    list.file.resize(at) catch _ {}
-    fail e
-  }
-
-  follow_up = List.filled_by(height, level => upper_link_write(place.above[level], level, u64(at)))
-  relink(list.file, place.before, at, follow_up, at + bytes.size)
+  place = search.locate(list, record.key)
+  if place.after is some(next) and next.key() == record.key { return false }
+  carry_out(list.file, plan.insertion(list.size, place, record))
+  true
 }
 
-// Removes the node that follows a place.
-pub fn remove(take list: SkipList, place: Place, removed: Node) {
-  require list.is_sealed, place.before.next == removed.at
-  claim if succeeds { was_relinked(place.before, removed.next) }
+// Returns the record that was removed, or none if no record has this key.
+pub fn remove(take list: SkipList, key: [u8]) -> Record? {
+  require list.is_sealed
 
-  // With no bottom link the node is unreadable, even if a stale upper link still leads to it.
-  var follow_up: List<Write> = [zeros(removed.at, link.size)]
-  for level in 0..removed.height {
-    follow_up.push(upper_link_write(place.above[level], level, removed.upper_link(level)))
-  }
-
-  relink(list.file, place.before, removed.next, follow_up, list.size)
+  place = search.locate(list, key)
+  next = try place.after
+  if next.key() != key { return none }
+  carry_out(list.file, plan.removal(list.size, place, next))
+  next.record()
 }

@@ -1,7 +1,9 @@
 // These tests stop a change at each of its disk operations in turn.
 import system { FakeDisk }
 import ./helpers { expect_sound, key_for, open_bytes, record_for, records_for, walked }
+import ./layout
 import ./store
+import ./word
 
 with Fs, Disk, FileInfo, FileControl = FakeDisk.new()
 

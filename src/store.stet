@@ -111,17 +111,13 @@ pub fn insert(folder: Path, record: Record) -> Bool {
     after io.File.write_at(_, _, _) returned _ { io.File.sync returned _ }
   }
 
-  claim if succeeds and result { change.insert returned _ }
+  claim if succeeds and result { change.carry_out returned _ }
 
   io.make_folders(folder)
   _lock = io.lock("{folder}/")
   if not io.exists(file_in(folder)) { io.save_new(file_in(folder), layout.build([])) }
 
-  list = open_to_change(folder)
-  place = search.locate(list, record.key)
-  if place.after is some(next) and next.key() == record.key { return false }
-  change.insert(list, place, record)
-  true
+  change.insert(open_to_change(folder), record)
 }
 
 // Returns the record that was removed, or none if no record has this key.
@@ -130,13 +126,8 @@ pub fn remove(folder: Path, key: [u8]) -> Record? {
     after io.File.write_at(_, _, _) returned _ { io.File.sync returned _ }
   }
 
-  claim if succeeds and result is not none { change.remove returned _ }
+  claim if succeeds and result is not none { change.carry_out returned _ }
 
   _lock = io.lock("{folder}/")
-  list = open_to_change(folder)
-  place = search.locate(list, key)
-  next = try place.after
-  if next.key() != key { return none }
-  change.remove(list, place, next)
-  next.record()
+  change.remove(open_to_change(folder), key)
 }
