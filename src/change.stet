@@ -113,7 +113,7 @@ fn save(file: io.File, writes: [Write]) {
 
 // Returns false, and changes nothing, if the key is taken.
 pub fn insert(take list: SkipList, record: Record) -> Bool {
-  require list.is_sealed
+  require list.is_sealed, not record.key.is_empty()
 
   place = search.locate(list, record.key)
   if place.after is some(next) and next.key() == record.key { return false }

@@ -62,6 +62,20 @@ pub spec fn has_records(contents: [u8], records: [Record]) -> Bool {
   }
 }
 
+pub spec fn has_key(records: [Record], key: [u8]) -> Bool {
+  records.any(record => record.key == key)
+}
+
+pub spec fn with_record(records: [Record], added: Record) -> [Record] {
+  records.filter(record => record.key < added.key)
+    + [added]
+    + records.filter(record => record.key > added.key)
+}
+
+pub spec fn without_key(records: [Record], key: [u8]) -> [Record] {
+  records.filter(record => record.key != key)
+}
+
 // Whether `found` is one of the chain's nodes, just as the file has it.
 pub spec fn is_on_chain(contents: [u8], chain: [Entry], found: Node) -> Bool {
   chain.has(found.entry()) and node_in(contents, found.at) == found

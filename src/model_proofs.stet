@@ -17,6 +17,8 @@ pub proof fn a_node_is_its_bytes(contents: [u8], found: Node) {
   require node_in(contents, found.at) == found
   claim found.entry().end() <= contents.size
   claim link_in(contents, found.at) == found.next
+  claim found.has_spare_link()
+    == (word.decode(contents[found.at + word.size..found.at + link.size]) == found.next)
   claim every level in 0..found.height {
     found.upper_link_at(level) == found.entry().upper_link_at(level)
       and found.upper_link(level) == upper_link_in(contents, found.entry(), level)

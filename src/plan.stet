@@ -5,9 +5,15 @@
 //   2. Overwrite the first copy of one bottom link. This is the moment when the change happens.
 //   3. Bring the rest into line: that link's second copy, the upper links and a removed node.
 //   4. Seal the file again.
+part chain_proofs, plan_proofs
+
+import ./crash {
+  after_stage, applied, end_of, fills, may_leave, misses, overwritten, stage_may_leave, word_in,
+}
 import ./layout
 import ./link
-import ./node { Node, Record }
+import ./model { has_node, is_on_chain, is_whole, link_in, offset_after, records_on }
+import ./node { Entry, Node, Record }
 import ./search { Place }
 import ./word
 
@@ -47,6 +53,8 @@ fn relink(
   rest: [Write],
   final_size: Size,
 ) -> Plan {
+  claim result.new_node == new_node and is_relink(result, owner, target, rest, final_size)
+
   second_copy_at = owner.at + word.size
   var preparation: List<Write> = [zeros(layout.seal_at, word.size)]
   if not owner.has_spare_link() { preparation.push(word_write(second_copy_at, owner.next)) }
@@ -60,19 +68,61 @@ fn relink(
   }
 }
 
+// A proof's files can have 256 TB, so a file of half that has room for any node.
+pub const max_proved_size = 1 << 47
+
+// Whether a search for `key` found this place, in a whole file of this size.
+spec fn was_found(place: Place, key: [u8], size: Size, contents: [u8], chain: [Entry]) -> Bool {
+  contents.size == size <= max_proved_size
+    and is_whole(contents, chain)
+    and search.is_place_for(key, chain, place)
+    and search.was_read(key, contents, chain, place)
+}
+
 // Adds a record to a file of this size, at the place that a search found for its key.
 pub fn insertion(size: Size, place: Place, record: Record) -> Plan {
+  require not record.key.is_empty(), not (place.after is some(next) and next.key() == record.key)
+  claim every contents: List<u8>, chain: List<Entry> {
+    if was_found(place, record.key, size, contents, chain) {
+      crash.leaves_records(contents, result, chain, model.with_record(records_on(chain), record))
+    }
+  }
+
   height = layout.height_for(record.key)
   upper_links = List.filled_by(height, level => place.above[level].upper_link(level))
   bytes = node.encode(size, record, place.before.next, upper_links)
   final_size = size + bytes.size
   rest = List.filled_by(height, level => upper_link_write(place.above[level], level, u64(size)))
-  relink(Write { at: size, bytes }, place.before, size, rest, final_size)
+  spec added = Entry { at: size, height, record }
+  prove model.is_image_of(bytes, added, place.before.next, upper_links)
+  steps = relink(Write { at: size, bytes }, place.before, size, rest, final_size)
+  prove is_insertion(steps, place, added, upper_links, rest)
+  prove every contents: List<u8>, chain: List<Entry> {
+    if was_found(place, record.key, size, contents, chain) {
+      crash.leaves_records(contents, steps, chain, model.with_record(records_on(chain), record))
+    }
+  } by {
+    if was_found(place, record.key, size, contents, chain) {
+      an_insertion_adds_its_record(contents, chain, steps, place, added, upper_links, rest)
+    }
+  }
+
+  steps
 }
 
 // Removes the node that follows a place.
 pub fn removal(size: Size, place: Place, removed: Node) -> Plan {
   require place.before.next == removed.at
+  claim every contents: List<u8>, chain: List<Entry> {
+    if was_found(place, removed.key(), size, contents, chain) and place.after == removed {
+      crash.leaves_records(
+        contents,
+        result,
+        chain,
+        model.without_key(records_on(chain), removed.key()),
+      )
+    }
+  }
 
   // With no bottom link the node is unreadable, even if a stale upper link still leads to it.
   erasure = zeros(removed.at, link.size)
@@ -80,5 +130,23 @@ pub fn removal(size: Size, place: Place, removed: Node) -> Plan {
     upper_link_write(place.above[level], level, removed.upper_link(level))
   })
 
-  relink(none, place.before, removed.next, [erasure] + bypasses, size)
+  rest: List<Write> = [erasure] + bypasses
+  steps = relink(none, place.before, removed.next, rest, size)
+  prove is_removal(steps, place, removed, rest, size)
+  prove every contents: List<u8>, chain: List<Entry> {
+    if was_found(place, removed.key(), size, contents, chain) and place.after == removed {
+      crash.leaves_records(
+        contents,
+        steps,
+        chain,
+        model.without_key(records_on(chain), removed.key()),
+      )
+    }
+  } by {
+    if was_found(place, removed.key(), size, contents, chain) and place.after == removed {
+      a_removal_drops_its_record(contents, chain, steps, place, removed, rest)
+    }
+  }
+
+  steps
 }

@@ -46,17 +46,24 @@ pub fn locate(list: SkipList, key: [u8]) -> Place {
   claim every contents: List<u8>, chain: List<Entry> {
     if has_chain(list, contents, chain) {
       fails io.Error
-        or (succeeds and is_place_for(key, chain, result) and was_read(contents, chain, result))
+        or (succeeds
+          and is_place_for(key, chain, result)
+          and was_read(key, contents, chain, result))
     }
   }
 
   var current = list.head(), above = List<Node>()
   for level in reverse 0..current.height {
+    invariant level <= current.height
     invariant every contents: List<u8>, chain: List<Entry> {
-      if has_chain(list, contents, chain) { is_start_for(key, contents, chain, current) }
+      if has_chain(list, contents, chain) {
+        is_start_for(key, contents, chain, current)
+          and are_above(key, contents, chain, above, level)
+      }
     }
 
     loop {
+      invariant level < current.height
       invariant every contents: List<u8>, chain: List<Entry> {
         if has_chain(list, contents, chain) { is_start_for(key, contents, chain, current) }
       }
@@ -87,18 +94,29 @@ spec fn is_start_for(key: [u8], contents: [u8], chain: [Entry], start: Node) -> 
 }
 
 pub spec fn is_place_for(key: [u8], chain: [Entry], place: Place) -> Bool {
-  any i in 0..chain.size {
-    chain[i] == place.before.entry()
-      and is_at(chain, i + 1, place.after)
-      and (i == 0 or chain[i].record.key < key)
-      and (i + 1 == chain.size or key <= chain[i + 1].record.key)
-  }
+  any i in 0..chain.size { is_place_at(key, chain, place, i) }
+}
+
+pub spec fn is_place_at(key: [u8], chain: [Entry], place: Place, i: Int) -> Bool {
+  0 <= i < chain.size
+    and chain[i] == place.before.entry()
+    and is_at(chain, i + 1, place.after)
+    and (i == 0 or chain[i].record.key < key)
+    and (i + 1 == chain.size or key <= chain[i + 1].record.key)
 }
 
 // Whether a place's nodes are the chain's own, just as the file has them.
-pub spec fn was_read(contents: [u8], chain: [Entry], place: Place) -> Bool {
+pub spec fn was_read(key: [u8], contents: [u8], chain: [Entry], place: Place) -> Bool {
   is_on_chain(contents, chain, place.before)
     and (if place.after is some(next) { is_on_chain(contents, chain, next) })
+    and are_above(key, contents, chain, place.above, 0)
+}
+
+// Whether each level from `lowest` up has a node that's that tall, and comes before `key`.
+spec fn are_above(key: [u8], contents: [u8], chain: [Entry], above: [Node], lowest: Int) -> Bool {
+  lowest + above.size == node.max_height and every i, owner in above {
+    is_start_for(key, contents, chain, owner) and lowest + i < owner.height
+  }
 }
 
 spec fn record_of(found: Node?) -> Record? {

@@ -1,0 +1,121 @@
+// What a plan's writes do to a file, and what a crash may leave of them. Nothing here runs.
+import ./model { is_sealed, is_whole }
+import ./node { Entry, Record }
+import ./plan { Plan, Write }
+import ./word
+
+pub spec fn end_of(write: Write) -> Int { write.at + write.bytes.size }
+
+pub spec fn covers(write: Write, at: Int) -> Bool { write.at <= at < end_of(write) }
+
+pub spec fn overwritten(contents: [u8], write: Write) -> [u8] {
+  range_list(0, max(contents.size, end_of(write))).map(at => {
+    if covers(write, at) { write.bytes[at - write.at] } else { contents.get(at) else 0 }
+  })
+}
+
+pub spec fn applied(contents: [u8], writes: [Write]) -> [u8] {
+  first = writes.first() else return contents
+  applied(overwritten(contents, first), writes[1..])
+}
+
+// The file once this many of the plan's stages are on the disk.
+pub spec fn after_stage(contents: [u8], steps: Plan, number: Int) -> [u8] {
+  if number <= 0 { return contents }
+  applied(after_stage(contents, steps, number - 1), steps.stage(number))
+}
+
+// Until their sync, writes may be lost, reordered, torn or garbled. So the bytes that they cover
+// may hold anything at all, and so may any that are added at the end.
+pub spec fn may_leave(was: [u8], writes: [Write], left: [u8]) -> Bool {
+  was.size <= left.size and every at in 0..was.size {
+    left[at] == was[at] or any write in writes { covers(write, at) }
+  }
+}
+
+pub spec fn word_in(contents: [u8], at: Int) -> Size? {
+  if 0 <= at <= contents.size - word.size {
+    word.decode(contents[at..at + word.size])
+  } else {
+    none
+  }
+}
+
+// The one thing that's asked of a checksum: a torn word doesn't read as some third offset. That's
+// proved of a write that's cut in two. Garbage passes the check once in 2^64 tries.
+pub spec fn tear_shows(was: [u8], write: Write, left: [u8]) -> Bool {
+  word_in(left, write.at) is none
+    or word_in(left, write.at) == word_in(was, write.at)
+    or word_in(left, write.at) == word_in(write.bytes, 0)
+}
+
+pub spec fn stage_may_leave(contents: [u8], steps: Plan, number: Int, left: [u8]) -> Bool {
+  was = after_stage(contents, steps, number - 1)
+  may_leave(was, steps.stage(number), left) and (number != 2 or tear_shows(was, steps.commit, left))
+}
+
+// Whether the plan takes the file's bottom chain from `was` to `now`, all at once in its second
+// stage, wherever it's stopped. At its end the file is sealed.
+pub spec fn is_atomic(contents: [u8], steps: Plan, was: [Entry], now: [Entry]) -> Bool {
+  opaque
+  done = after_stage(contents, steps, 4)
+  is_whole(done, now) and is_sealed(done) and every left: List<u8> {
+    (if stage_may_leave(contents, steps, 1, left) { is_whole(left, was) })
+      and (if stage_may_leave(contents, steps, 2, left) {
+        is_whole(left, was) or is_whole(left, now)
+      })
+      and (if stage_may_leave(contents, steps, 3, left) { is_whole(left, now) })
+      and (if stage_may_leave(contents, steps, 4, left) { is_whole(left, now) })
+  }
+}
+
+// Whether the plan atomically leaves the file with just these records.
+pub spec fn leaves_records(contents: [u8], steps: Plan, was: [Entry], records: [Record]) -> Bool {
+  any now: List<Entry> {
+    now.size > 0 and model.records_on(now) == records and is_atomic(contents, steps, was, now)
+  }
+}
+
+pub spec fn misses(write: Write, from: Int, below: Int) -> Bool {
+  end_of(write) <= from or below <= write.at
+}
+
+pub spec fn fills(write: Write, from: Int, below: Int) -> Bool {
+  write.at == from and end_of(write) == below
+}
+
+pub proof fn finished_writes_change_only_what_they_cover(contents: [u8], writes: [Write]) {
+  claim may_leave(contents, writes, applied(contents, writes))
+  claim if every write in writes { end_of(write) <= contents.size } {
+    applied(contents, writes).size == contents.size
+  }
+
+  if writes.size > 0 {
+    finished_writes_change_only_what_they_cover(overwritten(contents, writes[0]), writes[1..])
+  }
+}
+
+pub proof fn a_missed_part_stays(was: [u8], writes: [Write], left: [u8], from: Int, below: Int) {
+  require may_leave(was, writes, left), 0 <= from <= below <= was.size
+  require every write in writes { misses(write, from, below) }
+  claim below <= left.size and left[from..below] == was[from..below]
+}
+
+pub proof fn a_filled_part_has_one_write(contents: [u8], writes: [Write], from: Int, below: Int) {
+  require 0 <= from < below <= contents.size
+  require every write in writes { misses(write, from, below) or fills(write, from, below) }
+  require any write in writes { fills(write, from, below) }
+  claim below <= applied(contents, writes).size
+  claim any write in writes {
+    fills(write, from, below) and applied(contents, writes)[from..below] == write.bytes
+  }
+
+  spec next = overwritten(contents, writes[0])
+  finished_writes_change_only_what_they_cover(next, writes[1..])
+  if writes[1..].any(write => fills(write, from, below)) {
+    a_filled_part_has_one_write(next, writes[1..], from, below)
+  } else {
+    prove fills(writes[0], from, below) and next[from..below] == writes[0].bytes
+    a_missed_part_stays(next, writes[1..], applied(next, writes[1..]), from, below)
+  }
+}
