@@ -1,5 +1,5 @@
 // What a plan's writes do to a file, and what a crash may leave of them. Nothing here runs.
-import ./model { is_sealed, is_whole }
+import ./model { is_safe_target, is_sealed, is_sound, is_whole, records_on, upper_links_are_safe }
 import ./node { Entry, Record }
 import ./plan { Plan, Write }
 import ./word
@@ -69,10 +69,52 @@ pub spec fn is_atomic(contents: [u8], steps: Plan, was: [Entry], now: [Entry]) -
   }
 }
 
-// Whether the plan atomically leaves the file with just these records.
+// Whether, wherever the plan is stopped, the seal is broken or every upper link is safe.
+pub spec fn keeps_links_safe(contents: [u8], steps: Plan, was: [Entry], now: [Entry]) -> Bool {
+  opaque
+  done = after_stage(contents, steps, 4)
+  upper_links_are_safe(done, now)
+    // A link that went back to any target that it has had would still be safe.
+    and (every target: Int {
+      if is_safe_target(contents, was, target) { is_safe_target(done, now, target) }
+    })
+    and every left: List<u8> {
+      (if stage_may_leave(contents, steps, 1, left) { upper_links_are_safe(left, was) })
+        and (if stage_may_leave(contents, steps, 2, left) { not is_sealed(left) })
+        and (if stage_may_leave(contents, steps, 3, left) { not is_sealed(left) })
+        and (if stage_may_leave(contents, steps, 4, left) { upper_links_are_safe(left, now) })
+    }
+}
+
+// Whether the plan atomically leaves the file with just these records, whatever its upper links
+// hold, and keeps those safe if they were.
 pub spec fn leaves_records(contents: [u8], steps: Plan, was: [Entry], records: [Record]) -> Bool {
   any now: List<Entry> {
-    now.size > 0 and model.records_on(now) == records and is_atomic(contents, steps, was, now)
+    now.size > 0
+      and records_on(now) == records
+      and is_atomic(contents, steps, was, now)
+      and (if upper_links_are_safe(contents, was) { keeps_links_safe(contents, steps, was, now) })
+  }
+}
+
+// A crash leaves a sound file with all of the change or none, and nothing else is lost.
+pub proof fn a_crash_leaves_all_or_nothing(
+  contents: [u8],
+  steps: Plan,
+  was: [Entry],
+  records: [Record],
+  stage: Int,
+  left: [u8],
+) {
+  require was.size <= Size.max_items(), left.size <= Size.max_items()
+  require is_sound(contents, was),
+    is_sealed(contents),
+    leaves_records(contents, steps, was, records)
+  require 1 <= stage <= 4, stage_may_leave(contents, steps, stage, left)
+  claim any chain: List<Entry> {
+    is_sound(left, chain)
+      and ((stage <= 2 and records_on(chain) == records_on(was))
+        or (stage >= 2 and records_on(chain) == records))
   }
 }
 

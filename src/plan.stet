@@ -5,14 +5,17 @@
 //   2. Overwrite the first copy of one bottom link. This is the moment when the change happens.
 //   3. Bring the rest into line: that link's second copy, the upper links and a removed node.
 //   4. Seal the file again.
-part chain_proofs, plan_proofs
+part chain_proofs, plan_proofs, upper_link_proofs
 
 import ./crash {
   after_stage, applied, end_of, fills, may_leave, misses, overwritten, stage_may_leave, word_in,
 }
 import ./layout
 import ./link
-import ./model { has_node, is_on_chain, is_whole, link_in, offset_after, records_on }
+import ./model {
+  has_node, is_erased, is_on_chain, is_safe_target, upper_link_in, upper_links_are_safe, is_whole,
+  link_in, offset_after, records_on,
+}
 import ./node { Entry, Node, Record }
 import ./search { Place }
 import ./word

@@ -2,9 +2,7 @@
 part of plan
 
 spec fn is_upper_link(write: Write, owner: Node, level: Int, target: Int) -> Bool {
-  0 <= level < owner.height
-    and fills(write, owner.entry().upper_link_at(level), owner.entry().upper_link_at(level + 1))
-    and write.bytes.load_le64(0) == target
+  fills_upper_link(write, owner.entry(), level) and write.bytes.load_le64(0) == target
 }
 
 // What `insertion` returns.
@@ -138,6 +136,26 @@ proof fn an_upper_link_is_aside(
   claim is_aside(write, size, chain)
 }
 
+proof fn a_copied_link_is_known(change: Relinking, owner: Node, level: Int) {
+  require upper_links_are_safe(change.contents, change.was), 0 <= level < owner.height
+  require change.contents.size <= Size.max_items(), is_on_chain(change.contents, change.was, owner)
+  claim change.knows(owner.upper_link(level))
+
+  model.a_node_is_its_bytes(change.contents, owner)
+}
+
+proof fn a_known_link_redirects(
+  change: Relinking,
+  write: Write,
+  owner: Node,
+  level: Int,
+  target: Int,
+) {
+  require is_upper_link(write, owner, level, target), change.knows(target)
+  require change.was.has(owner.entry()), change.now.has(owner.entry())
+  claim change.redirects(write)
+}
+
 proof fn an_insertion_adds_its_record(
   contents: [u8],
   chain: [Entry],
@@ -193,6 +211,22 @@ proof fn an_insertion_adds_its_record(
 
     a_relink_is_atomic(change)
     an_inserted_entry_keeps_the_order(chain, i, added)
+    if upper_links_are_safe(contents, chain) {
+      prove now[i + 1] == added and change.knows(added.at)
+      prove every level in 0..added.height {
+        change.knows(upper_link_in(change.grown(), added, level)) and change.redirects(rest[level])
+      } by {
+        spec owner = place.above[level]
+        prove is_on_chain(contents, chain, owner) and now.has(owner.entry())
+        prove is_upper_link(rest[level], owner, level, added.at)
+        a_copied_link_is_known(change, owner, level)
+        prove upper_link_in(change.grown(), added, level) == owner.upper_link(level)
+        a_known_link_redirects(change, rest[level], owner, level, added.at)
+      }
+
+      prove change.is_tidy()
+      a_tidy_relink_keeps_links_safe(change)
+    }
   }
 }
 
@@ -249,5 +283,24 @@ proof fn a_removal_drops_its_record(
 
     a_relink_is_atomic(change)
     a_removed_entry_keeps_the_order(chain, i + 1)
+    if upper_links_are_safe(contents, chain) {
+      model.a_node_is_its_bytes(contents, removed)
+      prove not now.has(removed.entry()) and change.erases(rest[0])
+      prove every j in 1..rest.size { change.redirects(rest[j]) } by {
+        prove place.above[j - 1].entry() != removed.entry()
+        prove now.has(place.above[j - 1].entry())
+        a_copied_link_is_known(change, removed, j - 1)
+        a_known_link_redirects(
+          change,
+          rest[j],
+          place.above[j - 1],
+          j - 1,
+          removed.upper_link(j - 1),
+        )
+      }
+
+      prove change.is_tidy()
+      a_tidy_relink_keeps_links_safe(change)
+    }
   }
 }
