@@ -1,6 +1,8 @@
 // Changes a sealed file in place, by making a plan's writes a stage at a time.
 import io
-import ./node { Record }
+import ./crash
+import ./model { records_on }
+import ./node { Entry, Record }
 import ./plan { Plan, Write }
 import ./search
 import ./skip_list { SkipList }
@@ -111,9 +113,39 @@ fn save(file: io.File, writes: [Write]) {
   file.sync()
 }
 
+// Whether the list is a file that can be changed in place. Its upper links may be stale or wrong.
+spec fn can_change(list: SkipList, contents: [u8], chain: [Entry]) -> Bool {
+  search.has_chain(list, contents, chain)
+    and model.nodes_are_apart(chain)
+    and contents.size <= plan.max_proved_size
+}
+
 // Returns false, and changes nothing, if the key is taken.
 pub fn insert(take list: SkipList, record: Record) -> Bool {
   require list.is_sealed, not record.key.is_empty()
+  claim never uses files except [files.read, carry_out]
+  claim carry_out.calls.size <= 1
+  claim if succeeds {
+    if result { carry_out returned _ } else { carry_out never called }
+  }
+
+  // All that's written is a plan that adds this record, and keeps the others.
+  claim before carry_out(file, steps) {
+    file == list.file and every contents: List<u8>, chain: List<Entry> {
+      if can_change(list, contents, chain) {
+        crash.leaves_records(contents, steps, chain, model.with_record(records_on(chain), record))
+      }
+    }
+  }
+
+  // Only a failing disk or a taken key stops it.
+  claim every contents: List<u8>, chain: List<Entry> {
+    if can_change(list, contents, chain) {
+      fails io.Error
+        or fails Unconfirmed
+        or (succeeds and result == not model.has_key(records_on(chain), record.key))
+    }
+  }
 
   place = search.locate(list, record.key)
   if place.after is some(next) and next.key() == record.key { return false }
@@ -124,6 +156,29 @@ pub fn insert(take list: SkipList, record: Record) -> Bool {
 // Returns the record that was removed, or none if no record has this key.
 pub fn remove(take list: SkipList, key: [u8]) -> Record? {
   require list.is_sealed
+  claim never uses files except [files.read, carry_out]
+  claim carry_out.calls.size <= 1
+  claim if succeeds {
+    if result is none { carry_out never called } else { carry_out returned _ }
+  }
+
+  // All that's written is a plan that removes this key's record, and keeps the others.
+  claim before carry_out(file, steps) {
+    file == list.file and every contents: List<u8>, chain: List<Entry> {
+      if can_change(list, contents, chain) {
+        crash.leaves_records(contents, steps, chain, model.without_key(records_on(chain), key))
+      }
+    }
+  }
+
+  // Only a failing disk or a missing key stops it.
+  claim every contents: List<u8>, chain: List<Entry> {
+    if can_change(list, contents, chain) {
+      fails io.Error
+        or fails Unconfirmed
+        or (succeeds and result == records_on(chain).first_where(record => record.key == key))
+    }
+  }
 
   place = search.locate(list, key)
   next = try place.after
