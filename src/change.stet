@@ -113,6 +113,11 @@ fn save(file: io.File, writes: [Write]) {
   file.sync()
 }
 
+// Whether no plan has got past its first stage, so that the records are as they were.
+pub spec fn has_changed_nothing() -> Bool {
+  carry_out never returned _ and carry_out never failed Unconfirmed(_)
+}
+
 // Whether the list is a file that can be changed in place. Its upper links may be stale or wrong.
 spec fn can_change(list: SkipList, contents: [u8], chain: [Entry]) -> Bool {
   search.has_chain(list, contents, chain)
@@ -125,6 +130,7 @@ pub fn insert(take list: SkipList, record: Record) -> Bool {
   require list.is_sealed, not record.key.is_empty()
   claim never uses files except [files.read, carry_out]
   claim carry_out.calls.size <= 1
+  claim if fails { fails Unconfirmed or has_changed_nothing() }
   claim if succeeds {
     if result { carry_out returned _ } else { carry_out never called }
   }
@@ -158,6 +164,7 @@ pub fn remove(take list: SkipList, key: [u8]) -> Record? {
   require list.is_sealed
   claim never uses files except [files.read, carry_out]
   claim carry_out.calls.size <= 1
+  claim if fails { fails Unconfirmed or has_changed_nothing() }
   claim if succeeds {
     if result is none { carry_out never called } else { carry_out returned _ }
   }

@@ -43,6 +43,42 @@ fn read_treatment(record: Record) -> Treatment {
 
 // Returns the lines to print. By then the lock is free, so a slow reader holds nobody up.
 fn run(folder: Path, command: Command) -> List<Text> {
+  claim before store.insert(into, record) {
+    into == folder
+      and command is :add(plot, date, name, note)
+      and record.key == treatment.key_of(Id { plot, date, name })
+      and record.value == (note else "")
+  }
+
+  claim before store.remove(from, key) {
+    from == folder
+      and command is :remove(plot, date, name)
+      and key == treatment.key_of(Id { plot, date, name })
+  }
+
+  claim before find(from, id) {
+    from == folder and command is :find(plot, date, name) and id == Id { plot, date, name }
+  }
+
+  claim before scan(from, query) {
+    from == folder
+      and command is :scan(plot, dates)
+      and query == Query { plot, from: dates.from, to: dates.to }
+  }
+
+  claim if fails { fails change.Unconfirmed or change.has_changed_nothing() }
+
+  // Nothing is reported as done unless it was.
+  claim if succeeds {
+    match command {
+      :add(_, _, _, _) => store.insert returned true
+      :remove(_, _, _) => store.remove returned some(_)
+      :find(_, _, _) => any find returned line { result == [line] }
+      :scan(_, _) => scan returned result
+      :recover => store.recover returned _
+    }
+  }
+
   match command {
     :add(plot, date, name, note) => {
       added = Treatment { id: Id { plot, date, name }, note: note else "" }
@@ -134,6 +170,12 @@ fn matching_lines(query: Query, records: [Record]) -> List<Text> {
 }
 
 fn main() -> u8 {
+  claim never uses files except [find, scan, store.insert, store.remove, store.recover]
+  claim if run failed _ { result != 0 }
+
+  // Any exit code but 0 and 4 means that no change got past its first stage.
+  claim if result != 0 and result != 4 { change.has_changed_nothing() }
+
   options = cli.read<Options>("turf") catch e { return cli.report(e) }
   lines = run(options.folder.path(), options.command) catch failure {
     return match failure {

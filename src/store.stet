@@ -10,14 +10,20 @@ import ./skip_list { SkipList }
 
 fn file_in(folder: Path) -> Path { "{folder}/records.skip" }
 
+// The lock is on the folder, because a rebuild puts a new file in the old one's place.
+fn lock_for(folder: Path) -> Path { "{folder}/" }
+
 // Whether all that's been read of the store was of this file, with this bottom chain.
 pub spec fn has_chain(folder: Path, contents: [u8], chain: [Entry]) -> Bool {
   io.holds(file_in(folder).display(), contents) and model.is_searchable(contents, chain)
 }
 
-// The lock is on the folder, because a rebuild puts a new file in the old one's place.
+spec fn is_locked_to_change(folder: Path) -> Bool {
+  any io.lock(path, _, shared) returned _ { path == lock_for(folder) and not shared }
+}
+
 fn read_with<T: Owned, E>(folder: Path, look: fn(SkipList) -> T fails E) -> T {
-  _lock = io.lock("{folder}/", shared: true)
+  _lock = io.lock(lock_for(folder), shared: true)
   look(skip_list.open(io.open(file_in(folder))))
 }
 
@@ -80,18 +86,26 @@ fn rebuild(folder: Path, take list: SkipList) -> Size {
 // are. A change does this first if the one before it was cut off.
 pub fn recover(folder: Path) -> Size {
   claim never uses files except [files.read, io.lock, rebuild]
+  claim before io.open(_) { is_locked_to_change(folder) }
   claim if succeeds { rebuild returned result }
   claim before rebuild(into, list) {
     into == folder and list.file.name == file_in(folder).display()
   }
 
-  _lock = io.lock("{folder}/")
+  _lock = io.lock(lock_for(folder))
   rebuild(folder, skip_list.open(io.open(file_in(folder))))
 }
 
 // The caller has to hold the lock.
 fn open_to_change(folder: Path) -> SkipList {
-  claim if succeeds { result.is_sealed }
+  claim never uses files except [files.read, io.sync_parent, io.open_to_write, rebuild]
+  claim if succeeds {
+    result.is_sealed and result.file.name == file_in(folder).display()
+  }
+
+  claim before rebuild(into, list) {
+    into == folder and list.file.name == file_in(folder).display()
+  }
 
   file = file_in(folder)
   io.sync_parent(file)  // An earlier rebuild may have been killed before its rename was durable.
@@ -111,10 +125,30 @@ pub fn insert(folder: Path, record: Record) -> Bool {
     after io.File.write_at(_, _, _) returned _ { io.File.sync returned _ }
   }
 
-  claim if succeeds and result { change.carry_out returned _ }
+  claim never uses files except [
+    files.read,
+    io.make_folders,
+    io.lock,
+    io.save_new,
+    open_to_change,
+    change.insert,
+  ]
+  claim before io.save_new(path, bytes) { path == file_in(folder) and model.is_fresh(bytes, []) }
+  claim before open_to_change(_) { is_locked_to_change(folder) }
+  claim before change.insert(list, added) {
+    added == record and list.file.name == file_in(folder).display()
+  }
+
+  claim change.insert.calls.size <= 1
+  claim if succeeds { change.insert returned result }
+  claim if succeeds {
+    if result { change.carry_out returned _ } else { change.has_changed_nothing() }
+  }
+
+  claim if fails { fails change.Unconfirmed or change.has_changed_nothing() }
 
   io.make_folders(folder)
-  _lock = io.lock("{folder}/")
+  _lock = io.lock(lock_for(folder))
   if not io.exists(file_in(folder)) { io.save_new(file_in(folder), layout.build([])) }
 
   change.insert(open_to_change(folder), record)
@@ -126,8 +160,20 @@ pub fn remove(folder: Path, key: [u8]) -> Record? {
     after io.File.write_at(_, _, _) returned _ { io.File.sync returned _ }
   }
 
-  claim if succeeds and result is not none { change.carry_out returned _ }
+  claim never uses files except [io.lock, open_to_change, change.remove]
+  claim before open_to_change(_) { is_locked_to_change(folder) }
+  claim before change.remove(list, removed) {
+    removed == key and list.file.name == file_in(folder).display()
+  }
 
-  _lock = io.lock("{folder}/")
+  claim change.remove.calls.size <= 1
+  claim if succeeds { change.remove returned result }
+  claim if succeeds {
+    if result is none { change.has_changed_nothing() } else { change.carry_out returned _ }
+  }
+
+  claim if fails { fails change.Unconfirmed or change.has_changed_nothing() }
+
+  _lock = io.lock(lock_for(folder))
   change.remove(open_to_change(folder), key)
 }
