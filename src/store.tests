@@ -1,5 +1,6 @@
 import system { FakeDisk }
 import ./helpers { expect_sound, key_for, point_upper_links, record_for, records_for, walked }
+import ./link
 
 with Fs, Disk, FileInfo, FileControl = FakeDisk.new()
 
@@ -145,6 +146,26 @@ test "a node is removed and added again while every upper link leads to one node
 
   number = tall_and_short[each(0, 8, 12, 15)]
   for _ in 0..2 { toggle(edit numbers, number) }
+}
+
+// This is why the claims are about where links lead, and not about which bytes read as a node.
+test "a value that spells a node doesn't become a record" {
+  var numbers: List<u8> = [0]
+  _ = start_with(numbers)
+  key = key_for(300)
+  value_at = Fs.files[file].size + node.fixed_size + key.size
+  carrier = Record { key, value: node.encode(value_at, record_for(400), link.end, [0; 15]) }
+  expect insert("log", carrier)
+  expect skip_list.open(io.open(file)).node_at(value_at) is not none
+
+  for number in tall_and_short.filter(number => number != 0) {
+    expect insert("log", record_for(number))
+    numbers.push(number)
+  }
+
+  expect insert("log", record_for(500))
+  expect find("log", key_for(400)) is none
+  expect all_records() == records_for(numbers) + [carrier, record_for(500)]
 }
 
 test "recovery frees the space of removed records" {
