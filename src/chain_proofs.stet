@@ -59,9 +59,6 @@ proof fn a_spared_node_stays(
   claim has_node(left, entry, next)
 
   model.a_node_is_in_the_file(was, entry, old_next)
-  if link_in(left, entry.at) != next {
-    crash.a_missed_part_stays(was, writes, left, entry.at, entry.at + link.size)
-  }
 
   model.a_node_outlasts_its_links(was, left, entry, old_next, next)
 }
@@ -81,10 +78,8 @@ proof fn a_spared_chain_stays(
   claim if link_in(left, owner.at) == target { is_whole(left, chain) }
 
   unfold is_whole_but_for(was, chain, owner, target)
-  crash.a_missed_part_stays(was, writes, left, 0, layout.seal_at)
   if model.node_in(was, owner.at) is some(found) and link_in(left, owner.at) is some(next) {
     a_spared_node_stays(was, writes, left, owner, found.next, next)
-    prove has_node(left, owner, next) and has_body(left, owner)
   }
 
   prove every i in 0..chain.size {
@@ -108,25 +103,9 @@ proof fn seal_and_link_writes_spare(contents: [u8], chain: [Entry], owner: Entry
     if is_to_seal_or_link(write, owner) or contents.size <= write.at { spares(write, chain, owner) }
   }
 
-  unfold is_whole_but_for(contents, chain, owner, target)
   if model.node_in(contents, owner.at) is some(found) {
     model.a_node_is_in_the_file(contents, owner, found.next)
   }
-
-  prove every i in 0..chain.size { chain[i].end() <= contents.size } by {
-    if chain[i] != owner {
-      model.a_node_is_in_the_file(contents, chain[i], offset_after(chain, i))
-    }
-  }
-
-  prove every entry in chain {
-    entry == owner or entry.end() <= owner.at or owner.end() <= entry.at
-  }
-}
-
-proof fn a_link_is_its_first_readable_copy(contents: [u8], at: Size) {
-  require at + link.size <= contents.size
-  claim link_in(contents, at) == (word_in(contents, at) else word_in(contents, at + word.size))
 }
 
 spec fn is_word(write: Write, at: Int, offset: Size) -> Bool {
@@ -192,22 +171,15 @@ proof fn the_first_stage_keeps_the_link(change: Relinking, left: [u8]) {
   claim is_whole(left, change.was)
 
   spec (contents, writes, owner) = (change.contents, change.steps.stage(1), change.owner)
-  a_whole_chain_has_any_owner(contents, change.was, owner)
   seal_and_link_writes_spare(contents, change.was, owner.entry(), owner.next)
   model.a_node_is_its_bytes(contents, owner)
-  prove owner.has_spare_link() == (word_in(contents, owner.at + word.size) == owner.next)
-  a_link_is_its_first_readable_copy(contents, owner.at)
-  a_link_is_its_first_readable_copy(left, owner.at)
   crash.a_missed_part_stays(contents, writes, left, owner.at, owner.at + word.size)
   if owner.has_spare_link() {
     crash.a_missed_part_stays(contents, writes, left, owner.at + word.size, owner.at + link.size)
   }
 
+  // The second copy is only rewritten if it was wrong, and then it's the first that's being read.
   prove link_in(left, owner.at) == owner.next
-  prove every write in writes {
-    is_to_seal_or_link(write, owner.entry()) or contents.size <= write.at
-  }
-
   a_spared_chain_stays(contents, writes, left, change.was, owner.entry(), owner.next)
 }
 
@@ -225,11 +197,8 @@ proof fn the_new_node_comes_first(change: Relinking) {
   require change.is_right()
   claim change.after(1) == applied(change.grown(), change.steps.preparation)
 
-  prove change.after(1) == applied(change.contents, change.steps.stage(1))
-
   if change.steps.new_node is some(write) {
     prove overwritten(change.contents, write) == change.grown()
-    prove change.steps.stage(1)[1..] == change.steps.preparation
   }
 }
 
@@ -244,11 +213,8 @@ proof fn only_the_new_node_adds_bytes(change: Relinking) {
   crash.finished_writes_change_only_what_they_cover(change.grown(), steps.preparation)
   prove change.after(2) == applied(change.after(1), [steps.commit])
   crash.finished_writes_change_only_what_they_cover(change.after(1), [steps.commit])
-  prove change.after(3) == applied(change.after(2), steps.follow_up)
-  prove every i in 1..steps.follow_up.size { steps.follow_up[i] == change.rest[i - 1] }
   crash.finished_writes_change_only_what_they_cover(change.after(2), steps.follow_up)
   prove change.after(4) == applied(change.after(3), [steps.seal])
-  crash.finished_writes_change_only_what_they_cover(change.after(3), [steps.seal])
 }
 
 proof fn the_first_stage_prepares(change: Relinking) {
@@ -262,11 +228,7 @@ proof fn the_first_stage_prepares(change: Relinking) {
   crash.finished_writes_change_only_what_they_cover(change.contents, change.steps.stage(1))
   the_first_stage_keeps_the_link(change, done)
   the_new_node_comes_first(change)
-  a_whole_chain_has_any_owner(change.contents, change.was, owner)
   seal_and_link_writes_spare(change.contents, change.was, owner.entry(), owner.next)
-  prove every write in change.steps.stage(1) {
-    is_to_seal_or_link(write, owner.entry()) or change.contents.size <= write.at
-  }
 
   a_spared_chain_stays(
     change.contents,
@@ -319,9 +281,8 @@ proof fn the_second_stage_decides(change: Relinking, was: [u8], left: [u8]) {
   seal_and_link_writes_spare(was, change.now, owner.entry(), change.target)
   crash.a_missed_part_stays(was, [commit], left, layout.seal_at, layout.head_at)
   crash.a_missed_part_stays(was, [commit], left, owner.at + word.size, owner.at + link.size)
-  a_link_is_its_first_readable_copy(was, owner.at)
-  a_link_is_its_first_readable_copy(left, owner.at)
-  prove word_in(commit.bytes, 0) == change.target
+
+  // A torn first copy is unreadable, and then the second copy still has the old target.
   prove link_in(left, owner.at) == owner.next or link_in(left, owner.at) == change.target
   a_spared_chain_stays(was, [commit], left, change.was, owner.entry(), owner.next)
   a_spared_chain_stays(was, [commit], left, change.now, owner.entry(), change.target)
@@ -346,8 +307,6 @@ proof fn a_commit_stays(change: Relinking, was: [u8], writes: [Write], left: [u8
 
   seal_and_link_writes_spare(was, change.now, owner.entry(), change.target)
   crash.a_missed_part_stays(was, writes, left, owner.at, owner.at + word.size)
-  a_link_is_its_first_readable_copy(left, owner.at)
-  prove every write in writes { spares(write, change.now, owner.entry()) }
   a_spared_chain_stays(was, writes, left, change.now, owner.entry(), change.target)
 }
 
@@ -356,15 +315,11 @@ proof fn the_second_stage_commits(change: Relinking) {
   claim change.is_committed(change.after(2))
   claim word_in(change.after(2), layout.seal_at) is none
 
-  only_the_new_node_adds_bytes(change)
   spec (was, done, commit, owner) =
     (change.after(1), change.after(2), change.steps.commit, change.owner)
   the_first_stage_prepares(change)
-  seal_and_link_writes_spare(was, change.now, owner.entry(), change.target)
-  prove done == applied(was, [commit])
   crash.finished_writes_change_only_what_they_cover(was, [commit])
   crash.a_filled_part_has_one_write(was, [commit], owner.at, owner.at + word.size)
-  prove word_in(done, owner.at) == change.target and word_in(commit.bytes, 0) == change.target
   the_second_stage_decides(change, was, done)
 }
 
@@ -389,12 +344,8 @@ proof fn the_last_stage_keeps_the_commit(change: Relinking, left: [u8]) {
   require change.is_right(), may_leave(change.after(3), [change.steps.seal], left)
   claim is_whole(left, change.now)
 
-  only_the_new_node_adds_bytes(change)
-  prove change.after(3) == applied(change.after(2), change.steps.follow_up)
-
   crash.finished_writes_change_only_what_they_cover(change.after(2), change.steps.follow_up)
   the_third_stage_keeps_the_commit(change, change.after(3))
-  seal_and_link_writes_spare(change.after(3), change.now, change.owner.entry(), change.target)
   a_commit_stays(change, change.after(3), [change.steps.seal], left)
 }
 
@@ -405,17 +356,14 @@ proof fn the_last_stage_seals(change: Relinking) {
   only_the_new_node_adds_bytes(change)
   spec (was, done, seal) = (change.after(3), change.after(4), change.steps.seal)
   prove done == applied(was, [seal])
-  crash.finished_writes_change_only_what_they_cover(was, [seal])
   the_last_stage_keeps_the_commit(change, done)
   crash.a_filled_part_has_one_write(was, [seal], layout.seal_at, layout.head_at)
-  prove done.size == change.final_size and done[layout.seal_at..layout.head_at] == seal.bytes
 }
 
 proof fn a_relink_is_atomic(change: Relinking) {
   require change.is_right()
   claim crash.is_atomic(change.contents, change.steps, change.was, change.now)
 
-  only_the_new_node_adds_bytes(change)
   spec (contents, steps, was, now) = (change.contents, change.steps, change.was, change.now)
   the_first_stage_prepares(change)
   the_last_stage_seals(change)

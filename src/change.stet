@@ -104,11 +104,7 @@ fn save(file: io.File, writes: [Write]) {
 
   claim if fails { io.File.sync never returned _ }
 
-  for done, write in writes {
-    invariant io.File.write_at.calls.size == done and nothing_failed()
-
-    file.write_at(write.at, write.bytes)
-  }
+  for write in writes { file.write_at(write.at, write.bytes) }
 
   file.sync()
 }

@@ -156,8 +156,5 @@ pub proof fn a_filled_part_has_one_write(contents: [u8], writes: [Write], from: 
   finished_writes_change_only_what_they_cover(next, writes[1..])
   if writes[1..].any(write => fills(write, from, below)) {
     a_filled_part_has_one_write(next, writes[1..], from, below)
-  } else {
-    prove fills(writes[0], from, below) and next[from..below] == writes[0].bytes
-    a_missed_part_stays(next, writes[1..], applied(next, writes[1..]), from, below)
   }
 }

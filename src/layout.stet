@@ -47,7 +47,6 @@ pub fn build(records: [Record]) -> List<u8> {
     spec was = bytes
     encoded = node.encode(at, record, next, upper_links[..height])
     bytes[at..end].copy_from(encoded)
-    prove model.is_image_of(encoded, entry, next, upper_links[..height])
     proof a_node_goes_in_front(was, bytes, encoded, entry, built, next, upper_links)
     next = at
     upper_links[..height].fill(u64(at))
@@ -58,7 +57,6 @@ pub fn build(records: [Record]) -> List<u8> {
   spec was = bytes
   encoded = node.encode(head_at, head, next, upper_links)
   bytes[head_at..first_at].copy_from(encoded)
-  prove model.is_image_of(encoded, entry, next, upper_links)
   proof a_node_goes_in_front(was, bytes, encoded, entry, built, next, upper_links)
   spec unsealed = bytes
   bytes[seal_at..head_at].copy_from(word.encode(size))

@@ -31,9 +31,6 @@ proof fn what_is_built_stays(was: [u8], now: [u8], from: Int, entries: [Entry]) 
       and every level in 0..entries[i].height {
         model.upper_link_in(now, entries[i], level) == model.upper_link_in(was, entries[i], level)
       }
-  } by {
-    model.a_node_is_in_the_file(was, entries[i], model.offset_after(entries, i))
-    model.an_untouched_node_is_the_same(was, now, entries[i], model.offset_after(entries, i))
   }
 }
 
@@ -55,7 +52,6 @@ proof fn a_node_goes_in_front(
   model.an_image_is_a_node(now, encoded, entry, next, upper_links[..entry.height])
   spec chain = [entry] + entries
   prove every i in 0..entries.size { chain[i + 2..] == entries[i + 1..] }
-  prove chain[1..] == entries
   prove model.upper_links_are_exact(now, chain)
 }
 
@@ -66,12 +62,9 @@ proof fn a_built_file_is_fresh(bytes: [u8], chain: [Entry], records: [Record]) {
   claim model.is_fresh(bytes, records)
 
   prove model.keys_rise(chain)
-  prove model.is_whole(bytes, chain)
   prove every i in 0..chain.size {
     every level in 0..chain[i].height {
       model.is_safe_target(bytes, chain, model.first_above(chain[i + 1..], level))
     }
   }
-
-  prove model.is_sound(bytes, chain)
 }

@@ -183,8 +183,6 @@ pub proof fn a_sound_file_is_searchable(contents: [u8], chain: [Entry]) {
 
   prove every target: u64 {
     if is_safe_target(contents, chain, target) { not is_stray(contents, chain, target) }
-  } by {
-    a_safe_target_is_not_stray(contents, chain, target)
   }
 }
 

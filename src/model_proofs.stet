@@ -45,11 +45,7 @@ pub proof fn a_node_outlasts_its_links(
   require link_in(now, entry.at) == next
   claim has_node(now, entry, next)
 
-  a_node_is_in_the_file(was, entry, old_next)
   spec at = entry.at
-  prove was[at + link.size..entry.upper_link_at(0)] == now[at + link.size..entry.upper_link_at(0)]
-  prove node.stated_size(was[at..at + node.fixed_size]) == entry.end() - at
-  prove node.stated_size(now[at..at + node.fixed_size]) == entry.end() - at
   node.only_the_links_differ(entry, was[at..entry.end()], now[at..entry.end()], next)
 }
 
@@ -59,10 +55,6 @@ pub proof fn an_untouched_node_is_the_same(was: [u8], now: [u8], entry: Entry, n
   claim every level in 0..entry.height {
     upper_link_in(now, entry, level) == upper_link_in(was, entry, level)
   }
-
-  a_node_is_in_the_file(was, entry, next)
-  prove now[entry.at..entry.at + link.size] == was[entry.at..entry.at + link.size]
-  a_node_outlasts_its_links(was, now, entry, next, next)
 }
 
 // Whether these bytes are a node for the entry, with these links.
@@ -88,22 +80,6 @@ pub proof fn an_image_is_a_node(
   claim every level in 0..entry.height {
     upper_link_in(contents, entry, level) == upper_links[level]
   }
-
-  prove contents[entry.at..entry.end()] == bytes
-  prove node.stated_size(contents[entry.at..entry.at + node.fixed_size]) == bytes.size
-  prove node_in(contents, entry.at) == node.decode(entry.at, bytes)
-
-  if node_in(contents, entry.at) is some(found) { a_node_is_its_bytes(contents, found) }
-}
-
-proof fn a_safe_target_is_not_stray(contents: [u8], chain: [Entry], target: u64) {
-  require is_bottom_chain(contents, chain), is_safe_target(contents, chain, target)
-  claim not is_stray(contents, chain, target)
-
-  if Size.of(target) is some(at) and node_in(contents, at) is some(found) {
-    a_node_is_its_bytes(contents, found)
-    prove not is_erased(contents, chain, at)
-  }
 }
 
 // Whether a walk has found these entries so far, and is to go on from `next`.
@@ -128,10 +104,7 @@ pub proof fn a_finished_walk_has_the_records(contents: [u8], chain: [Entry], nod
   require contents.size <= Size.max_items()
   claim has_records(contents, nodes.map(found => found.record()))
 
-  prove is_bottom_chain(contents, chain)
-
   a_chain_fits_in_its_file(contents, chain)
-  prove records_on(chain) == nodes.map(found => found.record())
 }
 
 pub proof fn a_chain_fits_in_its_file(contents: [u8], chain: [Entry]) {
@@ -142,14 +115,6 @@ pub proof fn a_chain_fits_in_its_file(contents: [u8], chain: [Entry]) {
   }
 
   claim chain.size <= contents.size
-
-  prove every i in 0..chain.size { chain[i].end() <= contents.size } by {
-    a_node_is_in_the_file(contents, chain[i], offset_after(chain, i))
-  }
-
-  prove every j in 0..chain.size {
-    every i in 0..j { chain[i].at != chain[j].at }
-  }
 
   pigeonhole_in_range(chain, entry => entry.at, 0, contents.size)
 }

@@ -156,7 +156,4 @@ pub proof fn only_the_links_differ(entry: Entry, was: [u8], now: [u8], next: Siz
   require link.decode(now[..link.size]) == next
 
   claim decode(entry.at, now) is some(found) and found.entry() == entry and found.next == next
-
-  prove now[height_at..fixed_end] == was[height_at..fixed_end]
-  prove stated_size(now) == stated_size(was)
 }

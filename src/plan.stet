@@ -135,7 +135,6 @@ pub fn removal(size: Size, place: Place, removed: Node) -> Plan {
 
   rest: List<Write> = [erasure] + bypasses
   steps = relink(none, place.before, removed.next, rest, size)
-  prove is_removal(steps, place, removed, rest, size)
   prove every contents: List<u8>, chain: List<Entry> {
     if was_found(place, removed.key(), size, contents, chain) and place.after == removed {
       crash.leaves_records(

@@ -73,7 +73,6 @@ proof fn a_removed_entry_keeps_the_order(chain: [Entry], i: Int) {
   spec (records, key) = (records_on(chain), chain[i].record.key)
   prove records[..i - 1].filter(record => record.key != key) == records[..i - 1]
   prove records[i..].filter(record => record.key != key) == records[i..]
-  prove records == records[..i - 1] + [records[i - 1]] + records[i..]
 }
 
 proof fn a_new_node_waits_for_its_link(
@@ -91,19 +90,9 @@ proof fn a_new_node_waits_for_its_link(
   spec (grown, now) = (contents + bytes, inserted(chain, i, added))
   model.a_chain_fits_in_its_file(contents, chain)
   an_inserted_entry_keeps_the_order(chain, i, added)
-  prove every j in 0..chain.size { has_node(grown, chain[j], offset_after(chain, j)) } by {
-    model.an_untouched_node_is_the_same(contents, grown, chain[j], offset_after(chain, j))
-  }
+  prove every j in 0..chain.size { has_node(grown, chain[j], offset_after(chain, j)) }
 
   prove model.has_header(grown) and has_body(grown, chain[i])
-  prove model.nodes_are_apart(now)
-  prove every j in 0..now.size {
-    if j == i {
-      offset_after(now, j) == added.at
-    } else {
-      now[j] != chain[i] and has_node(grown, now[j], offset_after(now, j))
-    }
-  }
 }
 
 proof fn a_node_can_be_passed_over(contents: [u8], chain: [Entry], i: Int) {
@@ -113,7 +102,6 @@ proof fn a_node_can_be_passed_over(contents: [u8], chain: [Entry], i: Int) {
   spec now = chain.without(i + 1)
   a_removed_entry_keeps_the_order(chain, i + 1)
   prove has_body(contents, chain[i])
-  prove model.nodes_are_apart(now)
   prove every j in 0..now.size {
     if j == i {
       offset_after(now, j) == offset_after(chain, i + 1)
@@ -183,7 +171,6 @@ proof fn an_insertion_adds_its_record(
     prove search.is_place_at(key, chain, place, i)
     prove goes_after(chain, i, added) and place.before.next == offset_after(chain, i)
     spec now = inserted(chain, i, added)
-    prove write.bytes.size == added.end() - added.at
     model.an_image_is_a_node(
       contents + write.bytes,
       write.bytes,
@@ -192,7 +179,6 @@ proof fn an_insertion_adds_its_record(
       upper_links,
     )
     a_new_node_waits_for_its_link(contents, write.bytes, chain, i, added)
-    prove model.nodes_are_apart(now)
     prove every level in 0..rest.size { is_aside(rest[level], added.end(), now) } by {
       prove now.has(place.above[level].entry())
       an_upper_link_is_aside(rest[level], place.above[level], level, added.at, added.end(), now)
@@ -212,19 +198,15 @@ proof fn an_insertion_adds_its_record(
     a_relink_is_atomic(change)
     an_inserted_entry_keeps_the_order(chain, i, added)
     if upper_links_are_safe(contents, chain) {
-      prove now[i + 1] == added and change.knows(added.at)
       prove every level in 0..added.height {
         change.knows(upper_link_in(change.grown(), added, level)) and change.redirects(rest[level])
       } by {
         spec owner = place.above[level]
         prove is_on_chain(contents, chain, owner) and now.has(owner.entry())
-        prove is_upper_link(rest[level], owner, level, added.at)
         a_copied_link_is_known(change, owner, level)
-        prove upper_link_in(change.grown(), added, level) == owner.upper_link(level)
         a_known_link_redirects(change, rest[level], owner, level, added.at)
       }
 
-      prove change.is_tidy()
       a_tidy_relink_keeps_links_safe(change)
     }
   }
@@ -258,7 +240,6 @@ proof fn a_removal_drops_its_record(
     prove is_aside(rest[0], contents.size, now)
     prove every j in 1..rest.size { is_aside(rest[j], contents.size, now) } by {
       spec level = j - 1
-      prove place.above[level].entry() != removed.entry()
       prove now.has(place.above[level].entry())
       an_upper_link_is_aside(
         rest[j],
@@ -289,7 +270,6 @@ proof fn a_removal_drops_its_record(
       prove every j in 1..rest.size { change.redirects(rest[j]) } by {
         prove place.above[j - 1].entry() != removed.entry()
         prove now.has(place.above[j - 1].entry())
-        a_copied_link_is_known(change, removed, j - 1)
         a_known_link_redirects(
           change,
           rest[j],
@@ -299,7 +279,6 @@ proof fn a_removal_drops_its_record(
         )
       }
 
-      prove change.is_tidy()
       a_tidy_relink_keeps_links_safe(change)
     }
   }

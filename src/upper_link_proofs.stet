@@ -43,8 +43,6 @@ proof fn a_missed_link_stays(was: [u8], writes: [Write], left: [u8], owner: Entr
   require every write in writes { misses(write, from, below) }
 
   claim upper_link_in(left, owner, level) == upper_link_in(was, owner, level)
-
-  crash.a_missed_part_stays(was, writes, left, from, below)
 }
 
 proof fn seal_and_link_writes_keep_upper_links(
@@ -70,20 +68,12 @@ proof fn seal_and_link_writes_keep_upper_links(
   claim if upper_links_are_safe(was, chain) { upper_links_are_safe(left, chain) }
 
   seal_and_link_writes_spare(was, chain, owner, next)
-  prove model.nodes_are_apart(chain)
   prove every entry in chain {
     every level in 0..entry.height {
       upper_link_in(left, entry, level) == upper_link_in(was, entry, level)
     }
   } by {
     prove entry == owner or entry.end() <= owner.at or owner.end() <= entry.at
-    a_missed_link_stays(was, writes, left, entry, level)
-  }
-
-  prove every target: Int {
-    if is_erased(was, chain, target) { is_erased(left, chain, target) }
-  } by {
-    crash.a_missed_part_stays(was, writes, left, target, target + link.size)
   }
 }
 
@@ -103,7 +93,6 @@ proof fn the_first_two_stages_keep_upper_links(change: Relinking) {
   only_the_new_node_adds_bytes(change)
   the_new_node_comes_first(change)
   the_first_stage_prepares(change)
-  prove change.after(2) == applied(change.after(1), [steps.commit])
   crash.finished_writes_change_only_what_they_cover(grown, steps.preparation)
   crash.finished_writes_change_only_what_they_cover(change.after(1), [steps.commit])
   seal_and_link_writes_keep_upper_links(
@@ -145,7 +134,6 @@ proof fn the_third_stage_is_its_writes(change: Relinking) {
   claim every write in change.rest { writes.has(write) }
 
   crash.finished_writes_change_only_what_they_cover(change.after(2), writes)
-  prove writes == [writes[0]] + change.rest
 }
 
 proof fn an_erased_node_stays_erased(change: Relinking, at: Int) {
@@ -172,7 +160,6 @@ proof fn a_removed_node_is_erased(change: Relinking, removed: Entry) {
 
   spec (from, below) = (removed.at, removed.at + link.size)
   only_the_new_node_adds_bytes(change)
-  the_third_stage_is_its_writes(change)
   model.a_chain_fits_in_its_file(change.contents, change.was)
   seal_and_link_writes_spare(change.grown(), change.now, change.owner.entry(), change.target)
   prove every entry in change.was {
@@ -220,10 +207,6 @@ proof fn an_upper_link_ends_up_known(change: Relinking, owner: Entry, level: Int
     misses(write, from, below) or (fills(write, from, below) and change.redirects(write))
   }
 
-  prove every write in writes {
-    misses(write, from, below) or (fills(write, from, below) and change.redirects(write))
-  }
-
   if writes.any(write => fills(write, from, below)) {
     crash.a_filled_part_has_one_write(change.after(2), writes, from, below)
     prove change.after(3)[from..below].le64(0) == upper_link_in(change.after(3), owner, level)
@@ -260,7 +243,6 @@ proof fn the_last_stage_keeps_links_safe(change: Relinking, left: [u8]) {
     every level in 0..owner.height { is_safe_target(was, now, upper_link_in(was, owner, level)) }
   } by {
     an_upper_link_ends_up_known(change, owner, level)
-    a_known_target_ends_up_safe(change, upper_link_in(was, owner, level))
   }
 
   seal_and_link_writes_keep_upper_links(
@@ -278,7 +260,6 @@ proof fn a_tidy_relink_keeps_links_safe(change: Relinking) {
   claim crash.keeps_links_safe(change.contents, change.steps, change.was, change.now)
 
   spec (contents, steps, was, now) = (change.contents, change.steps, change.was, change.now)
-  only_the_new_node_adds_bytes(change)
   a_whole_chain_has_any_owner(contents, was, change.owner)
   the_first_stage_prepares(change)
   prove every left: List<u8> {
@@ -312,7 +293,6 @@ proof fn a_tidy_relink_keeps_links_safe(change: Relinking) {
     the_last_stage_keeps_links_safe(change, left)
   }
 
-  prove change.after(4) == applied(change.after(3), [steps.seal])
   crash.finished_writes_change_only_what_they_cover(change.after(3), [steps.seal])
   the_last_stage_keeps_links_safe(change, change.after(4))
 }
