@@ -22,6 +22,7 @@ spec fn writes_before(steps: Plan, stage: Int) -> Int {
 
 spec fn nothing_failed() -> Bool { io.File.write_at never failed and io.File.sync never failed }
 
+// What these writes do to the file, even if a crash stops them, is claimed in plan.stet.
 fn carry_out(file: io.File, steps: Plan) {
   claim never uses files except [io.File.write_at, io.File.sync, io.File.resize]
 
@@ -77,6 +78,7 @@ fn carry_out(file: io.File, steps: Plan) {
   }
 }
 
+// Makes one stage's writes, and syncs them.
 fn save(file: io.File, writes: [Write]) {
   claim before io.File.write_at(to, at, bytes) {
     to == file

@@ -42,7 +42,7 @@ pub fn build(records: [Record]) -> List<u8> {
 
     height = height_for(record.key)
     end = at
-    at -= stored_size(record)
+    at -= node.size_for(record, height)
     spec entry = Entry { at: Size(at), height, record }
     spec was = bytes
     encoded = node.encode(at, record, next, upper_links[..height])

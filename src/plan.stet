@@ -13,8 +13,8 @@ import ./crash {
 import ./layout
 import ./link
 import ./model {
-  has_node, is_erased, is_on_chain, is_safe_target, upper_link_in, upper_links_are_safe, is_whole,
-  link_in, offset_after, records_on,
+  has_node, is_erased, is_on_chain, is_safe_target, is_whole, link_in, offset_after, records_on,
+  upper_link_in, upper_links_are_safe,
 }
 import ./node { Entry, Node, Record }
 import ./search { Place }
@@ -71,7 +71,8 @@ fn relink(
   }
 }
 
-// A proof's files can have 256 TB, so a file of half that has room for any node.
+// The claims cover files of up to 128 TB. That's half of what a proof's bytes can hold, which
+// leaves room for any node. Nothing that runs has this limit.
 pub const max_proved_size = 1 << 47
 
 // Whether a search for `key` found this place, in a whole file of this size.
@@ -105,9 +106,7 @@ pub fn insertion(size: Size, place: Place, record: Record) -> Plan {
       crash.leaves_records(contents, steps, chain, model.with_record(records_on(chain), record))
     }
   } by {
-    if was_found(place, record.key, size, contents, chain) {
-      an_insertion_adds_its_record(contents, chain, steps, place, added, upper_links, rest)
-    }
+    an_insertion_adds_its_record(contents, chain, steps, place, added, upper_links, rest)
   }
 
   steps
@@ -116,14 +115,10 @@ pub fn insertion(size: Size, place: Place, record: Record) -> Plan {
 // Removes the node that follows a place.
 pub fn removal(size: Size, place: Place, removed: Node) -> Plan {
   require place.before.next == removed.at
+  spec key = removed.key()
   claim every contents: List<u8>, chain: List<Entry> {
-    if was_found(place, removed.key(), size, contents, chain) and place.after == removed {
-      crash.leaves_records(
-        contents,
-        result,
-        chain,
-        model.without_key(records_on(chain), removed.key()),
-      )
+    if was_found(place, key, size, contents, chain) and place.after == removed {
+      crash.leaves_records(contents, result, chain, model.without_key(records_on(chain), key))
     }
   }
 
@@ -136,18 +131,11 @@ pub fn removal(size: Size, place: Place, removed: Node) -> Plan {
   rest: List<Write> = [erasure] + bypasses
   steps = relink(none, place.before, removed.next, rest, size)
   prove every contents: List<u8>, chain: List<Entry> {
-    if was_found(place, removed.key(), size, contents, chain) and place.after == removed {
-      crash.leaves_records(
-        contents,
-        steps,
-        chain,
-        model.without_key(records_on(chain), removed.key()),
-      )
+    if was_found(place, key, size, contents, chain) and place.after == removed {
+      crash.leaves_records(contents, steps, chain, model.without_key(records_on(chain), key))
     }
   } by {
-    if was_found(place, removed.key(), size, contents, chain) and place.after == removed {
-      a_removal_drops_its_record(contents, chain, steps, place, removed, rest)
-    }
+    a_removal_drops_its_record(contents, chain, steps, place, removed, rest)
   }
 
   steps

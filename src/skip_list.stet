@@ -125,9 +125,7 @@ pub fn SkipList.walk(self) -> List<Node> {
         model.has_records(contents, nodes.map(found => found.record()))
       }
     } by {
-      if @holds(contents) and after is none {
-        model.a_finished_walk_has_the_records(contents, passed + [current.entry()], nodes)
-      }
+      model.a_finished_walk_has_the_records(contents, passed + [current.entry()], nodes)
     }
 
     prove every contents: List<u8> {
@@ -135,7 +133,7 @@ pub fn SkipList.walk(self) -> List<Node> {
         model.is_chain_up_to(contents, passed + [current.entry()] + [next.entry()], next.next)
       }
     } by {
-      if @holds(contents) and after is some(next) {
+      if after is some(next) {
         model.a_walk_grows_by_a_step(contents, passed + [current.entry()], next)
       }
     }
