@@ -33,7 +33,9 @@ about 2 ms, on a disk with quick syncs. `recover` and a `scan` of all plots took
 ## How it works
 - **Nodes** are added at the end of the file, each with a checksum (src/node.stet).
 - **One bottom link decides each change.** It has two checked copies, which are overwritten in turn
-  with a sync between, so a torn write leaves the old link or the new (src/link.stet, src/change.stet).
+  with a sync between, so a torn write leaves the old link or the new (src/link.stet).
+- **A change is planned, and then written** in four stages, with a sync after each (src/plan.stet,
+  src/change.stet).
 - **A seal** in the header is broken while a change is under way (src/layout.stet). Without it,
   searches walk the bottom chain alone.
 - **Upper links are only hints.** A search checks the node that one leads to before it jumps, and
@@ -42,22 +44,63 @@ about 2 ms, on a disk with quick syncs. `recover` and a `scan` of all plots took
   (src/store.stet).
 
 ## What's proved
-- If the bottom chain is intact, a search for a key or a range of keys gives exactly what a plain
-  walk gives, or reports a disk error, whatever the upper links hold. For a sealed file this assumes
-  that no readable node lies off the chain. That changes leave it so is only tested.
-- The walk that recovery starts from returns just the bottom chain's records. Building the new file
-  from them is only tested.
+src/model.stet says what a file's bytes mean, and src/crash.stet what a crash may leave. A file is
+*sound* if its bottom chain is whole, its nodes don't overlap, and either its seal is broken or each
+upper link leads to a node on the chain, to an erased node or nowhere.
+
+**Searches**
+- In a sound file of treatments, `find` gives just the treatment that was asked for, and `scan` just
+  those of that plot and those dates, in the chain's order. Otherwise they report a disk error, or
+  that there's no such treatment. They do nothing to files but lock and read them.
+- That stays true whatever the upper links hold, unless the file is sealed and a link leads to a
+  readable node that's off the chain. No link that the program writes ever does, even one that goes
+  back to a target that it had since the last recovery.
+
+**Adds and removes**
+- In a sound, sealed file, an add leaves the old records and the new one, and a remove leaves all
+  but the one that was named. The file is then sound and sealed again. Only a disk error, or a key
+  that's taken or missing, stops either, and a refusal writes nothing.
+- Wherever a crash stops one, the file is sound, and has all of the change or none. From the third
+  stage on it has all of it. That holds whatever is left in the bytes that were being written.
+- With wrong upper links that a search can bear, the bottom chain comes out just the same.
+- The planned writes are the only ones, and are made in order. So the new node and the broken seal
+  are synced before the link is written. No write follows a failure.
+- "added" and "removed" are only given after the last stage's sync. An exit code other than 0 and 4
+  means that the link was never written.
+
+**Recovery**
+- It only replaces the file if the bottom chain is whole. The new file is sound and sealed, it has
+  just that chain's records, and each upper link leads to the next node that's as tall. A new log
+  starts out the same way, with no records.
+- If the chain is whole, only a disk error stops the rebuild.
+
+**Formats**
+- A node reads back as it was written, and so does a treatment. No two treatments have one key
+  unless they have the same plot, date and name.
 - Wherever the write of a bottom link's first copy stops, the link reads as its old target or its new
-  one. Once that copy is whole, it reads as the new one.
-- An insert or a removal only succeeds after it has written a bottom link, and a sync has followed
-  each of its writes. The order of its stages is only tested.
-- Lookups do nothing to files but lock and read them.
+  one.
+
+## Where the proofs stop
+- Each is about one step on one file: a search, a change or a rebuild. What one leaves is what the
+  next needs, but no claim covers a whole run of commands, or a change together with the recovery
+  that it may start with.
+- They assume that nothing else changes the file meanwhile. A change or a recovery is proved to take
+  the lock before it opens the file. That locks are held for long enough is only tested.
+- The crash proofs assume that what was read is on the disk, that a sync keeps its word, and that a
+  torn write harms only its own bytes. They also assume that garbage in a bottom link's first copy
+  doesn't pass its 64-bit check. They cover files of up to 128 TB.
+- Recovery relies on `io.save` to replace the file atomically.
+- It isn't proved, or true, that no bytes off the chain read as a node (see NOTES.md).
+- They say nothing of a run that panics. Only the code for nodes and links is proved not to.
 
 ## What's only tested
-- Surviving a crash as a whole. On a simulated disk, changes meet a kill at every byte that they
-  write, and a power cut or a failure at every operation, as do recoveries. The built program is also
-  killed at random while several writers share a log.
-- That the store acts like a sorted map, and that every upper link is right after changes and after
-  recovery.
+- Whole commands and runs of them, on a simulated disk. Changes meet a kill at every byte that they
+  write, and a power cut or a failure at every operation, as do recoveries. That includes failed
+  syncs, and keeping the names of the folder and the file. The built program is also killed at random
+  while several writers share a log.
+- That after an add or a remove each upper link leads to the next node that's as tall, which is what
+  keeps searches quick.
+- Runs of adds and removes that follow wrong upper links.
 - That damage is harmless or reported, which relies on checksums, and that commands take turns.
-- Turning treatments and date ranges into keys, and the command line.
+- That the order of keys is by plot, date and name.
+- Reading the command line, printing the lines, and which exit code each error has.
