@@ -6,11 +6,11 @@
   twice. Two sprayings of one plot on one day need two names, such as `spray am` and `spray pm`.
 - **Does "killed" include a power cut?** It's taken to, as long as the disk honors a sync and a torn
   write harms only the bytes that were being written.
-- **Will the engine ever store arbitrary bytes?** It's taken not to. A value could then spell a whole
-  node, checksum and all. That's harmless by itself, but if outside damage also pointed an upper link
-  at it, a search would follow it and rule 4 would fail, and a change could write into that value.
-  Spelling a bottom link takes control characters, which a treatment can't have. To allow such
-  values, the file format needs a secret in each node's checksum.
+- **Will the engine ever store arbitrary bytes?** It's taken not to. A value could then spell a
+  whole node, checksum and all. That's harmless by itself, but if outside damage also pointed an
+  upper link at it, a search would follow it and rule 4 would fail, and a change could write into
+  that value. Spelling a bottom link takes control characters, which a treatment can't have. To
+  allow such values, the file format needs a secret in each node's checksum.
 
 ## Rules that must always hold
 1. A treatment that I was told was added is still there after a crash.

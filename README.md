@@ -64,7 +64,8 @@ upper link leads to a node on the chain, to an erased node or nowhere.
   stage on it has all of it. That holds whatever is left in the bytes that were being written.
 - With wrong upper links that a search can bear, the bottom chain comes out just the same.
 - The planned writes are the only ones, and are made in order. So the new node and the broken seal
-  are synced before the link is written. No write follows a failure.
+  are synced before the link is written. After a failure nothing more is written, though a
+  half-written node is cut off.
 - "added" and "removed" are only given after the last stage's sync. An exit code other than 0 and 4
   means that the link was never written.
 
@@ -77,8 +78,8 @@ upper link leads to a node on the chain, to an erased node or nowhere.
 **Formats**
 - A node reads back as it was written, and so does a treatment. No two treatments have one key
   unless they have the same plot, date and name.
-- Wherever the write of a bottom link's first copy stops, the link reads as its old target or its new
-  one.
+- Wherever the write of a bottom link's first copy stops, the link reads as its old target or its
+  new one.
 
 ## Where the proofs stop
 - Each is about one step on one file: a search, a change or a rebuild. What one leaves is what the
@@ -91,13 +92,13 @@ upper link leads to a node on the chain, to an erased node or nowhere.
   doesn't pass its 64-bit check. They cover files of up to 128 TB.
 - Recovery relies on `io.save` to replace the file atomically.
 - It isn't proved, or true, that no bytes off the chain read as a node (see NOTES.md).
-- They say nothing of a run that panics. Only the code for nodes and links is proved not to.
+- They say nothing of a run that panics.
 
 ## What's only tested
 - Whole commands and runs of them, on a simulated disk. Changes meet a kill at every byte that they
   write, and a power cut or a failure at every operation, as do recoveries. That includes failed
-  syncs, and keeping the names of the folder and the file. The built program is also killed at random
-  while several writers share a log.
+  syncs, and keeping the names of the folder and the file. The built program is also killed at
+  random while several writers share a log.
 - That after an add or a remove each upper link leads to the next node that's as tall, which is what
   keeps searches quick.
 - Runs of adds and removes that follow wrong upper links.
