@@ -2,7 +2,7 @@
 import tasks
 import server/scenarios {
   CommandResult, check_all_or_nothing, check_concurrent, power_loss, read_file_bytes, run_command,
-  write_file,
+  start_command, write_file,
 }
 
 const file = "log/records.skip"
@@ -154,5 +154,34 @@ test "a change that may have been saved has its own exit code" with scenarios {
     scenarios.main_host().edit_disk((edit disk) => disk.syncs_before_failure = 2)
     outcome = run_command(Action.remove.arguments)
     expect outcome.exit_code == 4 and outcome.stderr.contains("may not have been saved")
+  })
+}
+
+// Runs a command whose output is a pipe that nobody reads any more.
+fn run_unread(arguments: Str) -> CommandResult {
+  process = start_command(arguments)
+  process.close_output()
+  exit_code = process.wait_for_exit(1m) else panic("the command didn't end")
+  CommandResult { exit_code, stdout: process.stdout(), stderr: process.stderr() }
+}
+
+test "a change that's saved exits with 0, even if it can't print that" with scenarios {
+  with_log(() => {
+    (action, left) = each(
+      (Action.add, iron + "green-7\t2027-03-08\tmow\t\n" + fungicide),
+      (Action.remove, "{fungicide}"),
+      (Action.recover, iron + fungicide),
+    )
+
+    outcome = run_unread(action.arguments)
+    expect_output("log scan green-7", left)
+    expect outcome.exit_code == 0
+    expect outcome.stderr.starts_with("turf: it's done, but that couldn't be printed: ")
+  })
+}
+
+test "a lookup whose lines are lost doesn't exit with 0" with scenarios {
+  with_log(() => {
+    expect run_unread(each("log scan", "log find tee-1 2027-03-10 aerate")).exit_code == 141
   })
 }

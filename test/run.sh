@@ -13,6 +13,17 @@ expect() {
   fi
 }
 
+expect_with_no_room_to_print() {
+  expected_code=$1
+  shift
+  code=0
+  "$PROGRAM" "$@" > /dev/full 2> err || code=$?
+  if [ "$code" != "$expected_code" ]; then
+    echo "$* > /dev/full: exited with $code, and printed: $(cat err)"
+    exit 1
+  fi
+}
+
 expect 3 '' course scan
 expect 0 added course add green-7 2027-03-15 spray 'fungicide, 1.5 l'
 expect 0 added course add green-7 2027-03-01 fertilize
@@ -23,6 +34,11 @@ expect 0 removed course remove green-7 2027-03-15 spray
 expect 1 '' course find green-7 2027-03-15 spray
 expect 0 'recovered 1 treatment' course recover
 expect 0 'green-7\t2027-03-01\tfertilize\t' course find green-7 2027-03-01 fertilize
+
+expect_with_no_room_to_print 0 course add tee-1 2027-03-10 aerate
+expect_with_no_room_to_print 101 course find tee-1 2027-03-10 aerate
+expect_with_no_room_to_print 0 course remove tee-1 2027-03-10 aerate
+expect 1 '' course find tee-1 2027-03-10 aerate
 
 # This is near the longest argument that Linux passes.
 long=$(head -c 130000 /dev/zero | tr '\0' x)
