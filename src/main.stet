@@ -176,6 +176,10 @@ fn main() -> u8 {
   // Any exit code but 0 and 4 means that no change got past its first stage.
   claim if result != 0 and result != 4 { change.has_changed_nothing() }
 
+  // If a print is lost, the runtime picks the exit code. So there's none after a change.
+  claim before Console.print(_) { change.has_changed_nothing() }
+  claim never uses Stdout except [Console.print, io.write_stdout, cli.read, cli.report]
+
   options = cli.read<Options>("turf") catch e { return cli.report(e) }
   lines = run(options.folder.path(), options.command) catch failure {
     return match failure {
