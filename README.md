@@ -21,11 +21,15 @@ request. It also frees the space of removed treatments, which nothing else reuse
 
 | Exit code | Meaning |
 |-|-|
-| 0 | It's done, and any change is on the disk. |
+| 0 | It's done, and any change is on the disk, even if `added` or the like couldn't be printed. |
 | 1 | That treatment is already logged (`add`), or isn't logged (`find`, `remove`). |
 | 2 | The command line is wrong. |
 | 3 | The log is missing or damaged, or the disk failed. No treatment was added or removed. |
 | 4 | The disk failed partway, and the change may have been saved. It's safe to run it again. |
+| 101, 141 | `find` or `scan` couldn't print all of its lines. 141 is for a closed pipe. |
+
+A command that's killed, panics (101) or runs out of memory (102) is like any other crash: it leaves
+all of its change or none.
 
 With a million treatments (83 MB), `add`, `remove`, `find` and a year's `scan` of one plot each took
 about 2 ms, on a disk with quick syncs. `recover` and a `scan` of all plots took a second and 230 MB.
@@ -66,8 +70,8 @@ upper link leads to a node on the chain, to an erased node or nowhere.
 - The planned writes are the only ones, and are made in order. So the new node and the broken seal
   are synced before the link is written. After a failure nothing more is written, though a
   half-written node is cut off.
-- "added" and "removed" are only given after the last stage's sync. An exit code other than 0 and 4
-  means that the link was never written.
+- "added" and "removed" are only given after the last stage's sync. If a command runs to its end,
+  an exit code other than 0 and 4 means that the link was never written, even if output was lost.
 
 **Recovery**
 - It only replaces the file if the bottom chain is whole. The new file is sound and sealed, it has

@@ -23,6 +23,8 @@ type Command =
   | scan(plot: Name?, Dates)  // print the treatments of one plot, or of all
   | recover  // rebuild the upper links, and free the space of removed treatments
 
+fn Command.is_lookup(self) -> Bool { self is :find(_, _, _) | :scan(_, _) }
+
 data Dates {
   from: Date?,  // the first day to include
   to: Date?,    // the last day to include
@@ -66,6 +68,7 @@ fn run(folder: Path, command: Command) -> List<Text> {
       and query == Query { plot, from: dates.from, to: dates.to }
   }
 
+  claim if command.is_lookup() { change.has_changed_nothing() }
   claim if fails { fails change.Unconfirmed or change.has_changed_nothing() }
 
   // Nothing is reported as done unless it was.
@@ -169,6 +172,15 @@ fn matching_lines(query: Query, records: [Record]) -> List<Text> {
   lines
 }
 
+// The change is on the disk by now, so it's done whether or not this can be printed.
+fn confirm(lines: [Text]) {
+  for line in lines {
+    io.write_stdout("{line}\n") catch e {
+      Log.line("turf: it's done, but that couldn't be printed: {e}")
+    }
+  }
+}
+
 fn main() -> u8 {
   claim never uses files except [find, scan, store.insert, store.remove, store.recover]
   claim if run failed _ { result != 0 }
@@ -191,6 +203,11 @@ fn main() -> u8 {
     }
   }
 
-  for line in lines { Console.print(line) }
+  if options.command.is_lookup() {
+    for line in lines { Console.print(line) }
+  } else {
+    confirm(lines)
+  }
+
   0
 }
