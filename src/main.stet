@@ -45,6 +45,8 @@ fn read_treatment(record: Record) -> Treatment {
 
 // Returns the lines to print. By then the lock is free, so a slow reader holds nobody up.
 fn run(folder: Path, command: Command) -> List<Text> {
+  claim never uses files except [find, scan, store.insert, store.remove, store.recover]
+  claim before store.recover(rebuilt) { rebuilt == folder and command is :recover }
   claim before store.insert(into, record) {
     into == folder
       and command is :add(plot, date, name, note)
@@ -182,8 +184,12 @@ fn confirm(lines: [Text]) {
 }
 
 fn main() -> u8 {
-  claim never uses files except [find, scan, store.insert, store.remove, store.recover]
+  claim never uses files except [run]
+  claim run.calls.size <= 1
   claim if run failed _ { result != 0 }
+
+  // The one way to exit with 0 without doing the command is to ask for help.
+  claim if result == 0 { run returned _ or cli.read failed _ }
 
   // Any exit code but 0 and 4 means that no change got past its first stage.
   claim if result != 0 and result != 4 { change.has_changed_nothing() }

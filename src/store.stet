@@ -104,7 +104,14 @@ fn open_to_change(folder: Path) -> SkipList {
   }
 
   claim before rebuild(into, list) {
-    into == folder and list.file.name == file_in(folder).display()
+    into == folder and list.file.name == file_in(folder).display() and not list.is_sealed
+  }
+
+  // A sealed file is handed on as it is, and only a failing disk stops that.
+  claim every contents: List<u8> {
+    if io.holds(file_in(folder).display(), contents) and model.is_sealed(contents) {
+      fails io.Error or (succeeds and result.holds(contents))
+    }
   }
 
   file = file_in(folder)
