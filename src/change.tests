@@ -24,13 +24,11 @@ fn each_change() -> Change {
 }
 
 // Returns whether the change was reported as done.
-fn Change.attempt(self) -> Bool {
+fn Change.attempt(self) -> Bool { @attempt_with(record_for(@number)) }
+
+fn Change.attempt_with(self, record: Record) -> Bool {
   {
-    if @is_insert {
-      _ = store.insert("log", record_for(@number))
-    } else {
-      _ = store.remove("log", key_for(@number))
-    }
+    if @is_insert { _ = store.insert("log", record) } else { _ = store.remove("log", record.key) }
   } catch _ {
     return false
   }
@@ -164,4 +162,35 @@ test "through any run of faults, what was reported as done holds" (steps: List<(
         .filter(number => promised[number] else records.has(record_for(number)))
     )
   }
+}
+
+// A failed sync loses whole blocks. These records put the seal and the links in different ones.
+fn large_record(number: u8) -> Record {
+  Record { key: key_for(number), value: List.filled(1500 + 300 * Int(number), number) }
+}
+
+type Aftermath = cache_kept | cache_dropped | added_bytes_lost
+
+test "in a file of many blocks, the changes that follow a failure survive a power cut" {
+  io.make_folders("log")
+  io.save(file, layout.build(starting.map(number => large_record(number))))
+  change = each_change()
+  Fs.failing_changes = [each(0..max_operations)]
+  was_done = change.attempt_with(large_record(change.number))
+  Fs.failing_changes = []
+  match each(Aftermath.all) {
+    :cache_kept => {}
+    :cache_dropped => Disk.drop_cache()
+    :added_bytes_lost => Disk.lose_added_bytes()
+  }
+
+  expect store.remove("log", key_for(4)) is not none and store.insert("log", large_record(7))
+  Disk.restart(0)
+
+  unchanged = starting.filter(number => number != 4) + [7]
+  changed = change.applied_to(unchanged).sorted()
+  records = records_in(saved_list())
+  expect records == changed.map(number => large_record(number))
+    or (not was_done and records == unchanged.sorted().map(number => large_record(number)))
+  expect_sound(saved_list())
 }
