@@ -4,6 +4,7 @@ import server/scenarios {
   CommandResult, check_all_or_nothing, check_concurrent, power_loss, read_file_bytes, run_command,
   start_command, write_file,
 }
+import ./layout
 
 const file = "log/records.skip"
 const iron = "green-7\t2027-03-01\tfertilize\tiron, 2 kg\n"
@@ -71,6 +72,14 @@ test "a wrong command line changes nothing" with scenarios {
   })
 }
 
+test "after --, a word that looks like an option is part of the treatment" with scenarios {
+  with_log(() => {
+    expect_output("log add -- -x 2027-03-01 --help -h", "added\n")
+    expect_output("log scan --to 2027-03-01 -- -x", "-x\t2027-03-01\t--help\t-h\n")
+    expect_output("log remove -- -x 2027-03-01 --help", "removed\n")
+  })
+}
+
 test "a missing, foreign or damaged log is reported and left alone" with scenarios {
   with_log(() => {
     expect_error("lgo scan", 3, "\"lgo/\": no such file or folder")
@@ -88,6 +97,16 @@ test "a missing, foreign or damaged log is reported and left alone" with scenari
 
     write_file(file, "some other program's file, which mustn't be overwritten")
     expect_error("log add a 2027-03-01 b", 3, "the file isn't a skip list in this program's format")
+  })
+}
+
+test "a record that isn't a treatment is reported, and not taken for a missing one" with scenarios {
+  with_log(() => {
+    record = Record { key: copy "tee-1\t2027-03-10\taerate".bytes, value: copy "two\nlines".bytes }
+    write_file(file, layout.build([record]))
+    for command in ["find tee-1 2027-03-10 aerate", "scan", "scan tee-1"] {
+      expect_error("log {command}", 3, "the file has a record that isn't a treatment")
+    }
   })
 }
 
