@@ -1,6 +1,19 @@
 # Notes
 
 ## Open questions
+- **Should a misplaced bottom link be detected?** SPEC.md only asks about crashes, which don't cause
+  one. A link's check doesn't cover where it lies. So if outside damage puts another link's bytes in
+  its place, or 8 zero bytes and then 8 of 0xff, which is the last link, the chain can skip records
+  or end early. Rules 4 and 6 then fail: `scan` prints a shorter log and exits with 0, and recovery
+  drops the skipped records for good. The alternative is a new file format with the offset in each
+  link's check, to which existing logs would have to be converted.
+- **Should a log whose bottom chain is broken refuse every command?** It doesn't, since only a walk
+  of the whole chain can tell, which takes a second for a million treatments. So a search can jump
+  past outside damage, where a plain walk would stop, and `add` can report a treatment there. If a
+  crash then breaks the seal, no command can reach that treatment, though it's still in the file.
+  Nor is there a command that salvages what follows a break.
+- **Should a waiting change keep new readers out?** It doesn't, so lookups that keep overlapping
+  hold it up until they stop. The alternative is a second lock, at which lookups would queue.
 - **What makes two treatments the same?** SPEC.md doesn't say. Here it's the plot, the date and the
   treatment's name, so a command that a crash cut off can be run again without logging anything
   twice. Two sprayings of one plot on one day need two names, such as `spray am` and `spray pm`.
@@ -22,10 +35,13 @@
 6. If the file is damaged, I'm told so. Damage is never passed off as a shorter or different log.
 7. Commands that run at the same time act as if they took turns.
 
+The open questions name the kinds of outside damage that are known to get past rules 1, 4 and 6.
+
 ## Other rules
 - Plots and names are compared byte by byte, so case matters and `green-10` sorts before `green-2`.
-- A plot or a name can't be empty, or start or end with a space. Nor can it, or a note, have a tab, a
-  line break or a control character. Dates are YYYY-MM-DD, and may be in the future.
+- A plot or a name can't be empty, or start or end with an ASCII space. Nor can it, or a note, have a
+  tab, a line break, a control character or a mark that changes the direction of text. Dates are
+  YYYY-MM-DD, and may be in the future.
 - A second `add` of a treatment is refused even if its note differs. To change a note, remove the
   treatment and add it again.
 - Only `add` makes a log. The other commands report a missing one, so that a mistyped folder doesn't

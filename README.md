@@ -16,6 +16,9 @@ A log of turf treatments for a golf course, kept in a crash-safe skip list in a 
 an optional note, and prints as one line with tabs between those. `scan` includes both dates, and
 you can leave out either of them or the plot.
 
+In a script, put `--` before the plot, as in `tmp/turf course add -- "$plot" "$date" "$name"`.
+Otherwise a word such as `-h` is taken as an option, and help exits with 0 having done nothing.
+
 After a crash, just carry on: the next `add` or `remove` recovers first. `recover` does that on
 request. It also frees the space of removed treatments, which nothing else reuses.
 
@@ -55,7 +58,8 @@ upper link leads to a node on the chain, to an erased node or nowhere.
 **Searches**
 - In a sound file of treatments, `find` gives just the treatment that was asked for, and `scan` just
   those of that plot and those dates, in the chain's order. Otherwise they report a disk error, or
-  that there's no such treatment. They do nothing to files but lock and read them.
+  that there's no such treatment. They do nothing to files but lock and read them, and never
+  recover.
 - That stays true whatever the upper links hold, unless the file is sealed and a link leads to a
   readable node that's off the chain. No link that the program writes ever does, even one that goes
   back to a target that it had since the last recovery.
@@ -93,10 +97,11 @@ upper link leads to a node on the chain, to an erased node or nowhere.
   the lock before it opens the file. That locks are held for long enough is only tested.
 - The crash proofs assume that what was read is on the disk, that a sync keeps its word, and that a
   torn write harms only its own bytes. They also assume that garbage in a bottom link's first copy
-  doesn't pass its 64-bit check. They cover files of up to 128 TB.
+  doesn't pass its 64-bit check, as a copy of another link would (see NOTES.md). They cover files of
+  up to 128 TB.
 - Recovery relies on `io.save` to replace the file atomically.
 - It isn't proved, or true, that no bytes off the chain read as a node (see NOTES.md).
-- They say nothing of a run that panics.
+- They say nothing of a run that panics or never ends.
 
 ## What's only tested
 - Whole commands and runs of them, on a simulated disk. Changes meet a kill at every byte that they
@@ -106,6 +111,7 @@ upper link leads to a node on the chain, to an erased node or nowhere.
 - That after an add or a remove each upper link leads to the next node that's as tall, which is what
   keeps searches quick.
 - Runs of adds and removes that follow wrong upper links.
-- That damage is harmless or reported, which relies on checksums, and that commands take turns.
+- That a changed byte or a file that's cut short is harmless or reported, which relies on checksums.
+- That commands take turns.
 - That the order of keys is by plot, date and name.
 - Reading the command line, printing the lines, and which exit code each error has.

@@ -42,7 +42,7 @@ pub spec fn word_in(contents: [u8], at: Int) -> Size? {
 }
 
 // The one thing that's asked of a checksum: a torn word doesn't read as some third offset. That's
-// proved of a write that's cut in two. Garbage passes the check once in 2^64 tries.
+// proved of a write that's cut in two. Random garbage passes the check once in 2^64 tries.
 pub spec fn tear_shows(was: [u8], write: Write, left: [u8]) -> Bool {
   word_in(left, write.at) is none
     or word_in(left, write.at) == word_in(was, write.at)
