@@ -1,6 +1,8 @@
 // These tests stop a change at each of its disk operations in turn.
 import system { FakeDisk }
-import ./helpers { expect_sound, key_for, open_bytes, record_for, records_for, walked }
+import ./helpers {
+  expect_exact_links, expect_sound, key_for, open_bytes, record_for, records_for, walked,
+}
 import ./layout
 import ./store
 import ./word
@@ -192,5 +194,5 @@ test "in a file of many blocks, the changes that follow a failure survive a powe
   records = records_in(saved_list())
   expect records == changed.map(number => large_record(number))
     or (not was_done and records == unchanged.sorted().map(number => large_record(number)))
-  expect_sound(saved_list())
+  expect_exact_links(saved_list())
 }

@@ -25,8 +25,9 @@ pub fn point_upper_links(edit bytes: List<u8>, owner: Node, target: u64) {
   for level in 0..owner.height { bytes.store_le64(owner.upper_link_at(level), target) }
 }
 
-// Checks all that a seal promises, and that each upper link leads to the next node that's as tall.
-pub fn expect_sound(list: SkipList) {
+// Checks the seal and the spare links, and that each upper link leads to the next node that's as
+// tall.
+pub fn expect_exact_links(list: SkipList) {
   expect list.is_sealed
   chain = [list.head()] + list.walk()
   for index, owner in chain {
@@ -36,7 +37,12 @@ pub fn expect_sound(list: SkipList) {
       expect owner.upper_link(level) == u64(next?.at else link.end)
     }
   }
+}
 
+// Also checks that no node off the chain is readable. That tries every offset, so it's for small
+// files.
+pub fn expect_sound(list: SkipList) {
+  expect_exact_links(list)
   bytes = list.file.read_all()
   var readable = 0
   for at in 0..=bytes.size - node.fixed_size {
@@ -44,5 +50,5 @@ pub fn expect_sound(list: SkipList) {
     if node.decode(at, candidate) is not none { readable += 1 }
   }
 
-  expect readable == chain.size
+  expect readable == list.walk().size + 1
 }
