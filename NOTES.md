@@ -7,23 +7,6 @@
   or end early. Rules 4 and 6 then fail: `scan` prints a shorter log and exits with 0, and recovery
   drops the skipped records for good. The alternative is a new file format with the offset in each
   link's check, to which existing logs would have to be converted.
-- **Should a log whose bottom chain is broken refuse every command?** It doesn't, since only a walk
-  of the whole chain can tell, which takes a second for a million treatments. So a search can jump
-  past outside damage, where a plain walk would stop, and `add` can report a treatment there. If a
-  crash then breaks the seal, no command can reach that treatment, though it's still in the file.
-  Nor is there a command that salvages what follows a break.
-- **Should a waiting change keep new readers out?** It doesn't, so lookups that keep overlapping
-  hold it up until they stop. The alternative is a second lock, at which lookups would queue.
-- **What makes two treatments the same?** SPEC.md doesn't say. Here it's the plot, the date and the
-  treatment's name, so a command that a crash cut off can be run again without logging anything
-  twice. Two sprayings of one plot on one day need two names, such as `spray am` and `spray pm`.
-- **Does "killed" include a power cut?** It's taken to, as long as the disk honors a sync and a torn
-  write harms only the bytes that were being written.
-- **Will the engine ever store arbitrary bytes?** It's taken not to. A value could then spell a
-  whole node, checksum and all. That's harmless by itself, but if outside damage also pointed an
-  upper link at it, a search would follow it and rule 4 would fail, and a change could write into
-  that value. Spelling a bottom link takes control characters, which a treatment can't have. To
-  allow such values, the file format needs a secret in each node's checksum.
 
 ## Rules that must always hold
 1. A treatment that I was told was added is still there after a crash.
@@ -34,10 +17,18 @@
 5. Recovery keeps exactly the records on the bottom chain, and rebuilds every upper link from them.
 6. If the file is damaged, I'm told so. Damage is never passed off as a shorter or different log.
 7. Commands that run at the same time act as if they took turns.
+8. `salvage` gives me every treatment that the damage didn't touch, and none that I removed, unless
+   the damage put its old bytes back. In a damaged log it may give one whose add or remove a crash
+   cut off. It changes nothing.
 
-The open questions name the kinds of outside damage that are known to get past rules 1, 4 and 6.
+The open question names the kinds of outside damage that are known to get past rules 1, 4 and 6.
 
 ## Other rules
+- A treatment is its plot, date and name, so two sprayings of one plot on one day need two names,
+  such as `spray am` and `spray pm`.
+- A crash includes a power cut, as long as the disk honors a sync and a torn write harms only the
+  bytes that were being written.
+- The engine stores only treatments, never arbitrary bytes. So no record can spell a node.
 - Plots and names are compared byte by byte, so case matters and `green-10` sorts before `green-2`.
 - A plot or a name can't be empty, or start or end with an ASCII space. Nor can it, or a note, have a
   tab, a line break, a control character or a mark that changes the direction of text. Dates are
@@ -51,5 +42,8 @@ The open questions name the kinds of outside damage that are known to get past r
 - Recovery needs room on the disk for a second copy of the records.
 - A crash never breaks the bottom chain. If something else does, a command that reaches the break
   fails and prints no records, and recovery leaves the file as it is, since it would lose all that
-  follows. Commands whose search jumps past the break still work.
-- A command waits for as long as another is changing the log, and a change also waits for readers.
+  follows. A command needn't notice a break that its search jumps past.
+- Where a `scan` of all plots succeeds, `salvage` prints just the same. Otherwise it prints what it
+  can in the same form and order, says that treatments may be missing, and exits with 3.
+- A command waits for as long as another is changing the log. A change also waits for readers, so
+  lookups that keep overlapping may hold it up.
