@@ -5,6 +5,7 @@ import server/scenarios {
   start_command, write_file,
 }
 import ./layout
+import ./link
 
 const file = "log/records.skip"
 const iron = "green-7\t2027-03-01\tfertilize\tiron, 2 kg\n"
@@ -202,5 +203,70 @@ test "a change that's saved exits with 0, even if it can't print that" with scen
 test "a lookup whose lines are lost doesn't exit with 0" with scenarios {
   with_log(() => {
     expect run_unread(each("log scan", "log find tee-1 2027-03-10 aerate")).exit_code == 141
+  })
+}
+
+fn saved_bytes() -> List<u8> { read_file_bytes(file) else panic("there's no file") }
+
+fn add_green(number: Int) {
+  expect_output("log add green-{number} 2027-03-01 spray", "added\n")
+}
+
+fn lines_of_greens(numbers: [Int]) -> Text {
+  numbers.map(number => "green-{number}\t2027-03-01\tspray\t\n").sorted().join("")
+}
+
+// Runs a test's commands on a log to which this many greens were added in turn.
+fn with_greens(count: Int, scene: fn()) {
+  scenarios.run(main, autostart: false, () => {
+    for number in 1..=count { add_green(number) }
+    scene()
+  })
+}
+
+// Returns where a green's node starts, which is where its bottom link is.
+fn node_of_green(number: Int) -> Int {
+  (saved_bytes().find_bytes("green-{number}\t") else panic("there's no key")) - node.fixed_size
+}
+
+fn link_of_green(number: Int) -> List<u8> {
+  copy saved_bytes()[node_of_green(number)..][..link.size]
+}
+
+fn overwrite(at: Int, bytes: [u8]) {
+  var contents = saved_bytes()
+  contents[at..][..bytes.size].copy_from(bytes)
+  write_file(file, contents)
+}
+
+fn expect_damage_report(arguments: Str) {
+  before = saved_bytes()
+  outcome = run_command(arguments)
+  expect outcome.exit_code == 3 and outcome.stdout == "" and outcome.stderr.contains("damaged")
+  expect saved_bytes() == before
+}
+
+test "a link that's copied over another is reported" with scenarios {
+  with_greens(5, () => {
+    overwrite(node_of_green(1), link_of_green(4))
+    expect_damage_report(
+      each(
+        "log scan",
+        "log scan green-2",
+        "log find green-2 2027-03-01 spray",
+        "log add green-2 2027-03-01 spray",
+        "log remove green-2 2027-03-01 spray",
+        "log recover",
+      )
+    )
+  })
+}
+
+test "zeros and then ones in a link's first copy don't end the chain" with scenarios {
+  with_greens(5, () => {
+    overwrite(node_of_green(2), List.filled(8, u8(0)) + List.filled(8, u8(0xff)))
+    expect_output("log scan", lines_of_greens([1, 2, 3, 4, 5]))
+    expect_output("log find green-3 2027-03-01 spray", lines_of_greens([3]))
+    expect_output("log recover", "recovered 5 treatments\n")
   })
 }
