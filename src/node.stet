@@ -108,6 +108,14 @@ pub fn decode(at: Size, take bytes: List<u8>) -> Node? {
   Node { at, next, height, key_size, value_size, bytes }
 }
 
+// Whatever it leads to, one node's bottom link is no use to a node anywhere else.
+pub proof fn a_link_belongs_to_its_node(at: Size, next: Size, elsewhere: Size, record: Record) {
+  spec moved = encode(at, record, next, [])[..link.size]
+
+  require elsewhere != at
+  claim decode(elsewhere, moved + encode(elsewhere, record, next, [])[link.size..]) is none
+}
+
 pub fn Node.key(self) -> [u8] { @bytes[fixed_size..fixed_size + Int(@key_size)] }
 
 pub fn Node.value(self) -> [u8] {

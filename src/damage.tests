@@ -1,0 +1,101 @@
+// These tests damage a log from outside, in ways that no crash does.
+import io
+import system { FakeDisk }
+import ./helpers { key_for, record_for, records_for }
+import ./layout
+import ./link
+import ./node { Node }
+import ./skip_list { Unreadable }
+import ./store
+import ./word
+
+with Fs, Disk, FileInfo, FileControl = FakeDisk.new()
+
+const file = "log/records.skip"
+
+// There are few keys, so that changes often name the same one. Only 9 and 14 have upper links.
+type Number = u8 where it < 16
+type Numbers = List<Number> where it.size <= 16
+
+// Starts a log that has the even numbers, and returns them.
+fn start() -> List<u8> {
+  numbers = List.filled_by(8, half => u8(2 * half))
+  io.make_folders("log")
+  io.save(file, layout.build(records_for(numbers)))
+  numbers
+}
+
+// Adds the number's record if it's missing, and otherwise removes it.
+fn toggle(edit numbers: List<u8>, number: u8) {
+  if numbers.has(number) {
+    removed = store.remove("log", key_for(number))
+    expect removed == record_for(number)
+    numbers.retain(other => other != number)
+  } else {
+    was_added = store.insert("log", record_for(number))
+    expect was_added
+    numbers.push(number)
+  }
+}
+
+fn saved_chain() -> List<Node> {
+  list = skip_list.open(io.open(file))
+  [list.head()] + list.walk()
+}
+
+fn overwrite(at: Int, take bytes: List<u8>) { Fs.files[file][at..][..bytes.size].copy_from(bytes) }
+
+// Returns a command's answer, or none if it reports damage, when it has to change nothing.
+fn unless_reported<T: Owned, E>(command: fn() -> T fails E | Unreadable) -> T? {
+  before = copy Fs.files[file]
+  answer = command() catch Unreadable(_) {
+    expect Fs.files[file] == before
+    return none
+  }
+
+  some(answer)
+}
+
+// What's written over a link: another link, one copy of any link, the seal, or two runs of a byte.
+type Overwrite =
+  | whole_link(from: u8)
+  | one_copy(from: u8, is_from_second: Bool, is_to_second: Bool)
+  | seal
+  | runs(first: u8, second: u8)
+
+test "whatever is written over a link, a command is right or reports damage" (
+  history: Numbers,
+  victim: u8,
+  damage: Overwrite,
+  later: Numbers,
+) {
+  var numbers = start()
+  for number in history { toggle(edit numbers, number) }
+
+  links = saved_chain().map(found => found.at)
+  (at, bytes) = (links[Int(victim) % links.size], copy Fs.files[file])
+  match damage {
+    :whole_link(from) => overwrite(at, bytes[links[Int(from) % links.size]..][..link.size])
+    :one_copy(from, is_from_second, is_to_second) => {
+      source = links[Int(from) % links.size] + word.size * Int(is_from_second)
+      overwrite(at + word.size * Int(is_to_second), bytes[source..][..word.size])
+    }
+    :seal => overwrite(at, bytes[layout.seal_at..][..word.size])
+    :runs(first, second) => overwrite(at, List.filled(8, first) + List.filled(8, second))
+  }
+
+  for number in later { _ = unless_reported(() => toggle(edit numbers, number)) }
+  for number in 0..16 {
+    if unless_reported(() => store.find("log", key_for(number))) is some(found) {
+      expect found == if numbers.has(u8(number)) { some(record_for(number)) } else { none }
+    }
+  }
+
+  if unless_reported(() => store.range("log", key_for(3), key_for(16))) is some(records) {
+    expect records == records_for(numbers.filter(number => number >= 3))
+  }
+
+  if unless_reported(() => store.recover("log")) is not none {
+    expect Fs.files[file] == layout.build(records_for(numbers))
+  }
+}
