@@ -1,12 +1,7 @@
 # Notes
 
 ## Open questions
-- **Should a misplaced bottom link be detected?** SPEC.md only asks about crashes, which don't cause
-  one. A link's check doesn't cover where it lies. So if outside damage puts another link's bytes in
-  its place, or 8 zero bytes and then 8 of 0xff, which is the last link, the chain can skip records
-  or end early. Rules 4 and 6 then fail: `scan` prints a shorter log and exits with 0, and recovery
-  drops the skipped records for good. The alternative is a new file format with the offset in each
-  link's check, to which existing logs would have to be converted.
+None.
 
 ## Rules that must always hold
 1. A treatment that I was told was added is still there after a crash.
@@ -20,8 +15,6 @@
 8. `salvage` gives me every treatment that the damage didn't touch, and none that I removed, unless
    the damage put its old bytes back. In a damaged log it may give one whose add or remove a crash
    cut off. It changes nothing.
-
-The open question names the kinds of outside damage that are known to get past rules 1, 4 and 6.
 
 ## Other rules
 - A treatment is its plot, date and name, so two sprayings of one plot on one day need two names,
@@ -40,6 +33,9 @@ The open question names the kinds of outside damage that are known to get past r
 - `find` and `scan` never recover, so they work on a full disk. After a crash they're slower until
   the next `add`, `remove` or `recover`.
 - Recovery needs room on the disk for a second copy of the records.
+- A log in the first format is converted by a recovery, which the first `add` or `remove` starts with
+  even if it's then refused. So neither works on such a log if the disk is full or the chain is
+  broken. A misplaced or stale link from before the conversion may go unnoticed.
 - A crash never breaks the bottom chain. If something else does, a command that reaches the break
   fails and prints no records, and recovery leaves the file as it is, since it would lose all that
   follows. A command needn't notice a break that its search jumps past.

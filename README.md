@@ -22,6 +22,9 @@ Otherwise a word such as `-h` is taken as an option, and help exits with 0 havin
 After a crash, just carry on: the next `add` or `remove` recovers first. `recover` does that on
 request. It also frees the space of removed treatments, which nothing else reuses.
 
+A log in the first file format still opens, and its first `add`, `remove` or `recover` converts it,
+all or nothing. Older builds of turf can't read it after that.
+
 | Exit code | Meaning |
 |-|-|
 | 0 | It's done, and any change is on the disk, even if `added` or the like couldn't be printed. |
@@ -40,7 +43,8 @@ about 2 ms, on a disk with quick syncs. `recover` and a `scan` of all plots took
 ## How it works
 - **Nodes** are added at the end of the file, each with a checksum (src/node.stet).
 - **One bottom link decides each change.** It has two checked copies, which are overwritten in turn
-  with a sync between, so a torn write leaves the old link or the new (src/link.stet).
+  with a sync between, so a torn write leaves the old link or the new (src/link.stet). A copy's
+  check covers where it lies, so it's unreadable anywhere else (src/word.stet).
 - **A change is planned, and then written** in four stages, with a sync after each (src/plan.stet,
   src/change.stet).
 - **A seal** in the header is broken while a change is under way (src/layout.stet). Without it,

@@ -9,7 +9,7 @@ spec fn has_body(contents: [u8], entry: Entry) -> Bool {
 // Whether the chain would be whole if the bottom link of `owner` led to `target`.
 spec fn is_whole_but_for(contents: [u8], chain: [Entry], owner: Entry, target: Size) -> Bool {
   opaque
-  model.has_header(contents)
+  model.is_current(contents)
     and chain.size > 0
     and chain[0].at == layout.head_at
     and chain[0].record.key.is_empty()
@@ -51,6 +51,7 @@ proof fn a_spared_node_stays(
   old_next: Size,
   next: Size,
 ) {
+  require model.is_current(was), model.is_current(left)
   require may_leave(was, writes, left), has_node(was, entry, old_next)
   require every write in writes { misses(write, entry.at + link.size, entry.upper_link_at(0)) }
   require link_in(left, entry.at) == next
@@ -109,7 +110,7 @@ proof fn seal_and_link_writes_spare(contents: [u8], chain: [Entry], owner: Entry
 }
 
 spec fn is_word(write: Write, at: Int, offset: Size) -> Bool {
-  fills(write, at, at + word.size) and word.decode(write.bytes) == offset
+  fills(write, at, at + word.size) and crash.word_of(write) == offset
 }
 
 spec fn is_zeros(write: Write, at: Int, size: Int) -> Bool {

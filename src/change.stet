@@ -125,7 +125,7 @@ spec fn can_change(list: SkipList, contents: [u8], chain: [Entry]) -> Bool {
 
 // Returns false, and changes nothing, if the key is taken.
 pub fn insert(take list: SkipList, record: Record) -> Bool {
-  require list.is_sealed, not record.key.is_empty()
+  require list.is_settled(), not record.key.is_empty()
   claim never uses files except [files.read, carry_out]
   claim carry_out.calls.size <= 1
   claim if fails { fails Unconfirmed or has_changed_nothing() }
@@ -159,7 +159,7 @@ pub fn insert(take list: SkipList, record: Record) -> Bool {
 
 // Returns the record that was removed, or none if no record has this key.
 pub fn remove(take list: SkipList, key: [u8]) -> Record? {
-  require list.is_sealed
+  require list.is_settled()
   claim never uses files except [files.read, carry_out]
   claim carry_out.calls.size <= 1
   claim if fails { fails Unconfirmed or has_changed_nothing() }

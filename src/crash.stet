@@ -34,11 +34,12 @@ pub spec fn may_leave(was: [u8], writes: [Write], left: [u8]) -> Bool {
 }
 
 pub spec fn word_in(contents: [u8], at: Int) -> Size? {
-  if 0 <= at <= contents.size - word.size {
-    word.decode(contents[at..at + word.size])
-  } else {
-    none
-  }
+  if Size.of(at) is none or at + word.size > contents.size { return none }
+  word.decode(at, contents[at..at + word.size])
+}
+
+pub spec fn word_of(write: Write) -> Size? {
+  if write.bytes.size == word.size { word.decode(write.at, write.bytes) } else { none }
 }
 
 // The one thing that's asked of a checksum: a torn word doesn't read as some third offset. That's
@@ -46,7 +47,7 @@ pub spec fn word_in(contents: [u8], at: Int) -> Size? {
 pub spec fn tear_shows(was: [u8], write: Write, left: [u8]) -> Bool {
   word_in(left, write.at) is none
     or word_in(left, write.at) == word_in(was, write.at)
-    or word_in(left, write.at) == word_in(write.bytes, 0)
+    or word_in(left, write.at) == word_of(write)
 }
 
 pub spec fn stage_may_leave(contents: [u8], steps: Plan, number: Int, left: [u8]) -> Bool {

@@ -14,6 +14,10 @@ pub fn records_for(numbers: [u8]) -> List<Record> {
   Set.of(numbers).keys().sorted().map(number => record_for(number))
 }
 
+// The program wrote this in the first format. Greens 1 to 12 were added in turn, 2 and 5 were
+// removed, 5 was added again, and 12 was removed.
+pub const first_format_log: [u8] = embed "../test/format-1.skip"
+
 pub fn open_bytes(bytes: [u8]) -> SkipList {
   io.save("list", bytes, durable: false)
   skip_list.open(io.open("list"))
@@ -47,7 +51,7 @@ pub fn expect_sound(list: SkipList) {
   var readable = 0
   for at in 0..=bytes.size - node.fixed_size {
     candidate = bytes.slice(at, at + node.stated_size(bytes[at..])) else continue
-    if node.decode(at, candidate) is not none { readable += 1 }
+    if node.decode(:current, at, candidate) is not none { readable += 1 }
   }
 
   expect readable == list.walk().size + 1

@@ -6,12 +6,12 @@
 part layout_proofs
 
 import xxh
+import ./format { Format }
 import ./link
 import ./model
 import ./node { Entry, Height, Record }
 import ./word
 
-pub const magic = "turf skiplist 1\n"
 pub const seal_at: Size = 16
 pub const head_at: Size = seal_at + word.size
 
@@ -31,12 +31,14 @@ pub fn build(records: [Record]) -> List<u8> {
   first_at = head_at + node.size_for(head, node.max_height)
   size = first_at + records.sum(record => stored_size(record))
   var bytes = List.filled(size, u8(0))
+  bytes[..seal_at].copy_from(Format.current.magic)
 
   // Links lead forward, so going backward means that each one's target is already known.
   var at = size, next = link.end, upper_links = [u64(link.end); node.max_height]
   spec var built = List<Entry>()
   for left, record in reverse records {
     invariant bytes.size == size and at == first_at + records[..left].sum(each => stored_size(each))
+    invariant model.is_current(bytes)
     invariant built.map(entry => entry.record) == records[left..]
     invariant is_built(bytes, at, built) and lead_to(next, upper_links, built)
 
@@ -59,8 +61,7 @@ pub fn build(records: [Record]) -> List<u8> {
   bytes[head_at..first_at].copy_from(encoded)
   proof a_node_goes_in_front(was, bytes, encoded, entry, built, next, upper_links)
   spec unsealed = bytes
-  bytes[seal_at..head_at].copy_from(word.encode(size))
-  bytes[..seal_at].copy_from(magic)
+  bytes[seal_at..head_at].copy_from(word.encode(seal_at, size))
   proof what_is_built_stays(unsealed, bytes, head_at, [entry] + built)
   prove model.is_sealed(bytes)
   proof if model.are_in_order(records) { a_built_file_is_fresh(bytes, [entry] + built, records) }

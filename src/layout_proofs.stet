@@ -4,9 +4,10 @@ part of layout
 // Whether the entries lie in order from `from` on, and are linked to each other on every level.
 spec fn is_built(bytes: [u8], from: Int, entries: [Entry]) -> Bool {
   opaque
-  (every i in 0..entries.size {
-    from <= entries[i].at and model.has_node(bytes, entries[i], model.offset_after(entries, i))
-  })
+  model.is_current(bytes)
+    and (every i in 0..entries.size {
+      from <= entries[i].at and model.has_node(bytes, entries[i], model.offset_after(entries, i))
+    })
     and (every j in 0..entries.size {
       every i in 0..j { entries[i].end() <= entries[j].at }
     })
@@ -23,7 +24,7 @@ spec fn lead_to(next: Size, upper_links: [u64], entries: [Entry]) -> Bool {
 }
 
 proof fn what_is_built_stays(was: [u8], now: [u8], from: Int, entries: [Entry]) {
-  require is_built(was, from, entries), model.agree(was, now, from, was.size)
+  require is_built(was, from, entries), model.is_current(now), model.agree(was, now, from, was.size)
   claim is_built(now, from, entries)
 
   prove every i in 0..entries.size {
@@ -44,7 +45,8 @@ proof fn a_node_goes_in_front(
   upper_links: [u64],
 ) {
   require is_built(was, entry.end(), entries), lead_to(next, upper_links, entries)
-  require model.is_image_of(encoded, entry, next, upper_links[..entry.height])
+  require model.is_current(now),
+    model.is_image_of(encoded, entry, next, upper_links[..entry.height])
   require appears_at(now, encoded, entry.at), model.agree(was, now, entry.end(), was.size)
   claim is_built(now, entry.at, [entry] + entries)
 

@@ -4,6 +4,7 @@ import server/scenarios {
   CommandResult, check_all_or_nothing, check_concurrent, power_loss, read_file_bytes, run_command,
   start_command, write_file,
 }
+import ./helpers { first_format_log }
 import ./layout
 import ./link
 
@@ -268,5 +269,55 @@ test "zeros and then ones in a link's first copy don't end the chain" with scena
     expect_output("log scan", lines_of_greens([1, 2, 3, 4, 5]))
     expect_output("log find green-3 2027-03-01 spray", lines_of_greens([3]))
     expect_output("log recover", "recovered 5 treatments\n")
+  })
+}
+
+const old_greens: List<Int> = [1, 3, 4, 5, 6, 7, 8, 9, 10, 11]
+
+fn with_old_log(scene: fn()) {
+  scenarios.run(main, autostart: false, () => {
+    write_file(file, first_format_log)
+    scene()
+  })
+}
+
+test "lookups read a log in the first format, and leave it as it is" with scenarios {
+  with_old_log(() => {
+    if each(false, true) { leave_half_a_node() }
+    before = saved_bytes()
+    expect_output("log scan", lines_of_greens(old_greens))
+    for number in 1..=12 {
+      is_logged = old_greens.has(number)
+      line = if is_logged { lines_of_greens([number]) } else { "" }
+      expect_output("log scan green-{number}", line)
+      outcome = run_command("log find green-{number} 2027-03-01 spray")
+      expect outcome.stdout == line and outcome.exit_code == if is_logged { 0 } else { 1 }
+    }
+
+    expect saved_bytes() == before
+  })
+}
+
+table Conversion | arguments: Str                        | greens: List<Int> {
+  add            | "log add green-2 2027-03-01 spray"    | [1, 2, 3, 4, 5, 6, 7, 8, 9, 10, 11]
+  remove         | "log remove green-4 2027-03-01 spray" | [1, 3, 5, 6, 7, 8, 9, 10, 11]
+  recover        | "log recover"                         | old_greens
+}
+
+test "a change converts an old log, and its links are then checked" with scenarios {
+  with_old_log(() => {
+    conversion = each(Conversion.all)
+    expect run_command(conversion.arguments).exit_code == 0
+    expect_output("log scan", lines_of_greens(conversion.greens))
+
+    overwrite(node_of_green(1), link_of_green(8))
+    expect_damage_report("log scan")
+  })
+}
+
+test "whatever fails as an old log is converted, a command does all or nothing" with scenarios {
+  set_time_limit(120s)
+  with_old_log(() => {
+    check_all_or_nothing(each(Conversion.all).arguments, reads: ["log scan", "log scan green-4"])
   })
 }

@@ -1,18 +1,29 @@
 // What a file's bytes mean, in the terms that the claims use. Nothing here runs.
 part model_proofs
 
+import ./format { Format }
 import ./layout
 import ./link
 import ./node { Entry, Node, Record }
 import ./word
 
-pub spec fn has_header(contents: [u8]) -> Bool {
-  contents.size >= layout.head_at and contents[..layout.seal_at] == layout.magic
+pub spec fn has_format(contents: [u8], version: Format) -> Bool {
+  contents.size >= layout.head_at and contents[..layout.seal_at] == version.magic
 }
+
+pub spec fn is_current(contents: [u8]) -> Bool { has_format(contents, :current) }
+
+pub spec fn format_of(contents: [u8]) -> Format {
+  if is_current(contents) { Format.current } else { Format.first }
+}
+
+pub spec fn has_header(contents: [u8]) -> Bool { has_format(contents, format_of(contents)) }
 
 pub spec fn is_sealed(contents: [u8]) -> Bool {
   opaque
-  has_header(contents) and word.decode(contents[layout.seal_at..layout.head_at]) == contents.size
+  at = format_of(contents).checked_offset(layout.seal_at)
+  has_header(contents)
+    and word.decode(at, contents[layout.seal_at..layout.head_at]) == contents.size
 }
 
 pub spec fn node_in(contents: [u8], at: Size) -> Node? {
@@ -20,7 +31,7 @@ pub spec fn node_in(contents: [u8], at: Size) -> Node? {
   if at + node.fixed_size > contents.size { return none }
   size = node.stated_size(contents[at..at + node.fixed_size])
   if at + size > contents.size { return none }
-  node.decode(at, contents[at..at + size])
+  node.decode(format_of(contents), at, contents[at..at + size])
 }
 
 // Whether the entry's node is readable, and its bottom link leads to `next`.
@@ -168,7 +179,7 @@ pub spec fn upper_links_are_exact(contents: [u8], chain: [Entry]) -> Bool {
 
 // Whether the file has this bottom chain, and it can be changed in place.
 pub spec fn is_whole(contents: [u8], chain: [Entry]) -> Bool {
-  has_header(contents) and is_bottom_chain(contents, chain) and nodes_are_apart(chain)
+  is_current(contents) and is_bottom_chain(contents, chain) and nodes_are_apart(chain)
 }
 
 // What the program keeps true of its file, even through a crash.

@@ -3,7 +3,7 @@ part of model
 
 pub spec fn link_in(contents: [u8], at: Size) -> Size? {
   if at + link.size > contents.size { return none }
-  link.decode(contents[at..at + link.size])
+  link.decode(:current, at, contents[at..at + link.size])
 }
 
 pub spec fn agree(was: [u8], now: [u8], from: Int, below: Int) -> Bool {
@@ -16,9 +16,10 @@ pub spec fn agree(was: [u8], now: [u8], from: Int, below: Int) -> Bool {
 pub proof fn a_node_is_its_bytes(contents: [u8], found: Node) {
   require node_in(contents, found.at) == found
   claim found.entry().end() <= contents.size
-  claim link_in(contents, found.at) == found.next
+  claim if is_current(contents) { link_in(contents, found.at) == found.next }
   claim found.has_spare_link()
-    == (word.decode(contents[found.at + word.size..found.at + link.size]) == found.next)
+    == (word.decode(found.at + word.size, contents[found.at + word.size..found.at + link.size])
+      == found.next)
   claim every level in 0..found.height {
     found.upper_link_at(level) == found.entry().upper_link_at(level)
       and found.upper_link(level) == upper_link_in(contents, found.entry(), level)
@@ -26,7 +27,7 @@ pub proof fn a_node_is_its_bytes(contents: [u8], found: Node) {
 }
 
 pub proof fn a_node_is_in_the_file(contents: [u8], entry: Entry, next: Size) {
-  require has_node(contents, entry, next)
+  require is_current(contents), has_node(contents, entry, next)
   claim entry.end() <= contents.size and link_in(contents, entry.at) == next
 
   if node_in(contents, entry.at) is some(found) { a_node_is_its_bytes(contents, found) }
@@ -40,6 +41,7 @@ pub proof fn a_node_outlasts_its_links(
   old_next: Size,
   next: Size,
 ) {
+  require is_current(was), is_current(now)
   require has_node(was, entry, old_next), entry.end() <= now.size
   require agree(was, now, entry.at + link.size, entry.upper_link_at(0))
   require link_in(now, entry.at) == next
@@ -50,6 +52,7 @@ pub proof fn a_node_outlasts_its_links(
 }
 
 pub proof fn an_untouched_node_is_the_same(was: [u8], now: [u8], entry: Entry, next: Size) {
+  require is_current(was), is_current(now)
   require has_node(was, entry, next), agree(was, now, entry.at, entry.end())
   claim has_node(now, entry, next)
   claim every level in 0..entry.height {
@@ -62,7 +65,7 @@ pub spec fn is_image_of(bytes: [u8], entry: Entry, next: Size, upper_links: [u64
   opaque
   bytes.size == entry.end() - entry.at
     and upper_links.size == entry.height
-    and node.decode(entry.at, bytes) is some(found)
+    and node.decode(:current, entry.at, bytes) is some(found)
     and found.entry() == entry
     and found.next == next
     and every level in 0..entry.height { found.upper_link(level) == upper_links[level] }
@@ -75,7 +78,9 @@ pub proof fn an_image_is_a_node(
   next: Size,
   upper_links: [u64],
 ) {
-  require is_image_of(bytes, entry, next, upper_links), appears_at(contents, bytes, entry.at)
+  require is_current(contents),
+    is_image_of(bytes, entry, next, upper_links),
+    appears_at(contents, bytes, entry.at)
   claim has_node(contents, entry, next) and upper_links.size == entry.height
   claim every level in 0..entry.height {
     upper_link_in(contents, entry, level) == upper_links[level]

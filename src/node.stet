@@ -12,6 +12,7 @@
 must not panic
 
 import crc
+import ./format { Format }
 import ./link
 import ./word
 
@@ -63,17 +64,17 @@ pub fn encode(at: Size, record: Record, next: Size, upper_links: [u64]) -> List<
   claim result.size == size_for(record, upper_links.size) and stated_size(result) == result.size
 
   // A node reads back as it was written.
-  claim decode(at, result) is some(node)
+  claim decode(:current, at, result) is some(node)
     and node.record() == record
     and node.next == next
     and node.has_spare_link()
     and node.height == upper_links.size
 
-  claim if decode(at, result) is some(node) {
+  claim if decode(:current, at, result) is some(node) {
     every level in 0..node.height { node.upper_link(level) == upper_links[level] }
   }
 
-  var bytes = link.encode(next)
+  var bytes = link.encode(at, next)
   bytes.put_le32(0)
   bytes.push(u8(upper_links.size))
   bytes.put_le32(u32(record.key.size))
@@ -95,7 +96,7 @@ pub fn encode(at: Size, record: Record, next: Size, upper_links: [u64]) -> List<
 }
 
 // Returns none for a node that's half-written, damaged or removed.
-pub fn decode(at: Size, take bytes: List<u8>) -> Node? {
+pub fn decode(version: Format, at: Size, take bytes: List<u8>) -> Node? {
   claim if result is some(node) { node.at == at }
 
   if bytes.size < fixed_size or bytes.size != stated_size(bytes) { return none }
@@ -103,7 +104,7 @@ pub fn decode(at: Size, take bytes: List<u8>) -> Node? {
   covered = bytes[height_at..bytes.size - upper_link_size * height]
   if bytes.load_le32(checksum_at) != checksum(at, covered) { return none }
 
-  next = try link.decode(bytes[..link.size])
+  next = try link.decode(version, at, bytes[..link.size])
   (key_size, value_size) = (bytes.load_le32(key_size_at), bytes.load_le32(value_size_at))
   Node { at, next, height, key_size, value_size, bytes }
 }
@@ -113,7 +114,9 @@ pub proof fn a_link_belongs_to_its_node(at: Size, next: Size, elsewhere: Size, r
   spec moved = encode(at, record, next, [])[..link.size]
 
   require elsewhere != at
-  claim decode(elsewhere, moved + encode(elsewhere, record, next, [])[link.size..]) is none
+
+  claim decode(:current, elsewhere, moved + encode(elsewhere, record, next, [])[link.size..])
+    is none
 }
 
 pub fn Node.key(self) -> [u8] { @bytes[fixed_size..fixed_size + Int(@key_size)] }
@@ -142,7 +145,9 @@ pub fn Node.upper_link_at(self, level: Int) -> Int {
 pub fn Node.is_head(self) -> Bool { @key_size == 0 and @height == max_height }
 
 // Whether the bottom link's second copy could stand in while the first is being overwritten.
-pub fn Node.has_spare_link(self) -> Bool { word.decode(@bytes[word.size..link.size]) == @next }
+pub fn Node.has_spare_link(self) -> Bool {
+  word.decode(@at + word.size, @bytes[word.size..link.size]) == @next
+}
 
 // The parts of a node that never change, by which the claims follow it from one change to the next.
 pub spec data Entry { at: Size, height: Height, record: Record }
@@ -159,9 +164,11 @@ pub proof fn only_the_links_differ(entry: Entry, was: [u8], now: [u8], next: Siz
   spec fixed_end = entry.upper_link_at(0) - entry.at
 
   require was.size == entry.end() - entry.at, now.size == was.size
-  require decode(entry.at, was) is some(found) and found.entry() == entry
+  require decode(:current, entry.at, was) is some(found) and found.entry() == entry
   require now[link.size..fixed_end] == was[link.size..fixed_end]
-  require link.decode(now[..link.size]) == next
+  require link.decode(:current, entry.at, now[..link.size]) == next
 
-  claim decode(entry.at, now) is some(found) and found.entry() == entry and found.next == next
+  claim decode(:current, entry.at, now) is some(found)
+    and found.entry() == entry
+    and found.next == next
 }

@@ -13,7 +13,7 @@ test "a node reads back as it was written" (
   expect stated_size(bytes[..fixed_size]) == bytes.size
   expect size_for(record, upper_links.size) == bytes.size
 
-  node = decode(at, bytes) else panic("the node is unreadable")
+  node = decode(:current, at, bytes) else panic("the node is unreadable")
   expect node.record() == record and node.next == next and node.has_spare_link()
   expect List.filled_by(node.height, level => node.upper_link(level)) == upper_links
 }
@@ -21,10 +21,10 @@ test "a node reads back as it was written" (
 test "a half-written node is unreadable" {
   var bytes = encode(100, sample, 200, [])
   cut = each(0..bytes.size)
-  expect decode(100, bytes[..cut]) is none
+  expect decode(:current, 100, bytes[..cut]) is none
 
   bytes[cut..].fill(0)
-  expect decode(100, bytes) is none
+  expect decode(:current, 100, bytes) is none
 }
 
 test "a changed byte never changes the record or its bottom link" (flip: u8) {
@@ -34,12 +34,14 @@ test "a changed byte never changes the record or its bottom link" (flip: u8) {
   is_checksummed = link.size <= at < bytes.size - 16
 
   if flip != 0 and is_checksummed {
-    expect decode(100, bytes) is none
+    expect decode(:current, 100, bytes) is none
   } else {
-    expect decode(100, bytes) is some(node) and node.record() == sample and node.next == 200
+    expect decode(:current, 100, bytes) is some(node)
+      and node.record() == sample
+      and node.next == 200
   }
 }
 
 test "a node is unreadable at another offset" {
-  expect decode(101, encode(100, sample, 200, [])) is none
+  expect decode(:current, 101, encode(100, sample, 200, [])) is none
 }

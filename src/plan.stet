@@ -42,7 +42,7 @@ pub spec fn Plan.stage(self, number: Int) -> [Write] {
 
 fn zeros(at: Int, size: Size) -> Write { Write { at, bytes: List.filled(size, u8(0)) } }
 
-fn word_write(at: Int, offset: Size) -> Write { Write { at, bytes: word.encode(offset) } }
+fn word_write(at: Int, offset: Size) -> Write { Write { at, bytes: word.encode(at, offset) } }
 
 fn upper_link_write(owner: Node, level: Int, target: u64) -> Write {
   Write { at: owner.upper_link_at(level), bytes: target.le_bytes() }

@@ -92,7 +92,7 @@ proof fn a_new_node_waits_for_its_link(
   an_inserted_entry_keeps_the_order(chain, i, added)
   prove every j in 0..chain.size { has_node(grown, chain[j], offset_after(chain, j)) }
 
-  prove model.has_header(grown) and has_body(grown, chain[i])
+  prove model.is_current(grown) and has_body(grown, chain[i])
 }
 
 proof fn a_node_can_be_passed_over(contents: [u8], chain: [Entry], i: Int) {

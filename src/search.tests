@@ -58,10 +58,10 @@ test "a search reads few of the nodes" {
 test "the end of an upper chain doesn't lead a search into the header" {
   first_at = 0x7_ffff
   var bytes = layout.build([])
-  bytes[layout.head_at..][..link.size].copy_from(link.encode(first_at))
+  bytes[layout.head_at..][..link.size].copy_from(link.encode(layout.head_at, first_at))
   bytes.grow_to(first_at, 0)
   bytes.extend(node.encode(first_at, record_for(1), link.end, []))
-  bytes[layout.seal_at..layout.head_at].copy_from(word.encode(bytes.size))
+  bytes[layout.seal_at..layout.head_at].copy_from(word.encode(layout.seal_at, bytes.size))
 
   list = open_bytes(bytes)
   reads_before = Disk.read_at.calls.size

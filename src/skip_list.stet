@@ -1,5 +1,6 @@
 // Reads a skip list where it lies in its file, a node at a time.
 import io
+import ./format { Format }
 import ./layout
 import ./link
 import ./model { follows, is_bottom_chain, is_on_chain, node_in, records_on }
@@ -21,6 +22,7 @@ pub Unreadable is Shown {
 pub type SkipList {
   pub readonly file: io.File,
   pub readonly size: Size,
+  pub readonly version: Format,
   pub readonly is_sealed: Bool,
 }
 
@@ -34,15 +36,19 @@ pub fn open(take file: io.File) -> SkipList {
 
   size = file.size()
   header = file.read_exact(0, layout.head_at) else fail Unreadable.not_a_skip_list
-  if not header.starts_with(layout.magic) { fail Unreadable.not_a_skip_list }
-
-  SkipList { file, size, is_sealed: word.decode(header[layout.seal_at..]) == size }
+  version = format.of(header) else fail Unreadable.not_a_skip_list
+  seal = word.decode(version.checked_offset(layout.seal_at), header[layout.seal_at..])
+  SkipList { file, size, version, is_sealed: seal == size }
 }
+
+// Whether the file can be changed in place. Any other has to be rebuilt first.
+pub fn SkipList.is_settled(self) -> Bool { @is_sealed and @version is :current }
 
 // Whether the list's reads so far have all been of a file with these contents.
 pub spec fn SkipList.holds(self, contents: [u8]) -> Bool {
   io.holds(@file.name, contents)
     and @size == contents.size
+    and @version == model.format_of(contents)
     and @is_sealed == model.is_sealed(contents)
 }
 
@@ -56,7 +62,7 @@ pub fn SkipList.node_at(self, at: Size) -> Node? {
   start = try @file.read_exact(at, node.fixed_size)
   size = node.stated_size(start)
   if size > @size - at { return none }  // A damaged size mustn't be allocated.
-  node.decode(at, try @file.read_exact(at, size))
+  node.decode(@version, at, try @file.read_exact(at, size))
 }
 
 pub fn SkipList.head(self) -> Node {

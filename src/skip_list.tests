@@ -34,6 +34,6 @@ test "a changed byte is harmless or is reported" {
 test "a chain that runs in a circle is refused" {
   var bytes = layout.build(records_for([1, 2]))
   nodes = open_bytes(bytes).walk()
-  bytes[nodes[1].at..][..link.size].copy_from(link.encode(nodes[each(0, 1)].at))
+  bytes[nodes[1].at..][..link.size].copy_from(link.encode(nodes[1].at, nodes[each(0, 1)].at))
   expect open_bytes(bytes).walk() fails Unreadable.damaged(_)
 }

@@ -83,7 +83,7 @@ fn rebuild(folder: Path, take list: SkipList) -> Size {
 }
 
 // Rebuilds the upper links, frees the space of removed records, and returns how many records there
-// are. A change does this first if the one before it was cut off.
+// are. A change does this first if the one before it was cut off, or the file's format is old.
 pub fn recover(folder: Path) -> Size {
   claim never uses files except [files.read, io.lock, rebuild]
   claim before io.open(_) { is_locked_to_change(folder) }
@@ -100,16 +100,18 @@ pub fn recover(folder: Path) -> Size {
 fn open_to_change(folder: Path) -> SkipList {
   claim never uses files except [files.read, io.sync_parent, io.open_to_write, rebuild]
   claim if succeeds {
-    result.is_sealed and result.file.name == file_in(folder).display()
+    result.is_settled() and result.file.name == file_in(folder).display()
   }
 
   claim before rebuild(into, list) {
-    into == folder and list.file.name == file_in(folder).display() and not list.is_sealed
+    into == folder and list.file.name == file_in(folder).display() and not list.is_settled()
   }
 
-  // A sealed file is handed on as it is, and only a failing disk stops that.
+  // A sealed file in the current format is handed on as it is, and only a failing disk stops that.
   claim every contents: List<u8> {
-    if io.holds(file_in(folder).display(), contents) and model.is_sealed(contents) {
+    if io.holds(file_in(folder).display(), contents)
+        and model.is_sealed(contents)
+        and model.is_current(contents) {
       fails io.Error or (succeeds and result.holds(contents))
     }
   }
@@ -117,11 +119,11 @@ fn open_to_change(folder: Path) -> SkipList {
   file = file_in(folder)
   io.sync_parent(file)  // An earlier rebuild may have been killed before its rename was durable.
   list = skip_list.open(io.open_to_write(file, create: false))
-  if list.is_sealed { return list }
+  if list.is_settled() { return list }
 
   _ = rebuild(folder, list)
   rebuilt = skip_list.open(io.open_to_write(file, create: false))
-  if not rebuilt.is_sealed { fail skip_list.Unreadable.damaged(layout.seal_at) }
+  if not rebuilt.is_settled() { fail skip_list.Unreadable.damaged(layout.seal_at) }
   rebuilt
 }
 

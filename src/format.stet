@@ -1,0 +1,19 @@
+// The versions of the file's format. Lookups read both, and only the current one is written.
+must not panic
+
+pub table Format | magic: Str {
+  first          | "turf skiplist 1\n"
+  current        | "turf skiplist 2\n"
+}
+
+// Returns none for a file that's in neither format.
+pub fn of(start: [u8]) -> Format? {
+  if start.starts_with(Format.current.magic) { return Format.current }
+  if start.starts_with(Format.first.magic) { return Format.first }
+  none
+}
+
+// Returns the offset that a word's check covers. The first format checked each as if it lay at 0.
+pub fn Format.checked_offset(self, at: Int) -> Int {
+  if self is :first { 0 } else { at }
+}
