@@ -321,3 +321,25 @@ test "whatever fails as an old log is converted, a command does all or nothing" 
     check_all_or_nothing(each(Conversion.all).arguments, reads: ["log scan", "log scan green-4"])
   })
 }
+
+// Puts back the bytes that green-3's link had before green-4 was added, in a log of five greens.
+fn with_lost_link(scene: fn()) {
+  with_greens(3, () => {
+    earlier = link_of_green(3)
+    for number in 4..=5 { add_green(number) }
+    overwrite(node_of_green(3), earlier)
+    scene()
+  })
+}
+
+test "a scan of all plots and a recovery notice a link that lost a write" with scenarios {
+  with_lost_link(() => {
+    // Later changes don't cover it up, even if they leave as many treatments as there should be.
+    if each(false, true) {
+      expect_output("log remove green-1 2027-03-01 spray", "removed\n")
+      for number in 10..=12 { add_green(number) }
+    }
+
+    expect_damage_report(each("log scan", "log scan --to 2027-03-01", "log recover"))
+  })
+}
