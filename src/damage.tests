@@ -99,3 +99,50 @@ test "whatever is written over a link, a command is right or reports damage" (
     expect Fs.files[file] == layout.build(records_for(numbers))
   }
 }
+
+// A change, and then perhaps the loss of some writes, which were made since an earlier change.
+data Step { number: Number, lost: Lost?, since: u8 }
+type Lost = whole_link(u8) | first_copy(u8) | every_node
+type Steps = List<Step> where it.size <= 24
+
+// Tries to add the number's record, or else to remove it. A search may be wrong after a lost write,
+// so `numbers` follows what was reported.
+fn try_toggle(edit numbers: List<u8>, number: u8) {
+  if store.insert("log", record_for(number)) {
+    numbers.push_unique(number)
+  } else if store.remove("log", key_for(number)) is not none {
+    numbers.retain(other => other != number)
+  }
+}
+
+// Makes the changes that the damage allows, and returns the numbers that should then be logged.
+fn lose_writes(steps: Steps) -> List<u8> {
+  var numbers = start(), versions = List<List<u8>>()
+  var nodes = saved_chain().map(found => found.at)
+  for step in steps {
+    versions.push(Fs.files[file])
+    nodes.push_unique(Fs.files[file].size)
+    _ = unless_reported(() => try_toggle(edit numbers, step.number))
+
+    lost = step.lost else continue
+    earlier = versions[Int(step.since) % versions.size]
+    links = nodes.filter(at => at < earlier.size)
+    (at, size) = match lost {
+      :whole_link(index) => (links[Int(index) % links.size], link.size)
+      :first_copy(index) => (links[Int(index) % links.size], word.size)
+      :every_node => (layout.head_at, earlier.size - layout.head_at)
+    }
+
+    overwrite(at, earlier[at..][..size])
+    versions.clear()  // A write that was lost doesn't turn up later.
+  }
+
+  numbers
+}
+
+test "whichever writes are lost, a recovery keeps every record or reports damage" (steps: Steps) {
+  numbers = lose_writes(steps)
+  if unless_reported(() => store.recover("log")) is not none {
+    expect Fs.files[file] == layout.build(records_for(numbers))
+  }
+}
