@@ -10,7 +10,10 @@ None.
    my other records are untouched.
 4. A search gives just what a walk along the bottom chain gives, whatever the upper links say.
 5. Recovery keeps exactly the records on the bottom chain, and rebuilds every upper link from them.
-6. If the file is damaged, I'm told so. Damage is never passed off as a shorter or different log.
+6. If the file is damaged, I'm told so. Damage is never passed off as a shorter or different log,
+   and recovery never makes such a loss final. But a link that was once right, as a lost write
+   leaves, need only be noticed by recovery and by a `scan` of all plots, and not even by those if a
+   crash has cut off a change since the last recovery.
 7. Commands that run at the same time act as if they took turns.
 8. `salvage` gives me every treatment that the damage didn't touch, and none that I removed, unless
    the damage put its old bytes back. In a damaged log it may give one whose add or remove a crash
@@ -39,6 +42,8 @@ None.
 - A crash never breaks the bottom chain. If something else does, a command that reaches the break
   fails and prints no records, and recovery leaves the file as it is, since it would lose all that
   follows. A command needn't notice a break that its search jumps past.
+- Once a lost write has changed which treatments are on the chain, `recover` and a `scan` of all plots
+  keep failing, whatever is added or removed. They also fail if both of the header's tallies are lost.
 - Where a `scan` of all plots succeeds, `salvage` prints just the same. Otherwise it prints what it
   can in the same form and order, says that treatments may be missing, and exits with 3.
 - A command waits for as long as another is changing the log. A change also waits for readers, so

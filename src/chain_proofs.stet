@@ -90,7 +90,7 @@ proof fn a_spared_chain_stays(
   }
 }
 
-// Whether the write is to the seal or to the bottom link of `owner`.
+// Whether the write is to the header's words or to the bottom link of `owner`.
 spec fn is_to_seal_or_link(write: Write, owner: Entry) -> Bool {
   (layout.seal_at <= write.at and end_of(write) <= layout.head_at)
     or (owner.at <= write.at and end_of(write) <= owner.at + link.size)
@@ -109,8 +109,8 @@ proof fn seal_and_link_writes_spare(contents: [u8], chain: [Entry], owner: Entry
   }
 }
 
-spec fn is_word(write: Write, at: Int, offset: Size) -> Bool {
-  fills(write, at, at + word.size) and crash.word_of(write) == offset
+spec fn is_word(write: Write, at: Int, number: Size) -> Bool {
+  fills(write, at, at + word.size) and crash.word_of(write) == number
 }
 
 spec fn is_zeros(write: Write, at: Int, size: Int) -> Bool {
@@ -118,15 +118,25 @@ spec fn is_zeros(write: Write, at: Int, size: Int) -> Bool {
 }
 
 // What `relink` returns.
-spec fn is_relink(steps: Plan, owner: Node, target: Size, rest: [Write], final_size: Size) -> Bool {
-  steps.preparation.size == (if owner.has_spare_link() { 1 } else { 2 })
+spec fn is_relink(
+  steps: Plan,
+  owner: Node,
+  target: Size,
+  rest: [Write],
+  final_size: Size,
+  final_tally: Size,
+) -> Bool {
+  steps.preparation.size == (if owner.has_spare_link() { 2 } else { 3 })
     and is_zeros(steps.preparation[0], layout.seal_at, word.size)
-    and (owner.has_spare_link() or is_word(steps.preparation[1], owner.at + word.size, owner.next))
+    and is_word(steps.preparation[1], layout.next_tally_at, final_tally)
+    and (owner.has_spare_link() or is_word(steps.preparation[2], owner.at + word.size, owner.next))
     and is_word(steps.commit, owner.at, target)
     and steps.follow_up.size > 0
     and is_word(steps.follow_up[0], owner.at + word.size, target)
     and steps.follow_up[1..] == rest
-    and is_word(steps.seal, layout.seal_at, final_size)
+    and fills(steps.seal, layout.seal_at, layout.next_tally_at)
+    and word.decode(layout.seal_at, steps.seal.bytes[..word.size]) == final_size
+    and word.decode(layout.tally_at, steps.seal.bytes[word.size..]) == final_tally
 }
 
 spec fn with_new_node(contents: [u8], steps: Plan) -> [u8] {
@@ -150,6 +160,7 @@ spec data Relinking {
   target: Size,
   rest: List<Write>,
   final_size: Size,
+  final_tally: Size,
 }
 
 spec fn Relinking.grown(self) -> [u8] { with_new_node(@contents, @steps) }
@@ -160,7 +171,7 @@ spec fn Relinking.is_right(self) -> Bool {
   is_whole(@contents, @was)
     and is_on_chain(@contents, @was, @owner)
     and (if @steps.new_node is some(write) { write.at == @contents.size })
-    and is_relink(@steps, @owner, @target, @rest, @final_size)
+    and is_relink(@steps, @owner, @target, @rest, @final_size, @final_tally)
     and @grown().size == @final_size <= Size.max_items()
     and is_whole_but_for(@grown(), @now, @owner.entry(), @target)
     and every write in @rest { is_aside(write, @final_size, @now) }
@@ -244,8 +255,8 @@ proof fn the_first_stage_prepares(change: Relinking) {
   prove done.size == grown.size
   a_spared_chain_stays(grown, writes, done, change.now, owner.entry(), change.target)
   prove word_in(done, layout.seal_at) is none by {
-    crash.a_filled_part_has_one_write(grown, writes, layout.seal_at, layout.head_at)
-    prove done[layout.seal_at..layout.head_at] == writes[0].bytes
+    crash.a_filled_part_has_one_write(grown, writes, layout.seal_at, layout.tally_at)
+    prove done[layout.seal_at..layout.tally_at] == writes[0].bytes
   }
 
   prove word_in(done, owner.at + word.size) == owner.next by {
@@ -280,7 +291,7 @@ proof fn the_second_stage_decides(change: Relinking, was: [u8], left: [u8]) {
   spec owner = change.owner
   seal_and_link_writes_spare(was, change.was, owner.entry(), owner.next)
   seal_and_link_writes_spare(was, change.now, owner.entry(), change.target)
-  crash.a_missed_part_stays(was, [commit], left, layout.seal_at, layout.head_at)
+  crash.a_missed_part_stays(was, [commit], left, layout.seal_at, layout.tally_at)
   crash.a_missed_part_stays(was, [commit], left, owner.at + word.size, owner.at + link.size)
 
   // A torn first copy is unreadable, and then the second copy still has the old target.
@@ -338,7 +349,7 @@ proof fn the_third_stage_keeps_the_commit(change: Relinking, left: [u8]) {
   }
 
   a_commit_stays(change, was, writes, left)
-  crash.a_missed_part_stays(was, writes, left, layout.seal_at, layout.head_at)
+  crash.a_missed_part_stays(was, writes, left, layout.seal_at, layout.tally_at)
 }
 
 proof fn the_last_stage_keeps_the_commit(change: Relinking, left: [u8]) {
@@ -358,7 +369,7 @@ proof fn the_last_stage_seals(change: Relinking) {
   spec (was, done, seal) = (change.after(3), change.after(4), change.steps.seal)
   prove done == applied(was, [seal])
   the_last_stage_keeps_the_commit(change, done)
-  crash.a_filled_part_has_one_write(was, [seal], layout.seal_at, layout.head_at)
+  crash.a_filled_part_has_one_write(was, [seal], layout.seal_at, layout.next_tally_at)
 }
 
 proof fn a_relink_is_atomic(change: Relinking) {

@@ -153,7 +153,7 @@ pub fn insert(take list: SkipList, record: Record) -> Bool {
 
   place = search.locate(list, record.key)
   if place.after is some(next) and next.key() == record.key { return false }
-  carry_out(list.file, plan.insertion(list.size, place, record))
+  carry_out(list.file, plan.insertion(list.size, list.settled_tally(), place, record))
   true
 }
 
@@ -188,6 +188,6 @@ pub fn remove(take list: SkipList, key: [u8]) -> Record? {
   place = search.locate(list, key)
   next = try place.after
   if next.key() != key { return none }
-  carry_out(list.file, plan.removal(list.size, place, next))
+  carry_out(list.file, plan.removal(list.size, list.settled_tally(), place, next))
   next.record()
 }

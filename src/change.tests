@@ -1,8 +1,6 @@
 // These tests stop a change at each of its disk operations in turn.
 import system { FakeDisk }
-import ./helpers {
-  expect_exact_links, expect_sound, key_for, open_bytes, record_for, records_for, walked,
-}
+import ./helpers { expect_exact_links, expect_sound, key_for, open_bytes, record_for, records_for }
 import ./layout
 import ./store
 import ./word
@@ -13,7 +11,7 @@ const file = "log/records.skip"
 const starting: List<u8> = [2, 4, 6, 8, 10, 12, 14]
 
 // This is more than a change makes, even if it has to recover first.
-const max_operations = 24
+const max_operations = 25
 
 // There are few keys, so that changes often name the same one. Only 9 and 14 have upper links.
 type Number = u8 where it < 16
@@ -49,7 +47,7 @@ fn start() {
 
 // Returns the list's records, once a search for each key has agreed with the walk.
 fn records_in(list: SkipList) -> List<Record> {
-  records = walked(list)
+  records = list.records()
   for number in 0..16 {
     expect search.find(list, key_for(number)).map(found => found.record())
       == records.first_where(record => record.key == key_for(number))

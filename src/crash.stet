@@ -1,5 +1,8 @@
 // What a plan's writes do to a file, and what a crash may leave of them. Nothing here runs.
-import ./model { is_safe_target, is_sealed, is_sound, is_whole, records_on, upper_links_are_safe }
+import ./model {
+  is_safe_target, is_sealed, is_settled, is_sound, is_tally_of, is_whole, next_tally_in, records_on,
+  tally_in, upper_links_are_safe, word_in,
+}
 import ./node { Entry, Record }
 import ./plan { Plan, Write }
 import ./word
@@ -31,11 +34,6 @@ pub spec fn may_leave(was: [u8], writes: [Write], left: [u8]) -> Bool {
   was.size <= left.size and every at in 0..was.size {
     left[at] == was[at] or any write in writes { covers(write, at) }
   }
-}
-
-pub spec fn word_in(contents: [u8], at: Int) -> Size? {
-  if Size.of(at) is none or at + word.size > contents.size { return none }
-  word.decode(at, contents[at..at + word.size])
 }
 
 pub spec fn word_of(write: Write) -> Size? {
@@ -87,10 +85,33 @@ pub spec fn keeps_links_safe(contents: [u8], steps: Plan, was: [Entry], now: [En
     }
 }
 
+// Whether, wherever the plan is stopped, the header has the tally of each chain that it could
+// leave.
+pub spec fn moves_tally(contents: [u8], steps: Plan, was: Size?, now: Size?) -> Bool {
+  opaque
+  every left: List<u8> {
+    (if stage_may_leave(contents, steps, 1, left) { tally_in(left) == was })
+      and (if stage_may_leave(contents, steps, 2, left) {
+        tally_in(left) == was and next_tally_in(left) == now
+      })
+      and (if stage_may_leave(contents, steps, 3, left) { next_tally_in(left) == now })
+      and (if stage_may_leave(contents, steps, 4, left) { next_tally_in(left) == now })
+  }
+}
+
+// Whether the plan leaves a right tally if it finds one. A wrong one stays wrong, so that a change
+// never covers up a loss.
+pub spec fn keeps_tally(contents: [u8], steps: Plan, was: [Record], now: [Record]) -> Bool {
+  done = after_stage(contents, steps, 4)
+  is_settled(done)
+    and moves_tally(contents, steps, tally_in(contents), tally_in(done))
+    and is_tally_of(tally_in(done), now) == is_tally_of(tally_in(contents), was)
+}
+
 // Whether the plan atomically leaves the file with just these records, whatever its upper links
 // hold, and keeps those safe if they were.
 pub spec fn leaves_records(contents: [u8], steps: Plan, was: [Entry], records: [Record]) -> Bool {
-  any now: List<Entry> {
+  was.size > 0 and keeps_tally(contents, steps, records_on(was), records) and any now: List<Entry> {
     now.size > 0
       and records_on(now) == records
       and is_atomic(contents, steps, was, now)
@@ -109,7 +130,7 @@ pub proof fn a_crash_leaves_all_or_nothing(
 ) {
   require was.size <= Size.max_items(), left.size <= Size.max_items()
   require is_sound(contents, was),
-    is_sealed(contents),
+    is_settled(contents),
     leaves_records(contents, steps, was, records)
   require 1 <= stage <= 4, stage_may_leave(contents, steps, stage, left)
   claim any chain: List<Entry> {

@@ -146,3 +146,30 @@ test "whichever writes are lost, a recovery keeps every record or reports damage
     expect Fs.files[file] == layout.build(records_for(numbers))
   }
 }
+
+test "a lost write is still noticed once the seal is broken, so no change recovers over it" {
+  var numbers = start()
+  earlier = copy Fs.files[file][layout.head_at..]
+  toggle(edit numbers, 5)
+  overwrite(layout.head_at, earlier)
+  match each(0..3) {
+    0 => overwrite(layout.seal_at, List.filled(word.size, u8(0)))
+    1 => Fs.files[file].push(7)
+    else => Fs.files[file].truncate(layout.head_at + earlier.size)
+  }
+
+  expect unless_reported(() => store.all("log")) is none
+  expect unless_reported(() => store.insert("log", record_for(1))) is none
+}
+
+test "a tally that's damaged or out of date is put right by the next change" {
+  var numbers = start()
+  earlier = copy Fs.files[file]
+  toggle(edit numbers, 4)
+  at = each(layout.tally_at, layout.next_tally_at)
+  overwrite(at, each(copy earlier[at..][..word.size], List.filled(word.size, u8(0))))
+  expect store.all("log") == records_for(numbers)
+
+  toggle(edit numbers, 5)
+  expect store.all("log") == records_for(numbers)
+}

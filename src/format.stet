@@ -1,9 +1,9 @@
 // The versions of the file's format. Lookups read both, and only the current one is written.
 must not panic
 
-pub table Format | magic: Str {
-  first          | "turf skiplist 1\n"
-  current        | "turf skiplist 2\n"
+pub table Format | magic: Str          | head_at: Size {
+  first          | "turf skiplist 1\n" | 32
+  current        | "turf skiplist 2\n" | 64
 }
 
 // Returns none for a file that's in neither format.

@@ -23,8 +23,6 @@ pub fn open_bytes(bytes: [u8]) -> SkipList {
   skip_list.open(io.open("list"))
 }
 
-pub fn walked(list: SkipList) -> List<Record> { list.walk().map(found => found.record()) }
-
 pub fn point_upper_links(edit bytes: List<u8>, owner: Node, target: u64) {
   for level in 0..owner.height { bytes.store_le64(owner.upper_link_at(level), target) }
 }

@@ -1,8 +1,13 @@
-// The file as a whole: a magic line, the seal, the head node, and then the other nodes.
+// The file as a whole: a magic line, the seal, two tallies, the head node, and then the other
+// nodes.
 //
 // The seal is a checked word with the file's size. It's broken while a change is under way, so a
 // file whose seal matches its size was left by a change that finished. The head has an empty key
 // and every upper link, and all the chains start from it.
+//
+// The tallies are checked words too, and the first format lacks them. A change writes the next
+// tally before it happens, and the other one after. So even after a crash, one of them is the
+// chain's.
 part layout_proofs
 
 import xxh
@@ -10,10 +15,13 @@ import ./format { Format }
 import ./link
 import ./model
 import ./node { Entry, Height, Record }
+import ./tally
 import ./word
 
 pub const seal_at: Size = 16
-pub const head_at: Size = seal_at + word.size
+pub const tally_at: Size = seal_at + word.size
+pub const next_tally_at: Size = tally_at + word.size
+pub const head_at: Size = Format.current.head_at
 
 const head = Record { key: [], value: [] }
 
@@ -61,9 +69,12 @@ pub fn build(records: [Record]) -> List<u8> {
   bytes[head_at..first_at].copy_from(encoded)
   proof a_node_goes_in_front(was, bytes, encoded, entry, built, next, upper_links)
   spec unsealed = bytes
-  bytes[seal_at..head_at].copy_from(word.encode(seal_at, size))
+  total = tally.add_up(records)
+  bytes[seal_at..tally_at].copy_from(word.encode(seal_at, size))
+  bytes[tally_at..next_tally_at].copy_from(word.encode(tally_at, total))
+  bytes[next_tally_at..head_at].copy_from(word.encode(next_tally_at, total))
   proof what_is_built_stays(unsealed, bytes, head_at, [entry] + built)
-  prove model.is_sealed(bytes)
+  prove model.is_settled(bytes) and model.tally_in(bytes) == total
   proof if model.are_in_order(records) { a_built_file_is_fresh(bytes, [entry] + built, records) }
   bytes
 }

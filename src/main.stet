@@ -137,10 +137,22 @@ fn find(folder: Path, id: Id) -> Text {
 fn scan(folder: Path, query: Query) -> List<Text> {
   claim never uses files except [files.read, io.lock]
   claim every contents: List<u8>, chain: List<Entry>, logged: List<Treatment> {
-    if has_logged(folder, contents, chain, logged) {
+    if has_logged(folder, contents, chain, logged)
+        and (query.plot is not none or model.has_tally(contents, records_on(chain))) {
       fails io.Error or (succeeds and result == lines_for(query, logged))
     }
   }
+
+  // A scan of all plots gives nothing unless the header vouches for the whole chain.
+  claim every contents: List<u8> {
+    if query.plot is none and succeeds and store.holds(folder, contents) {
+      any store.all returned records {
+        model.has_records(contents, records) and model.has_tally(contents, records)
+      }
+    }
+  }
+
+  if query.plot is none { return matching_lines(query, store.all(folder)) }
 
   (from, below) = query.key_range()
   records = store.range(folder, from, below)

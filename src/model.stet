@@ -5,6 +5,7 @@ import ./format { Format }
 import ./layout
 import ./link
 import ./node { Entry, Node, Record }
+import ./tally
 import ./word
 
 pub spec fn has_format(contents: [u8], version: Format) -> Bool {
@@ -23,7 +24,38 @@ pub spec fn is_sealed(contents: [u8]) -> Bool {
   opaque
   at = format_of(contents).checked_offset(layout.seal_at)
   has_header(contents)
-    and word.decode(at, contents[layout.seal_at..layout.head_at]) == contents.size
+    and word.decode(at, contents[layout.seal_at..layout.tally_at]) == contents.size
+}
+
+pub spec fn word_in(contents: [u8], at: Int) -> Size? {
+  if Size.of(at) is none or at + word.size > contents.size { return none }
+  word.decode(at, contents[at..at + word.size])
+}
+
+pub spec fn tally_in(contents: [u8]) -> Size? {
+  if is_current(contents) { word_in(contents, layout.tally_at) } else { none }
+}
+
+pub spec fn next_tally_in(contents: [u8]) -> Size? {
+  if is_current(contents) { word_in(contents, layout.next_tally_at) } else { none }
+}
+
+pub spec fn is_tally_of(stated: Size?, records: [Record]) -> Bool {
+  stated is some(total) and total == tally.of(records)
+}
+
+// Whether the header vouches for these records. One in the first format has to be trusted.
+pub spec fn has_tally(contents: [u8], records: [Record]) -> Bool {
+  not is_current(contents)
+    or is_tally_of(tally_in(contents), records)
+    or is_tally_of(next_tally_in(contents), records)
+}
+
+// Whether the header is as a finished change leaves it.
+pub spec fn is_settled(contents: [u8]) -> Bool {
+  is_sealed(contents)
+    and tally_in(contents) is not none
+    and tally_in(contents) == next_tally_in(contents)
 }
 
 pub spec fn node_in(contents: [u8], at: Size) -> Node? {
@@ -47,7 +79,7 @@ pub spec fn offset_after(chain: [Entry], index: Int) -> Size {
 // Whether `chain` is what a plain walk along the bottom links finds, starting with the head.
 pub spec fn is_bottom_chain(contents: [u8], chain: [Entry]) -> Bool {
   chain.size > 0
-    and chain[0].at == layout.head_at
+    and chain[0].at == format_of(contents).head_at
     and chain[0].record.key.is_empty()
     and chain[0].height == node.max_height
     and (every i in 0..chain.size { has_node(contents, chain[i], offset_after(chain, i)) })
@@ -184,7 +216,9 @@ pub spec fn is_whole(contents: [u8], chain: [Entry]) -> Bool {
 
 // What the program keeps true of its file, even through a crash.
 pub spec fn is_sound(contents: [u8], chain: [Entry]) -> Bool {
-  is_whole(contents, chain) and (not is_sealed(contents) or upper_links_are_safe(contents, chain))
+  is_whole(contents, chain)
+    and has_tally(contents, records_on(chain))
+    and (not is_sealed(contents) or upper_links_are_safe(contents, chain))
 }
 
 // So the claims on searches apply to every file that the program leaves.
@@ -202,7 +236,7 @@ pub spec fn is_fresh(contents: [u8], records: [Record]) -> Bool {
   any chain: List<Entry> {
     is_sound(contents, chain)
       and records_on(chain) == records
-      and is_sealed(contents)
+      and is_settled(contents)
       and upper_links_are_exact(contents, chain)
   }
 }

@@ -90,7 +90,7 @@ pub proof fn an_image_is_a_node(
 // Whether a walk has found these entries so far, and is to go on from `next`.
 pub spec fn is_chain_up_to(contents: [u8], chain: [Entry], next: Size) -> Bool {
   chain.size > 0
-    and chain[0].at == layout.head_at
+    and chain[0].at == format_of(contents).head_at
     and chain[0].record.key.is_empty()
     and chain[0].height == node.max_height
     and (every i in 0..chain.size { has_node(contents, chain[i], chain.get(i + 1)?.at else next) })

@@ -1,23 +1,25 @@
 // Works out the writes that change a sealed file in place. Every change has the same four stages,
 // with a sync after each, so a crash can only tear the writes of one stage.
 //
-//   1. Break the seal, so that searches stop using the upper links. A new node is saved here too.
+//   1. Break the seal, so that searches stop using the upper links. A new node is saved here too,
+//      and so is the next tally.
 //   2. Overwrite the first copy of one bottom link. This is the moment when the change happens.
 //   3. Bring the rest into line: that link's second copy, the upper links and a removed node.
-//   4. Seal the file again.
+//   4. Seal the file again, and bring the other tally up to date.
 part chain_proofs, plan_proofs, upper_link_proofs
 
 import ./crash {
-  after_stage, applied, end_of, fills, may_leave, misses, overwritten, stage_may_leave, word_in,
+  after_stage, applied, end_of, fills, may_leave, misses, overwritten, stage_may_leave,
 }
 import ./layout
 import ./link
 import ./model {
   has_node, is_erased, is_on_chain, is_safe_target, is_whole, link_in, offset_after, records_on,
-  upper_link_in, upper_links_are_safe,
+  upper_link_in, upper_links_are_safe, word_in,
 }
 import ./node { Entry, Node, Record }
 import ./search { Place }
+import ./tally
 import ./word
 
 pub data Write { at: Int, bytes: List<u8> }
@@ -42,7 +44,7 @@ pub spec fn Plan.stage(self, number: Int) -> [Write] {
 
 fn zeros(at: Int, size: Size) -> Write { Write { at, bytes: List.filled(size, u8(0)) } }
 
-fn word_write(at: Int, offset: Size) -> Write { Write { at, bytes: word.encode(at, offset) } }
+fn word_write(at: Int, number: Size) -> Write { Write { at, bytes: word.encode(at, number) } }
 
 fn upper_link_write(owner: Node, level: Int, target: u64) -> Write {
   Write { at: owner.upper_link_at(level), bytes: target.le_bytes() }
@@ -55,11 +57,16 @@ fn relink(
   target: Size,
   rest: [Write],
   final_size: Size,
+  final_tally: Size,
 ) -> Plan {
-  claim result.new_node == new_node and is_relink(result, owner, target, rest, final_size)
+  claim result.new_node == new_node
+    and is_relink(result, owner, target, rest, final_size, final_tally)
 
   second_copy_at = owner.at + word.size
-  var preparation: List<Write> = [zeros(layout.seal_at, word.size)]
+  var preparation: List<Write> = [
+    zeros(layout.seal_at, word.size),
+    word_write(layout.next_tally_at, final_tally),
+  ]
   if not owner.has_spare_link() { preparation.push(word_write(second_copy_at, owner.next)) }
 
   Plan {
@@ -67,7 +74,10 @@ fn relink(
     preparation,
     commit: word_write(owner.at, target),
     follow_up: [word_write(second_copy_at, target)] + rest,
-    seal: word_write(layout.seal_at, final_size),
+    seal: Write {
+      at: layout.seal_at,
+      bytes: word.encode(layout.seal_at, final_size) + word.encode(layout.tally_at, final_tally),
+    },
   }
 }
 
@@ -75,19 +85,27 @@ fn relink(
 // leaves room for any node. Nothing that runs has this limit.
 pub const max_proved_size = 1 << 47
 
-// Whether a search for `key` found this place, in a whole file of this size.
-spec fn was_found(place: Place, key: [u8], size: Size, contents: [u8], chain: [Entry]) -> Bool {
+// Whether a search for `key` found this place, in a whole file of this size and tally.
+spec fn was_found(
+  place: Place,
+  key: [u8],
+  size: Size,
+  total: Size,
+  contents: [u8],
+  chain: [Entry],
+) -> Bool {
   contents.size == size <= max_proved_size
+    and model.tally_in(contents) == total
     and is_whole(contents, chain)
     and search.is_place_for(key, chain, place)
     and search.was_read(key, contents, chain, place)
 }
 
-// Adds a record to a file of this size, at the place that a search found for its key.
-pub fn insertion(size: Size, place: Place, record: Record) -> Plan {
+// Adds a record to a file of this size and tally, at the place that a search found for its key.
+pub fn insertion(size: Size, total: Size, place: Place, record: Record) -> Plan {
   require not record.key.is_empty(), not (place.after is some(next) and next.key() == record.key)
   claim every contents: List<u8>, chain: List<Entry> {
-    if was_found(place, record.key, size, contents, chain) {
+    if was_found(place, record.key, size, total, contents, chain) {
       crash.leaves_records(contents, result, chain, model.with_record(records_on(chain), record))
     }
   }
@@ -99,25 +117,32 @@ pub fn insertion(size: Size, place: Place, record: Record) -> Plan {
   rest = List.filled_by(height, level => upper_link_write(place.above[level], level, u64(size)))
   spec added = Entry { at: size, height, record }
   prove model.is_image_of(bytes, added, place.before.next, upper_links)
-  steps = relink(Write { at: size, bytes }, place.before, size, rest, final_size)
-  prove is_insertion(steps, place, added, upper_links, rest)
+  steps = relink(
+    Write { at: size, bytes },
+    place.before,
+    size,
+    rest,
+    final_size,
+    tally.plus(total, record),
+  )
+  prove is_insertion(steps, place, added, upper_links, rest, total)
   prove every contents: List<u8>, chain: List<Entry> {
-    if was_found(place, record.key, size, contents, chain) {
+    if was_found(place, record.key, size, total, contents, chain) {
       crash.leaves_records(contents, steps, chain, model.with_record(records_on(chain), record))
     }
   } by {
-    an_insertion_adds_its_record(contents, chain, steps, place, added, upper_links, rest)
+    an_insertion_adds_its_record(contents, chain, steps, place, added, upper_links, rest, total)
   }
 
   steps
 }
 
 // Removes the node that follows a place.
-pub fn removal(size: Size, place: Place, removed: Node) -> Plan {
+pub fn removal(size: Size, total: Size, place: Place, removed: Node) -> Plan {
   require place.before.next == removed.at
   spec key = removed.key()
   claim every contents: List<u8>, chain: List<Entry> {
-    if was_found(place, key, size, contents, chain) and place.after == removed {
+    if was_found(place, key, size, total, contents, chain) and place.after == removed {
       crash.leaves_records(contents, result, chain, model.without_key(records_on(chain), key))
     }
   }
@@ -129,13 +154,13 @@ pub fn removal(size: Size, place: Place, removed: Node) -> Plan {
   })
 
   rest: List<Write> = [erasure] + bypasses
-  steps = relink(none, place.before, removed.next, rest, size)
+  steps = relink(none, place.before, removed.next, rest, size, tally.minus(total, removed.record()))
   prove every contents: List<u8>, chain: List<Entry> {
-    if was_found(place, key, size, contents, chain) and place.after == removed {
+    if was_found(place, key, size, total, contents, chain) and place.after == removed {
       crash.leaves_records(contents, steps, chain, model.without_key(records_on(chain), key))
     }
   } by {
-    a_removal_drops_its_record(contents, chain, steps, place, removed, rest)
+    a_removal_drops_its_record(contents, chain, steps, place, removed, rest, total)
   }
 
   steps

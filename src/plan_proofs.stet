@@ -12,12 +12,20 @@ spec fn is_insertion(
   added: Entry,
   upper_links: [u64],
   rest: [Write],
+  total: Size,
 ) -> Bool {
   steps.new_node is some(write)
     and write.at == added.at
     and model.is_image_of(write.bytes, added, place.before.next, upper_links)
     and added.end() <= Size.largest()
-    and is_relink(steps, place.before, added.at, rest, Size(added.end()))
+    and is_relink(
+      steps,
+      place.before,
+      added.at,
+      rest,
+      Size(added.end()),
+      tally.plus(total, added.record),
+    )
     and rest.size == upper_links.size <= place.above.size
     and every level in 0..rest.size {
       is_upper_link(rest[level], place.above[level], level, added.at)
@@ -26,9 +34,23 @@ spec fn is_insertion(
 }
 
 // What `removal` returns.
-spec fn is_removal(steps: Plan, place: Place, removed: Node, rest: [Write], size: Size) -> Bool {
+spec fn is_removal(
+  steps: Plan,
+  place: Place,
+  removed: Node,
+  rest: [Write],
+  size: Size,
+  total: Size,
+) -> Bool {
   steps.new_node is none
-    and is_relink(steps, place.before, removed.next, rest, size)
+    and is_relink(
+      steps,
+      place.before,
+      removed.next,
+      rest,
+      size,
+      tally.minus(total, removed.record()),
+    )
     and rest.size == 1 + removed.height
     and is_zeros(rest[0], removed.at, link.size)
     and removed.height <= place.above.size
@@ -152,12 +174,13 @@ proof fn an_insertion_adds_its_record(
   added: Entry,
   upper_links: [u64],
   rest: [Write],
+  total: Size,
 ) {
   spec key = added.record.key
 
-  require was_found(place, key, added.at, contents, chain)
+  require was_found(place, key, added.at, total, contents, chain)
   require not key.is_empty(), not (place.after is some(next) and next.key() == key)
-  require is_insertion(steps, place, added, upper_links, rest)
+  require is_insertion(steps, place, added, upper_links, rest, total)
 
   claim crash.leaves_records(
     contents,
@@ -193,6 +216,7 @@ proof fn an_insertion_adds_its_record(
       target: added.at,
       rest,
       final_size: Size(added.end()),
+      final_tally: tally.plus(total, added.record),
     }
 
     a_relink_is_atomic(change)
@@ -219,10 +243,12 @@ proof fn a_removal_drops_its_record(
   place: Place,
   removed: Node,
   rest: [Write],
+  total: Size,
 ) {
   require contents.size <= max_proved_size
-  require was_found(place, removed.key(), contents.size, contents, chain), place.after == removed
-  require is_removal(steps, place, removed, rest, contents.size)
+  require was_found(place, removed.key(), contents.size, total, contents, chain),
+    place.after == removed
+  require is_removal(steps, place, removed, rest, contents.size, total)
   claim crash.leaves_records(
     contents,
     steps,
@@ -260,6 +286,7 @@ proof fn a_removal_drops_its_record(
       target: removed.next,
       rest,
       final_size: contents.size,
+      final_tally: tally.minus(total, removed.record()),
     }
 
     a_relink_is_atomic(change)

@@ -61,7 +61,7 @@ test "the end of an upper chain doesn't lead a search into the header" {
   bytes[layout.head_at..][..link.size].copy_from(link.encode(layout.head_at, first_at))
   bytes.grow_to(first_at, 0)
   bytes.extend(node.encode(first_at, record_for(1), link.end, []))
-  bytes[layout.seal_at..layout.head_at].copy_from(word.encode(layout.seal_at, bytes.size))
+  bytes[layout.seal_at..layout.tally_at].copy_from(word.encode(layout.seal_at, bytes.size))
 
   list = open_bytes(bytes)
   reads_before = Disk.read_at.calls.size

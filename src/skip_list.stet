@@ -4,16 +4,18 @@ import ./format { Format }
 import ./layout
 import ./link
 import ./model { follows, is_bottom_chain, is_on_chain, node_in, records_on }
-import ./node { Entry, Node }
+import ./node { Entry, Node, Record }
+import ./tally
 import ./word
 
-pub type Unreadable = not_a_skip_list | damaged(at: Size)
+pub type Unreadable = not_a_skip_list | damaged(at: Size) | wrong_tally
 
 pub Unreadable is Shown {
   fn text(self) -> LogLine {
     match self {
       :not_a_skip_list => "the file isn't a skip list in this program's format"
       :damaged(at) => "the file is damaged in the part that starts at byte {at}"
+      :wrong_tally => "the file is damaged: its records aren't the ones that its header vouches for"
     }
   }
 }
@@ -24,6 +26,8 @@ pub type SkipList {
   pub readonly size: Size,
   pub readonly version: Format,
   pub readonly is_sealed: Bool,
+  tally: Size?,
+  next_tally: Size?,
 }
 
 pub fn open(take file: io.File) -> SkipList {
@@ -37,12 +41,32 @@ pub fn open(take file: io.File) -> SkipList {
   size = file.size()
   header = file.read_exact(0, layout.head_at) else fail Unreadable.not_a_skip_list
   version = format.of(header) else fail Unreadable.not_a_skip_list
-  seal = word.decode(version.checked_offset(layout.seal_at), header[layout.seal_at..])
-  SkipList { file, size, version, is_sealed: seal == size }
+  seal =
+    word.decode(version.checked_offset(layout.seal_at), header[layout.seal_at..layout.tally_at])
+  SkipList {
+    file,
+    size,
+    version,
+    is_sealed: seal == size,
+    tally: read_tally(version, header, layout.tally_at),
+    next_tally: read_tally(version, header, layout.next_tally_at),
+  }
+}
+
+fn read_tally(version: Format, header: [u8], at: Size) -> Size? {
+  if version is :first { none } else { word.decode(at, header[at..at + word.size]) }
 }
 
 // Whether the file can be changed in place. Any other has to be rebuilt first.
-pub fn SkipList.is_settled(self) -> Bool { @is_sealed and @version is :current }
+pub fn SkipList.is_settled(self) -> Bool {
+  @is_sealed and @tally is not none and @tally == @next_tally
+}
+
+pub fn SkipList.settled_tally(self) -> Size {
+  require @is_settled()
+
+  @tally else panic("a settled file has a tally")
+}
 
 // Whether the list's reads so far have all been of a file with these contents.
 pub spec fn SkipList.holds(self, contents: [u8]) -> Bool {
@@ -50,6 +74,8 @@ pub spec fn SkipList.holds(self, contents: [u8]) -> Bool {
     and @size == contents.size
     and @version == model.format_of(contents)
     and @is_sealed == model.is_sealed(contents)
+    and @tally == model.tally_in(contents)
+    and @next_tally == model.next_tally_in(contents)
 }
 
 // Returns none if there's no whole node there.
@@ -66,8 +92,8 @@ pub fn SkipList.node_at(self, at: Size) -> Node? {
 }
 
 pub fn SkipList.head(self) -> Node {
-  if @node_at(layout.head_at) is some(head) and head.is_head() { return head }
-  fail Unreadable.damaged(layout.head_at)
+  if @node_at(@version.head_at) is some(head) and head.is_head() { return head }
+  fail Unreadable.damaged(@version.head_at)
 }
 
 // Takes one step along the bottom chain. Keys have to rise, so a walk can't go in circles.
@@ -148,4 +174,31 @@ pub fn SkipList.walk(self) -> List<Node> {
     current = after else return nodes
     nodes.push(current)
   }
+}
+
+// Returns every record, if the header vouches for them.
+pub fn SkipList.records(self) -> List<Record> {
+  claim never uses files except [files.read]
+  claim every contents: List<u8>, chain: List<Entry> {
+    if @holds(contents)
+        and is_bottom_chain(contents, chain)
+        and model.has_tally(contents, records_on(chain)) {
+      fails io.Error or (succeeds and result == records_on(chain))
+    }
+  }
+
+  // A chain that's whole, but isn't the one that the changes left, isn't passed off either.
+  claim every contents: List<u8> {
+    if succeeds and @holds(contents) {
+      model.has_records(contents, result) and model.has_tally(contents, result)
+    }
+  }
+
+  records = @walk().map(found => found.record())
+  total = tally.add_up(records)
+  if @version is :current and @tally != total and @next_tally != total {
+    fail Unreadable.wrong_tally
+  }
+
+  records
 }

@@ -13,9 +13,13 @@ fn file_in(folder: Path) -> Path { "{folder}/records.skip" }
 // The lock is on the folder, because a rebuild puts a new file in the old one's place.
 fn lock_for(folder: Path) -> Path { "{folder}/" }
 
-// Whether all that's been read of the store was of this file, with this bottom chain.
+// Whether all that's been read of the store was of this file.
+pub spec fn holds(folder: Path, contents: [u8]) -> Bool {
+  io.holds(file_in(folder).display(), contents)
+}
+
 pub spec fn has_chain(folder: Path, contents: [u8], chain: [Entry]) -> Bool {
-  io.holds(file_in(folder).display(), contents) and model.is_searchable(contents, chain)
+  holds(folder, contents) and model.is_searchable(contents, chain)
 }
 
 spec fn is_locked_to_change(folder: Path) -> Bool {
@@ -51,10 +55,31 @@ pub fn range(folder: Path, from: [u8], below: [u8]) -> List<Record> {
   read_with(folder, list => search.range(list, from, below).map(found => found.record()))
 }
 
-// Whether the old file has a whole bottom chain, and the new one has just that chain's records.
+// Returns every record, in order. Unlike a search, this notices a link that's out of date.
+pub fn all(folder: Path) -> List<Record> {
+  claim never uses files except [files.read, io.lock]
+  claim every contents: List<u8>, chain: List<Entry> {
+    if has_chain(folder, contents, chain) and model.has_tally(contents, records_on(chain)) {
+      fails io.Error or (succeeds and result == records_on(chain))
+    }
+  }
+
+  claim every contents: List<u8> {
+    if succeeds and holds(folder, contents) {
+      model.has_records(contents, result) and model.has_tally(contents, result)
+    }
+  }
+
+  read_with(folder, list => list.records())
+}
+
+// Whether the old file has a whole bottom chain with the right tally, and the new one has just that
+// chain's records.
 spec fn is_rebuilt_from(contents: [u8], rebuilt: [u8]) -> Bool {
   any chain: List<Entry> {
-    model.is_bottom_chain(contents, chain) and model.is_fresh(rebuilt, records_on(chain))
+    model.is_bottom_chain(contents, chain)
+      and model.has_tally(contents, records_on(chain))
+      and model.is_fresh(rebuilt, records_on(chain))
   }
 }
 
@@ -70,14 +95,16 @@ fn rebuild(folder: Path, take list: SkipList) -> Size {
     }
   }
 
-  // Only a failing disk or a broken bottom chain stops it.
+  // Only a failing disk, a broken bottom chain or a wrong tally stops it.
   claim every contents: List<u8>, chain: List<Entry> {
-    if list.holds(contents) and model.is_bottom_chain(contents, chain) {
+    if list.holds(contents)
+        and model.is_bottom_chain(contents, chain)
+        and model.has_tally(contents, records_on(chain)) {
       fails io.Error or (succeeds and result == records_on(chain).size)
     }
   }
 
-  records = list.walk().map(found => found.record())
+  records = list.records()
   io.save(file_in(folder), layout.build(records))
   records.size
 }
@@ -107,11 +134,9 @@ fn open_to_change(folder: Path) -> SkipList {
     into == folder and list.file.name == file_in(folder).display() and not list.is_settled()
   }
 
-  // A sealed file in the current format is handed on as it is, and only a failing disk stops that.
+  // A settled file is handed on as it is, and only a failing disk stops that.
   claim every contents: List<u8> {
-    if io.holds(file_in(folder).display(), contents)
-        and model.is_sealed(contents)
-        and model.is_current(contents) {
+    if holds(folder, contents) and model.is_settled(contents) {
       fails io.Error or (succeeds and result.holds(contents))
     }
   }

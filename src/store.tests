@@ -1,12 +1,12 @@
 import system { FakeDisk }
-import ./helpers { expect_sound, key_for, point_upper_links, record_for, records_for, walked }
+import ./helpers { expect_sound, key_for, point_upper_links, record_for, records_for }
 import ./link
 
 with Fs, Disk, FileInfo, FileControl = FakeDisk.new()
 
 const file = "log/records.skip"
 
-fn all_records() -> List<Record> { range("log", [], [0xff]) }
+fn all_records() -> List<Record> { all("log") }
 
 // There are few keys, so that steps often name the same one.
 type Number = u8 where it < 24
@@ -91,7 +91,7 @@ fn toggle(edit numbers: List<u8>, number: u8) {
   }
 
   list = skip_list.open(io.open(file))
-  expect list.is_sealed and walked(list) == records_for(numbers)
+  expect list.is_settled() and list.records() == records_for(numbers)
   for other in tall_and_short {
     expect search.find(list, key_for(other)).map(found => found.record())
       == if numbers.has(other) { some(record_for(other)) } else { none }
