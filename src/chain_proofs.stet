@@ -117,6 +117,11 @@ spec fn is_zeros(write: Write, at: Int, size: Int) -> Bool {
   fills(write, at, at + size) and every byte in write.bytes { byte == 0 }
 }
 
+spec fn is_erasure(write: Write, at: Size) -> Bool {
+  fills(write, at, at + node.erasure_size)
+    and link.decode(:current, at, write.bytes[..link.size]) is none
+}
+
 // What `relink` returns.
 spec fn is_relink(
   steps: Plan,

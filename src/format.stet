@@ -1,9 +1,10 @@
 // The versions of the file's format. Lookups read both, and only the current one is written.
+// A node's checksum is XORed with a mask, which tells its format even if the header is lost.
 must not panic
 
-pub table Format | magic: Str          | head_at: Size {
-  first          | "turf skiplist 1\n" | 32
-  current        | "turf skiplist 2\n" | 64
+pub table Format | magic: Str          | head_at: Size | checksum_mask: u32 {
+  first          | "turf skiplist 1\n" | 32            | 0
+  current        | "turf skiplist 2\n" | 64            | 0x9e37_79b9
 }
 
 // Returns none for a file that's in neither format.

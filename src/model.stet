@@ -173,11 +173,10 @@ pub spec fn nodes_are_apart(chain: [Entry]) -> Bool {
     })
 }
 
-// Whether a removal has left zeros here in place of a bottom link, where no change will write
-// again.
+// Whether a removal has left no readable bottom link here, where no change will write again.
 pub spec fn is_erased(contents: [u8], chain: [Entry], at: Int) -> Bool {
   layout.head_at <= at <= contents.size - link.size
-    and (every index in at..at + link.size { contents[index] == 0 })
+    and (Size.of(at) is some(start) and link_in(contents, start) is none)
     and (every entry in chain { at + link.size <= entry.at or entry.end() <= at })
 }
 

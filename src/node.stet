@@ -2,13 +2,17 @@
 //
 //   bytes       what                                       changes in place?
 //   32          the bottom link                            yes
-//   4           a CRC-32C of the next five fields          no
+//   4           a CRC-32C of the next five fields          when it's removed
 //   1           the height: how many upper links it has    no
 //   4 and 4     the sizes of the key and of the value      no
 //   any         the key, and then the value                no
 //   8 for each  the upper links, lowest level first        yes
 //
 // An upper link has no check of its own. It's only a hint, which a search tests before it jumps.
+//
+// A removal overwrites the bottom link with the time, and changes the checksum's mask. So a removed
+// node can't be taken for one with a damaged link. Time is told by the file's size, which only
+// grows until the next rebuild: a node is added at its offset, and removed at the file's last byte.
 must not panic
 
 import crc
@@ -22,6 +26,8 @@ const key_size_at = height_at + 1
 const value_size_at = key_size_at + 4
 pub const fixed_size = value_size_at + 4
 const upper_link_size = 8
+pub const erasure_size = height_at
+const removed_mask: u32 = 0x6a09_e667
 
 // Each level has a quarter of the nodes of the one below, so this suits up to 4^16 records.
 pub const max_height = 15
@@ -59,6 +65,13 @@ pub fn stated_size(start: [u8]) -> Size {
 // The offset is part of the checksum, so a copy of a node's bytes elsewhere isn't a node.
 fn checksum(at: Size, covered: [u8]) -> u32 { crc.crc32c(u32.wrap(at), covered) }
 
+// A node's body is all of it but its upper links.
+fn mask_of(at: Size, body: [u8]) -> u32 {
+  require body.size >= fixed_size
+
+  body.load_le32(checksum_at) ^ checksum(at, body[height_at..])
+}
+
 pub fn encode(at: Size, record: Record, next: Size, upper_links: [u64]) -> List<u8> {
   require upper_links.size <= max_height
   claim result.size == size_for(record, upper_links.size) and stated_size(result) == result.size
@@ -81,7 +94,7 @@ pub fn encode(at: Size, record: Record, next: Size, upper_links: [u64]) -> List<
   bytes.put_le32(u32(record.value.size))
   bytes.extend(record.key)
   bytes.extend(record.value)
-  bytes.store_le32(checksum_at, checksum(at, bytes[height_at..]))
+  bytes.store_le32(checksum_at, checksum(at, bytes[height_at..]) ^ Format.current.checksum_mask)
   spec start = bytes
   for done, target in upper_links {
     invariant bytes.size == start.size + upper_link_size * done and bytes[..start.size] == start
@@ -101,8 +114,8 @@ pub fn decode(version: Format, at: Size, take bytes: List<u8>) -> Node? {
 
   if bytes.size < fixed_size or bytes.size != stated_size(bytes) { return none }
   height = try Height.of(bytes[height_at])
-  covered = bytes[height_at..bytes.size - upper_link_size * height]
-  if bytes.load_le32(checksum_at) != checksum(at, covered) { return none }
+  body = bytes[..bytes.size - upper_link_size * height]
+  if mask_of(at, body) != version.checksum_mask { return none }
 
   next = try link.decode(version, at, bytes[..link.size])
   (key_size, value_size) = (bytes.load_le32(key_size_at), bytes.load_le32(value_size_at))
@@ -147,6 +160,60 @@ pub fn Node.is_head(self) -> Bool { @key_size == 0 and @height == max_height }
 // Whether the bottom link's second copy could stand in while the first is being overwritten.
 pub fn Node.has_spare_link(self) -> Bool {
   word.decode(@at + word.size, @bytes[word.size..link.size]) == @next
+}
+
+// The time of a removal is checked as if it lay where the checksum does, so that it isn't a link.
+fn removal_word_offset(at: Size) -> Int { at + checksum_at }
+
+// Returns what a removal writes over the node's first bytes, in a file whose last byte is at
+// `time`.
+pub fn Node.erasure(self, time: Size) -> List<u8> {
+  claim result.size == erasure_size
+  claim link.decode(:current, @at, result[..link.size]) is none
+
+  var bytes = word.encode(removal_word_offset(@at), time)
+  bytes.grow_to(link.size, 0)
+  bytes.put_le32(@bytes.load_le32(checksum_at) ^ Format.current.checksum_mask ^ removed_mask)
+  bytes
+}
+
+// What a node's body says by itself: that its record was added or removed, and when.
+pub data Remains { record: Record, is_removed: Bool, time: Size }
+
+// Returns the body of the node that would be at this offset of a file. Nothing has checked it yet.
+pub fn stated_body(contents: [u8], at: Size) -> [u8]? {
+  claim if result is some(body) { body.size >= fixed_size }
+
+  start = try contents.slice(at, at + fixed_size)
+  (key_size, value_size) = (start.load_le32(key_size_at), start.load_le32(value_size_at))
+  if start[height_at] > max_height or key_size == 0 { return none }
+  contents.slice(at, at + size_with(key_size, value_size, 0))
+}
+
+// Reads a body in either format. Returns none if its record is half-written or damaged.
+pub fn remains(at: Size, body: [u8]) -> Remains? {
+  require body.size >= fixed_size
+
+  (key_size, value_size) = (body.load_le32(key_size_at), body.load_le32(value_size_at))
+  if body.size != size_with(key_size, value_size, 0) { return none }
+  mask = mask_of(at, body)
+  (is_removed, time) = if mask == Format.current.checksum_mask {
+    (false, at)
+  } else if mask == removed_mask {
+    (true, word.decode(removal_word_offset(at), body[..word.size]) else at)
+  } else if mask == Format.first.checksum_mask {
+    // There a removal only blanked the link, so a node with no link may have been removed.
+    (link.decode(:first, at, body[..link.size]) is none, at)
+  } else {
+    return none
+  }
+
+  value_at = fixed_size + Int(key_size)
+  Remains {
+    record: Record { key: body[fixed_size..value_at], value: body[value_at..] },
+    is_removed,
+    time,
+  }
 }
 
 // The parts of a node that never change, by which the claims follow it from one change to the next.

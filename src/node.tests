@@ -45,3 +45,33 @@ test "a changed byte never changes the record or its bottom link" (flip: u8) {
 test "a node is unreadable at another offset" {
   expect decode(:current, 101, encode(100, sample, 200, [])) is none
 }
+
+fn remains_of(at: Size, bytes: [u8]) -> Remains? {
+  remains(at, try stated_body(List.filled(at, u8(0)) + bytes, at))
+}
+
+test "a node's remains need none of its links" (link_bytes: [u8; 32]) {
+  var bytes = encode(100, sample, 200, [300, 400])
+  bytes[..link.size].copy_from(link_bytes)
+  bytes.truncate(bytes.size - each(0, 3, 16))
+  expect remains_of(100, bytes) == Remains { record: sample, is_removed: false, time: 100 }
+}
+
+test "a removed node is unreadable, and stays removed whatever its link becomes" {
+  written = encode(100, sample, 200, [300])
+  var bytes = copy written
+  node = decode(:current, 100, written) else panic("the node is unreadable")
+  bytes[..erasure_size].copy_from(node.erasure(999))
+  expect decode(:current, 100, bytes) is none
+  expect remains_of(100, bytes) == Remains { record: sample, is_removed: true, time: 999 }
+
+  bytes[..link.size].copy_from(each(copy written[..link.size], List.filled(link.size, u8(0))))
+  expect decode(:current, 100, bytes) is none
+  expect remains_of(100, bytes) == Remains { record: sample, is_removed: true, time: 100 }
+}
+
+test "a changed byte past the link leaves no remains" (flip: u8) {
+  var bytes = encode(100, sample, 200, [])
+  bytes[each(link.size..bytes.size)] ^= flip
+  expect (remains_of(100, bytes) is none) == (flip != 0)
+}

@@ -139,7 +139,7 @@ pub fn insertion(size: Size, total: Size, place: Place, record: Record) -> Plan 
 
 // Removes the node that follows a place.
 pub fn removal(size: Size, total: Size, place: Place, removed: Node) -> Plan {
-  require place.before.next == removed.at
+  require place.before.next == removed.at, removed.at < size
   spec key = removed.key()
   claim every contents: List<u8>, chain: List<Entry> {
     if was_found(place, key, size, total, contents, chain) and place.after == removed {
@@ -148,7 +148,7 @@ pub fn removal(size: Size, total: Size, place: Place, removed: Node) -> Plan {
   }
 
   // With no bottom link the node is unreadable, even if a stale upper link still leads to it.
-  erasure = zeros(removed.at, link.size)
+  erasure = Write { at: removed.at, bytes: removed.erasure(size - 1) }
   bypasses = List.filled_by(removed.height, level => {
     upper_link_write(place.above[level], level, removed.upper_link(level))
   })

@@ -52,7 +52,7 @@ spec fn is_removal(
       tally.minus(total, removed.record()),
     )
     and rest.size == 1 + removed.height
-    and is_zeros(rest[0], removed.at, link.size)
+    and is_erasure(rest[0], removed.at)
     and removed.height <= place.above.size
     and every level in 0..removed.height {
       is_upper_link(rest[level + 1], place.above[level], level, removed.upper_link(level))

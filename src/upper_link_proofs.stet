@@ -7,7 +7,7 @@ spec fn Relinking.knows(self, target: Int) -> Bool {
 }
 
 spec fn Relinking.erases(self, write: Write) -> Bool {
-  any entry in @was { not @now.has(entry) and is_zeros(write, entry.at, link.size) }
+  any entry in @was { not @now.has(entry) and is_erasure(write, entry.at) }
 }
 
 spec fn fills_upper_link(write: Write, owner: Entry, level: Int) -> Bool {
@@ -31,7 +31,7 @@ spec fn Relinking.is_tidy(self) -> Bool {
           and every level in 0..entry.height { @knows(upper_link_in(@grown(), entry, level)) })
     })
     and (every entry in @was {
-      @now.has(entry) or any write in @rest { is_zeros(write, entry.at, link.size) }
+      @now.has(entry) or any write in @rest { is_erasure(write, entry.at) }
     })
     and every write in @rest { @erases(write) or @redirects(write) }
 }
@@ -158,7 +158,7 @@ proof fn a_removed_node_is_erased(change: Relinking, removed: Entry) {
   require change.is_right(), change.is_tidy(), change.was.has(removed), not change.now.has(removed)
   claim is_erased(change.after(3), change.now, removed.at)
 
-  spec (from, below) = (removed.at, removed.at + link.size)
+  spec (from, below) = (removed.at, removed.at + node.erasure_size)
   only_the_new_node_adds_bytes(change)
   model.a_chain_fits_in_its_file(change.contents, change.was)
   seal_and_link_writes_spare(change.grown(), change.now, change.owner.entry(), change.target)
@@ -166,16 +166,13 @@ proof fn a_removed_node_is_erased(change: Relinking, removed: Entry) {
     entry == removed or entry.end() <= from or removed.end() <= entry.at
   }
 
-  prove every write in change.rest {
-    misses(write, from, below) or is_zeros(write, from, link.size)
-  }
+  prove every write in change.rest { misses(write, from, below) or is_erasure(write, from) }
 
   prove every write in change.steps.follow_up {
-    misses(write, from, below) or is_zeros(write, from, link.size)
+    misses(write, from, below) or is_erasure(write, from)
   }
 
   crash.a_filled_part_has_one_write(change.after(2), change.steps.follow_up, from, below)
-  prove every byte in change.after(3)[from..below] { byte == 0 }
 }
 
 proof fn a_known_target_ends_up_safe(change: Relinking, target: Int) {
