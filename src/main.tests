@@ -343,3 +343,23 @@ test "a scan of all plots and a recovery notice a link that lost a write" with s
     expect_damage_report(each("log scan", "log scan --to 2027-03-01", "log recover"))
   })
 }
+
+fn expect_salvaged(stdout: Str) {
+  before = saved_bytes()
+  stderr = "turf: the log is damaged, so treatments may be missing\n"
+  expect run_command("log salvage") == CommandResult { exit_code: 3, stdout, stderr }
+  expect saved_bytes() == before
+}
+
+test "a flipped bit costs just the treatment that it's in" with scenarios {
+  with_greens(60, () => {
+    overwrite(node_of_green(11) + node.fixed_size, "f")
+    expect_damage_report("log scan")
+    expect_damage_report("log recover")
+    expect_output("log add tee-1 2027-03-02 seed", "added\n")
+    leave_half_a_node()
+
+    others = List.filled_by(60, index => index + 1).filter(number => number != 11)
+    expect_salvaged(lines_of_greens(others) + "tee-1\t2027-03-02\tseed\t\n")
+  })
+}
