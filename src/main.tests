@@ -363,3 +363,65 @@ test "a flipped bit costs just the treatment that it's in" with scenarios {
     expect_salvaged(lines_of_greens(others) + "tee-1\t2027-03-02\tseed\t\n")
   })
 }
+
+type Green = Int where 1 <= it <= 6
+type History = List<Green> where it.size <= 12
+
+// Offsets are taken modulo the file's size.
+type Harm =
+  | flip(at: u16, bits: u8)
+  | fill(at: u16, size: u8, byte: u8)
+  | misplace(at: u16, size: u8, from: u16)
+  | overwrite_start(size: u8, byte: u8)
+  | cut_end(size: u8)
+
+fn Harm.apply(self, edit bytes: List<u8>) {
+  if bytes.is_empty() { return }
+  (was, end) = (copy bytes, bytes.size)
+  match self {
+    :flip(at, bits) => bytes[Int(at) % end] ^= bits
+    :fill(at, size, byte) => for index in 0..size { bytes[(Int(at) + index) % end] = byte }
+    :misplace(at, size, from) => for index in 0..size {
+      bytes[(Int(at) + index) % end] = was[(Int(from) + index) % end]
+    }
+    :overwrite_start(size, byte) => bytes[..min(size, end)].fill(byte)
+    :cut_end(size) => bytes.truncate(max(end - size, 0))
+  }
+}
+
+test "whatever the damage, salvage gives just the logged treatments that it didn't touch" (
+  history: History,
+  harms: List<Harm>,
+) with scenarios {
+  with_greens(1, () => {
+    var logged = Map.of_pairs([(1, node_of_green(1))])
+    for number in history {
+      if logged.swap_remove(number) is none {
+        logged[number] = saved_bytes().size
+        add_green(number)
+      } else {
+        expect_output("log remove green-{number} 2027-03-01 spray", "removed\n")
+      }
+    }
+
+    whole = saved_bytes()
+    var bytes = copy whole
+    for harm in harms.first_items(3) { harm.apply(edit bytes) }
+    write_file(file, bytes)
+
+    scanned = run_command("log scan")
+    if scanned.exit_code == 0 {
+      expect scanned.stdout == lines_of_greens(logged.keys())
+      expect run_command("log salvage") == scanned
+      return
+    }
+
+    // A treatment doesn't need its links.
+    logged.retain((number, at) => {
+      end = at + node.fixed_size + "green-{number}\t2027-03-01\tspray".size
+      bytes.slice(at + link.size, end) == whole[at + link.size..end]
+    })
+
+    expect_salvaged(lines_of_greens(logged.keys()))
+  })
+}
