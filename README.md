@@ -11,6 +11,7 @@ A log of turf treatments for a golf course, kept in a crash-safe skip list in a 
     tmp/turf course scan green-7 --from 2027-03-01 --to 2027-03-31
     tmp/turf course remove green-7 2027-03-15 spray
     tmp/turf course recover
+    tmp/turf course salvage
 
 `course` is the log's folder, which the first `add` makes. A treatment is a plot, a date, a name and
 an optional note, and prints as one line with tabs between those. `scan` includes both dates, and

@@ -22,8 +22,9 @@ type Command =
   | find(plot: Name, date: Date, name: Name)  // print one treatment
   | scan(plot: Name?, Dates)  // print the treatments of one plot, or of all
   | recover  // rebuild the upper links, and free the space of removed treatments
+  | salvage  // print every treatment that can still be read, even in a damaged log
 
-fn Command.is_lookup(self) -> Bool { self is :find(_, _, _) | :scan(_, _) }
+fn Command.is_lookup(self) -> Bool { self is :find(_, _, _) | :scan(_, _) | :salvage }
 
 data Dates {
   from: Date?,  // the first day to include
@@ -39,13 +40,16 @@ table Refusal     | exit_code: u8 | message: LogLine {
   not_a_treatment | 3             | "the file has a record that isn't a treatment"
 }
 
+// Salvage found the log damaged, and these are the lines that it could save.
+data Incomplete { lines: List<Text> }
+
 fn read_treatment(record: Record) -> Treatment {
   treatment.from_record(record) else fail Refusal.not_a_treatment
 }
 
 // Returns the lines to print. By then the lock is free, so a slow reader holds nobody up.
 fn run(folder: Path, command: Command) -> List<Text> {
-  claim never uses files except [find, scan, store.insert, store.remove, store.recover]
+  claim never uses files except [find, scan, salvage, store.insert, store.remove, store.recover]
   claim before store.recover(rebuilt) { rebuilt == folder and command is :recover }
   claim before store.insert(into, record) {
     into == folder
@@ -70,6 +74,7 @@ fn run(folder: Path, command: Command) -> List<Text> {
       and query == Query { plot, from: dates.from, to: dates.to }
   }
 
+  claim before salvage(from) { from == folder and command is :salvage }
   claim if command.is_lookup() { change.has_changed_nothing() }
   claim if fails { fails change.Unconfirmed or change.has_changed_nothing() }
 
@@ -81,6 +86,7 @@ fn run(folder: Path, command: Command) -> List<Text> {
       :find(_, _, _) => any find returned line { result == [line] }
       :scan(_, _) => scan returned result
       :recover => store.recover returned _
+      :salvage => salvage returned result
     }
   }
 
@@ -97,6 +103,7 @@ fn run(folder: Path, command: Command) -> List<Text> {
     :find(plot, date, name) => [find(folder, Id { plot, date, name })]
     :scan(plot, dates) => scan(folder, Query { plot, from: dates.from, to: dates.to })
     :recover => ["recovered {store.recover(folder).with_noun("treatment", "treatments")}"]
+    :salvage => salvage(folder)
   }
 }
 
@@ -186,6 +193,15 @@ fn matching_lines(query: Query, records: [Record]) -> List<Text> {
   lines
 }
 
+fn salvage(folder: Path) -> List<Text> {
+  claim never uses files except [files.read, io.lock]
+
+  salvaged = store.salvage(folder)
+  lines = salvaged.records.filter_map(record => treatment.from_record(record)?.line())
+  if salvaged.is_damaged or lines.size < salvaged.records.size { fail Incomplete { lines } }
+  lines
+}
+
 // The change is on the disk by now, so it's done whether or not this can be printed.
 fn confirm(lines: [Text]) {
   for line in lines {
@@ -215,6 +231,10 @@ fn main() -> u8 {
     return match failure {
       Refusal(refusal) => io.report(refusal.exit_code, "turf: {refusal.message}")
       skip_list.Unreadable(reason) => io.report(3, "turf: {reason}")
+      Incomplete(salvaged) => {
+        for line in salvaged.lines { Console.print(line) }
+        io.report(3, "turf: the log is damaged, so treatments may be missing")
+      }
       io.Error(reason) => io.report(3, "turf: {reason}")
       change.Unconfirmed(lost) =>
         io.report(4, "turf: the change may not have been saved, so run it again: {lost.cause}")

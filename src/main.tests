@@ -66,6 +66,7 @@ test "a wrong command line changes nothing" with scenarios {
       "log add green-7 2027-03-01 spray 'two\nlines'",
       "log add green-7 2027-03-01",
       "log scan --from 2027-03-02 --to 2027-03-01",
+      "log salvage green-7",
     ] {
       expect run_command(arguments).exit_code == 2
     }
@@ -85,6 +86,7 @@ test "after --, a word that looks like an option is part of the treatment" with 
 test "a missing, foreign or damaged log is reported and left alone" with scenarios {
   with_log(() => {
     expect_error("lgo scan", 3, "\"lgo/\": no such file or folder")
+    expect_error("lgo salvage", 3, "\"lgo/\": no such file or folder")
 
     var bytes = read_file_bytes(file) else panic("there's no file")
     key_at = bytes.find_bytes("green-7\t2027-03-01") else panic("there's no key")
@@ -109,6 +111,12 @@ test "a record that isn't a treatment is reported, and not taken for a missing o
     for command in ["find tee-1 2027-03-10 aerate", "scan", "scan tee-1"] {
       expect_error("log {command}", 3, "the file has a record that isn't a treatment")
     }
+
+    write_file(file, layout.build([
+      Record { key: copy "a\t2027-03-10\tb".bytes, value: [] },
+      record,
+    ]))
+    expect_salvaged("a\t2027-03-10\tb\t\n")
   })
 }
 
@@ -203,7 +211,8 @@ test "a change that's saved exits with 0, even if it can't print that" with scen
 
 test "a lookup whose lines are lost doesn't exit with 0" with scenarios {
   with_log(() => {
-    expect run_unread(each("log scan", "log find tee-1 2027-03-10 aerate")).exit_code == 141
+    expect run_unread(each("log scan", "log salvage", "log find tee-1 2027-03-10 aerate")).exit_code
+      == 141
   })
 }
 
@@ -286,6 +295,7 @@ test "lookups read a log in the first format, and leave it as it is" with scenar
     if each(false, true) { leave_half_a_node() }
     before = saved_bytes()
     expect_output("log scan", lines_of_greens(old_greens))
+    expect_output("log salvage", lines_of_greens(old_greens))
     for number in 1..=12 {
       is_logged = old_greens.has(number)
       line = if is_logged { lines_of_greens([number]) } else { "" }
@@ -423,5 +433,21 @@ test "whatever the damage, salvage gives just the logged treatments that it didn
     })
 
     expect_salvaged(lines_of_greens(logged.keys()))
+  })
+}
+
+test "salvage prints what a scan does, and nothing of a file that's been replaced" with scenarios {
+  scenarios.run(main, autostart: false, () => {
+    add_green(2)
+    expect_output("log add green-10 2027-03-01 fertilize 'iron, 2 kg'", "added\n")
+    expect_output("log add green-1 2027-03-15 spray", "added\n")
+    expect_output("log remove green-2 2027-03-01 spray", "removed\n")
+    expect_output(
+      "log salvage",
+      "green-1\t2027-03-15\tspray\t\ngreen-10\t2027-03-01\tfertilize\tiron, 2 kg\n",
+    )
+
+    write_file(file, "green-1\t2027-03-15\tspray\tthis is plain text, written over the whole log\n")
+    expect_salvaged("")
   })
 }

@@ -5,6 +5,7 @@ import ./change
 import ./layout
 import ./model { records_on }
 import ./node { Entry, Record }
+import ./scavenge
 import ./search
 import ./skip_list { SkipList }
 
@@ -71,6 +72,21 @@ pub fn all(folder: Path) -> List<Record> {
   }
 
   read_with(folder, list => list.records())
+}
+
+pub data Salvaged { records: List<Record>, is_damaged: Bool }
+
+// Returns what `all` does, or if that would report damage, the records that are left.
+pub fn salvage(folder: Path) -> Salvaged {
+  claim never uses files except [files.read, io.lock]
+
+  _lock = io.lock(lock_for(folder), shared: true)
+  records = skip_list.open(io.open(file_in(folder))).records() catch skip_list.Unreadable(_) {
+    contents = io.open(file_in(folder)).read_all()
+    return Salvaged { records: scavenge.records_in(contents), is_damaged: true }
+  }
+
+  Salvaged { records, is_damaged: false }
 }
 
 // Whether the old file has a whole bottom chain with the right tally, and the new one has just that
