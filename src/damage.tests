@@ -4,7 +4,8 @@ import system { FakeDisk }
 import ./helpers { key_for, record_for, records_for }
 import ./layout
 import ./link
-import ./node { Node }
+import ./node { Node, Record }
+import ./search
 import ./skip_list { Unreadable }
 import ./store
 import ./word
@@ -172,4 +173,78 @@ test "a tally that's damaged or out of date is put right by the next change" {
 
   toggle(edit numbers, 5)
   expect store.all("log") == records_for(numbers)
+}
+
+test "whichever writes are lost, salvage gives what was reported as logged" (steps: Steps) {
+  logged = records_for(lose_writes(steps))
+  salvaged = store.salvage("log").records
+  expect salvaged.filter(record => logged.has(record)) == logged
+
+  // Only the loss of whole nodes puts back a removed record's own bytes.
+  expect salvaged == logged or steps.any(step => step.lost is some(:every_node))
+}
+
+// Adds these records, and then loses the write that linked the first of them in.
+fn add_and_lose(numbers: [u8]) {
+  owner = search.locate(skip_list.open(io.open(file)), key_for(numbers[0])).before
+  earlier = copy Fs.files[file][owner.at..][..link.size]
+  for number in numbers { expect store.insert("log", record_for(number)) }
+  overwrite(owner.at, earlier)
+}
+
+test "a record that's added again after a lost write is salvaged once, until it's removed" {
+  records = records_for(start())
+  add_and_lose([15])
+  again = Record { key: key_for(15), value: copy "another note".bytes }
+  expect store.insert("log", again)
+  expect store.salvage("log").records == records + [again]
+
+  expect store.remove("log", again.key) == again
+  expect store.salvage("log").records == records
+}
+
+// This is why a removal records its time.
+test "a removal that reaches a key's older node also counts for its newer one" {
+  records = records_for(start().filter(number => number <= 8))
+  io.save(file, layout.build(records))
+  add_and_lose([9, 10])
+  for number in [9, 10] {
+    expect store.insert("log", Record { key: key_for(number), value: [] })
+  }
+
+  // Once the second 9 has gone, an upper link leads to the first again, and so to the first 10.
+  expect store.remove("log", key_for(9)) is not none
+  expect store.remove("log", key_for(10)) == record_for(10)
+  expect store.salvage("log").records == records
+}
+
+test "after a power cut and then damage, only the change that was cut off is in doubt" {
+  before = start()
+  number = each(u8(9), u8(14))
+  var after = before.filter(other => other != number)
+  if not before.has(number) { after.push(number) }
+
+  Disk.garbles_torn_writes = true
+  Disk.power_loss_after = each(0..20)
+  was_done = {
+    var numbers = copy before
+    try_toggle(edit numbers, number)
+    true
+  } catch _ {
+    false
+  }
+
+  Disk.restart(each(0..8))
+  overwrite(0, List.filled(layout.head_at + node.fixed_size, u8(0)))
+  salvaged = store.salvage("log")
+  expect salvaged.is_damaged
+  expect salvaged.records == records_for(after)
+    or (not was_done and salvaged.records == records_for(before))
+}
+
+test "a failed read stops salvage, and isn't taken for damage" {
+  _ = start()
+  if each(false, true) { overwrite(0, [0]) }
+  Disk.read_at.answer_next(:failed(:other))
+  expect store.salvage("log") fails io.Error(_)
 }

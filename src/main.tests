@@ -126,6 +126,7 @@ table Action | arguments: Str {
   remove     | "log remove green-7 2027-03-01 fertilize"
   recover    | "log recover"
   scan       | "log scan green-7"
+  salvage    | "log salvage"
 }
 
 // Leaves the start of a node at the end of the file, as a kill in the middle of an add does.
@@ -449,5 +450,14 @@ test "salvage prints what a scan does, and nothing of a file that's been replace
 
     write_file(file, "green-1\t2027-03-15\tspray\tthis is plain text, written over the whole log\n")
     expect_salvaged("")
+  })
+}
+
+test "salvage reads the first format without its header, and leaves out removals" with scenarios {
+  with_old_log(() => {
+    overwrite(0, List.filled(100, u8(0xff)))
+    overwrite(node_of_green(2) + 3, [1])  // This was removed, so its link is blank.
+    overwrite(node_of_green(7) + node.fixed_size, "f")
+    expect_salvaged(lines_of_greens(old_greens.filter(number => number != 7)))
   })
 }
