@@ -211,6 +211,19 @@ fn confirm(lines: [Text]) {
   }
 }
 
+// The runtime only reports lost output in place of exit code 0. Here it would pass for all that the
+// damage had left, so this gives the runtime's codes itself.
+fn print_salvaged(lines: [Text]) -> u8 {
+  claim result != 0
+
+  io.write_stdout(lines.map(line => "{line}\n").join("")) catch e {
+    code: u8 = if e.reason is :closed { 141 } else { 101 }
+    return io.report(code, "turf: the log is damaged, and what's left couldn't be printed: {e}")
+  }
+
+  io.report(3, "turf: the log is damaged, so treatments may be missing")
+}
+
 fn main() -> u8 {
   claim never uses files except [run]
   claim run.calls.size <= 1
@@ -231,10 +244,7 @@ fn main() -> u8 {
     return match failure {
       Refusal(refusal) => io.report(refusal.exit_code, "turf: {refusal.message}")
       skip_list.Unreadable(reason) => io.report(3, "turf: {reason}")
-      Incomplete(salvaged) => {
-        for line in salvaged.lines { Console.print(line) }
-        io.report(3, "turf: the log is damaged, so treatments may be missing")
-      }
+      Incomplete(salvaged) => print_salvaged(salvaged.lines)
       io.Error(reason) => io.report(3, "turf: {reason}")
       change.Unconfirmed(lost) =>
         io.report(4, "turf: the change may not have been saved, so run it again: {lost.cause}")

@@ -4,7 +4,6 @@ import server/scenarios {
   CommandResult, check_all_or_nothing, check_concurrent, power_loss, read_file_bytes, run_command,
   start_command, write_file,
 }
-import ./helpers { first_format_log }
 import ./layout
 import ./link
 
@@ -282,6 +281,10 @@ test "zeros and then ones in a link's first copy don't end the chain" with scena
   })
 }
 
+// The program wrote one of these in each format. Greens 1 to 12 were added in turn, 2 and 5 were
+// removed, 5 was added again, and 12 was removed.
+const first_format_log: [u8] = embed "../test/format-1.skip"
+const second_format_log: [u8] = embed "../test/format-2.skip"
 const old_greens: List<Int> = [1, 3, 4, 5, 6, 7, 8, 9, 10, 11]
 
 fn with_old_log(scene: fn()) {
@@ -291,8 +294,9 @@ fn with_old_log(scene: fn()) {
   })
 }
 
-test "lookups read a log in the first format, and leave it as it is" with scenarios {
+test "lookups read a log in either format, and leave it as it is" with scenarios {
   with_old_log(() => {
+    if each(false, true) { write_file(file, second_format_log) }
     if each(false, true) { leave_half_a_node() }
     before = saved_bytes()
     expect_output("log scan", lines_of_greens(old_greens))
@@ -453,11 +457,20 @@ test "salvage prints what a scan does, and nothing of a file that's been replace
   })
 }
 
-test "salvage reads the first format without its header, and leaves out removals" with scenarios {
+test "salvage reads either format without its header, and leaves out removals" with scenarios {
   with_old_log(() => {
+    if each(false, true) { write_file(file, second_format_log) }
     overwrite(0, List.filled(100, u8(0xff)))
-    overwrite(node_of_green(2) + 3, [1])  // This was removed, so its link is blank.
+    overwrite(node_of_green(2) + 3, [1])  // This one was removed.
     overwrite(node_of_green(7) + node.fixed_size, "f")
     expect_salvaged(lines_of_greens(old_greens.filter(number => number != 7)))
+  })
+}
+
+test "salvaged lines that are lost aren't passed off as all that's left" with scenarios {
+  with_log(() => {
+    overwrite(0, "damage")
+    outcome = run_unread("log salvage")
+    expect outcome.exit_code == 141 and outcome.stderr.contains("couldn't be printed")
   })
 }

@@ -1,10 +1,11 @@
 #!/usr/bin/env python3
 """Runs each command on a large log, whose file has only a bottom chain to begin with.
 
-The file is written here, from the format's description, so this also notices a change of format.
+The file is written here in the first format, from its description, and recovery converts it.
 An argument sets the number of treatments."""
 import datetime
 import os
+import random
 import struct
 import subprocess
 import sys
@@ -40,12 +41,19 @@ def add_node(file, key, value, height, is_last):
     file += 2 * word(0 if is_last else len(file) + 32 + len(rest)) + rest
 
 
-def expect(arguments, lines):
+def expect(arguments, lines, code=0, errors=""):
     start = time.monotonic()
     done = subprocess.run([os.environ["PROGRAM"], "log", *arguments], capture_output=True, text=True)
     print(f"{time.monotonic() - start:7.3f} s  {' '.join(arguments)}")
-    assert (done.returncode, done.stderr) == (0, ""), done.stderr
+    assert (done.returncode, done.stderr) == (code, errors), done.stderr
     assert done.stdout.splitlines() == lines
+
+
+def expect_salvaged(damaged, kept):
+    with open("log/records.skip", "wb") as out:
+        out.write(damaged)
+    errors = "turf: the log is damaged, so treatments may be missing\n"
+    expect(["salvage"], lines_of(kept), 3, errors)
 
 
 def lines_of(rows):
@@ -60,10 +68,11 @@ add_node(file, b"", b"", 15, False)
 for row in rows:
     add_node(file, "\t".join(row[:3]).encode(), row[3].encode(), 0, row is rows[-1])
 os.mkdir("log")
-with open("log/records.skip", "wb") as out:
-    out.write(file)
 
 last = list(rows[-1][:3])
+expect_salvaged(bytes(100) + file[100:-1], rows[:-1])
+with open("log/records.skip", "wb") as out:
+    out.write(file)
 expect(["find", *last], lines_of(rows[-1:]))
 expect(["recover"], [f"recovered {len(rows):,} treatments"])
 expect(["find", *last], lines_of(rows[-1:]))
@@ -75,3 +84,15 @@ expect(
     ["scan", "plot-050", "--from", days[100], "--to", days[464]],
     lines_of(row for row in rows if row[0] == "plot-050" and days[100] <= row[1] <= days[464]),
 )
+expect(["salvage"], lines_of(rows))
+
+with open("log/records.skip", "rb") as saved:
+    file = saved.read()
+expect_salvaged(bytes(100) + file[100:], rows)
+expect_salvaged(file.replace(b"spray", b"sprat"), [])
+
+# Each of these covers the first half of the plots. The last two state a large node at many offsets.
+half = file.index(b"plot-050") - 45
+for pattern in [b"\0", random.Random(1).randbytes(half), b"\1", b"\0\0\0\x20\0\0\0\0\0"]:
+    damage = (pattern * (half // len(pattern) + 1))[:half]
+    expect_salvaged(damage + file[half:], rows[len(rows) // 2 :])

@@ -25,6 +25,7 @@ expect_with_no_room_to_print() {
 }
 
 expect 3 '' course scan
+expect 3 '' course salvage
 expect 0 added course add green-7 2027-03-15 spray 'fungicide, 1.5 l'
 expect 0 added course add green-7 2027-03-01 fertilize
 expect 1 '' course add green-7 2027-03-01 fertilize
@@ -44,3 +45,9 @@ expect 1 '' course find tee-1 2027-03-10 aerate
 long=$(head -c 130000 /dev/zero | tr '\0' x)
 expect 0 added course add "$long" 9999-12-31 "$long" "$long"
 expect 0 "$long\t9999-12-31\t$long\t$long" course scan "$long"
+
+# With its header overwritten, the log still gives up its treatments.
+printf 'not a log' | dd of=course/records.skip conv=notrunc 2> /dev/null
+expect 3 '' course scan
+expect 3 "green-7\t2027-03-01\tfertilize\t\n$long\t9999-12-31\t$long\t$long" course salvage
+expect_with_no_room_to_print 101 course salvage
