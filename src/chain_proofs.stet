@@ -129,7 +129,7 @@ spec fn is_relink(
   target: Size,
   rest: [Write],
   final_size: Size,
-  final_tally: Size,
+  final_tally: Tally,
 ) -> Bool {
   steps.preparation.size == (if owner.has_spare_link() { 2 } else { 3 })
     and is_zeros(steps.preparation[0], layout.seal_at, word.size)
@@ -165,7 +165,7 @@ spec data Relinking {
   target: Size,
   rest: List<Write>,
   final_size: Size,
-  final_tally: Size,
+  final_tally: Tally,
 }
 
 spec fn Relinking.grown(self) -> [u8] { with_new_node(@contents, @steps) }

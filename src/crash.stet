@@ -5,6 +5,7 @@ import ./model {
 }
 import ./node { Entry, Record }
 import ./plan { Plan, Write }
+import ./tally { Tally }
 import ./word
 
 pub spec fn end_of(write: Write) -> Int { write.at + write.bytes.size }
@@ -87,7 +88,7 @@ pub spec fn keeps_links_safe(contents: [u8], steps: Plan, was: [Entry], now: [En
 
 // Whether, wherever the plan is stopped, the header has the tally of each chain that it could
 // leave.
-pub spec fn moves_tally(contents: [u8], steps: Plan, was: Size?, now: Size?) -> Bool {
+pub spec fn moves_tally(contents: [u8], steps: Plan, was: Tally?, now: Tally?) -> Bool {
   opaque
   every left: List<u8> {
     (if stage_may_leave(contents, steps, 1, left) { tally_in(left) == was })
@@ -102,6 +103,7 @@ pub spec fn moves_tally(contents: [u8], steps: Plan, was: Size?, now: Size?) -> 
 // Whether the plan leaves a right tally if it finds one. A wrong one stays wrong, so that a change
 // never covers up a loss.
 pub spec fn keeps_tally(contents: [u8], steps: Plan, was: [Record], now: [Record]) -> Bool {
+  opaque
   done = after_stage(contents, steps, 4)
   is_settled(done)
     and moves_tally(contents, steps, tally_in(contents), tally_in(done))

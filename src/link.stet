@@ -14,6 +14,8 @@ pub const end: Size = 0
 pub fn encode(at: Size, target: Size) -> List<u8> {
   claim result.size == size
   claim decode(:current, at, result) == target
+  claim word.decode(at, result[..word.size]) == target
+  claim word.decode(at + word.size, result[word.size..]) == target
 
   word.encode(at, target) + word.encode(at + word.size, target)
 }

@@ -5,7 +5,7 @@ import ./format { Format }
 import ./layout
 import ./link
 import ./node { Entry, Node, Record }
-import ./tally
+import ./tally { Tally }
 import ./word
 
 pub spec fn has_format(contents: [u8], version: Format) -> Bool {
@@ -32,15 +32,15 @@ pub spec fn word_in(contents: [u8], at: Int) -> Size? {
   word.decode(at, contents[at..at + word.size])
 }
 
-pub spec fn tally_in(contents: [u8]) -> Size? {
-  if is_current(contents) { word_in(contents, layout.tally_at) } else { none }
+pub spec fn tally_in(contents: [u8]) -> Tally? {
+  if is_current(contents) { Tally.of(try word_in(contents, layout.tally_at)) } else { none }
 }
 
-pub spec fn next_tally_in(contents: [u8]) -> Size? {
-  if is_current(contents) { word_in(contents, layout.next_tally_at) } else { none }
+pub spec fn next_tally_in(contents: [u8]) -> Tally? {
+  if is_current(contents) { Tally.of(try word_in(contents, layout.next_tally_at)) } else { none }
 }
 
-pub spec fn is_tally_of(stated: Size?, records: [Record]) -> Bool {
+pub spec fn is_tally_of(stated: Tally?, records: [Record]) -> Bool {
   stated is some(total) and total == tally.of(records)
 }
 

@@ -72,9 +72,12 @@ fn mask_of(at: Size, body: [u8]) -> u32 {
   body.load_le32(checksum_at) ^ checksum(at, body[height_at..])
 }
 
+proof fn a_mask_comes_back(sum: u32, mask: u32) { claim (sum ^ mask) ^ sum == mask by bits }
+
 pub fn encode(at: Size, record: Record, next: Size, upper_links: [u64]) -> List<u8> {
   require upper_links.size <= max_height
   claim result.size == size_for(record, upper_links.size) and stated_size(result) == result.size
+  claim result[..link.size] == link.encode(at, next)
 
   // A node reads back as it was written.
   claim decode(:current, at, result) is some(node)
@@ -94,6 +97,7 @@ pub fn encode(at: Size, record: Record, next: Size, upper_links: [u64]) -> List<
   bytes.put_le32(u32(record.value.size))
   bytes.extend(record.key)
   bytes.extend(record.value)
+  proof a_mask_comes_back(checksum(at, bytes[height_at..]), Format.current.checksum_mask)
   bytes.store_le32(checksum_at, checksum(at, bytes[height_at..]) ^ Format.current.checksum_mask)
   spec start = bytes
   for done, target in upper_links {
@@ -130,6 +134,9 @@ pub proof fn a_link_belongs_to_its_node(at: Size, next: Size, elsewhere: Size, r
 
   claim decode(:current, elsewhere, moved + encode(elsewhere, record, next, [])[link.size..])
     is none
+
+  word.a_word_is_unreadable_elsewhere(at, elsewhere, moved[..word.size])
+  word.a_word_is_unreadable_elsewhere(at + word.size, elsewhere + word.size, moved[word.size..])
 }
 
 pub fn Node.key(self) -> [u8] { @bytes[fixed_size..fixed_size + Int(@key_size)] }
@@ -174,6 +181,8 @@ pub fn Node.erasure(self, time: Size) -> List<u8> {
   var bytes = word.encode(removal_word_offset(@at), time)
   bytes.grow_to(link.size, 0)
   bytes.put_le32(@bytes.load_le32(checksum_at) ^ Format.current.checksum_mask ^ removed_mask)
+  proof word.a_word_is_unreadable_elsewhere(removal_word_offset(@at), @at, bytes[..word.size])
+  proof word.zeros_are_unreadable(@at + word.size, bytes[word.size..link.size])
   bytes
 }
 

@@ -6,7 +6,7 @@
 //   2. Overwrite the first copy of one bottom link. This is the moment when the change happens.
 //   3. Bring the rest into line: that link's second copy, the upper links and a removed node.
 //   4. Seal the file again, and bring the other tally up to date.
-part chain_proofs, plan_proofs, upper_link_proofs
+part chain_proofs, plan_proofs, tally_proofs, upper_link_proofs
 
 import ./crash {
   after_stage, applied, end_of, fills, may_leave, misses, overwritten, stage_may_leave,
@@ -19,7 +19,7 @@ import ./model {
 }
 import ./node { Entry, Node, Record }
 import ./search { Place }
-import ./tally
+import ./tally { Tally }
 import ./word
 
 pub data Write { at: Int, bytes: List<u8> }
@@ -57,7 +57,7 @@ fn relink(
   target: Size,
   rest: [Write],
   final_size: Size,
-  final_tally: Size,
+  final_tally: Tally,
 ) -> Plan {
   claim result.new_node == new_node
     and is_relink(result, owner, target, rest, final_size, final_tally)
@@ -90,7 +90,7 @@ spec fn was_found(
   place: Place,
   key: [u8],
   size: Size,
-  total: Size,
+  total: Tally,
   contents: [u8],
   chain: [Entry],
 ) -> Bool {
@@ -102,7 +102,7 @@ spec fn was_found(
 }
 
 // Adds a record to a file of this size and tally, at the place that a search found for its key.
-pub fn insertion(size: Size, total: Size, place: Place, record: Record) -> Plan {
+pub fn insertion(size: Size, total: Tally, place: Place, record: Record) -> Plan {
   require not record.key.is_empty(), not (place.after is some(next) and next.key() == record.key)
   claim every contents: List<u8>, chain: List<Entry> {
     if was_found(place, record.key, size, total, contents, chain) {
@@ -138,7 +138,7 @@ pub fn insertion(size: Size, total: Size, place: Place, record: Record) -> Plan 
 }
 
 // Removes the node that follows a place.
-pub fn removal(size: Size, total: Size, place: Place, removed: Node) -> Plan {
+pub fn removal(size: Size, total: Tally, place: Place, removed: Node) -> Plan {
   require place.before.next == removed.at, removed.at < size
   spec key = removed.key()
   claim every contents: List<u8>, chain: List<Entry> {

@@ -12,7 +12,7 @@ spec fn is_insertion(
   added: Entry,
   upper_links: [u64],
   rest: [Write],
-  total: Size,
+  total: Tally,
 ) -> Bool {
   steps.new_node is some(write)
     and write.at == added.at
@@ -40,7 +40,7 @@ spec fn is_removal(
   removed: Node,
   rest: [Write],
   size: Size,
-  total: Size,
+  total: Tally,
 ) -> Bool {
   steps.new_node is none
     and is_relink(
@@ -174,7 +174,7 @@ proof fn an_insertion_adds_its_record(
   added: Entry,
   upper_links: [u64],
   rest: [Write],
-  total: Size,
+  total: Tally,
 ) {
   spec key = added.record.key
 
@@ -221,6 +221,7 @@ proof fn an_insertion_adds_its_record(
 
     a_relink_is_atomic(change)
     an_inserted_entry_keeps_the_order(chain, i, added)
+    an_insertion_keeps_the_tally(change, i, added, total)
     if upper_links_are_safe(contents, chain) {
       prove every level in 0..added.height {
         change.knows(upper_link_in(change.grown(), added, level)) and change.redirects(rest[level])
@@ -243,7 +244,7 @@ proof fn a_removal_drops_its_record(
   place: Place,
   removed: Node,
   rest: [Write],
-  total: Size,
+  total: Tally,
 ) {
   require contents.size <= max_proved_size
   require was_found(place, removed.key(), contents.size, total, contents, chain),
@@ -291,6 +292,7 @@ proof fn a_removal_drops_its_record(
 
     a_relink_is_atomic(change)
     a_removed_entry_keeps_the_order(chain, i + 1)
+    a_removal_keeps_the_tally(change, i + 1, total)
     if upper_links_are_safe(contents, chain) {
       model.a_node_is_its_bytes(contents, removed)
       prove not now.has(removed.entry()) and change.erases(rest[0])

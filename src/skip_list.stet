@@ -5,7 +5,7 @@ import ./layout
 import ./link
 import ./model { follows, is_bottom_chain, is_on_chain, node_in, records_on }
 import ./node { Entry, Node, Record }
-import ./tally
+import ./tally { Tally }
 import ./word
 
 pub type Unreadable = not_a_skip_list | damaged(at: Size) | wrong_tally
@@ -26,8 +26,8 @@ pub type SkipList {
   pub readonly size: Size,
   pub readonly version: Format,
   pub readonly is_sealed: Bool,
-  tally: Size?,
-  next_tally: Size?,
+  tally: Tally?,
+  next_tally: Tally?,
 }
 
 pub fn open(take file: io.File) -> SkipList {
@@ -53,8 +53,9 @@ pub fn open(take file: io.File) -> SkipList {
   }
 }
 
-fn read_tally(version: Format, header: [u8], at: Size) -> Size? {
-  if version is :first { none } else { word.decode(at, header[at..at + word.size]) }
+fn read_tally(version: Format, header: [u8], at: Size) -> Tally? {
+  if version is :first { return none }
+  Tally.of(try word.decode(at, header[at..at + word.size]))
 }
 
 // Whether the file can be changed in place. Any other has to be rebuilt first.
@@ -62,7 +63,7 @@ pub fn SkipList.is_settled(self) -> Bool {
   @is_sealed and @tally is not none and @tally == @next_tally
 }
 
-pub fn SkipList.settled_tally(self) -> Size {
+pub fn SkipList.settled_tally(self) -> Tally {
   require @is_settled()
 
   @tally else panic("a settled file has a tally")

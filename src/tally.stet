@@ -6,18 +6,16 @@ import ./node { Record }
 
 const modulus = 1 << 56
 
-fn hash_of(record: Record) -> Size {
-  claim result < modulus
+pub type Tally = Int where 0 <= it < modulus
 
-  Size(xxh.xxh64(record.value, xxh.xxh64(record.key)) >> 8)
-}
+fn hash_of(record: Record) -> Tally { Tally(xxh.xxh64(record.value, xxh.xxh64(record.key)) >> 8) }
 
 pub spec fn of(records: [Record]) -> Int { records.sum(record => hash_of(record)) % modulus }
 
-pub fn add_up(records: [Record]) -> Size {
+pub fn add_up(records: [Record]) -> Tally {
   claim result == of(records)
 
-  var total: Size = 0
+  var total: Tally = 0
   for done, record in records {
     invariant total == of(records[..done])
 
@@ -27,6 +25,19 @@ pub fn add_up(records: [Record]) -> Size {
   total
 }
 
-pub fn plus(total: Size, record: Record) -> Size { (total + hash_of(record)) % modulus }
+pub fn plus(total: Tally, record: Record) -> Tally { (total + hash_of(record)) % modulus }
 
-pub fn minus(total: Size, record: Record) -> Size { (total + modulus - hash_of(record)) % modulus }
+pub fn minus(total: Tally, record: Record) -> Tally {
+  (total + modulus - hash_of(record)) % modulus
+}
+
+// Adding or removing a record makes a right tally from a right one, and from no other.
+pub proof fn a_change_keeps_a_tally_right_or_wrong(
+  total: Tally,
+  before: [Record],
+  record: Record,
+  after: [Record],
+) {
+  claim (plus(total, record) == of(before + [record] + after)) == (total == of(before + after))
+  claim (minus(total, record) == of(before + after)) == (total == of(before + [record] + after))
+}

@@ -5,9 +5,12 @@ must not panic
 
 pub const size = 16
 
-// At one offset, no two numbers have the same check. A write that's cut in two leaves one half
-// whole, and that half then pins down the other. The complement keeps zeros from being a word.
-fn check_of(at: u64, number: u64) -> u64 { ~(at ^ number ^ (number <<% 21) ^ (number <<% 42)) }
+// No two numbers have the same check. A write that's cut in two leaves one half whole, and that
+// half then pins down the other. The complement keeps a run of zeros from being a word.
+fn check_of(number: u64) -> u64 { ~(number ^ (number <<% 21) ^ (number <<% 42)) }
+
+// Ties a check to the place where it lies. Doing that again gives back the plain check.
+fn placed(at: Int, check: u64) -> u64 { check ^ u64.wrap(at) }
 
 pub fn encode(at: Int, number: Size) -> List<u8> {
   claim result.size == size
@@ -15,7 +18,7 @@ pub fn encode(at: Int, number: Size) -> List<u8> {
 
   var bytes = List<u8>()
   bytes.put_le64(u64(number))
-  bytes.put_le64(check_of(u64.wrap(at), u64(number)))
+  bytes.put_le64(placed(at, check_of(u64(number))))
   bytes
 }
 
@@ -24,13 +27,23 @@ pub fn decode(at: Int, bytes: [u8]) -> Size? {
   require bytes.size == size
 
   number = bytes.load_le64(0)
-  if bytes.load_le64(8) != check_of(u64.wrap(at), number) { return none }
+  if bytes.load_le64(8) != placed(at, check_of(number)) { return none }
   Size.of(number)
 }
 
 pub proof fn a_word_is_unreadable_elsewhere(at: Int, elsewhere: Int, bytes: [u8]) {
   require bytes.size == size, at >= 0, elsewhere >= 0, elsewhere != at
   claim decode(at, bytes) is none or decode(elsewhere, bytes) is none
+
+  xor_undoes_itself(check_of(bytes.load_le64(0)), u64.wrap(at))
+  xor_undoes_itself(check_of(bytes.load_le64(0)), u64.wrap(elsewhere))
+}
+
+pub proof fn zeros_are_unreadable(at: Int, bytes: [u8]) {
+  require bytes.size == size, at >= 0, every byte in bytes { byte == 0 }
+  claim decode(at, bytes) is none
+
+  xor_undoes_itself(check_of(0), u64.wrap(at))
 }
 
 // What a write of `now` over `was` leaves if it stops after `cut` bytes.
@@ -44,7 +57,8 @@ pub proof fn a_torn_word_is_old_new_or_unreadable(at: Int, was: [u8], now: [u8],
     decode(at, was) == number or decode(at, now) == number
   }
 
-  a_check_gives_back_its_number(u64.wrap(at), torn(was, now, cut).load_le64(0))
+  a_check_gives_back_its_number(at, torn(was, now, cut).load_le64(0))
+  a_check_gives_back_its_number(at, was.load_le64(0))
 }
 
 spec fn number_with(check: u64) -> u64 {
@@ -52,9 +66,14 @@ spec fn number_with(check: u64) -> u64 {
   unmixed ^ (unmixed <<% 63)
 }
 
-proof fn a_check_gives_back_its_number(at: u64, number: u64) {
-  claim number_with(check_of(at, number) ^ at) == number by bits
+proof fn a_check_gives_back_its_number(at: Int, number: u64) {
+  claim number_with(placed(at, placed(at, check_of(number)))) == number
+
+  xor_undoes_itself(check_of(number), u64.wrap(at))
+  prove number_with(check_of(number)) == number by bits
 }
+
+proof fn xor_undoes_itself(a: u64, b: u64) { claim (a ^ b) ^ b == a and (a ^ b) ^ a == b by bits }
 
 test "a run of zeros or of ones isn't a word" (at: Size) {
   expect decode(at, List.filled(size, each(u8(0), u8(255)))) is none

@@ -1,0 +1,162 @@
+// Why the header always has the chain's tally. The first stage writes the next tally and the last
+// writes the other, and no stage writes both.
+part of plan
+
+proof fn a_missed_word_stays(was: [u8], writes: [Write], left: [u8], at: Size) {
+  require may_leave(was, writes, left), at + word.size <= was.size
+  require every write in writes { misses(write, at, at + word.size) }
+  claim word_in(left, at) == word_in(was, at)
+
+  crash.a_missed_part_stays(was, writes, left, at, at + word.size)
+}
+
+proof fn the_first_stage_keeps_the_tally(change: Relinking, left: [u8]) {
+  require change.is_right(), may_leave(change.contents, change.steps.stage(1), left)
+  claim model.tally_in(left) == model.tally_in(change.contents)
+
+  the_first_stage_keeps_the_link(change, left)
+  a_missed_word_stays(change.contents, change.steps.stage(1), left, layout.tally_at)
+}
+
+proof fn the_first_stage_writes_the_next_tally(change: Relinking) {
+  require change.is_right()
+  claim model.tally_in(change.after(1)) == model.tally_in(change.contents)
+  claim model.next_tally_in(change.after(1)) == change.final_tally
+
+  only_the_new_node_adds_bytes(change)
+  spec (grown, writes) = (change.grown(), change.steps.preparation)
+  crash.finished_writes_change_only_what_they_cover(change.contents, change.steps.stage(1))
+  the_first_stage_keeps_the_tally(change, change.after(1))
+  the_first_stage_keeps_the_link(change, change.after(1))
+  the_new_node_comes_first(change)
+  seal_and_link_writes_spare(grown, change.now, change.owner.entry(), change.target)
+  crash.a_filled_part_has_one_write(grown, writes, layout.next_tally_at, layout.head_at)
+  prove change.after(1)[layout.next_tally_at..layout.head_at] == writes[1].bytes
+}
+
+proof fn writes_to_nodes_keep_the_tallies(was: [u8], writes: [Write], left: [u8]) {
+  require model.is_current(was), may_leave(was, writes, left)
+  require every write in writes { layout.head_at <= write.at }
+  claim model.tally_in(left) == model.tally_in(was)
+  claim model.next_tally_in(left) == model.next_tally_in(was)
+
+  crash.a_missed_part_stays(was, writes, left, 0, layout.seal_at)
+  a_missed_word_stays(was, writes, left, layout.tally_at)
+  a_missed_word_stays(was, writes, left, layout.next_tally_at)
+}
+
+proof fn the_second_stage_keeps_the_tallies(change: Relinking, left: [u8]) {
+  require change.is_right(), may_leave(change.after(1), [change.steps.commit], left)
+  claim model.tally_in(left) == model.tally_in(change.contents)
+  claim model.next_tally_in(left) == change.final_tally
+
+  the_first_stage_writes_the_next_tally(change)
+  writes_to_nodes_keep_the_tallies(change.after(1), [change.steps.commit], left)
+}
+
+proof fn the_third_stage_keeps_the_next_tally(change: Relinking, left: [u8]) {
+  require change.is_right(), may_leave(change.after(2), change.steps.follow_up, left)
+  claim model.next_tally_in(left) == change.final_tally
+
+  crash.finished_writes_change_only_what_they_cover(change.after(1), [change.steps.commit])
+  the_second_stage_keeps_the_tallies(change, change.after(2))
+  the_third_stage_is_its_writes(change)
+  writes_to_nodes_keep_the_tallies(change.after(2), change.steps.follow_up, left)
+}
+
+proof fn the_last_stage_keeps_the_next_tally(change: Relinking, left: [u8]) {
+  require change.is_right(), may_leave(change.after(3), [change.steps.seal], left)
+  claim model.next_tally_in(left) == change.final_tally
+
+  the_third_stage_is_its_writes(change)
+  the_third_stage_keeps_the_next_tally(change, change.after(3))
+  the_last_stage_keeps_the_commit(change, left)
+  a_missed_word_stays(change.after(3), [change.steps.seal], left, layout.next_tally_at)
+}
+
+proof fn the_last_stage_settles(change: Relinking) {
+  require change.is_right()
+  claim model.is_settled(change.after(4)) and model.tally_in(change.after(4)) == change.final_tally
+
+  spec (was, done, seal) = (change.after(3), change.after(4), change.steps.seal)
+  only_the_new_node_adds_bytes(change)
+  the_last_stage_seals(change)
+  prove done == applied(was, [seal])
+  crash.finished_writes_change_only_what_they_cover(was, [seal])
+  the_last_stage_keeps_the_next_tally(change, done)
+  crash.a_filled_part_has_one_write(was, [seal], layout.seal_at, layout.next_tally_at)
+  prove done[layout.tally_at..layout.next_tally_at] == seal.bytes[word.size..]
+}
+
+proof fn a_relink_moves_the_tally(change: Relinking) {
+  spec (contents, steps) = (change.contents, change.steps)
+
+  require change.is_right()
+
+  claim model.is_settled(change.after(4)) and model.tally_in(change.after(4)) == change.final_tally
+  claim crash.moves_tally(contents, steps, model.tally_in(contents), change.final_tally)
+
+  the_last_stage_settles(change)
+  prove every left: List<u8> {
+    if stage_may_leave(contents, steps, 1, left) {
+      model.tally_in(left) == model.tally_in(contents)
+    }
+  } by {
+    the_first_stage_keeps_the_tally(change, left)
+  }
+
+  prove every left: List<u8> {
+    if stage_may_leave(contents, steps, 2, left) {
+      model.tally_in(left) == model.tally_in(contents)
+        and model.next_tally_in(left) == change.final_tally
+    }
+  } by {
+    the_second_stage_keeps_the_tallies(change, left)
+  }
+
+  prove every left: List<u8> {
+    if stage_may_leave(contents, steps, 3, left) { model.next_tally_in(left) == change.final_tally }
+  } by {
+    the_third_stage_keeps_the_next_tally(change, left)
+  }
+
+  prove every left: List<u8> {
+    if stage_may_leave(contents, steps, 4, left) { model.next_tally_in(left) == change.final_tally }
+  } by {
+    the_last_stage_keeps_the_next_tally(change, left)
+  }
+}
+
+proof fn an_insertion_keeps_the_tally(change: Relinking, i: Int, added: Entry, total: Tally) {
+  require change.is_right(), 0 <= i < change.was.size, change.now == inserted(change.was, i, added)
+  require model.tally_in(change.contents) == total,
+    change.final_tally == tally.plus(total, added.record)
+  claim crash.keeps_tally(
+    change.contents,
+    change.steps,
+    records_on(change.was),
+    records_on(change.now),
+  )
+
+  spec (was, now) = (records_on(change.was), records_on(change.now))
+  a_relink_moves_the_tally(change)
+  prove was == was[..i] + was[i..] and now == was[..i] + [added.record] + was[i..]
+  tally.a_change_keeps_a_tally_right_or_wrong(total, was[..i], added.record, was[i..])
+}
+
+proof fn a_removal_keeps_the_tally(change: Relinking, i: Int, total: Tally) {
+  require change.is_right(), 0 < i < change.was.size, change.now == change.was.without(i)
+  require model.tally_in(change.contents) == total,
+    change.final_tally == tally.minus(total, change.was[i].record)
+  claim crash.keeps_tally(
+    change.contents,
+    change.steps,
+    records_on(change.was),
+    records_on(change.now),
+  )
+
+  spec (was, now, removed) = (records_on(change.was), records_on(change.now), change.was[i].record)
+  a_relink_moves_the_tally(change)
+  prove was == was[..i - 1] + [removed] + was[i..] and now == was[..i - 1] + was[i..]
+  tally.a_change_keeps_a_tally_right_or_wrong(total, was[..i - 1], removed, was[i..])
+}
