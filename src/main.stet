@@ -195,6 +195,19 @@ fn matching_lines(query: Query, records: [Record]) -> List<Text> {
 
 fn salvage(folder: Path) -> List<Text> {
   claim never uses files except [files.read, io.lock]
+  claim every contents: List<u8>, chain: List<Entry>, logged: List<Treatment> {
+    if has_logged(folder, contents, chain, logged)
+        and model.has_tally(contents, records_on(chain)) {
+      fails io.Error or (succeeds and result == logged.map(found => line_of(found)))
+    }
+  }
+
+  // Damage is never passed off as a whole log.
+  claim if succeeds {
+    any store.salvage returned salvaged {
+      not salvaged.is_damaged and result.size == salvaged.records.size
+    }
+  }
 
   salvaged = store.salvage(folder)
   lines = salvaged.records.filter_map(record => treatment.from_record(record)?.line())

@@ -177,10 +177,13 @@ fn removal_word_offset(at: Size) -> Int { at + checksum_at }
 pub fn Node.erasure(self, time: Size) -> List<u8> {
   claim result.size == erasure_size
   claim link.decode(:current, @at, result[..link.size]) is none
+  claim word.decode(removal_word_offset(@at), result[..word.size]) == time
 
   var bytes = word.encode(removal_word_offset(@at), time)
   bytes.grow_to(link.size, 0)
-  bytes.put_le32(@bytes.load_le32(checksum_at) ^ Format.current.checksum_mask ^ removed_mask)
+  bytes.put_le32(
+    checksum(@at, @bytes[height_at..fixed_size + Int(@key_size) + Int(@value_size)]) ^ removed_mask
+  )
   proof word.a_word_is_unreadable_elsewhere(removal_word_offset(@at), @at, bytes[..word.size])
   proof word.zeros_are_unreadable(@at + word.size, bytes[word.size..link.size])
   bytes
@@ -247,4 +250,46 @@ pub proof fn only_the_links_differ(entry: Entry, was: [u8], now: [u8], next: Siz
   claim decode(:current, entry.at, now) is some(found)
     and found.entry() == entry
     and found.next == next
+}
+
+// Whether the body is the node's from `start` on, whatever has become of the bytes before that.
+pub spec fn Node.matches(self, body: [u8], start: Int) -> Bool {
+  body.size == @entry().upper_link_at(0) - @at and body[start..] == @bytes[start..body.size]
+}
+
+// In the first format, only its link tells a node from a removed one.
+pub proof fn a_logged_node_has_remains(version: Format, at: Size, bytes: [u8], body: [u8]) {
+  require body.size >= fixed_size
+  claim if decode(version, at, bytes) is some(found)
+      and found.matches(body, if version is :current { link.size } else { 0 }) {
+    remains(at, body) == Remains { record: found.record(), is_removed: false, time: at }
+  }
+}
+
+// Whatever its link becomes, a removed node never reads as logged.
+pub proof fn an_erased_node_reads_as_removed(at: Size, bytes: [u8], time: Size, body: [u8]) {
+  require body.size >= fixed_size
+  claim if decode(:current, at, bytes) is some(found)
+      and found.matches(body, erasure_size)
+      and body[link.size..erasure_size] == found.erasure(time)[link.size..] {
+    remains(at, body) is some(left)
+      and left.is_removed
+      and left.record == found.record()
+      and (if body[..erasure_size] == found.erasure(time) { left.time == time })
+  }
+
+  if decode(:current, at, bytes) is some(found)
+      and found.matches(body, erasure_size)
+      and body[link.size..erasure_size] == found.erasure(time)[link.size..] {
+    spec sum = checksum(at, body[height_at..])
+    prove found.erasure(time).load_le32(checksum_at) == sum ^ removed_mask
+    prove body.load_le32(checksum_at) == sum ^ removed_mask
+    a_mask_comes_back(sum, removed_mask)
+    prove mask_of(at, body) == removed_mask
+    prove body.load_le32(key_size_at) == found.key_size
+      and body.load_le32(value_size_at) == found.value_size
+    if body[..erasure_size] == found.erasure(time) {
+      prove body[..word.size] == found.erasure(time)[..word.size]
+    }
+  }
 }

@@ -79,6 +79,21 @@ pub data Salvaged { records: List<Record>, is_damaged: Bool }
 // Returns what `all` does, or if that would report damage, the records that are left.
 pub fn salvage(folder: Path) -> Salvaged {
   claim never uses files except [files.read, io.lock]
+  claim every contents: List<u8>, chain: List<Entry> {
+    if has_chain(folder, contents, chain) and model.has_tally(contents, records_on(chain)) {
+      fails io.Error or (succeeds and not result.is_damaged and result.records == records_on(chain))
+    }
+  }
+
+  claim every contents: List<u8> {
+    if succeeds and holds(folder, contents) {
+      if result.is_damaged {
+        result.records == scavenge.records_in(contents)
+      } else {
+        model.has_records(contents, result.records) and model.has_tally(contents, result.records)
+      }
+    }
+  }
 
   _lock = io.lock(lock_for(folder), shared: true)
   records = skip_list.open(io.open(file_in(folder))).records() catch skip_list.Unreadable(_) {

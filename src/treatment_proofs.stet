@@ -1,14 +1,14 @@
 // The lemmas behind the claims on keys.
 part of treatment
 
-proof fn printable_text_has_no_tab(text: Str) {
+proof fn printable_text_has_no_control(text: Str) {
   require is_printable(text)
-  claim not text.bytes.has('\t')
+  claim every byte in text.bytes { byte >= ' ' }
 
-  if text.bytes.find('\t') is some(at) {
+  if text.bytes.find_where(byte => byte < ' ') is some(at) {
     utf8_chars_cut(text, at)
-    prove utf8_chars(text.bytes[at..])[0] == '\t'
-    prove utf8_chars(text)[utf8_chars(text.bytes[..at]).size] == '\t'
+    prove utf8_chars(text.bytes[at..])[0] == text.bytes[at]
+    prove utf8_chars(text)[utf8_chars(text.bytes[..at]).size] == text.bytes[at]
   }
 }
 
@@ -18,8 +18,8 @@ proof fn a_key_splits_into_its_parts(id: Id) {
   claim time.parsed_date(time.date_text(id.date)) == id.date
 
   spec date = time.date_text(id.date)
-  printable_text_has_no_tab(id.plot)
-  printable_text_has_no_tab(id.name)
+  printable_text_has_no_control(id.plot)
+  printable_text_has_no_control(id.name)
   time.date_text_round_trip(id.date, date)
   prove not date.has('\t')
   parts_join(id.plot, '\t', date)
@@ -52,4 +52,14 @@ proof fn a_wanted_key_is_in_range(query: Query, id: Id) {
     time.date_texts_sort_by_date(last, id.date)
     if id.date != last { less_before(rest, time.date_text(last) + [0xff], 10) }
   }
+}
+
+pub proof fn a_record_has_two_controls(treatment: Treatment) {
+  claim (key_of(treatment.id) + treatment.note.bytes).count(byte => byte < ' ') == 2
+
+  printable_text_has_no_control(treatment.id.plot)
+  printable_text_has_no_control(treatment.id.name)
+  printable_text_has_no_control(treatment.note)
+  time.date_text_round_trip(treatment.id.date, [])
+  prove every byte in time.date_text(treatment.id.date) { byte >= ' ' }
 }
