@@ -78,7 +78,6 @@ proof fn a_spared_chain_stays(
   claim is_whole_but_for(left, chain, owner, target)
   claim if link_in(left, owner.at) == target { is_whole(left, chain) }
 
-  unfold is_whole_but_for(was, chain, owner, target)
   if model.node_in(was, owner.at) is some(found) and link_in(left, owner.at) is some(next) {
     a_spared_node_stays(was, writes, left, owner, found.next, next)
   }
@@ -228,8 +227,6 @@ proof fn only_the_new_node_adds_bytes(change: Relinking) {
   seal_and_link_writes_spare(change.grown(), change.now, change.owner.entry(), change.target)
   the_new_node_comes_first(change)
   crash.finished_writes_change_only_what_they_cover(change.grown(), steps.preparation)
-  prove change.after(2) == applied(change.after(1), [steps.commit])
-  crash.finished_writes_change_only_what_they_cover(change.after(1), [steps.commit])
   crash.finished_writes_change_only_what_they_cover(change.after(2), steps.follow_up)
   prove change.after(4) == applied(change.after(3), [steps.seal])
 }
@@ -241,7 +238,6 @@ proof fn the_first_stage_prepares(change: Relinking) {
   only_the_new_node_adds_bytes(change)
   spec (grown, writes, owner, done) =
     (change.grown(), change.steps.preparation, change.owner, change.after(1))
-  prove done == applied(change.contents, change.steps.stage(1))
   crash.finished_writes_change_only_what_they_cover(change.contents, change.steps.stage(1))
   the_first_stage_keeps_the_link(change, done)
   the_new_node_comes_first(change)
@@ -296,8 +292,6 @@ proof fn the_second_stage_decides(change: Relinking, was: [u8], left: [u8]) {
   spec owner = change.owner
   seal_and_link_writes_spare(was, change.was, owner.entry(), owner.next)
   seal_and_link_writes_spare(was, change.now, owner.entry(), change.target)
-  crash.a_missed_part_stays(was, [commit], left, layout.seal_at, layout.tally_at)
-  crash.a_missed_part_stays(was, [commit], left, owner.at + word.size, owner.at + link.size)
 
   // A torn first copy is unreadable, and then the second copy still has the old target.
   prove link_in(left, owner.at) == owner.next or link_in(left, owner.at) == change.target
@@ -335,7 +329,6 @@ proof fn the_second_stage_commits(change: Relinking) {
   spec (was, done, commit, owner) =
     (change.after(1), change.after(2), change.steps.commit, change.owner)
   the_first_stage_prepares(change)
-  crash.finished_writes_change_only_what_they_cover(was, [commit])
   crash.a_filled_part_has_one_write(was, [commit], owner.at, owner.at + word.size)
   the_second_stage_decides(change, was, done)
 }
@@ -372,7 +365,6 @@ proof fn the_last_stage_seals(change: Relinking) {
 
   only_the_new_node_adds_bytes(change)
   spec (was, done, seal) = (change.after(3), change.after(4), change.steps.seal)
-  prove done == applied(was, [seal])
   the_last_stage_keeps_the_commit(change, done)
   crash.a_filled_part_has_one_write(was, [seal], layout.seal_at, layout.next_tally_at)
 }

@@ -53,7 +53,6 @@ proof fn a_node_goes_in_front(
   what_is_built_stays(was, now, entry.end(), entries)
   model.an_image_is_a_node(now, encoded, entry, next, upper_links[..entry.height])
   spec chain = [entry] + entries
-  prove every i in 0..entries.size { chain[i + 2..] == entries[i + 1..] }
   prove model.upper_links_are_exact(now, chain)
 }
 

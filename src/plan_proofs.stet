@@ -263,8 +263,6 @@ proof fn a_removal_drops_its_record(
     prove chain[i + 1] == removed.entry() and removed.next == offset_after(chain, i + 1)
     spec now = chain.without(i + 1)
     a_node_can_be_passed_over(contents, chain, i)
-    prove model.nodes_are_apart(now)
-    prove is_aside(rest[0], contents.size, now)
     prove every j in 1..rest.size { is_aside(rest[j], contents.size, now) } by {
       spec level = j - 1
       prove now.has(place.above[level].entry())

@@ -12,9 +12,7 @@ fn could_be_treatment(fields: [u8]) -> Bool {
   claim result == (controls_in(fields) <= 2)
 
   var controls = 0
-  for done, byte in fields {
-    invariant controls == controls_in(fields[..done]) and controls <= 2
-
+  for byte in fields {
     if byte < ' ' { controls += 1 }
     if controls > 2 { return false }
   }

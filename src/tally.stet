@@ -16,12 +16,7 @@ pub fn add_up(records: [Record]) -> Tally {
   claim result == of(records)
 
   var total: Tally = 0
-  for done, record in records {
-    invariant total == of(records[..done])
-
-    total = plus(total, record)
-  }
-
+  for record in records { total = plus(total, record) }
   total
 }
 

@@ -2,20 +2,11 @@
 // writes the other, and no stage writes both.
 part of plan
 
-proof fn a_missed_word_stays(was: [u8], writes: [Write], left: [u8], at: Size) {
-  require may_leave(was, writes, left), at + word.size <= was.size
-  require every write in writes { misses(write, at, at + word.size) }
-  claim word_in(left, at) == word_in(was, at)
-
-  crash.a_missed_part_stays(was, writes, left, at, at + word.size)
-}
-
 proof fn the_first_stage_keeps_the_tally(change: Relinking, left: [u8]) {
   require change.is_right(), may_leave(change.contents, change.steps.stage(1), left)
   claim model.tally_in(left) == model.tally_in(change.contents)
 
   the_first_stage_keeps_the_link(change, left)
-  a_missed_word_stays(change.contents, change.steps.stage(1), left, layout.tally_at)
 }
 
 proof fn the_first_stage_writes_the_next_tally(change: Relinking) {
@@ -39,10 +30,6 @@ proof fn writes_to_nodes_keep_the_tallies(was: [u8], writes: [Write], left: [u8]
   require every write in writes { layout.head_at <= write.at }
   claim model.tally_in(left) == model.tally_in(was)
   claim model.next_tally_in(left) == model.next_tally_in(was)
-
-  crash.a_missed_part_stays(was, writes, left, 0, layout.seal_at)
-  a_missed_word_stays(was, writes, left, layout.tally_at)
-  a_missed_word_stays(was, writes, left, layout.next_tally_at)
 }
 
 proof fn the_second_stage_keeps_the_tallies(change: Relinking, left: [u8]) {
@@ -51,7 +38,6 @@ proof fn the_second_stage_keeps_the_tallies(change: Relinking, left: [u8]) {
   claim model.next_tally_in(left) == change.final_tally
 
   the_first_stage_writes_the_next_tally(change)
-  writes_to_nodes_keep_the_tallies(change.after(1), [change.steps.commit], left)
 }
 
 proof fn the_third_stage_keeps_the_next_tally(change: Relinking, left: [u8]) {
@@ -60,7 +46,6 @@ proof fn the_third_stage_keeps_the_next_tally(change: Relinking, left: [u8]) {
 
   crash.finished_writes_change_only_what_they_cover(change.after(1), [change.steps.commit])
   the_second_stage_keeps_the_tallies(change, change.after(2))
-  the_third_stage_is_its_writes(change)
   writes_to_nodes_keep_the_tallies(change.after(2), change.steps.follow_up, left)
 }
 
@@ -71,7 +56,6 @@ proof fn the_last_stage_keeps_the_next_tally(change: Relinking, left: [u8]) {
   the_third_stage_is_its_writes(change)
   the_third_stage_keeps_the_next_tally(change, change.after(3))
   the_last_stage_keeps_the_commit(change, left)
-  a_missed_word_stays(change.after(3), [change.steps.seal], left, layout.next_tally_at)
 }
 
 proof fn the_last_stage_settles(change: Relinking) {
@@ -80,12 +64,9 @@ proof fn the_last_stage_settles(change: Relinking) {
 
   spec (was, done, seal) = (change.after(3), change.after(4), change.steps.seal)
   only_the_new_node_adds_bytes(change)
-  the_last_stage_seals(change)
   prove done == applied(was, [seal])
-  crash.finished_writes_change_only_what_they_cover(was, [seal])
   the_last_stage_keeps_the_next_tally(change, done)
   crash.a_filled_part_has_one_write(was, [seal], layout.seal_at, layout.next_tally_at)
-  prove done[layout.tally_at..layout.next_tally_at] == seal.bytes[word.size..]
 }
 
 proof fn a_relink_moves_the_tally(change: Relinking) {

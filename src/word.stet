@@ -58,7 +58,6 @@ pub proof fn a_torn_word_is_old_new_or_unreadable(at: Int, was: [u8], now: [u8],
   }
 
   a_check_gives_back_its_number(at, torn(was, now, cut).load_le64(0))
-  a_check_gives_back_its_number(at, was.load_le64(0))
 }
 
 spec fn number_with(check: u64) -> u64 {
@@ -69,6 +68,7 @@ spec fn number_with(check: u64) -> u64 {
 proof fn a_check_gives_back_its_number(at: Int, number: u64) {
   claim number_with(placed(at, placed(at, check_of(number)))) == number
 
+  // The offset cancels out, and the shifts can then be undone.
   xor_undoes_itself(check_of(number), u64.wrap(at))
   prove number_with(check_of(number)) == number by bits
 }
