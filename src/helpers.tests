@@ -14,6 +14,11 @@ pub fn records_for(numbers: [u8]) -> List<Record> {
   Set.of(numbers).keys().sorted().map(number => record_for(number))
 }
 
+// The program wrote one of these in each format. Greens 1 to 12 were added in turn, 2 and 5 were
+// removed, 5 was added again, and 12 was removed.
+pub const first_format_log: [u8] = embed "../test/format-1.skip"
+pub const second_format_log: [u8] = embed "../test/format-2.skip"
+
 pub fn open_bytes(bytes: [u8]) -> SkipList {
   io.save("list", bytes, durable: false)
   skip_list.open(io.open("list"))

@@ -4,6 +4,7 @@ import server/scenarios {
   CommandResult, check_all_or_nothing, check_concurrent, power_loss, read_file_bytes, run_command,
   start_command, write_file,
 }
+import ./helpers { first_format_log, second_format_log }
 import ./layout
 import ./link
 
@@ -281,10 +282,7 @@ test "zeros and then ones in a link's first copy don't end the chain" with scena
   })
 }
 
-// The program wrote one of these in each format. Greens 1 to 12 were added in turn, 2 and 5 were
-// removed, 5 was added again, and 12 was removed.
-const first_format_log: [u8] = embed "../test/format-1.skip"
-const second_format_log: [u8] = embed "../test/format-2.skip"
+// These are in both of the saved logs.
 const old_greens: List<Int> = [1, 3, 4, 5, 6, 7, 8, 9, 10, 11]
 
 fn with_old_log(scene: fn()) {
