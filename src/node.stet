@@ -202,6 +202,15 @@ pub fn stated_body(contents: [u8], at: Size) -> [u8]? {
   contents.slice(at, at + size_with(key_size, value_size, 0))
 }
 
+// In the first format a removal only blanked the link, so any node without one may have been
+// removed. A run of ones in a blank link can spell one copy of the last link, but not both.
+fn may_have_been_blanked(at: Size, bytes: [u8]) -> Bool {
+  require bytes.size == link.size
+
+  link.decode(:first, at, bytes) is none
+    or (bytes.all(byte => byte == 0 or byte == 0xff) and bytes[..word.size] != bytes[word.size..])
+}
+
 // Reads a body in either format. Returns none if its record is half-written or damaged.
 pub fn remains(at: Size, body: [u8]) -> Remains? {
   require body.size >= fixed_size
@@ -214,8 +223,7 @@ pub fn remains(at: Size, body: [u8]) -> Remains? {
   } else if mask == removed_mask {
     (true, word.decode(removal_word_offset(at), body[..word.size]) else at)
   } else if mask == Format.first.checksum_mask {
-    // There a removal only blanked the link, so a node with no link may have been removed.
-    (link.decode(:first, at, body[..link.size]) is none, at)
+    (may_have_been_blanked(at, body[..link.size]), at)
   } else {
     return none
   }
@@ -260,6 +268,7 @@ pub spec fn Node.matches(self, body: [u8], start: Int) -> Bool {
 // In the first format, only its link tells a node from a removed one.
 pub proof fn a_logged_node_has_remains(version: Format, at: Size, bytes: [u8], body: [u8]) {
   require body.size >= fixed_size
+  require version is :current or body[..word.size] == body[word.size..link.size]
   claim if decode(version, at, bytes) is some(found)
       and found.matches(body, if version is :current { link.size } else { 0 }) {
     remains(at, body) == Remains { record: found.record(), is_removed: false, time: at }

@@ -4,6 +4,7 @@ import ./link
 import ./model
 import ./node { Entry, Record, Remains }
 import ./treatment { Treatment }
+import ./word
 
 // A treatment's only control characters are the two tabs in its key. Damage can state a huge size
 // at every offset, but each of those has a control character as its height. So giving up at the
@@ -30,7 +31,8 @@ fn remains_at(contents: [u8], at: Size) -> Remains? {
   node.remains(at, body)
 }
 
-// A treatment is found if its checksum, sizes, key and note are unharmed, whatever else is.
+// A treatment is found if its checksum, sizes, key and note are unharmed, whatever else is. In the
+// first format it also needs its link, as a finished change leaves that.
 pub proof fn an_untouched_treatment_has_remains(
   contents: [u8],
   damaged: [u8],
@@ -42,6 +44,8 @@ pub proof fn an_untouched_treatment_has_remains(
 
   require model.has_node(contents, entry, next), treatment.is_record_of(logged, entry.record)
   require model.agree(contents, damaged, start, entry.upper_link_at(0))
+  require model.is_current(contents)
+    or contents[start..start + word.size] == contents[start + word.size..start + link.size]
 
   claim remains_at(damaged, entry.at)
     == Remains { record: entry.record, is_removed: false, time: entry.at }
