@@ -31,15 +31,40 @@ all or nothing. Older builds of turf can't read it after that.
 | 0 | It's done, and any change is on the disk, even if `added` or the like couldn't be printed. |
 | 1 | That treatment is already logged (`add`), or isn't logged (`find`, `remove`). |
 | 2 | The command line is wrong. |
-| 3 | The log is missing or damaged, or the disk failed. No treatment was added or removed. |
+| 3 | The log is missing or damaged, or the disk failed. No treatment was added or removed. Only `salvage` prints treatments with this code. |
 | 4 | The disk failed partway, and the change may have been saved. It's safe to run it again. |
-| 101, 141 | `find` or `scan` couldn't print all of its lines. 141 is for a closed pipe. |
+| 101, 141 | `find`, `scan` or `salvage` couldn't print all of its lines. 141 is for a closed pipe. |
 
 A command that's killed, panics (101) or runs out of memory (102) is like any other crash: it leaves
 all of its change or none.
 
 With a million treatments (83 MB), `add`, `remove`, `find` and a year's `scan` of one plot each took
-about 2 ms, on a disk with quick syncs. `recover` and a `scan` of all plots took a second and 230 MB.
+about 2 ms, on a disk with quick syncs. `recover` and a `scan` of all plots took 1.5 s and 240 MB.
+`salvage` took as long, and 370 MB if the log was damaged.
+
+## If the log is damaged
+A command that meets damage says so, exits with 3 and changes nothing. A command needn't notice a
+break that its search jumps past, so check the whole log with a `scan` of all plots.
+
+**A lost write is harder to see.** It leaves a link that was once right. Only `recover` and a `scan`
+of all plots are sure to notice that, and they needn't if a crash has cut off a change since the
+last recovery. Other commands may miss the treatments that the link skips. In a log of the first
+format, a stale or misplaced link from before its conversion may go unnoticed.
+
+**`salvage` only reads.** Where a `scan` of all plots succeeds, it prints just the same. In a
+damaged log it prints every logged treatment whose own bytes are unharmed, even if the file's start
+is overwritten or its end is cut off. It then says that treatments may be missing, and exits with 3.
+It prints nothing half-written or altered, and nothing that you were told was removed. But in a
+damaged log it may print:
+- a removed treatment, if the damage put its old bytes back;
+- a treatment whose `add` or `remove` was cut off by a crash, or by a failing disk.
+
+NOTES.md has two rarer cases. To start a new log from what's left, in bash:
+
+    tmp/turf course salvage > saved.txt
+    while IFS=$'\t' read -r plot date name note; do
+      tmp/turf new-course add -- "$plot" "$date" "$name" "$note"
+    done < saved.txt
 
 ## How it works
 - **Nodes** are added at the end of the file, each with a checksum (src/node.stet).
@@ -50,32 +75,38 @@ about 2 ms, on a disk with quick syncs. `recover` and a `scan` of all plots took
   src/change.stet).
 - **A seal** in the header is broken while a change is under way (src/layout.stet). Without it,
   searches walk the bottom chain alone.
+- **A tally** in the header sums a hash of each record, and a walk of the whole chain has to match
+  it (src/tally.stet). A change writes one copy before its link, and the other after.
 - **Upper links are only hints.** A search checks the node that one leads to before it jumps, and
   takes its answer from the bottom chain (src/search.stet). A removed node is made unreadable.
 - **Recovery** walks the bottom chain, and atomically replaces the file with a fresh one
-  (src/store.stet).
+  (src/store.stet). That also converts the first format (src/format.stet).
+- **Salvage** tries every offset for a node, and keeps each key's latest (src/scavenge.stet). A
+  node's checksum says whether it was removed, so that takes no link and no header.
 
 ## What's proved
 src/model.stet says what a file's bytes mean, and src/crash.stet what a crash may leave. A file is
-*sound* if its bottom chain is whole, its nodes don't overlap, and either its seal is broken or each
-upper link leads to a node on the chain, to an erased node or nowhere.
+*sound* if it's in the current format, its bottom chain is whole and matches a tally, its nodes
+don't overlap, and either its seal is broken or each upper link leads to a node on the chain, to an
+erased node or nowhere. It's *settled* if it's sealed and its two tallies agree.
 
 **Searches**
 - In a sound file of treatments, `find` gives just the treatment that was asked for, and `scan` just
   those of that plot and those dates, in the chain's order. Otherwise they report a disk error, or
   that there's no such treatment. They do nothing to files but lock and read them, and never
-  recover.
+  recover. The same holds in the first format.
 - That stays true whatever the upper links hold, unless the file is sealed and a link leads to a
   readable node that's off the chain. No link that the program writes ever does, even one that goes
   back to a target that it had since the last recovery.
 
 **Adds and removes**
-- In a sound, sealed file, an add leaves the old records and the new one, and a remove leaves all
-  but the one that was named. The file is then sound and sealed again. Only a disk error, or a key
+- In a sound, settled file, an add leaves the old records and the new one, and a remove leaves all
+  but the one that was named. The file is then sound and settled again. Only a disk error, or a key
   that's taken or missing, stops either, and a refusal writes nothing.
 - Wherever a crash stops one, the file is sound, and has all of the change or none. From the third
   stage on it has all of it. That holds whatever is left in the bytes that were being written.
 - With wrong upper links that a search can bear, the bottom chain comes out just the same.
+- Counting a record in or out never makes a wrong tally right.
 - The planned writes are the only ones, and are made in order. So the new node and the broken seal
   are synced before the link is written. After a failure nothing more is written, though a
   half-written node is cut off.
@@ -83,10 +114,23 @@ upper link leads to a node on the chain, to an erased node or nowhere.
   an exit code other than 0 and 4 means that the link was never written, even if output was lost.
 
 **Recovery**
-- It only replaces the file if the bottom chain is whole. The new file is sound and sealed, it has
-  just that chain's records, and each upper link leads to the next node that's as tall. A new log
-  starts out the same way, with no records.
-- If the chain is whole, only a disk error stops the rebuild.
+- It only replaces the file if the bottom chain is whole and matches a tally, or is whole and in the
+  first format. The new file is sound and settled, it has just that chain's records, and each upper
+  link leads to the next node that's as tall. A new log starts out the same way, with no records.
+- With such a chain, only a disk error stops the rebuild.
+
+**Damage and salvage**
+- In the current format, a link or either copy of one is unreadable anywhere but where it was
+  written. A `scan` of all plots only succeeds if the chain is whole and matches a tally.
+- `salvage` does nothing to files but lock and read them. In a sound file it gives every treatment's
+  line, unless the disk fails. It only succeeds if the chain is whole and matches a tally, or is
+  whole and in the first format.
+- In a damaged file, its search finds a treatment's node if the checksum, sizes, key and note are
+  unharmed and in place, whatever else is lost. In the first format it needs the link too, with
+  both copies alike.
+- A node that a removal has marked reads as removed, whatever becomes of its link.
+- The search gives a key's record if its latest readable node isn't removed, and gives no others.
+  They're in order, once each.
 
 **Formats**
 - A node reads back as it was written, and so does a treatment. No two treatments have one key
@@ -102,21 +146,29 @@ upper link leads to a node on the chain, to an erased node or nowhere.
   the lock before it opens the file. That locks are held for long enough is only tested.
 - The crash proofs assume that what was read is on the disk, that a sync keeps its word, and that a
   torn write harms only its own bytes. They also assume that garbage in a bottom link's first copy
-  doesn't pass its 64-bit check, as a copy of another link would (see NOTES.md). They cover files of
-  up to 128 TB.
+  doesn't pass its 64-bit check. They cover files of up to 128 TB.
+- Other records could have the same 56-bit tally by chance, and damaged bytes the same 32-bit
+  checksum.
 - Recovery relies on `io.save` to replace the file atomically.
-- It isn't proved, or true, that no bytes off the chain read as a node (see NOTES.md).
+- It isn't proved that no bytes off the chain read as a node. A value could spell one, but that
+  takes control characters, which a treatment can't have.
 - They say nothing of a run that panics or never ends.
 
 ## What's only tested
 - Whole commands and runs of them, on a simulated disk. Changes meet a kill at every byte that they
-  write, and a power cut or a failure at every operation, as do recoveries. That includes failed
-  syncs, and keeping the names of the folder and the file. The built program is also killed at
-  random while several writers share a log.
+  write, and a power cut or a failure at every operation, as do recoveries and conversions. That
+  includes failed syncs, and keeping the names of the folder and the file. The built program is also
+  killed at random while several writers share a log.
 - That after an add or a remove each upper link leads to the next node that's as tall, which is what
   keeps searches quick.
 - Runs of adds and removes that follow wrong upper links.
-- That a changed byte or a file that's cut short is harmless or reported, which relies on checksums.
+- That a changed byte, an overwritten link or a file that's cut short is harmless or reported, and
+  that a lost write shows in the tally. Those rely on checksums and hashes.
+- That what `salvage` prints in a damaged log is what you were told was logged: that each removal
+  leaves its mark and time, that later changes leave those alone, and that the records found become
+  the lines. That's tried after drawn damage, lost writes and power cuts.
+- That `salvage` stays quick, whatever the damage.
+- That logs which the first format's program wrote still open.
 - That commands take turns.
 - That the order of keys is by plot, date and name.
 - Reading the command line, printing the lines, and which exit code each error has.
