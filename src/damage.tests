@@ -148,6 +148,17 @@ test "whichever writes are lost, a recovery keeps every record or reports damage
   }
 }
 
+test "a lost add and a lost removal of the same record don't cancel out" {
+  _ = lose_writes([
+    Step { number: 1, lost: :every_node, since: 0 },
+    Step { number: 1, lost: none, since: 0 },
+    Step { number: 1, lost: :every_node, since: 1 },
+  ])
+
+  expect unless_reported(() => store.all("log")) is none
+  expect unless_reported(() => store.recover("log")) is none
+}
+
 test "a lost write is still noticed once the seal is broken, so no change recovers over it" {
   var numbers = start()
   earlier = copy Fs.files[file][layout.head_at..]
