@@ -52,7 +52,7 @@
 - A crash never breaks the bottom chain. If something else does, a command that reaches the break
   fails and prints no records, and recovery leaves the file as it is, since it would lose all that
   follows. A command needn't notice a break that its search jumps past.
-- Once a lost write has changed which treatments are on the chain, `recover` and a `scan` of all
+- Once a lost write has changed which nodes are on the chain, `recover` and a `scan` of all
   plots keep failing, whatever is added or removed. They also fail if both of the header's tallies
   are lost.
 - Where a `scan` of all plots succeeds, `salvage` prints just the same. Otherwise it prints what it

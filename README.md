@@ -75,7 +75,7 @@ NOTES.md has two rarer cases. To start a new log from what's left, in bash:
   src/change.stet).
 - **A seal** in the header is broken while a change is under way (src/layout.stet). Without it,
   searches walk the bottom chain alone.
-- **A tally** in the header sums a hash of each record, and a walk of the whole chain has to match
+- **A tally** in the header sums a hash of each node, and a walk of the whole chain has to match
   it (src/tally.stet). A change writes one copy before its link, and the other after.
 - **Upper links are only hints.** A search checks the node that one leads to before it jumps, and
   takes its answer from the bottom chain (src/search.stet). A removed node is made unreadable.
@@ -147,7 +147,7 @@ erased node or nowhere. It's *settled* if it's sealed and its two tallies agree.
 - The crash proofs assume that what was read is on the disk, that a sync keeps its word, and that a
   torn write harms only its own bytes. They also assume that garbage in a bottom link's first copy
   doesn't pass its 64-bit check. They cover files of up to 128 TB.
-- Other records could have the same 56-bit tally by chance, and damaged bytes the same 32-bit
+- Other nodes could have the same 56-bit tally by chance, and damaged bytes the same 32-bit
   checksum.
 - Recovery relies on `io.save` to replace the file atomically.
 - It isn't proved that no bytes off the chain read as a node. A value could spell one, but that

@@ -102,7 +102,7 @@ pub spec fn moves_tally(contents: [u8], steps: Plan, was: Tally?, now: Tally?) -
 
 // Whether the plan leaves a right tally if it finds one. A wrong one stays wrong, so that a change
 // never covers up a loss.
-pub spec fn keeps_tally(contents: [u8], steps: Plan, was: [Record], now: [Record]) -> Bool {
+pub spec fn keeps_tally(contents: [u8], steps: Plan, was: [Entry], now: [Entry]) -> Bool {
   opaque
   done = after_stage(contents, steps, 4)
   is_settled(done)
@@ -113,10 +113,11 @@ pub spec fn keeps_tally(contents: [u8], steps: Plan, was: [Record], now: [Record
 // Whether the plan atomically leaves the file with just these records, whatever its upper links
 // hold, and keeps those safe if they were.
 pub spec fn leaves_records(contents: [u8], steps: Plan, was: [Entry], records: [Record]) -> Bool {
-  was.size > 0 and keeps_tally(contents, steps, records_on(was), records) and any now: List<Entry> {
+  any now: List<Entry> {
     now.size > 0
       and records_on(now) == records
       and is_atomic(contents, steps, was, now)
+      and keeps_tally(contents, steps, was, now)
       and (if upper_links_are_safe(contents, was) { keeps_links_safe(contents, steps, was, now) })
   }
 }

@@ -15,7 +15,7 @@ import ./format { Format }
 import ./link
 import ./model
 import ./node { Entry, Height, Record }
-import ./tally
+import ./tally { Tally }
 import ./word
 
 pub const seal_at: Size = 16
@@ -43,10 +43,12 @@ pub fn build(records: [Record]) -> List<u8> {
 
   // Links lead forward, so going backward means that each one's target is already known.
   var at = size, next = link.end, upper_links = [u64(link.end); node.max_height]
+  var total: Tally = 0
   spec var built = List<Entry>()
   for left, record in reverse records {
     invariant bytes.size == size and at == first_at + records[..left].sum(each => stored_size(each))
     invariant model.is_current(bytes)
+    invariant total == tally.of(built)
     invariant built.map(entry => entry.record) == records[left..]
     invariant is_built(bytes, at, built) and lead_to(next, upper_links, built)
 
@@ -58,6 +60,7 @@ pub fn build(records: [Record]) -> List<u8> {
     encoded = node.encode(at, record, next, upper_links[..height])
     bytes[at..end].copy_from(encoded)
     proof a_node_goes_in_front(was, bytes, encoded, entry, built, next, upper_links)
+    total = tally.plus(total, at, record)
     next = at
     upper_links[..height].fill(u64(at))
     spec built = [entry] + built
@@ -69,7 +72,6 @@ pub fn build(records: [Record]) -> List<u8> {
   bytes[head_at..first_at].copy_from(encoded)
   proof a_node_goes_in_front(was, bytes, encoded, entry, built, next, upper_links)
   spec unsealed = bytes
-  total = tally.add_up(records)
   bytes[seal_at..tally_at].copy_from(word.encode(seal_at, size))
   bytes[tally_at..next_tally_at].copy_from(word.encode(tally_at, total))
   bytes[next_tally_at..head_at].copy_from(word.encode(next_tally_at, total))

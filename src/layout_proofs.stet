@@ -58,7 +58,7 @@ proof fn a_node_goes_in_front(
 
 proof fn a_built_file_is_fresh(bytes: [u8], chain: [Entry], records: [Record]) {
   require chain.size > 0, chain[0] == Entry { at: head_at, height: node.max_height, record: head }
-  require is_built(bytes, head_at, chain), model.is_settled(bytes), model.has_tally(bytes, records)
+  require is_built(bytes, head_at, chain), model.is_settled(bytes), model.has_tally(bytes, chain)
   require model.records_on(chain) == records, model.are_in_order(records)
   claim model.is_fresh(bytes, records)
 

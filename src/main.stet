@@ -145,7 +145,7 @@ fn scan(folder: Path, query: Query) -> List<Text> {
   claim never uses files except [files.read, io.lock]
   claim every contents: List<u8>, chain: List<Entry>, logged: List<Treatment> {
     if has_logged(folder, contents, chain, logged)
-        and (query.plot is not none or model.has_tally(contents, records_on(chain))) {
+        and (query.plot is not none or model.has_tally(contents, chain)) {
       fails io.Error or (succeeds and result == lines_for(query, logged))
     }
   }
@@ -153,9 +153,7 @@ fn scan(folder: Path, query: Query) -> List<Text> {
   // A scan of all plots gives nothing unless the header vouches for the whole chain.
   claim every contents: List<u8> {
     if query.plot is none and succeeds and store.holds(folder, contents) {
-      any store.all returned records {
-        model.has_records(contents, records) and model.has_tally(contents, records)
-      }
+      any store.all returned records { model.vouches_for(contents, records) }
     }
   }
 
@@ -196,8 +194,7 @@ fn matching_lines(query: Query, records: [Record]) -> List<Text> {
 fn salvage(folder: Path) -> List<Text> {
   claim never uses files except [files.read, io.lock]
   claim every contents: List<u8>, chain: List<Entry>, logged: List<Treatment> {
-    if has_logged(folder, contents, chain, logged)
-        and model.has_tally(contents, records_on(chain)) {
+    if has_logged(folder, contents, chain, logged) and model.has_tally(contents, chain) {
       fails io.Error or (succeeds and result == logged.map(found => line_of(found)))
     }
   }

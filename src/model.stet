@@ -40,15 +40,15 @@ pub spec fn next_tally_in(contents: [u8]) -> Tally? {
   if is_current(contents) { Tally.of(try word_in(contents, layout.next_tally_at)) } else { none }
 }
 
-pub spec fn is_tally_of(stated: Tally?, records: [Record]) -> Bool {
-  stated is some(total) and total == tally.of(records)
+pub spec fn is_tally_of(stated: Tally?, chain: [Entry]) -> Bool {
+  chain.size > 0 and stated is some(total) and total == tally.of(chain[1..])
 }
 
-// Whether the header vouches for these records. One in the first format has to be trusted.
-pub spec fn has_tally(contents: [u8], records: [Record]) -> Bool {
+// Whether the header vouches for this chain. One in the first format has to be trusted.
+pub spec fn has_tally(contents: [u8], chain: [Entry]) -> Bool {
   not is_current(contents)
-    or is_tally_of(tally_in(contents), records)
-    or is_tally_of(next_tally_in(contents), records)
+    or is_tally_of(tally_in(contents), chain)
+    or is_tally_of(next_tally_in(contents), chain)
 }
 
 // Whether the header is as a finished change leaves it.
@@ -99,9 +99,17 @@ pub spec fn records_on(chain: [Entry]) -> [Record] {
   chain[1..].map(entry => entry.record)
 }
 
-pub spec fn has_records(contents: [u8], records: [Record]) -> Bool {
+// Whether these are all that follow the head on a whole bottom chain.
+pub spec fn has_nodes(contents: [u8], nodes: [Node]) -> Bool {
   any chain: List<Entry> {
-    is_bottom_chain(contents, chain) and records_on(chain) == records
+    is_bottom_chain(contents, chain) and chain[1..] == nodes.map(found => found.entry())
+  }
+}
+
+// Whether these are the records of a whole bottom chain that the header vouches for.
+pub spec fn vouches_for(contents: [u8], records: [Record]) -> Bool {
+  any chain: List<Entry> {
+    is_bottom_chain(contents, chain) and has_tally(contents, chain) and records_on(chain) == records
   }
 }
 
@@ -216,7 +224,7 @@ pub spec fn is_whole(contents: [u8], chain: [Entry]) -> Bool {
 // What the program keeps true of its file, even through a crash.
 pub spec fn is_sound(contents: [u8], chain: [Entry]) -> Bool {
   is_whole(contents, chain)
-    and has_tally(contents, records_on(chain))
+    and has_tally(contents, chain)
     and (not is_sealed(contents) or upper_links_are_safe(contents, chain))
 }
 

@@ -104,10 +104,10 @@ pub proof fn a_walk_grows_by_a_step(contents: [u8], chain: [Entry], found: Node)
   claim is_chain_up_to(contents, chain + [found.entry()], found.next)
 }
 
-pub proof fn a_finished_walk_has_the_records(contents: [u8], chain: [Entry], nodes: [Node]) {
+pub proof fn a_finished_walk_has_the_nodes(contents: [u8], chain: [Entry], nodes: [Node]) {
   require is_chain_up_to(contents, chain, link.end), chain[1..] == nodes.map(found => found.entry())
   require contents.size <= Size.max_items()
-  claim has_records(contents, nodes.map(found => found.record()))
+  claim has_nodes(contents, nodes)
 
   a_chain_fits_in_its_file(contents, chain)
 }

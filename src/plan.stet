@@ -123,7 +123,7 @@ pub fn insertion(size: Size, total: Tally, place: Place, record: Record) -> Plan
     size,
     rest,
     final_size,
-    tally.plus(total, record),
+    tally.plus(total, size, record),
   )
   prove is_insertion(steps, place, added, upper_links, rest, total)
   prove every contents: List<u8>, chain: List<Entry> {
@@ -154,7 +154,14 @@ pub fn removal(size: Size, total: Tally, place: Place, removed: Node) -> Plan {
   })
 
   rest: List<Write> = [erasure] + bypasses
-  steps = relink(none, place.before, removed.next, rest, size, tally.minus(total, removed.record()))
+  steps = relink(
+    none,
+    place.before,
+    removed.next,
+    rest,
+    size,
+    tally.minus(total, removed.at, removed.record()),
+  )
   prove every contents: List<u8>, chain: List<Entry> {
     if was_found(place, key, size, total, contents, chain) and place.after == removed {
       crash.leaves_records(contents, steps, chain, model.without_key(records_on(chain), key))

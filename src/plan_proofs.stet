@@ -24,7 +24,7 @@ spec fn is_insertion(
       added.at,
       rest,
       Size(added.end()),
-      tally.plus(total, added.record),
+      tally.plus(total, added.at, added.record),
     )
     and rest.size == upper_links.size <= place.above.size
     and every level in 0..rest.size {
@@ -49,7 +49,7 @@ spec fn is_removal(
       removed.next,
       rest,
       size,
-      tally.minus(total, removed.record()),
+      tally.minus(total, removed.at, removed.record()),
     )
     and rest.size == 1 + removed.height
     and is_erasure(rest[0], removed.at)
@@ -216,7 +216,7 @@ proof fn an_insertion_adds_its_record(
       target: added.at,
       rest,
       final_size: Size(added.end()),
-      final_tally: tally.plus(total, added.record),
+      final_tally: tally.plus(total, added.at, added.record),
     }
 
     a_relink_is_atomic(change)
@@ -285,7 +285,7 @@ proof fn a_removal_drops_its_record(
       target: removed.next,
       rest,
       final_size: contents.size,
-      final_tally: tally.minus(total, removed.record()),
+      final_tally: tally.minus(total, removed.at, removed.record()),
     }
 
     a_relink_is_atomic(change)

@@ -122,15 +122,13 @@ pub fn SkipList.walk(self) -> List<Node> {
   claim never uses files except [files.read]
   claim every contents: List<u8>, chain: List<Entry> {
     if @holds(contents) and is_bottom_chain(contents, chain) {
-      fails io.Error or (succeeds and result.map(found => found.record()) == records_on(chain))
+      fails io.Error or (succeeds and result.map(found => found.entry()) == chain[1..])
     }
   }
 
   // A walk never passes off part of a broken chain as the whole.
   claim every contents: List<u8> {
-    if succeeds and @holds(contents) {
-      model.has_records(contents, result.map(found => found.record()))
-    }
+    if succeeds and @holds(contents) { model.has_nodes(contents, result) }
   }
 
   var nodes = List<Node>(), current = @head()
@@ -148,17 +146,15 @@ pub fn SkipList.walk(self) -> List<Node> {
         nodes.size < chain.size
           and current.entry() == chain[nodes.size]
           and node_in(contents, current.at) == current
-          and nodes.map(found => found.record()) == records_on(chain[..nodes.size + 1])
+          and nodes.map(found => found.entry()) == chain[1..nodes.size + 1]
       }
     }
 
     after = @successor(current)
     prove every contents: List<u8> {
-      if @holds(contents) and after is none {
-        model.has_records(contents, nodes.map(found => found.record()))
-      }
+      if @holds(contents) and after is none { model.has_nodes(contents, nodes) }
     } by {
-      model.a_finished_walk_has_the_records(contents, passed + [current.entry()], nodes)
+      model.a_finished_walk_has_the_nodes(contents, passed + [current.entry()], nodes)
     }
 
     prove every contents: List<u8> {
@@ -181,25 +177,21 @@ pub fn SkipList.walk(self) -> List<Node> {
 pub fn SkipList.records(self) -> List<Record> {
   claim never uses files except [files.read]
   claim every contents: List<u8>, chain: List<Entry> {
-    if @holds(contents)
-        and is_bottom_chain(contents, chain)
-        and model.has_tally(contents, records_on(chain)) {
+    if @holds(contents) and is_bottom_chain(contents, chain) and model.has_tally(contents, chain) {
       fails io.Error or (succeeds and result == records_on(chain))
     }
   }
 
   // A chain that's whole, but isn't the one that the changes left, isn't passed off either.
   claim every contents: List<u8> {
-    if succeeds and @holds(contents) {
-      model.has_records(contents, result) and model.has_tally(contents, result)
-    }
+    if succeeds and @holds(contents) { model.vouches_for(contents, result) }
   }
 
-  records = @walk().map(found => found.record())
-  total = tally.add_up(records)
+  nodes = @walk()
+  total = tally.add_up(nodes)
   if @version is :current and @tally != total and @next_tally != total {
     fail Unreadable.wrong_tally
   }
 
-  records
+  nodes.map(found => found.record())
 }

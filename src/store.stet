@@ -60,15 +60,13 @@ pub fn range(folder: Path, from: [u8], below: [u8]) -> List<Record> {
 pub fn all(folder: Path) -> List<Record> {
   claim never uses files except [files.read, io.lock]
   claim every contents: List<u8>, chain: List<Entry> {
-    if has_chain(folder, contents, chain) and model.has_tally(contents, records_on(chain)) {
+    if has_chain(folder, contents, chain) and model.has_tally(contents, chain) {
       fails io.Error or (succeeds and result == records_on(chain))
     }
   }
 
   claim every contents: List<u8> {
-    if succeeds and holds(folder, contents) {
-      model.has_records(contents, result) and model.has_tally(contents, result)
-    }
+    if succeeds and holds(folder, contents) { model.vouches_for(contents, result) }
   }
 
   read_with(folder, list => list.records())
@@ -80,7 +78,7 @@ pub data Salvaged { records: List<Record>, is_damaged: Bool }
 pub fn salvage(folder: Path) -> Salvaged {
   claim never uses files except [files.read, io.lock]
   claim every contents: List<u8>, chain: List<Entry> {
-    if has_chain(folder, contents, chain) and model.has_tally(contents, records_on(chain)) {
+    if has_chain(folder, contents, chain) and model.has_tally(contents, chain) {
       fails io.Error or (succeeds and not result.is_damaged and result.records == records_on(chain))
     }
   }
@@ -90,7 +88,7 @@ pub fn salvage(folder: Path) -> Salvaged {
       if result.is_damaged {
         result.records == scavenge.records_in(contents)
       } else {
-        model.has_records(contents, result.records) and model.has_tally(contents, result.records)
+        model.vouches_for(contents, result.records)
       }
     }
   }
@@ -109,7 +107,7 @@ pub fn salvage(folder: Path) -> Salvaged {
 spec fn is_rebuilt_from(contents: [u8], rebuilt: [u8]) -> Bool {
   any chain: List<Entry> {
     model.is_bottom_chain(contents, chain)
-      and model.has_tally(contents, records_on(chain))
+      and model.has_tally(contents, chain)
       and model.is_fresh(rebuilt, records_on(chain))
   }
 }
@@ -130,7 +128,7 @@ fn rebuild(folder: Path, take list: SkipList) -> Size {
   claim every contents: List<u8>, chain: List<Entry> {
     if list.holds(contents)
         and model.is_bottom_chain(contents, chain)
-        and model.has_tally(contents, records_on(chain)) {
+        and model.has_tally(contents, chain) {
       fails io.Error or (succeeds and result == records_on(chain).size)
     }
   }

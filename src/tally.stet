@@ -1,38 +1,52 @@
-// A tally is the sum of a hash of each record. The header has one, so that a walk of the whole
-// chain can tell if a link that's out of date has changed what it finds. Unlike a count, it also
-// shows one record in another's place.
+// A tally is the sum of a hash of each record's node. The header has one, so that a walk of the
+// whole chain can tell if a link that's out of date has changed what it finds. Unlike a count, it
+// also shows one node in another's place.
 import xxh
-import ./node { Record }
+import ./node { Entry, Node, Record }
 
 const modulus = 1 << 56
 
 pub type Tally = Int where 0 <= it < modulus
 
-fn hash_of(record: Record) -> Tally { Tally(xxh.xxh64(record.value, xxh.xxh64(record.key)) >> 8) }
+// Without the offset, a lost add and a lost removal of the same record would cancel out.
+fn hash_of(at: Size, key: [u8], value: [u8]) -> Tally {
+  Tally(xxh.xxh64(value, xxh.xxh64(key, u64(at))) >> 8)
+}
 
-pub spec fn of(records: [Record]) -> Int { records.sum(record => hash_of(record)) % modulus }
+pub spec fn of(entries: [Entry]) -> Int {
+  entries.sum(entry => hash_of(entry.at, entry.record.key, entry.record.value)) % modulus
+}
 
-pub fn add_up(records: [Record]) -> Tally {
-  claim result == of(records)
+pub fn add_up(nodes: [Node]) -> Tally {
+  claim result == of(nodes.map(found => found.entry()))
 
   var total: Tally = 0
-  for record in records { total = plus(total, record) }
+  for done, found in nodes {
+    invariant total == of(nodes[..done].map(each => each.entry()))
+
+    total = (total + hash_of(found.at, found.key(), found.value())) % modulus
+  }
+
   total
 }
 
-pub fn plus(total: Tally, record: Record) -> Tally { (total + hash_of(record)) % modulus }
-
-pub fn minus(total: Tally, record: Record) -> Tally {
-  (total + modulus - hash_of(record)) % modulus
+pub fn plus(total: Tally, at: Size, record: Record) -> Tally {
+  (total + hash_of(at, record.key, record.value)) % modulus
 }
 
-// Adding or removing a record makes a right tally from a right one, and from no other.
+pub fn minus(total: Tally, at: Size, record: Record) -> Tally {
+  (total + modulus - hash_of(at, record.key, record.value)) % modulus
+}
+
+// Adding or removing a node makes a right tally from a right one, and from no other.
 pub proof fn a_change_keeps_a_tally_right_or_wrong(
   total: Tally,
-  before: [Record],
-  record: Record,
-  after: [Record],
+  before: [Entry],
+  entry: Entry,
+  after: [Entry],
 ) {
-  claim (plus(total, record) == of(before + [record] + after)) == (total == of(before + after))
-  claim (minus(total, record) == of(before + after)) == (total == of(before + [record] + after))
+  spec (including, excluding) = (of(before + [entry] + after), of(before + after))
+
+  claim (plus(total, entry.at, entry.record) == including) == (total == excluding)
+  claim (minus(total, entry.at, entry.record) == excluding) == (total == including)
 }

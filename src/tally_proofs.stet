@@ -111,32 +111,22 @@ proof fn a_relink_moves_the_tally(change: Relinking) {
 proof fn an_insertion_keeps_the_tally(change: Relinking, i: Int, added: Entry, total: Tally) {
   require change.is_right(), 0 <= i < change.was.size, change.now == inserted(change.was, i, added)
   require model.tally_in(change.contents) == total,
-    change.final_tally == tally.plus(total, added.record)
-  claim crash.keeps_tally(
-    change.contents,
-    change.steps,
-    records_on(change.was),
-    records_on(change.now),
-  )
+    change.final_tally == tally.plus(total, added.at, added.record)
+  claim crash.keeps_tally(change.contents, change.steps, change.was, change.now)
 
-  spec (was, now) = (records_on(change.was), records_on(change.now))
+  spec (was, now) = (change.was[1..], change.now[1..])
   a_relink_moves_the_tally(change)
-  prove was == was[..i] + was[i..] and now == was[..i] + [added.record] + was[i..]
-  tally.a_change_keeps_a_tally_right_or_wrong(total, was[..i], added.record, was[i..])
+  prove was == was[..i] + was[i..] and now == was[..i] + [added] + was[i..]
+  tally.a_change_keeps_a_tally_right_or_wrong(total, was[..i], added, was[i..])
 }
 
 proof fn a_removal_keeps_the_tally(change: Relinking, i: Int, total: Tally) {
   require change.is_right(), 0 < i < change.was.size, change.now == change.was.without(i)
   require model.tally_in(change.contents) == total,
-    change.final_tally == tally.minus(total, change.was[i].record)
-  claim crash.keeps_tally(
-    change.contents,
-    change.steps,
-    records_on(change.was),
-    records_on(change.now),
-  )
+    change.final_tally == tally.minus(total, change.was[i].at, change.was[i].record)
+  claim crash.keeps_tally(change.contents, change.steps, change.was, change.now)
 
-  spec (was, now, removed) = (records_on(change.was), records_on(change.now), change.was[i].record)
+  spec (was, now, removed) = (change.was[1..], change.now[1..], change.was[i])
   a_relink_moves_the_tally(change)
   prove was == was[..i - 1] + [removed] + was[i..] and now == was[..i - 1] + was[i..]
   tally.a_change_keeps_a_tally_right_or_wrong(total, was[..i - 1], removed, was[i..])
