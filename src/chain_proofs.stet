@@ -243,14 +243,6 @@ proof fn the_first_stage_prepares(change: Relinking) {
   the_new_node_comes_first(change)
   seal_and_link_writes_spare(change.contents, change.was, owner.entry(), owner.next)
 
-  a_spared_chain_stays(
-    change.contents,
-    change.steps.stage(1),
-    done,
-    change.was,
-    owner.entry(),
-    owner.next,
-  )
   seal_and_link_writes_spare(grown, change.now, owner.entry(), change.target)
   crash.finished_writes_change_only_what_they_cover(grown, writes)
   prove done.size == grown.size

@@ -293,8 +293,6 @@ pub proof fn an_erased_node_reads_as_removed(at: Size, bytes: [u8], time: Size, 
     spec sum = checksum(at, body[height_at..])
     prove found.erasure(time).load_le32(checksum_at) == sum ^ removed_mask
     prove mask_of(at, body) == removed_mask
-    prove body.load_le32(key_size_at) == found.key_size
-      and body.load_le32(value_size_at) == found.value_size
     if body[..erasure_size] == found.erasure(time) {
       prove body[..word.size] == found.erasure(time)[..word.size]
     }

@@ -296,7 +296,6 @@ proof fn a_removal_drops_its_record(
       prove not now.has(removed.entry()) and change.erases(rest[0])
       prove every j in 1..rest.size { change.redirects(rest[j]) } by {
         prove place.above[j - 1].entry() != removed.entry()
-        prove now.has(place.above[j - 1].entry())
         a_known_link_redirects(
           change,
           rest[j],

@@ -21,9 +21,7 @@ pub fn add_up(nodes: [Node]) -> Tally {
   claim result == of(nodes.map(found => found.entry()))
 
   var total: Tally = 0
-  for done, found in nodes {
-    invariant total == of(nodes[..done].map(each => each.entry()))
-
+  for found in nodes {
     total = (total + hash_of(found.at, found.key(), found.value())) % modulus
   }
 

@@ -22,7 +22,6 @@ proof fn the_first_stage_writes_the_next_tally(change: Relinking) {
   the_new_node_comes_first(change)
   seal_and_link_writes_spare(grown, change.now, change.owner.entry(), change.target)
   crash.a_filled_part_has_one_write(grown, writes, layout.next_tally_at, layout.head_at)
-  prove change.after(1)[layout.next_tally_at..layout.head_at] == writes[1].bytes
 }
 
 proof fn writes_to_nodes_keep_the_tallies(was: [u8], writes: [Write], left: [u8]) {
@@ -116,7 +115,6 @@ proof fn an_insertion_keeps_the_tally(change: Relinking, i: Int, added: Entry, t
 
   spec (was, now) = (change.was[1..], change.now[1..])
   a_relink_moves_the_tally(change)
-  prove was == was[..i] + was[i..] and now == was[..i] + [added] + was[i..]
   tally.a_change_keeps_a_tally_right_or_wrong(total, was[..i], added, was[i..])
 }
 
@@ -128,6 +126,5 @@ proof fn a_removal_keeps_the_tally(change: Relinking, i: Int, total: Tally) {
 
   spec (was, now, removed) = (change.was[1..], change.now[1..], change.was[i])
   a_relink_moves_the_tally(change)
-  prove was == was[..i - 1] + [removed] + was[i..] and now == was[..i - 1] + was[i..]
   tally.a_change_keeps_a_tally_right_or_wrong(total, was[..i - 1], removed, was[i..])
 }
