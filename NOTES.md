@@ -1,17 +1,7 @@
 # Notes
 
 ## Open questions
-- **Must `salvage` leave out a removed treatment even after damage on top of damage?** It can't in
-  two cases, where the file no longer shows the removal, so rule 8 fails there.
-  - A lost write hides a treatment, I add it again and remove it, and more damage then destroys the
-    second copy, which held the removal's mark. `salvage` prints the first. The alternative is for
-    each `remove` to read the whole file for hidden copies, which takes a second for a million.
-  - In a log that's still in the first format, another link's bytes land just on a removed
-    treatment's blank link. Converting the log with `recover` ends that risk.
-- **Are bytes that have moved unharmed?** They're taken not to be, since a checksum covers its
-  node's offset. So if something inserts or deletes bytes in the file, as a text editor might,
-  `salvage` gives only the treatments before that point. The alternative is to drop the offset from
-  the checksum, but a stray copy of a node could then bring back a removed treatment.
+None.
 
 ## Rules that must always hold
 1. A treatment that I was told was added is still there after a crash.
@@ -26,8 +16,16 @@
    crash has cut off a change since the last recovery.
 7. Commands that run at the same time act as if they took turns.
 8. `salvage` gives me every treatment that the damage didn't touch, and none that I removed, unless
-   the damage put its old bytes back. In a damaged log it may give one whose add or remove a crash
-   cut off. It changes nothing.
+   the damage put its old bytes back, or in README.md's two cases where the file no longer shows the
+   removal. Bytes that have moved count as touched. In a damaged log it may give one whose add or
+   remove a crash cut off. It changes nothing.
+9. A sheet takes effect wholly or not at all, whatever crashes or fails. Once I'm told it's done,
+   what it added or skipped stays, and what it removed never comes back, even through `salvage`,
+   within rule 8's limits.
+10. An accepted sheet leaves just the treatments that its lines would leave as single commands in
+    turn. It never hides damage or makes its loss final, within rule 6's limits for a recovery.
+11. Importing what `scan` or `salvage` printed into a new folder gives a log that scans just the
+    same, but for a leading byte-order mark.
 
 ## Other rules
 - A treatment is its plot, date and name, so two sprayings of one plot on one day need two names,
@@ -40,9 +38,18 @@
   a tab, a line break, a control character or a mark that changes the direction of text. Dates are
   YYYY-MM-DD, and may be in the future.
 - A second `add` of a treatment is refused even if its note differs. To change a note, remove the
-  treatment and add it again.
-- Only `add` makes a log. The other commands report a missing one, so that a mistyped folder doesn't
-  look like an empty log. A `scan` that matches nothing prints nothing, and exits with 0.
+  treatment and add it again, which `apply` does in one step.
+- Only `add` and `import` make a log. The other commands report a missing one, so that a mistyped
+  folder doesn't look like an empty log. A `scan` that matches nothing prints nothing, and exits
+  with 0.
+- An `import` that's cut off may leave a folder with no log in it. That counts as a missing log.
+- Every accepted sheet also does a recovery's work, even if it's empty or all skipped. A refused
+  sheet or a dry run neither recovers nor converts the log.
+- A dry run doesn't find out whether the disk would take the change. If its counts can't be printed
+  it still exits with 0, as the real run would.
+- A sheet's line gets one reason, even if it has several faults. A line of only spaces or tabs is
+  malformed, and so is a `remove` with a tab after its name, or a treatment of 4 GiB or more, which
+  a node has no room for.
 - `find` and `scan` never recover, so they work on a full disk. After a crash they're slower until
   the next `add`, `remove` or `recover`.
 - Recovery needs room on the disk for a second copy of the records.
