@@ -32,8 +32,10 @@ const removed_mask: u32 = 0x6a09_e667
 // Each level has a quarter of the nodes of the one below, so this suits up to 4^16 records.
 pub const max_height = 15
 
+pub const max_field_size = 0xffff_ffff
+
 pub type Height = Int where 0 <= it <= max_height
-pub type Field = List<u8> where it.size <= 0xffff_ffff
+pub type Field = List<u8> where it.size <= max_field_size
 pub data Record { key: Field, value: Field }
 
 // A node that was read whole, with a good checksum and a readable bottom link.
