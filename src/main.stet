@@ -11,7 +11,7 @@ import ./node { Entry, Record }
 import ./search
 import ./skip_list
 import ./store
-import ./treatment { Id, Name, Note, Query, Treatment, is_record_of, is_wanted, line_of }
+import ./treatment { Id, Name, Note, Query, Refusal, Treatment, is_record_of, is_wanted, line_of }
 
 // Keeps a golf course's turf treatments in a folder, in order of plot, date and name.
 data Options { folder: cli.File, command: Command }
@@ -33,12 +33,6 @@ data Dates {
 
 Options is cli.Cli { folder as "FOLDER", command as "COMMAND" }
 Dates is cli.Cli { from as "--from DATE", to as "--to DATE" }
-
-table Refusal     | exit_code: u8 | message: LogLine {
-  already_logged  | 1             | "that treatment is already logged"
-  not_logged      | 1             | "no such treatment is logged"
-  not_a_treatment | 3             | "the file has a record that isn't a treatment"
-}
 
 // Salvage found the log damaged, and these are the lines that it could save.
 data Incomplete { lines: List<Text> }

@@ -18,6 +18,13 @@ pub type Name = Note
 pub data Id { plot: Name, date: Date, name: Name }
 pub data Treatment { id: Id, note: Note }
 
+pub table Refusal | exit_code: u8 | message: LogLine {
+  already_logged  | 1             | "that treatment is already logged"
+  other_note      | 1             | "that treatment is already logged or listed with another note"
+  not_logged      | 1             | "no such treatment is logged"
+  not_a_treatment | 3             | "the file has a record that isn't a treatment"
+}
+
 pub fn Id.key(self) -> List<u8> {
   claim result == key_of(self)
 
