@@ -23,6 +23,12 @@ pub fn apply(take records: List<Record>, lines: [Line]) -> Outcome {
   Outcome { records: left, counts }
 }
 
+// Fails just as `apply` would with no records.
+pub fn check_on_empty_log(lines: [Line]) {
+  var logged = Map<List<u8>, Record>()
+  _ = act_in_turn(edit logged, lines)
+}
+
 fn act_in_turn(edit logged: Map<List<u8>, Record>, lines: [Line]) -> Counts {
   var verdicts = List<Verdict>(), refused = List<(Int, Refusal)>()
   for line in lines {

@@ -5,10 +5,12 @@ import cli
 import io
 import system
 import time { Date }
+import ./batch
 import ./change
 import ./model { records_on }
 import ./node { Entry, Record }
 import ./search
+import ./sheet { Sheet }
 import ./skip_list
 import ./store
 import ./treatment { Id, Name, Note, Query, Refusal, Treatment, is_record_of, is_wanted, line_of }
@@ -19,6 +21,8 @@ data Options { folder: cli.File, command: Command }
 type Command =
   | add(plot: Name, date: Date, name: Name, note: Note?)  // log a treatment
   | remove(plot: Name, date: Date, name: Name)  // remove a treatment
+  | import(file: cli.FileOrDash)  // log a sheet of treatments, all or none
+  | apply(file: cli.FileOrDash)  // carry out a sheet of adds and removes, all or none
   | find(plot: Name, date: Date, name: Name)  // print one treatment
   | scan(plot: Name?, Dates)  // print the treatments of one plot, or of all
   | recover  // rebuild the upper links, and free the space of removed treatments
@@ -37,13 +41,23 @@ Dates is cli.Cli { from as "--from DATE", to as "--to DATE" }
 // Salvage found the log damaged, and these are the lines that it could save.
 data Incomplete { lines: List<Text> }
 
+data UnreadableSheet { cause: io.Error }
+
 fn read_treatment(record: Record) -> Treatment {
   treatment.from_record(record) else fail Refusal.not_a_treatment
 }
 
 // Returns the lines to print. By then the lock is free, so a slow reader holds nobody up.
 fn run(folder: Path, command: Command) -> List<Text> {
-  claim never uses files except [find, scan, salvage, store.insert, store.remove, store.recover]
+  claim never uses files except [
+    find,
+    scan,
+    salvage,
+    run_sheet,
+    store.insert,
+    store.remove,
+    store.recover,
+  ]
   claim before store.recover(rebuilt) { rebuilt == folder and command is :recover }
   claim before store.insert(into, record) {
     into == folder
@@ -77,6 +91,7 @@ fn run(folder: Path, command: Command) -> List<Text> {
     match command {
       :add(_, _, _, _) => store.insert returned true
       :remove(_, _, _) => store.remove returned some(_)
+      :import(_) | :apply(_) => any run_sheet returned line { result == [line] }
       :find(_, _, _) => any find returned line { result == [line] }
       :scan(_, _) => scan returned result
       :recover => store.recover returned _
@@ -94,10 +109,26 @@ fn run(folder: Path, command: Command) -> List<Text> {
       if store.remove(folder, Id { plot, date, name }.key()) is none { fail Refusal.not_logged }
       ["removed"]
     }
+    :import(file) => [run_sheet(folder, :treatments, file.path())]
+    :apply(file) => [run_sheet(folder, :commands, file.path())]
     :find(plot, date, name) => [find(folder, Id { plot, date, name })]
     :scan(plot, dates) => scan(folder, Query { plot, from: dates.from, to: dates.to })
     :recover => ["recovered {store.recover(folder).with_noun("treatment", "treatments")}"]
     :salvage => salvage(folder)
+  }
+}
+
+fn read_sheet(kind: sheet.Kind, file: Path?) -> Sheet {
+  contents = io.reader_or_stdin(file).read_all() catch cause { fail UnreadableSheet { cause } }
+  sheet.parse(kind, contents)
+}
+
+// The whole sheet is read before the lock is taken, so a slow one holds nobody up.
+fn run_sheet(folder: Path, kind: sheet.Kind, file: Path?) -> Text {
+  counts = store.apply(folder, read_sheet(kind, file))
+  match kind {
+    :treatments => "added {counts.added.with_commas()}, skipped {counts.skipped.with_commas()}"
+    :commands => "added {counts.added.with_commas()}, removed {counts.removed.with_commas()}"
   }
 }
 
@@ -228,6 +259,13 @@ fn print_salvaged(lines: [Text]) -> u8 {
   io.report(3, "turf: the log is damaged, so treatments may be missing")
 }
 
+fn report_lines(code: u8, lines: [(Int, Text)]) -> u8 {
+  claim result == code
+
+  io.print_error(lines.map(((number, reason)) => "turf: line {number}: {reason}").join("\n"))
+  code
+}
+
 fn main() -> u8 {
   claim never uses files except [run]
   claim run.calls.size <= 1
@@ -248,6 +286,11 @@ fn main() -> u8 {
     return match failure {
       Refusal(refusal) => io.report(refusal.exit_code, "turf: {refusal.message}")
       skip_list.Unreadable(reason) => io.report(3, "turf: {reason}")
+      UnreadableSheet(unread) => io.report(2, "turf: the sheet can't be read: {unread.cause}")
+      sheet.Malformed(malformed) =>
+        report_lines(2, malformed.lines.map(((number, flaw)) => (number, "{flaw.message}")))
+      batch.Refused(refused) =>
+        report_lines(1, refused.lines.map(((number, reason)) => (number, "{reason.message}")))
       Incomplete(salvaged) => print_salvaged(salvaged.lines)
       io.Error(reason) => io.report(3, "turf: {reason}")
       change.Unconfirmed(lost) =>

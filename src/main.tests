@@ -472,3 +472,118 @@ test "salvaged lines that are lost aren't passed off as all that's left" with sc
     expect outcome.exit_code == 141 and outcome.stderr.contains("couldn't be printed")
   })
 }
+
+fn expect_counts(arguments: Str, input: Str, counts: Str) {
+  expect run_command(arguments, input) == CommandResult { stdout: "{counts}\n" }
+}
+
+// Expects standard error to name just these lines, and the file to be left as it was.
+fn expect_lines_named(arguments: Str, input: Str, exit_code: Int, numbers: [Int]) {
+  before = read_file_bytes(file)
+  outcome = run_command(arguments, input)
+  expect outcome.exit_code == exit_code and outcome.stdout == ""
+  expect outcome.stderr.lines().size == numbers.size
+  for index, line in outcome.stderr.lines() {
+    expect line.starts_with("turf: line {numbers[index]}: ")
+  }
+
+  expect read_file_bytes(file) == before
+}
+
+test "a day's sheet is imported, and then corrected" with scenarios {
+  scenarios.run(main, autostart: false, () => {
+    (green_1, green_2) = ("green-1\t2027-03-01\tspray", "green-2\t2027-03-01\tspray")
+    (green_10, moved) = ("green-10\t2027-03-01\tfertilize", "green-2\t2027-03-02\tspray")
+    seed = "2027-03-02\tseed"
+    write_file(
+      "sheet.txt",
+      "\u{feff}{green_2}\r\n{green_10}\tiron, 2 kg\r\n\r\n{green_1}\t\"light\" wind\n{green_2}\t\n",
+    )
+
+    expect_output("log import sheet.txt", "added 3, skipped 1\n")
+    other_notes = "tee-1\t{seed}\n{green_10}\tiron, 3 kg\ntee-1\t{seed}\trye\n"
+    expect_lines_named("log import -", other_notes, 1, [2, 3])
+    corrections =
+      "remove\t{green_10}\nadd\t{green_10}\tiron, 3 kg\nadd\t{moved}\nremove\t{green_2}\n"
+    expect_counts("log apply -", corrections, "added 2, removed 2")
+    removed_twice = "add\ttee-2\t{seed}\nremove\t{green_1}\n\nremove\t{green_1}\n"
+    expect_lines_named("log apply -", removed_twice, 1, [4])
+    cut_off = "{green_1}\tcalm\ntee-4\t{seed}\ntee-5\t{seed}\tcut of"
+    expect_lines_named("log import -", cut_off, 2, [3])
+    expect_output("log scan", "{green_1}\t\"light\" wind\n{green_10}\tiron, 3 kg\n{moved}\t\n")
+  })
+}
+
+const mowing = "green-7\t2027-03-08\tmow\t\n"
+const correction = "remove\tgreen-7\t2027-03-15\tspray\nadd\tgreen-7\t2027-03-16\tspray\n"
+
+table Batch  | arguments: Str | input: Text {
+  treatments | "log import -" | mowing + iron + "tee-2\t2027-03-08\tmow\n"
+  commands   | "log apply -"  | correction
+}
+
+test "each refused line has its reason" with scenarios {
+  with_log(() => {
+    outcome = run_command("log apply -", "add\t{iron}{correction}{correction}")
+    expect outcome.stderr.lines() == [
+      "turf: line 1: that treatment is already logged",
+      "turf: line 4: no such treatment is logged",
+      "turf: line 5: that treatment is already logged",
+    ]
+  })
+}
+
+test "only an accepted import makes a log, even from an empty sheet" with scenarios {
+  scenarios.run(main, autostart: false, () => {
+    expect_lines_named("log import -", "{iron}green-7\t2027-03-01\tfertilize\n{iron}", 1, [2])
+    expect_lines_named(each(Batch.all).arguments, "nonsense\n", 2, [1])
+    expect run_command("log import no-sheet.txt").exit_code == 2
+    expect run_command("log apply -", each("", "add\t{iron}")).exit_code == 3
+    expect_error("log scan", 3, "\"log/\": no such file or folder")
+
+    expect_output("log import -", "added 0, skipped 0\n")
+    expect_output("log apply -", "added 0, removed 0\n")
+    expect_output("log scan", "")
+  })
+}
+
+test "a sheet reports damage after malformed lines, and before refused ones" with scenarios {
+  with_lost_link(() => {
+    match each(0..3) {
+      0 => overwrite(0, "damage")
+      1 => write_file(file, layout.build([helpers.record_for(1)]))
+      else => {}
+    }
+
+    (before, scanned, tried) = (saved_bytes(), run_command("log scan"), each(Batch.all))
+    expect scanned.exit_code == 3
+    expect run_command(tried.arguments, each("", tried.input)) == scanned
+    expect_lines_named(tried.arguments, "nonsense\n", 2, [1])
+    expect saved_bytes() == before
+  })
+}
+
+test "a sheet works in either format and after a crash, and removes for good" with scenarios {
+  with_old_log(() => {
+    if each(false, true) { write_file(file, second_format_log) }
+    if each(false, true) { leave_half_a_node() }
+    expect_lines_named("log apply -", "remove\tgreen-2\t2027-03-01\tspray\n", 1, [1])
+    if each(false, true) {
+      expect_counts("log import -", lines_of_greens([3]), "added 0, skipped 1")
+    }
+
+    expect_counts("log apply -", "remove\tgreen-4\t2027-03-01\tspray\n", "added 0, removed 1")
+    expect_output("log scan", lines_of_greens(Conversion.remove.greens))
+
+    overwrite(0, "damage")
+    expect_salvaged(lines_of_greens(Conversion.remove.greens))
+  })
+}
+
+test "what salvage printed starts a log that scans the same" with scenarios {
+  with_lost_link(() => {
+    salvaged = run_command("log salvage").stdout
+    expect_counts("new import -", salvaged, "added 5, skipped 0")
+    expect_output("new scan", salvaged)
+  })
+}

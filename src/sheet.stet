@@ -15,6 +15,8 @@ pub type Action =
 pub data Line { number: Int, action: Action }
 pub data Sheet { kind: Kind, lines: List<Line> }
 
+pub fn Sheet.may_make_log(self) -> Bool { @kind is :treatments }
+
 pub table Flaw    | message: Str {
   unended         | "it has no line ending, so it may have been cut off"
   not_utf8        | "it isn't UTF-8"

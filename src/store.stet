@@ -1,12 +1,14 @@
 // The storage engine: an ordered set of records, kept in a folder. Each call takes the folder's
 // lock and opens the file afresh, so no state outlives a failure.
 import io
+import ./batch { Counts, Outcome }
 import ./change
 import ./layout
 import ./model { records_on }
 import ./node { Entry, Record }
 import ./scavenge
 import ./search
+import ./sheet { Sheet }
 import ./skip_list { SkipList }
 
 fn file_in(folder: Path) -> Path { "{folder}/records.skip" }
@@ -239,4 +241,37 @@ pub fn remove(folder: Path, key: [u8]) -> Record? {
 
   _lock = io.lock(lock_for(folder))
   change.remove(open_to_change(folder), key)
+}
+
+// Returns what a sheet would leave. The caller has to hold the lock.
+fn outcome_of(folder: Path, given: Sheet) -> Outcome {
+  if given.may_make_log() and not io.exists(file_in(folder)) { return batch.apply([], given.lines) }
+  batch.apply(skip_list.open(io.open(file_in(folder))).records(), given.lines)
+}
+
+// Puts a fresh file with these records in the old one's place.
+pub fn replace_file(folder: Path, records: [Record]) {
+  io.save(file_in(folder), layout.build(records)) catch cause {
+    // A save only fails in these ways before its rename.
+    if cause.reason is :full | :too_large | :denied | :read_only { fail cause }
+    fail change.Unconfirmed { cause }
+  }
+}
+
+// Makes all of a sheet's changes or none, by replacing the file. It does that even if every line is
+// skipped, since what was read may not be on the disk yet.
+pub fn apply(folder: Path, given: Sheet) -> Counts {
+  if given.may_make_log() {
+    // There's no lock without a folder, and a refused sheet mustn't leave one behind.
+    if not io.exists(folder) { batch.check_on_empty_log(given.lines) }
+    io.make_folders(folder)
+  }
+
+  _lock = io.lock(lock_for(folder))
+
+  // If this sheet was cut off just after its rename, it may now be refused as already done.
+  io.sync_parent(file_in(folder))
+  outcome = outcome_of(folder, given)
+  replace_file(folder, outcome.records)
+  outcome.counts
 }
