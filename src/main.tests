@@ -587,3 +587,112 @@ test "what salvage printed starts a log that scans the same" with scenarios {
     expect_output("new scan", salvaged)
   })
 }
+
+test "whatever fails, a sheet takes effect wholly or not at all" with scenarios {
+  set_time_limit(120s)
+  with_log(() => {
+    if each(false, true) { leave_half_a_node() }
+    tried = each(Batch.all)
+    check_all_or_nothing(tried.arguments, tried.input, reads: ["log scan"])
+  })
+}
+
+test "whatever fails, a sheet's exit code is true, and it's safe to run again" with scenarios {
+  set_time_limit(120s)
+  with_old_log(() => {
+    input = "remove\tgreen-4\t2027-03-01\tspray\nadd\t{aeration}"
+    (before, after) =
+      (lines_of_greens(old_greens), lines_of_greens(Conversion.remove.greens) + aeration)
+    first = simulate(() => run_command("log apply -", input))
+    left = run_command("log scan").stdout
+    expect (left == before and first.exit_code != 0) or (left == after and first.exit_code != 3)
+
+    // A late power cut may still undo a sheet that wasn't confirmed. But once a second run is
+    // refused, the sheet has to stay.
+    second = run_command("log apply -", input).exit_code
+    expect (second == 0 and first.exit_code != 0) or (second == 1 and left == after)
+    power_loss()
+    expect_output("log scan", after)
+  })
+}
+
+test "whatever fails, an import leaves a whole new log or none" with scenarios {
+  set_time_limit(120s)
+  scenarios.run(main, autostart: false, () => {
+    first = simulate(() => run_command("log import -", aeration + iron))
+    left = run_command("log scan")
+    if left.exit_code == 0 {
+      expect left.stdout == iron + aeration and first.exit_code != 3
+    } else {
+      expect left.stderr.contains("no such file") and first.exit_code != 0
+    }
+
+    if first.exit_code != 0 {
+      expect run_command("log import -", aeration + iron).exit_code == 0
+    }
+
+    power_loss()
+    expect_output("log scan", iron + aeration)
+  })
+}
+
+test "a skipped treatment stays, even if its add was cut off" with scenarios {
+  set_time_limit(120s)
+  with_log(() => {
+    _ = simulate(() => run_command(Action.add.arguments))
+    expect run_command("log import -", mowing).exit_code == 0
+    power_loss()
+    expect_output("log scan green-7", iron + mowing + fungicide)
+  })
+}
+
+test "a full disk stops a sheet with 3" with scenarios {
+  with_log(() => {
+    (before, tried) = (saved_bytes(), each(Batch.all))
+    scenarios.main_host().edit_disk((edit disk) => disk.free_bytes = 100)
+    expect run_command(tried.arguments, tried.input).exit_code == 3
+    expect saved_bytes() == before
+  })
+}
+
+test "a sheet that's saved exits with 0, even if it can't print its counts" with scenarios {
+  with_log(() => {
+    write_file("sheet.txt", mowing)
+    expect run_unread("log import sheet.txt").exit_code == 0
+    expect_output("log scan green-7", iron + mowing + fungicide)
+  })
+}
+
+test "other commands see all of a sheet or none" with scenarios {
+  set_time_limit(120s)
+  with_log(() => {
+    write_file("sheet.txt", correction)
+    other = each(Action.all.map(action => action.arguments) + ["log apply sheet.txt"])
+    (first, second) = each(("log apply sheet.txt", other), (other, "log apply sheet.txt"))
+    check_concurrent(first, second, reads: ["log scan"])
+  })
+}
+
+test "an import that races to make the log loses nothing" with scenarios {
+  set_time_limit(120s)
+  scenarios.run(main, autostart: false, () => {
+    check_concurrent(
+      "log import -",
+      each("log import -", "log add tee-1 2027-03-10 aerate deeply", Action.add.arguments),
+      reads: ["log scan"],
+      first_input: aeration + iron,
+      second_input: iron + mowing,
+    )
+  })
+}
+
+test "waiting for a sheet holds nobody up" with scenarios {
+  with_log(() => {
+    process = start_command("log import -")
+    process.type_text(mowing)
+    expect process.wait_for_exit(1s) is none
+    expect_output(Action.add.arguments, "added\n")
+    process.close_input()
+    expect process.wait_for_exit(1m) == 0 and process.stdout() == "added 0, skipped 1\n"
+  })
+}
