@@ -23,10 +23,10 @@ pub fn apply(take records: List<Record>, lines: [Line]) -> Outcome {
   Outcome { records: left, counts }
 }
 
-// Fails just as `apply` would with no records.
-pub fn check_on_empty_log(lines: [Line]) {
+// Counts or fails just as `apply` would with no records.
+pub fn count_on_empty_log(lines: [Line]) -> Counts {
   var logged = Map<List<u8>, Record>()
-  _ = act_in_turn(edit logged, lines)
+  act_in_turn(edit logged, lines)
 }
 
 fn act_in_turn(edit logged: Map<List<u8>, Record>, lines: [Line]) -> Counts {

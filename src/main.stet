@@ -21,8 +21,8 @@ data Options { folder: cli.File, command: Command }
 type Command =
   | add(plot: Name, date: Date, name: Name, note: Note?)  // log a treatment
   | remove(plot: Name, date: Date, name: Name)  // remove a treatment
-  | import(file: cli.FileOrDash)  // log a sheet of treatments, all or none
-  | apply(file: cli.FileOrDash)  // carry out a sheet of adds and removes, all or none
+  | import(file: cli.FileOrDash, Mode)  // log a sheet of treatments, all or none
+  | apply(file: cli.FileOrDash, Mode)  // carry out a sheet of adds and removes, all or none
   | find(plot: Name, date: Date, name: Name)  // print one treatment
   | scan(plot: Name?, Dates)  // print the treatments of one plot, or of all
   | recover  // rebuild the upper links, and free the space of removed treatments
@@ -35,8 +35,13 @@ data Dates {
   to: Date?,    // the last day to include
 } where not (from is some(first) and to is some(last) and last < first), "--from is after --to"
 
+data Mode {
+  is_dry_run: Bool,  // give the same answer, but change nothing
+}
+
 Options is cli.Cli { folder as "FOLDER", command as "COMMAND" }
 Dates is cli.Cli { from as "--from DATE", to as "--to DATE" }
+Mode is cli.Cli { is_dry_run as "--dry-run" }
 
 // Salvage found the log damaged, and these are the lines that it could save.
 data Incomplete { lines: List<Text> }
@@ -91,7 +96,7 @@ fn run(folder: Path, command: Command) -> List<Text> {
     match command {
       :add(_, _, _, _) => store.insert returned true
       :remove(_, _, _) => store.remove returned some(_)
-      :import(_) | :apply(_) => any run_sheet returned line { result == [line] }
+      :import(_, _) | :apply(_, _) => any run_sheet returned line { result == [line] }
       :find(_, _, _) => any find returned line { result == [line] }
       :scan(_, _) => scan returned result
       :recover => store.recover returned _
@@ -109,8 +114,8 @@ fn run(folder: Path, command: Command) -> List<Text> {
       if store.remove(folder, Id { plot, date, name }.key()) is none { fail Refusal.not_logged }
       ["removed"]
     }
-    :import(file) => [run_sheet(folder, :treatments, file.path())]
-    :apply(file) => [run_sheet(folder, :commands, file.path())]
+    :import(file, mode) => [run_sheet(folder, :treatments, file.path(), mode)]
+    :apply(file, mode) => [run_sheet(folder, :commands, file.path(), mode)]
     :find(plot, date, name) => [find(folder, Id { plot, date, name })]
     :scan(plot, dates) => scan(folder, Query { plot, from: dates.from, to: dates.to })
     :recover => ["recovered {store.recover(folder).with_noun("treatment", "treatments")}"]
@@ -124,8 +129,16 @@ fn read_sheet(kind: sheet.Kind, file: Path?) -> Sheet {
 }
 
 // The whole sheet is read before the lock is taken, so a slow one holds nobody up.
-fn run_sheet(folder: Path, kind: sheet.Kind, file: Path?) -> Text {
-  counts = store.apply(folder, read_sheet(kind, file))
+fn run_sheet(folder: Path, kind: sheet.Kind, file: Path?, mode: Mode) -> Text {
+  given = read_sheet(kind, file)
+  if mode.is_dry_run {
+    return "dry run: {summary(kind, store.preview(folder, given))}"
+  }
+
+  summary(kind, store.apply(folder, given))
+}
+
+fn summary(kind: sheet.Kind, counts: batch.Counts) -> Text {
   match kind {
     :treatments => "added {counts.added.with_commas()}, skipped {counts.skipped.with_commas()}"
     :commands => "added {counts.added.with_commas()}, removed {counts.removed.with_commas()}"
@@ -237,7 +250,7 @@ fn salvage(folder: Path) -> List<Text> {
   lines
 }
 
-// The change is on the disk by now, so it's done whether or not this can be printed.
+// Any change is on the disk by now, so it's done whether or not this can be printed.
 fn confirm(lines: [Text]) {
   for line in lines {
     io.write_stdout("{line}\n") catch e {

@@ -508,6 +508,8 @@ test "a day's sheet is imported, and then corrected" with scenarios {
     expect_counts("log apply -", corrections, "added 2, removed 2")
     removed_twice = "add\ttee-2\t{seed}\nremove\t{green_1}\n\nremove\t{green_1}\n"
     expect_lines_named("log apply -", removed_twice, 1, [4])
+    tried = "{moved}\t\ntee-3\t{seed}\trye\n"
+    expect_counts("log import - --dry-run", tried, "dry run: added 1, skipped 1")
     cut_off = "{green_1}\tcalm\ntee-4\t{seed}\ntee-5\t{seed}\tcut of"
     expect_lines_named("log import -", cut_off, 2, [3])
     expect_output("log scan", "{green_1}\t\"light\" wind\n{green_10}\tiron, 3 kg\n{moved}\t\n")
@@ -694,5 +696,29 @@ test "waiting for a sheet holds nobody up" with scenarios {
     expect_output(Action.add.arguments, "added\n")
     process.close_input()
     expect process.wait_for_exit(1m) == 0 and process.stdout() == "added 0, skipped 1\n"
+  })
+}
+
+test "a dry run gives the real run's answer, and changes nothing" with scenarios {
+  scenarios.run(main, autostart: false, () => {
+    match each(0..6) {
+      0 => write_file(file, first_format_log)
+      1 => write_file(file, second_format_log + [7])
+      2 => write_file(file, second_format_log[..500])
+      3 => write_file("log/other.txt", "")
+      4 => write_file("log", "")
+      else => {}
+    }
+
+    tried = each(Batch.all)
+    clash = "{iron}green-7\t2027-03-01\tfertilize\n"
+    input = each("", tried.input, lines_of_greens([1, 2]), "add\t{iron}", clash)
+    before = (read_file_bytes(file), run_command("log scan"))
+    dry = run_command("{tried.arguments} --dry-run", input)
+    expect (read_file_bytes(file), run_command("log scan")) == before
+
+    real = run_command(tried.arguments, input)
+    expect dry.exit_code == real.exit_code and (real.exit_code == 3 or dry.stderr == real.stderr)
+    expect dry.stdout == if real.exit_code == 0 { "dry run: {real.stdout}" } else { "" }
   })
 }

@@ -263,7 +263,7 @@ pub fn replace_file(folder: Path, records: [Record]) {
 pub fn apply(folder: Path, given: Sheet) -> Counts {
   if given.may_make_log() {
     // There's no lock without a folder, and a refused sheet mustn't leave one behind.
-    if not io.exists(folder) { batch.check_on_empty_log(given.lines) }
+    if not io.exists(folder) { _ = batch.count_on_empty_log(given.lines) }
     io.make_folders(folder)
   }
 
@@ -274,4 +274,17 @@ pub fn apply(folder: Path, given: Sheet) -> Counts {
   outcome = outcome_of(folder, given)
   replace_file(folder, outcome.records)
   outcome.counts
+}
+
+// Gives the answer that `apply` would, but only reads.
+pub fn preview(folder: Path, given: Sheet) -> Counts {
+  _lock = io.lock(lock_for(folder), shared: true) catch e {
+    if e.reason is :missing and given.may_make_log() {
+      return batch.count_on_empty_log(given.lines)
+    }
+
+    fail e
+  }
+
+  outcome_of(folder, given).counts
 }
