@@ -51,3 +51,19 @@ printf 'not a log' | dd of=course/records.skip conv=notrunc 2> /dev/null
 expect 3 '' course scan
 expect 3 "green-7\t2027-03-01\tfertilize\t\n$long\t9999-12-31\t$long\t$long" course salvage
 expect_with_no_room_to_print 101 course salvage
+
+# What it prints starts a new log, which a sheet can correct.
+"$PROGRAM" course salvage > saved.txt 2> err || true
+expect 0 'dry run: added 2, skipped 0' new import --dry-run saved.txt
+[ ! -e new ]
+expect 0 'added 2, skipped 0' new import -- saved.txt
+"$PROGRAM" new scan | cmp - saved.txt
+"$PROGRAM" new scan | expect 0 'added 0, skipped 2' new import -
+expect_with_no_room_to_print 0 new import saved.txt
+expect_with_no_room_to_print 0 new import saved.txt --dry-run
+expect 2 '' new import course
+
+mkfifo pipe
+printf 'remove\t%s\t9999-12-31\t%s\n' "$long" "$long" > pipe &
+expect 0 'added 0, removed 1' new apply pipe
+expect 0 'green-7\t2027-03-01\tfertilize\t' new scan
