@@ -1,9 +1,13 @@
 // Works out what a sheet's lines do to a log's records, without touching the file.
+part batch_proofs
+
+import ./model
 import ./node { Record }
 import ./sheet { Action, Line }
 import ./treatment { Refusal }
 
-pub type Verdict = added | skipped | removed | refused(Refusal)
+type Verdict = added | skipped | removed | refused(Refusal)
+data Answer { number: Int, verdict: Verdict }
 pub data Counts { added: Size, skipped: Size, removed: Size }
 pub data Outcome { records: List<Record>, counts: Counts }
 
@@ -12,40 +16,120 @@ pub data Refused { lines: List<(Int, Refusal)> }
 
 // Returns the records that the lines leave, in order. Fails if any line is refused.
 pub fn apply(take records: List<Record>, lines: [Line]) -> Outcome {
+  claim if succeeds and model.are_in_order(old records) {
+    is_accepted(old records, lines, result.counts) and leaves(old records, lines, result.records)
+  }
+
+  claim if fails Refused(refused) and model.are_in_order(old records) {
+    is_refused(old records, lines, refused)
+  }
+
+  claim (fails Refusal) == any record in old records { treatment.from_record(record) is none }
+
   if records.any(record => treatment.from_record(record) is none) { fail Refusal.not_a_treatment }
-
-  var logged = Map<List<u8>, Record>()
-  for record in take records { logged[copy record.key] = record }
-
-  counts = act_in_turn(edit logged, lines)
-  var left = logged.values()
-  left.sort_by(record => record.key[..])
-  Outcome { records: left, counts }
+  (logged, counts) = act_in_turn(records, lines)
+  Outcome { records: in_order(logged), counts }
 }
 
 // Counts or fails just as `apply` would with no records.
 pub fn count_on_empty_log(lines: [Line]) -> Counts {
-  var logged = Map<List<u8>, Record>()
-  act_in_turn(edit logged, lines)
+  claim if succeeds { is_accepted([], lines, result) }
+  claim if fails Refused(refused) { is_refused([], lines, refused) }
+
+  act_in_turn([], lines).1
 }
 
-fn act_in_turn(edit logged: Map<List<u8>, Record>, lines: [Line]) -> Counts {
-  var verdicts = List<Verdict>(), refused = List<(Int, Refusal)>()
-  for line in lines {
-    verdict = act(edit logged, line.action)
-    if verdict is :refused(reason) { refused.push((line.number, reason)) }
-    verdicts.push(verdict)
+type ByKey = Map<List<u8>, Record>
+
+spec fn is_keyed(logged: ByKey) -> Bool {
+  every key, record in logged { record.key == key and not key.is_empty() }
+}
+
+spec fn has_just(logged: ByKey, records: [Record]) -> Bool {
+  every key: List<u8> {
+    logged.get(key) == records.first_where(record => record.key == key)
   }
+}
+
+spec fn is_left_by(records: [Record], lines: [Line], logged: ByKey) -> Bool {
+  is_keyed(logged)
+    and every key: List<u8> { note_of(logged.get(key)) == note_after(records, lines, key) }
+}
+
+fn by_key(take records: List<Record>) -> ByKey {
+  claim if model.are_in_order(old records) { is_keyed(result) and has_just(result, old records) }
+
+  var logged: ByKey = Map()
+  for done, record in take records {
+    invariant if model.are_in_order(old records) {
+      is_keyed(logged) and has_just(logged, (old records)[..done])
+    }
+
+    logged[copy record.key] = record
+  }
+
+  logged
+}
+
+fn in_order(logged: ByKey) -> List<Record> {
+  claim if is_keyed(logged) { model.are_in_order(result) and has_just(logged, result) }
+
+  var records = logged.values()
+  records.sort_by(record => record.key[..])
+  prove if is_keyed(logged) {
+    every record in records { logged.get(record.key) == record }
+  }
+
+  prove every _, record in logged { records.has(record) }
+  records
+}
+
+fn act_in_turn(take records: List<Record>, lines: [Line]) -> (ByKey, Counts) {
+  claim if succeeds and model.are_in_order(old records) {
+    is_left_by(old records, lines, result.0) and is_accepted(old records, lines, result.1)
+  }
+
+  claim if fails Refused(refused) and model.are_in_order(old records) {
+    is_refused(old records, lines, refused)
+  }
+
+  var logged = by_key(records), answers = List<Answer>()
+  for done, line in lines {
+    invariant if model.are_in_order(old records) {
+      is_left_by(old records, lines[..done], logged)
+        and answers == answers_to(old records, lines[..done])
+    }
+
+    answers.push(Answer { number: line.number, verdict: act(edit logged, line.action) })
+  }
+
+  refused = answers.filter_map(answer => if answer.verdict is :refused(reason) {
+    some((answer.number, reason))
+  } else {
+    none
+  })
 
   if not refused.is_empty() { fail Refused { lines: refused } }
-  Counts {
-    added: verdicts.count(verdict => verdict is :added),
-    skipped: verdicts.count(verdict => verdict is :skipped),
-    removed: verdicts.count(verdict => verdict is :removed),
+  counts = Counts {
+    added: answers.count(answer => answer.verdict is :added),
+    skipped: answers.count(answer => answer.verdict is :skipped),
+    removed: answers.count(answer => answer.verdict is :removed),
   }
+
+  (logged, counts)
 }
 
-fn act(edit logged: Map<List<u8>, Record>, action: Action) -> Verdict {
+fn act(edit logged: ByKey, action: Action) -> Verdict {
+  claim if is_keyed(old logged) { is_keyed(logged) }
+  claim every key: List<u8> {
+    if key == key_named(action) {
+      result == verdict_on(note_of((old logged).get(key)), action)
+        and note_of(logged.get(key)) == note_left(note_of((old logged).get(key)), action)
+    } else {
+      logged.get(key) == (old logged).get(key)
+    }
+  }
+
   match action {
     :add(added) | :add_or_skip(added) => {
       record = added.record()

@@ -1,13 +1,15 @@
-// Changes a sealed file in place, by making a plan's writes a stage at a time.
+// Changes a sealed file in place, by making a plan's writes a stage at a time. A change of many
+// records replaces the file instead.
 import io
 import ./crash
+import ./layout
 import ./model { records_on }
 import ./node { Entry, Record }
 import ./plan { Plan, Write }
 import ./search
 import ./skip_list { SkipList }
 
-// The disk failed after the first stage, so the change may have happened.
+// The disk failed after the first stage, or perhaps after a rename. The change may have happened.
 pub data Unconfirmed { cause: io.Error }
 
 // Each stage ends with a sync, so the syncs so far tell which one is under way.
@@ -111,9 +113,31 @@ fn save(file: io.File, writes: [Write]) {
   file.sync()
 }
 
-// Whether no plan has got past its first stage, so that the records are as they were.
+// Puts a fresh file with these records in the old one's place.
+pub fn replace_file(file: Path, records: [Record]) {
+  claim never uses files except [io.save]
+  claim io.save.calls.size <= 1
+  claim before io.save(path, bytes, durable) {
+    path == file and durable and if model.are_in_order(records) { model.is_fresh(bytes, records) }
+  }
+
+  claim if succeeds { io.save returned _ }
+  claim if fails io.Error(cause) { cause.reason is not :other and io.save never returned _ }
+
+  io.save(file, layout.build(records)) catch cause {
+    // A save only fails in these ways before its rename.
+    if cause.reason is :full | :too_large | :denied | :read_only { fail cause }
+    fail Unconfirmed { cause }
+  }
+}
+
+// Whether no plan has got past its first stage, and no new file can have taken the old one's place,
+// so that the records are as they were.
 pub spec fn has_changed_nothing() -> Bool {
-  carry_out never returned _ and carry_out never failed Unconfirmed(_)
+  carry_out never returned _
+    and carry_out never failed Unconfirmed(_)
+    and replace_file never returned _
+    and replace_file never failed Unconfirmed(_)
 }
 
 // Whether the list is a file that can be changed in place. Its upper links may be stale or wrong.

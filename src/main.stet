@@ -87,6 +87,13 @@ fn run(folder: Path, command: Command) -> List<Text> {
       and query == Query { plot, from: dates.from, to: dates.to }
   }
 
+  claim before run_sheet(into, kind, _, how) {
+    into == folder and match kind {
+      :treatments => command is :import(_, mode) and how == mode
+      :commands => command is :apply(_, mode) and how == mode
+    }
+  }
+
   claim before salvage(from) { from == folder and command is :salvage }
   claim if command.is_lookup() { change.has_changed_nothing() }
   claim if fails { fails change.Unconfirmed or change.has_changed_nothing() }
@@ -130,6 +137,15 @@ fn read_sheet(kind: sheet.Kind, file: Path?) -> Sheet {
 
 // The whole sheet is read before the lock is taken, so a slow one holds nobody up.
 fn run_sheet(folder: Path, kind: sheet.Kind, file: Path?, mode: Mode) -> Text {
+  claim never uses files except [files.read, store.preview, store.apply]
+  claim before store.apply(into, applied) {
+    into == folder and not mode.is_dry_run and read_sheet returned applied
+  }
+
+  claim before store.preview(from, tried) { from == folder and read_sheet returned tried }
+  claim if succeeds { mode.is_dry_run or store.apply returned _ }
+  claim if fails { fails change.Unconfirmed or change.has_changed_nothing() }
+
   given = read_sheet(kind, file)
   if mode.is_dry_run {
     return "dry run: {summary(kind, store.preview(folder, given))}"

@@ -55,6 +55,17 @@ pub fn parse(kind: Kind, contents: [u8]) -> Sheet {
 }
 
 fn parse_action(kind: Kind, bytes: [u8]) -> Action {
+  // A line that `scan` or `salvage` printed reads back as its treatment.
+  claim every printed: Treatment {
+    if kind is :treatments
+        and bytes == treatment.line_of(printed)
+        and bytes.size <= node.max_field_size {
+      succeeds and result == :add_or_skip(printed)
+    }
+  } by {
+    treatment.a_line_splits_into_its_parts(printed)
+  }
+
   if bytes.size > node.max_field_size { fail Flaw.too_long }
   text = bytes.utf8() else fail Flaw.not_utf8
   fields = text.split('\t').list()

@@ -1,7 +1,7 @@
 // The storage engine: an ordered set of records, kept in a folder. Each call takes the folder's
 // lock and opens the file afresh, so no state outlives a failure.
 import io
-import ./batch { Counts, Outcome }
+import ./batch { Counts }
 import ./change
 import ./layout
 import ./model { records_on }
@@ -243,24 +243,77 @@ pub fn remove(folder: Path, key: [u8]) -> Record? {
   change.remove(open_to_change(folder), key)
 }
 
-// Returns what a sheet would leave. The caller has to hold the lock.
-fn outcome_of(folder: Path, given: Sheet) -> Outcome {
-  if given.may_make_log() and not io.exists(file_in(folder)) { return batch.apply([], given.lines) }
-  batch.apply(skip_list.open(io.open(file_in(folder))).records(), given.lines)
+// Whether a sheet starts from these records: all that the file vouches for, or none if the sheet
+// may make the log and that was found missing.
+spec fn starts_from(folder: Path, given: Sheet, contents: [u8], records: [Record]) -> Bool {
+  model.vouches_for(contents, records)
+    or (records.size == 0
+      and given.may_make_log()
+      and any io.exists(path) returned found { path == file_in(folder) and not found })
 }
 
-// Puts a fresh file with these records in the old one's place.
-pub fn replace_file(folder: Path, records: [Record]) {
-  io.save(file_in(folder), layout.build(records)) catch cause {
-    // A save only fails in these ways before its rename.
-    if cause.reason is :full | :too_large | :denied | :read_only { fail cause }
-    fail change.Unconfirmed { cause }
+// The caller has to hold the lock.
+fn records_before(folder: Path, given: Sheet) -> List<Record> {
+  claim never uses files except [files.read]
+  claim every contents: List<u8> {
+    if succeeds and holds(folder, contents) {
+      starts_from(folder, given, contents, result) and model.are_in_order(result)
+    }
   }
+
+  // Neither a crash nor the first format stops it.
+  claim every contents: List<u8>, chain: List<Entry> {
+    if has_chain(folder, contents, chain) and model.has_tally(contents, chain) {
+      fails io.Error or succeeds
+    }
+  }
+
+  if given.may_make_log() and not io.exists(file_in(folder)) { return [] }
+  list = skip_list.open(io.open(file_in(folder)))
+  records = list.records()
+  prove every contents: List<u8> {
+    if holds(folder, contents) { list.holds(contents) }
+  }
+
+  prove every contents: List<u8> {
+    if holds(folder, contents) { model.vouches_for(contents, records) }
+  }
+
+  records
 }
 
 // Makes all of a sheet's changes or none, by replacing the file. It does that even if every line is
 // skipped, since what was read may not be on the disk yet.
 pub fn apply(folder: Path, given: Sheet) -> Counts {
+  claim never uses files except [
+    files.read,
+    io.make_folders,
+    io.lock,
+    io.sync_parent,
+    change.replace_file,
+  ]
+  claim before records_before(from, wanted) {
+    from == folder and wanted == given and is_locked_to_change(folder)
+  }
+
+  claim before batch.apply(records, lines) {
+    records_before returned records and lines == given.lines
+  }
+
+  claim before batch.count_on_empty_log(lines) { lines == given.lines and given.may_make_log() }
+
+  // The one write is of what the accepted sheet leaves.
+  claim change.replace_file.calls.size <= 1
+  claim before change.replace_file(into, left) {
+    into == file_in(folder) and any batch.apply returned outcome { left == outcome.records }
+  }
+
+  claim if succeeds {
+    change.replace_file returned _ and any batch.apply returned outcome { result == outcome.counts }
+  }
+
+  claim if fails { fails change.Unconfirmed or change.has_changed_nothing() }
+
   if given.may_make_log() {
     // There's no lock without a folder, and a refused sheet mustn't leave one behind.
     if not io.exists(folder) { _ = batch.count_on_empty_log(given.lines) }
@@ -271,13 +324,15 @@ pub fn apply(folder: Path, given: Sheet) -> Counts {
 
   // If this sheet was cut off just after its rename, it may now be refused as already done.
   io.sync_parent(file_in(folder))
-  outcome = outcome_of(folder, given)
-  replace_file(folder, outcome.records)
+  outcome = batch.apply(records_before(folder, given), given.lines)
+  change.replace_file(file_in(folder), outcome.records)
   outcome.counts
 }
 
 // Gives the answer that `apply` would, but only reads.
 pub fn preview(folder: Path, given: Sheet) -> Counts {
+  claim never uses files except [files.read, io.lock]
+
   _lock = io.lock(lock_for(folder), shared: true) catch e {
     if e.reason is :missing and given.may_make_log() {
       return batch.count_on_empty_log(given.lines)
@@ -286,5 +341,5 @@ pub fn preview(folder: Path, given: Sheet) -> Counts {
     fail e
   }
 
-  outcome_of(folder, given).counts
+  batch.apply(records_before(folder, given), given.lines).counts
 }

@@ -26,6 +26,21 @@ proof fn a_key_splits_into_its_parts(id: Id) {
   parts_join(id.plot.bytes + ['\t'] + date, '\t', id.name)
 }
 
+pub proof fn a_line_splits_into_its_parts(treatment: Treatment) {
+  spec id = treatment.id
+
+  claim line_of(treatment).parts('\t')
+    == [id.plot.bytes, time.date_text(id.date), id.name.bytes, treatment.note.bytes]
+  claim is_utf8(line_of(treatment))
+  claim time.parsed_date(time.date_text(id.date)) == id.date
+
+  a_key_splits_into_its_parts(id)
+  printable_text_has_no_control(treatment.note)
+  parts_join(key_of(id), '\t', treatment.note)
+  utf8_join(key_of(id), ['\t'])
+  utf8_join(key_of(id) + ['\t'], treatment.note)
+}
+
 spec fn date_bytes(date: Date?) -> [u8] {
   if date is some(day) { time.date_text(day) } else { [] }
 }
