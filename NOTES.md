@@ -48,10 +48,10 @@ None.
 - A dry run doesn't find out whether the disk would take the change. If its counts can't be printed
   it still exits with 0, as the real run would.
 - A sheet's line gets one reason, even if it has several faults. A line of only spaces or tabs is
-  malformed, and so is a `remove` with a tab after its name, or a treatment of 4 GiB or more, which
-  a node has no room for.
+  malformed, and so is a `remove` with a tab after its name, or a line of 4 GiB or more, since a
+  node's sizes have 32 bits.
 - `find` and `scan` never recover, so they work on a full disk. After a crash they're slower until
-  the next `add`, `remove` or `recover`.
+  the next `add`, `remove`, `recover` or accepted sheet.
 - Recovery needs room on the disk for a second copy of the records.
 - A log in the first format is converted by a recovery, which the first `add` or `remove` starts
   with even if it's then refused. So neither works on such a log if the disk is full or the chain is
@@ -59,7 +59,7 @@ None.
 - A crash never breaks the bottom chain. If something else does, a command that reaches the break
   fails and prints no records, and recovery leaves the file as it is, since it would lose all that
   follows. A command needn't notice a break that its search jumps past.
-- Once a lost write has changed which nodes are on the chain, `recover` and a `scan` of all
+- Once a lost write has changed which nodes are on the chain, `recover`, sheets and a `scan` of all
   plots keep failing, whatever is added or removed. They also fail if both of the header's tallies
   are lost.
 - Where a `scan` of all plots succeeds, `salvage` prints just the same. Otherwise it prints what it

@@ -10,27 +10,30 @@ A log of turf treatments for a golf course, kept in a crash-safe skip list in a 
     tmp/turf course find green-7 2027-03-01 fertilize
     tmp/turf course scan green-7 --from 2027-03-01 --to 2027-03-31
     tmp/turf course remove green-7 2027-03-15 spray
+    tmp/turf course import treatments.txt
+    tmp/turf course apply corrections.txt --dry-run
     tmp/turf course recover
     tmp/turf course salvage
 
-`course` is the log's folder, which the first `add` makes. A treatment is a plot, a date, a name and
-an optional note, and prints as one line with tabs between those. `scan` includes both dates, and
-you can leave out either of them or the plot.
+`course` is the log's folder, which the first `add` or `import` makes. A treatment is a plot, a
+date, a name and an optional note, and prints as one line with tabs between those. `scan` includes
+both dates, and you can leave out either of them or the plot.
 
 In a script, put `--` before the plot, as in `tmp/turf course add -- "$plot" "$date" "$name"`.
 Otherwise a word such as `-h` is taken as an option, and help exits with 0 having done nothing.
 
 After a crash, just carry on: the next `add` or `remove` recovers first. `recover` does that on
-request. It also frees the space of removed treatments, which nothing else reuses.
+request, and so does every accepted sheet. It also frees the space of removed treatments, which
+nothing else reuses.
 
-A log in the first file format still opens, and its first `add`, `remove` or `recover` converts it,
-all or nothing. Older builds of turf can't read it after that.
+A log in the first file format still opens, and its first `add`, `remove`, `recover` or accepted
+sheet converts it, all or nothing. Older builds of turf can't read it after that.
 
 | Exit code | Meaning |
 |-|-|
 | 0 | It's done, and any change is on the disk, even if `added` or the like couldn't be printed. |
-| 1 | That treatment is already logged (`add`), or isn't logged (`find`, `remove`). |
-| 2 | The command line is wrong. |
+| 1 | That treatment is already logged (`add`), or isn't logged (`find`, `remove`), or a sheet has a refused line. |
+| 2 | The command line is wrong, or a sheet is unreadable or has a malformed line. |
 | 3 | The log is missing or damaged, or the disk failed. No treatment was added or removed. Only `salvage` prints treatments with this code. |
 | 4 | The disk failed partway, and the change may have been saved. It's safe to run it again. |
 | 101, 141 | `find`, `scan` or `salvage` couldn't print all of its lines. 141 is for a closed pipe. |
@@ -40,16 +43,44 @@ all of its change or none.
 
 With a million treatments (83 MB), `add`, `remove`, `find` and a year's `scan` of one plot each took
 about 2 ms, on a disk with quick syncs. `recover` and a `scan` of all plots took 1.5 s and 240 MB.
-`salvage` took as long, and 370 MB if the log was damaged.
+`salvage` took as long, and 370 MB if the log was damaged. A sheet of one line took about 40% longer
+than `recover`, and one of a million shuffled lines 2 to 4 s and about 450 MB.
+
+## Sheets
+`import` and `apply` read a sheet from a file, or from standard input for `-`, and carry out all of
+it or none. `import` takes lines as `scan` prints them. To log a day's spraying:
+
+    printf 'green-%s\t2027-04-02\tspray\tfungicide\n' $(seq 18) | tmp/turf course import -
+    # added 18, skipped 0
+
+A treatment that's already logged, or on an earlier line, is skipped if its note is the same, and
+refused otherwise. `apply` takes `add` and a treatment, or `remove` and just a plot, date and name.
+Its lines act in order, as those commands would. To correct a date:
+
+    printf 'remove\tgreen-7\t2027-04-02\tspray\n' > fix.txt
+    printf 'add\tgreen-7\t2027-04-03\tspray\tfungicide\n' >> fix.txt
+    tmp/turf course apply fix.txt
+    # added 1, removed 1
+
+- A sheet is UTF-8, with tabs between fields, and no quoting or trimming. An empty note may go
+  without its tab. Every line ends with LF or CRLF, even the last. Empty lines are ignored, and so
+  is one byte-order mark at the very start.
+- An unreadable sheet or a malformed line gives 2. Otherwise damage that a `scan` of all plots would
+  report gives 3, and otherwise a refused line gives 1. Standard error names every malformed or
+  refused line, as in `turf: line 4: no such treatment is logged`.
+- `--dry-run` only reads. It gives the same answer, with `dry run: ` before the counts.
+- After a crash or exit code 4, run the sheet again. If it had taken effect, `import` skips every
+  line, and `apply` is refused or leaves the same treatments.
+- A sheet rewrites the whole file, so even a small one needs the time and disk room of `recover`.
 
 ## If the log is damaged
 A command that meets damage says so, exits with 3 and changes nothing. A command needn't notice a
 break that its search jumps past, so check the whole log with a `scan` of all plots.
 
-**A lost write is harder to see.** It leaves a link that was once right. Only `recover` and a `scan`
-of all plots are sure to notice that, and they needn't if a crash has cut off a change since the
-last recovery. Other commands may miss the treatments that the link skips. In a log of the first
-format, a stale or misplaced link from before its conversion may go unnoticed.
+**A lost write is harder to see.** It leaves a link that was once right. Only `recover`, a sheet and
+a `scan` of all plots are sure to notice that, and they needn't if a crash has cut off a change
+since the last recovery. Other commands may miss the treatments that the link skips. In a log of the
+first format, a stale or misplaced link from before its conversion may go unnoticed.
 
 **`salvage` only reads.** Where a `scan` of all plots succeeds, it prints just the same. In a
 damaged log it prints every logged treatment whose own bytes are unharmed, even if the file's start
@@ -57,14 +88,20 @@ is overwritten or its end is cut off. It then says that treatments may be missin
 It prints nothing half-written or altered, and nothing that you were told was removed. But in a
 damaged log it may print:
 - a removed treatment, if the damage put its old bytes back;
-- a treatment whose `add` or `remove` was cut off by a crash, or by a failing disk.
+- a treatment whose `add` or `remove` was cut off by a crash, or by a failing disk;
+- a removed treatment, in two cases where the file no longer shows the removal:
+  - A lost write hid it, you added it again and removed it, and more damage then destroyed that
+    second copy, which held the removal's mark.
+  - In a log that's still in the first format, another link's bytes landed just on its blank link.
+    Converting the log ends that risk.
 
-NOTES.md has two rarer cases. To start a new log from what's left, in bash:
+Bytes that have moved count as harmed. So if something inserts or deletes bytes in the file, as a
+text editor might, `salvage` gives only the treatments before that point.
+
+To start a new log from what's left:
 
     tmp/turf course salvage > saved.txt
-    while IFS=$'\t' read -r plot date name note; do
-      tmp/turf new-course add -- "$plot" "$date" "$name" "$note"
-    done < saved.txt
+    tmp/turf new-course import saved.txt
 
 ## How it works
 - **Nodes** are added at the end of the file, each with a checksum (src/node.stet).
@@ -81,6 +118,8 @@ NOTES.md has two rarer cases. To start a new log from what's left, in bash:
   takes its answer from the bottom chain (src/search.stet). A removed node is made unreadable.
 - **Recovery** walks the bottom chain, and atomically replaces the file with a fresh one
   (src/store.stet). That also converts the first format (src/format.stet).
+- **A sheet** is read whole before any lock is taken (src/sheet.stet). Its lines act on all of the
+  records in memory (src/batch.stet), and what they leave replaces the file, as in a recovery.
 - **Salvage** tries every offset for a node, and keeps each key's latest (src/scavenge.stet). A
   node's checksum says whether it was removed, so that takes no link and no header.
 
@@ -119,6 +158,20 @@ erased node or nowhere. It's *settled* if it's sealed and its two tallies agree.
   link leads to the next node that's as tall. A new log starts out the same way, with no records.
 - With such a chain, only a disk error stops the rebuild.
 
+**Sheets**, once their lines have been read
+- A sheet starts from the records of a whole bottom chain that matches a tally, or is whole and in
+  the first format, and is stopped if any isn't a treatment. Only `import` starts from nothing, and
+  only if it found no file.
+- A line is refused just if, after the lines before it, its treatment is logged (`add`), is logged
+  with another note (`import`) or isn't logged (`remove`). A refusal lists all such lines, in order.
+- An accepted sheet has the right counts. It leaves each treatment as its last line about it says,
+  and every other as it was.
+- The log's file is saved at most once, and only if the sheet was accepted. The new file is sound
+  and settled, and has just those treatments. Outside a dry run, counts are only given once that
+  save has succeeded.
+- A dry run does nothing to files but lock and read them.
+- If a command runs to its end, an exit code other than 0 and 4 means that no save succeeded.
+
 **Damage and salvage**
 - In the current format, a link or either copy of one is unreadable anywhere but where it was
   written. A `scan` of all plots only succeeds if the chain is whole and matches a tally.
@@ -135,6 +188,7 @@ erased node or nowhere. It's *settled* if it's sealed and its two tallies agree.
 **Formats**
 - A node reads back as it was written, and so does a treatment. No two treatments have one key
   unless they have the same plot, date and name.
+- `import` reads a treatment's printed line, less its ending, as that treatment, if it's under 4 GiB.
 - Wherever the write of a bottom link's first copy stops, the link reads as its old target or its
   new one.
 
@@ -149,16 +203,17 @@ erased node or nowhere. It's *settled* if it's sealed and its two tallies agree.
   doesn't pass its 64-bit check. They cover files of up to 128 TB.
 - Other nodes could have the same 56-bit tally by chance, and damaged bytes the same 32-bit
   checksum.
-- Recovery relies on `io.save` to replace the file atomically.
+- Recovery and sheets rely on `io.save` to replace the file atomically. A sheet's exit code 3 also
+  relies on it to have changed nothing if it reports a lack of room or of permission.
 - It isn't proved that no bytes off the chain read as a node. A value could spell one, but that
   takes control characters, which a treatment can't have.
 - They say nothing of a run that panics or never ends.
 
 ## What's only tested
 - Whole commands and runs of them, on a simulated disk. Changes meet a kill at every byte that they
-  write, and a power cut or a failure at every operation, as do recoveries and conversions. That
-  includes failed syncs, and keeping the names of the folder and the file. The built program is also
-  killed at random while several writers share a log.
+  write, and a power cut or a failure at every operation, as do recoveries, conversions and sheets.
+  That includes failed syncs, and keeping the names of the folder and the file. The built program is
+  also killed at random while several writers share a log.
 - That after an add or a remove each upper link leads to the next node that's as tall, which is what
   keeps searches quick.
 - Runs of adds and removes that follow wrong upper links.
@@ -169,6 +224,9 @@ erased node or nowhere. It's *settled* if it's sealed and its two tallies agree.
   the lines. That's tried after drawn damage, lost writes and power cuts.
 - That `salvage` stays quick, whatever the damage.
 - That logs which the first format's program wrote still open.
-- That commands take turns.
+- That commands take turns, and that waiting for a sheet holds nobody up.
+- Splitting a sheet into numbered lines, reading `apply`'s lines, and which lines are malformed.
+- That a sheet agrees with real runs of `add` and `remove`, and a dry run with a real one. That a
+  refused `import` makes no folder, and that `salvage` finds nothing that a sheet removed.
 - That the order of keys is by plot, date and name.
 - Reading the command line, printing the lines, and which exit code each error has.
