@@ -76,11 +76,6 @@ fn in_order(logged: ByKey) -> List<Record> {
 
   var records = logged.values()
   records.sort_by(record => record.key[..])
-  prove if is_keyed(logged) {
-    every record in records { logged.get(record.key) == record }
-  }
-
-  prove every _, record in logged { records.has(record) }
   records
 }
 

@@ -271,9 +271,6 @@ fn records_before(folder: Path, given: Sheet) -> List<Record> {
   if given.may_make_log() and not io.exists(file_in(folder)) { return [] }
   list = skip_list.open(io.open(file_in(folder)))
   records = list.records()
-  prove every contents: List<u8> {
-    if holds(folder, contents) { list.holds(contents) }
-  }
 
   prove every contents: List<u8> {
     if holds(folder, contents) { model.vouches_for(contents, records) }

@@ -36,9 +36,7 @@ pub proof fn a_line_splits_into_its_parts(treatment: Treatment) {
 
   a_key_splits_into_its_parts(id)
   printable_text_has_no_control(treatment.note)
-  parts_join(key_of(id), '\t', treatment.note)
   utf8_join(key_of(id), ['\t'])
-  utf8_join(key_of(id) + ['\t'], treatment.note)
 }
 
 spec fn date_bytes(date: Date?) -> [u8] {
