@@ -43,8 +43,8 @@ all of its change or none.
 
 With a million treatments (83 MB), `add`, `remove`, `find` and a year's `scan` of one plot each took
 about 2 ms, on a disk with quick syncs. `recover` and a `scan` of all plots took 1.5 s and 240 MB.
-`salvage` took as long, and 370 MB if the log was damaged. A sheet of one line took about 40% longer
-than `recover`, and one of a million shuffled lines 2 to 4 s and about 450 MB.
+`salvage` took as long, and 370 MB if the log was damaged. A sheet of one line took up to 40% longer
+than `recover`, and one of a million shuffled lines 2 to 3 s and up to 460 MB.
 
 ## Sheets
 `import` and `apply` read a sheet from a file, or from standard input for `-`, and carry out all of
@@ -160,8 +160,8 @@ erased node or nowhere. It's *settled* if it's sealed and its two tallies agree.
 
 **Sheets**, once their lines have been read
 - A sheet starts from the records of a whole bottom chain that matches a tally, or is whole and in
-  the first format, and is stopped if any isn't a treatment. Only `import` starts from nothing, and
-  only if it found no file.
+  the first format, and is stopped if any isn't a treatment. It only starts from nothing if it found
+  no file. That only `import` may do so is tested.
 - A line is refused just if, after the lines before it, its treatment is logged (`add`), is logged
   with another note (`import`) or isn't logged (`remove`). A refusal lists all such lines, in order.
 - An accepted sheet has the right counts. It leaves each treatment as its last line about it says,
@@ -188,7 +188,8 @@ erased node or nowhere. It's *settled* if it's sealed and its two tallies agree.
 **Formats**
 - A node reads back as it was written, and so does a treatment. No two treatments have one key
   unless they have the same plot, date and name.
-- `import` reads a treatment's printed line, less its ending, as that treatment, if it's under 4 GiB.
+- `import` reads a treatment's printed line, less its ending, as that treatment, if it's under
+  4 GiB.
 - Wherever the write of a bottom link's first copy stops, the link reads as its old target or its
   new one.
 
