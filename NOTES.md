@@ -1,7 +1,12 @@
 # Notes
 
 ## Open questions
-None.
+- What should `rename` do if both plots have a treatment of the same date and name? For now it does
+  as `import` does. With the same note they become one, which still counts as renamed. With different
+  notes, even if one is empty, the whole rename is refused with 1, since either note's loss would
+  break rule 1 or 12.
+- What should renaming a plot to itself do? Rule 12 can't hold if that's reported as done, so for now
+  it's refused with 1.
 
 ## Rules that must always hold
 1. A treatment that I was told was added is still there after a crash.
@@ -26,6 +31,10 @@ None.
     turn. It never hides damage or makes its loss final, within rule 6's limits for a recovery.
 11. Importing what `scan` or `salvage` printed into a new folder gives a log that scans just the
     same, but for a leading byte-order mark.
+12. Once I'm told a plot is renamed, `scan OLD` prints nothing, and `scan NEW` shows each of OLD's
+    treatments with the date, name and note that it had, and all of its own.
+13. A rename changes no plot but those two. It takes effect wholly or not at all, and never hides
+    damage or makes its loss final, within rule 6's limits for a recovery.
 
 ## Other rules
 - A treatment is its plot, date and name, so two sprayings of one plot on one day need two names,
@@ -43,15 +52,17 @@ None.
   folder doesn't look like an empty log. A `scan` that matches nothing prints nothing, and exits
   with 0.
 - An `import` that's cut off may leave a folder with no log in it. That counts as a missing log.
-- Every accepted sheet also does a recovery's work, even if it's empty or all skipped. A refused
-  sheet or a dry run neither recovers nor converts the log.
+- Every accepted sheet or rename also does a recovery's work, even a sheet that's empty or all
+  skipped. A refused one or a dry run neither recovers nor converts the log.
+- `rename` reports any damage that a `scan` of all plots would, even in another plot, and does so
+  ahead of any refusal.
 - A dry run doesn't find out whether the disk would take the change. If its counts can't be printed
   it still exits with 0, as the real run would.
 - A sheet's line gets one reason, even if it has several faults. A line of only spaces or tabs is
   malformed, and so is a `remove` with a tab after its name, or a line of 4 GiB or more, since a
   node's sizes have 32 bits.
 - `find` and `scan` never recover, so they work on a full disk. After a crash they're slower until
-  the next `add`, `remove`, `recover` or accepted sheet.
+  the next `add`, `remove`, `recover`, or accepted sheet or rename.
 - Recovery needs room on the disk for a second copy of the records.
 - A log in the first format is converted by a recovery, which the first `add` or `remove` starts
   with even if it's then refused. So neither works on such a log if the disk is full or the chain is
