@@ -48,10 +48,6 @@ data Incomplete { lines: List<Text> }
 
 data UnreadableSheet { cause: io.Error }
 
-fn read_treatment(record: Record) -> Treatment {
-  treatment.from_record(record) else fail Refusal.not_a_treatment
-}
-
 // Returns the lines to print. By then the lock is free, so a slow reader holds nobody up.
 fn run(folder: Path, command: Command) -> List<Text> {
   claim never uses files except [
@@ -192,7 +188,7 @@ fn find(folder: Path, id: Id) -> Text {
   }
 
   record = store.find(folder, id.key()) else fail Refusal.not_logged
-  read_treatment(record).line()
+  treatment.read(record).line()
 }
 
 fn scan(folder: Path, query: Query) -> List<Text> {
@@ -238,7 +234,7 @@ fn matching_lines(query: Query, records: [Record]) -> List<Text> {
       if are_records_of(logged, records) { lines == lines_for(query, logged[..done]) }
     }
 
-    found = read_treatment(record)
+    found = treatment.read(record)
     if query.matches(found.id) { lines.push(found.line()) }
   }
 

@@ -22,6 +22,9 @@ pub table Refusal | exit_code: u8 | message: LogLine {
   already_logged  | 1             | "that treatment is already logged"
   other_note      | 1             | "that treatment is already logged or listed with another note"
   not_logged      | 1             | "no such treatment is logged"
+  empty_plot      | 1             | "that plot has no treatments"
+  same_plot       | 1             | "that plot already has that name"
+  too_long        | 1             | "a treatment would be too long to store"
   not_a_treatment | 3             | "the file has a record that isn't a treatment"
 }
 
@@ -68,6 +71,8 @@ pub fn from_record(record: Record) -> Treatment? {
   id = Id { plot: try Name.of(plot), date: try Date.parse(date), name: try Name.of(name) }
   Treatment { id, note: try Note.of(try record.value.utf8()) }
 }
+
+pub fn read(record: Record) -> Treatment { from_record(record) else fail Refusal.not_a_treatment }
 
 pub fn Treatment.line(self) -> Text {
   claim result == line_of(self)
