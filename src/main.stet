@@ -9,6 +9,7 @@ import ./batch
 import ./change
 import ./model { records_on }
 import ./node { Entry, Record }
+import ./rename
 import ./search
 import ./sheet { Sheet }
 import ./skip_list
@@ -23,6 +24,7 @@ type Command =
   | remove(plot: Name, date: Date, name: Name)  // remove a treatment
   | import(file: cli.FileOrDash, Mode)  // log a sheet of treatments, all or none
   | apply(file: cli.FileOrDash, Mode)  // carry out a sheet of adds and removes, all or none
+  | rename(old: Name, new: Name)  // move all of a plot's treatments to another plot
   | find(plot: Name, date: Date, name: Name)  // print one treatment
   | scan(plot: Name?, Dates)  // print the treatments of one plot, or of all
   | recover  // rebuild the upper links, and free the space of removed treatments
@@ -57,6 +59,7 @@ fn run(folder: Path, command: Command) -> List<Text> {
     run_sheet,
     store.insert,
     store.remove,
+    store.rename_plot,
     store.recover,
   ]
   claim before store.recover(rebuilt) { rebuilt == folder and command is :recover }
@@ -90,6 +93,7 @@ fn run(folder: Path, command: Command) -> List<Text> {
     }
   }
 
+  claim before store.rename_plot(into, from, to) { into == folder and command == :rename(from, to) }
   claim before salvage(from) { from == folder and command is :salvage }
   claim if command.is_lookup() { change.has_changed_nothing() }
   claim if fails { fails change.Unconfirmed or change.has_changed_nothing() }
@@ -100,6 +104,7 @@ fn run(folder: Path, command: Command) -> List<Text> {
       :add(_, _, _, _) => store.insert returned true
       :remove(_, _, _) => store.remove returned some(_)
       :import(_, _) | :apply(_, _) => any run_sheet returned line { result == [line] }
+      :rename(_, _) => store.rename_plot returned _
       :find(_, _, _) => any find returned line { result == [line] }
       :scan(_, _) => scan returned result
       :recover => store.recover returned _
@@ -119,6 +124,9 @@ fn run(folder: Path, command: Command) -> List<Text> {
     }
     :import(file, mode) => [run_sheet(folder, :treatments, file.path(), mode)]
     :apply(file, mode) => [run_sheet(folder, :commands, file.path(), mode)]
+    :rename(from, to) => [
+      "renamed {store.rename_plot(folder, from, to).with_noun("treatment", "treatments")}",
+    ]
     :find(plot, date, name) => [find(folder, Id { plot, date, name })]
     :scan(plot, dates) => scan(folder, Query { plot, from: dates.from, to: dates.to })
     :recover => ["recovered {store.recover(folder).with_noun("treatment", "treatments")}"]
@@ -291,6 +299,14 @@ fn report_lines(code: u8, lines: [(Int, Text)]) -> u8 {
   code
 }
 
+fn report_clashes(ids: [Id]) -> u8 {
+  claim result == 1
+
+  lines = ids.map(id => "turf: both plots have {id.date} {id.name}, with different notes")
+  io.print_error(lines.join("\n"))
+  1
+}
+
 fn main() -> u8 {
   claim never uses files except [run]
   claim run.calls.size <= 1
@@ -316,6 +332,7 @@ fn main() -> u8 {
         report_lines(2, malformed.lines.map(((number, flaw)) => (number, "{flaw.message}")))
       batch.Refused(refused) =>
         report_lines(1, refused.lines.map(((number, reason)) => (number, "{reason.message}")))
+      rename.Clashing(clashing) => report_clashes(clashing.ids)
       Incomplete(salvaged) => print_salvaged(salvaged.lines)
       io.Error(reason) => io.report(3, "turf: {reason}")
       change.Unconfirmed(lost) =>

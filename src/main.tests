@@ -722,3 +722,92 @@ test "a dry run gives the real run's answer, and changes nothing" with scenarios
     expect dry.stdout == if real.exit_code == 0 { "dry run: {real.stdout}" } else { "" }
   })
 }
+
+test "a mistyped plot is put right, and a nursery becomes a green" with scenarios {
+  scenarios.run(main, autostart: false, () => {
+    (sprayed, fed) = ("2027-03-15\tspray\tfungicide\n", "2027-03-01\tfertilize\tiron, 2 kg\n")
+    (other, rye) = ("Green-70\t2027-03-01\tseed\t\n", "2027-02-01\tseed\trye\n")
+    input = "Green-7\t{sprayed}Green-7\t{fed}{mowing}{other}nursery\t{rye}"
+    expect_counts("log import -", input, "added 5, skipped 0")
+
+    expect_output("log rename Green-7 green-7", "renamed 2 treatments\n")
+    expect_output("log rename nursery 'green 19'", "renamed 1 treatment\n")
+    expect_error("log rename Green-7 green-8", 1, "that plot has no treatments")
+    expect_output("log scan Green-7", "")
+    expect_output("log scan green-7", "{iron}{mowing}green-7\t{sprayed}")
+
+    expect_output("log add nursery 2027-04-01 seed fescue", "added\n")
+    fescue = "nursery\t2027-04-01\tseed\tfescue\n"
+    expect_output("log scan", "{other}green 19\t{rye}{iron}{mowing}green-7\t{sprayed}{fescue}")
+  })
+}
+
+test "a rename needs two good plots, and the help says so" with scenarios {
+  with_log(() => {
+    before = saved_bytes()
+    for plots in ["", "green-7", "green-7 'green-8 '", "green-7 ''", "'a\tb' tee-1", "tee-1 a b"] {
+      outcome = run_command("log rename {plots}")
+      expect outcome.exit_code == 2 and outcome.stdout == "" and outcome.stderr != ""
+    }
+
+    expect saved_bytes() == before
+    expect run_command("--help").stdout.contains("rename OLD NEW")
+  })
+}
+
+test "a refused rename says why, and changes nothing" with scenarios {
+  with_log(() => {
+    input = (iron.replace("2 kg", "3 kg") + mowing + "green-7\t2027-03-15\tspray\tlate\n")
+    expect_counts("log import -", input.replace("green", "Green"), "added 3, skipped 0")
+    if each(false, true) { leave_half_a_node() }
+    before = saved_bytes()
+
+    stderr = "turf: both plots have 2027-03-01 fertilize, with different notes\n"
+      + "turf: both plots have 2027-03-15 spray, with different notes\n"
+    expect run_command("log rename Green-7 green-7") == CommandResult { exit_code: 1, stderr }
+    expect_error("log rename green-7 green-7", 1, "that plot already has that name")
+    expect_error("log rename green tee-1", 1, "that plot has no treatments")
+    expect saved_bytes() == before
+  })
+}
+
+test "a rename makes no log" with scenarios {
+  scenarios.run(main, autostart: false, () => {
+    if each(false, true) { write_file("log/other.txt", "") }
+    missing = run_command("log scan")
+    expect missing.exit_code == 3 and missing.stdout == ""
+    expect run_command("log rename green-1 {each("green-1", "green-2")}") == missing
+    expect run_command("log scan") == missing
+  })
+}
+
+test "a rename reports the damage that a scan of all plots does, and leaves it" with scenarios {
+  with_lost_link(() => {
+    match each(0..4) {
+      0 => overwrite(0, "damage")
+      1 => overwrite(node_of_green(3) + node.fixed_size, "f")
+      2 => write_file(file, layout.build([helpers.record_for(1)]))
+      else => {}
+    }
+
+    (before, scanned) = (saved_bytes(), run_command("log scan"))
+    expect scanned.exit_code == 3
+    expect run_command("log rename {each("green-1", "green-4")} tee-1") == scanned
+    expect saved_bytes() == before
+  })
+}
+
+test "a rename works in either format and after a crash, and leaves no old name" with scenarios {
+  with_old_log(() => {
+    if each(false, true) { write_file(file, second_format_log) }
+    if each(false, true) { leave_half_a_node() }
+    expect_error("log rename green-2 green-1", 1, "that plot has no treatments")
+    expect_output("log rename green-4 green-2", "renamed 1 treatment\n")
+    expect_output("log rename green-1 green-3", "renamed 1 treatment\n")
+    left = lines_of_greens([2, 3, 5, 6, 7, 8, 9, 10, 11])
+    expect_output("log scan", left)
+
+    overwrite(0, "damage")
+    expect_salvaged(left)
+  })
+}

@@ -6,10 +6,12 @@ import ./change
 import ./layout
 import ./model { records_on }
 import ./node { Entry, Record }
+import ./rename
 import ./scavenge
 import ./search
 import ./sheet { Sheet }
 import ./skip_list { SkipList }
+import ./treatment { Name }
 
 fn file_in(folder: Path) -> Path { "{folder}/records.skip" }
 
@@ -339,4 +341,15 @@ pub fn preview(folder: Path, given: Sheet) -> Counts {
   }
 
   batch.apply(records_before(folder, given), given.lines).counts
+}
+
+// Moves all of a plot's treatments or none, by replacing the file. Returns how many it had.
+pub fn rename_plot(folder: Path, from: Name, to: Name) -> Size {
+  _lock = io.lock(lock_for(folder))
+
+  // If this was cut off just after it replaced the file, it's now refused as already done.
+  io.sync_parent(file_in(folder))
+  outcome = rename.apply(skip_list.open(io.open(file_in(folder))).records(), from, to)
+  change.replace_file(file_in(folder), outcome.records)
+  outcome.count
 }
