@@ -124,6 +124,7 @@ table Action | arguments: Str {
   add        | "log add green-7 2027-03-08 mow"
   add_beside | "log add green-7 2027-03-09 mow"
   remove     | "log remove green-7 2027-03-01 fertilize"
+  rename     | "log rename green-7 tee-1"
   recover    | "log recover"
   scan       | "log scan green-7"
   salvage    | "log salvage"
@@ -139,7 +140,7 @@ test "whatever fails, a command does all of its work or none" with scenarios {
   set_time_limit(120s)
   with_log(() => {
     if each(false, true) { leave_half_a_node() }
-    action = each(Action.add, Action.remove, Action.recover)
+    action = each(Action.add, Action.remove, Action.rename, Action.recover)
     check_all_or_nothing(action.arguments, reads: [
       "log scan",
       "log scan green-7 --from 2027-03-02",
@@ -200,6 +201,7 @@ test "a change that's saved exits with 0, even if it can't print that" with scen
     (action, left) = each(
       (Action.add, iron + "green-7\t2027-03-08\tmow\t\n" + fungicide),
       (Action.remove, "{fungicide}"),
+      (Action.rename, ""),
       (Action.recover, iron + fungicide),
     )
 
@@ -809,5 +811,35 @@ test "a rename works in either format and after a crash, and leaves no old name"
 
     overwrite(0, "damage")
     expect_salvaged(left)
+  })
+}
+
+test "whatever fails, a rename's exit code is true, and it's safe to run again" with scenarios {
+  set_time_limit(120s)
+  with_old_log(() => {
+    if each(false, true) { write_file(file, second_format_log) }
+    command = "log rename green-4 green-2"
+    before = lines_of_greens(old_greens)
+    after = lines_of_greens([1, 2, 3, 5, 6, 7, 8, 9, 10, 11])
+    first = simulate(() => run_command(command))
+    left = run_command("log scan").stdout
+    expect (left == before and first.exit_code != 0) or (left == after and first.exit_code != 3)
+    if first.exit_code is 3 | 4 { expect first.stdout == "" and first.stderr != "" }
+
+    // Once a second run is refused, the rename has to stay.
+    second = run_command(command).exit_code
+    expect (second == 0 and first.exit_code != 0) or (second == 1 and left == after)
+    power_loss()
+    expect_output("log scan", after)
+  })
+}
+
+test "a full disk stops a rename with 3" with scenarios {
+  with_log(() => {
+    before = saved_bytes()
+    scenarios.main_host().edit_disk((edit disk) => disk.free_bytes = 100)
+    outcome = run_command(Action.rename.arguments)
+    expect outcome.exit_code == 3 and outcome.stdout == ""
+    expect saved_bytes() == before
   })
 }
