@@ -44,6 +44,10 @@ expect 1 '' course find tee-1 2027-03-10 aerate
 # This is near the longest argument that Linux passes.
 long=$(head -c 130000 /dev/zero | tr '\0' x)
 expect 0 added course add "$long" 9999-12-31 "$long" "$long"
+expect 0 'renamed 1 treatment' course rename -- "$long" -h
+expect 1 '' course rename "$long" green-7
+expect 2 '' course rename green-7 "$(printf 'not \377 text')"
+expect_with_no_room_to_print 0 course rename -- -h "$long"
 expect 0 "$long\t9999-12-31\t$long\t$long" course scan "$long"
 
 # With its header overwritten, the log still gives up its treatments.
