@@ -345,6 +345,33 @@ pub fn preview(folder: Path, given: Sheet) -> Counts {
 
 // Moves all of a plot's treatments or none, by replacing the file. Returns how many it had.
 pub fn rename_plot(folder: Path, from: Name, to: Name) -> Size {
+  claim never uses files except [files.read, io.lock, io.sync_parent, change.replace_file]
+  claim before io.open(_) { is_locked_to_change(folder) }
+  claim before rename.apply(records, old_plot, new_plot) {
+    old_plot == from and new_plot == to and every contents: List<u8> {
+      if holds(folder, contents) { model.vouches_for(contents, records) }
+    }
+  }
+
+  // Neither a crash nor the first format is taken for damage.
+  claim every contents: List<u8>, chain: List<Entry> {
+    if has_chain(folder, contents, chain) and model.has_tally(contents, chain) {
+      never fails skip_list.Unreadable
+    }
+  }
+
+  // The one write is of what the accepted rename leaves.
+  claim change.replace_file.calls.size <= 1
+  claim before change.replace_file(into, left) {
+    into == file_in(folder) and any rename.apply returned outcome { left == outcome.records }
+  }
+
+  claim if succeeds {
+    change.replace_file returned _ and any rename.apply returned outcome { result == outcome.count }
+  }
+
+  claim if fails { fails change.Unconfirmed or change.has_changed_nothing() }
+
   _lock = io.lock(lock_for(folder))
 
   // If this was cut off just after it replaced the file, it's now refused as already done.
