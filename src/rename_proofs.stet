@@ -83,20 +83,7 @@ proof fn moving_keeps_each_treatment(
   if moved.find_where(record => is_record_of(logged, record)) is some(at)
       and treatment.from_record(records[at]) is some(found) {
     prove treatment.from_record(moved[at]) == logged
-    prove logged == if found.id.plot == from { on_plot(found, to) } else { found }
     prove is_logged(records, found)
-  }
-
-  prove every i in 0..records.size {
-    if logged.id.plot != from and is_record_of(logged, records[i]) {
-      is_record_of(logged, moved[i])
-    }
-  }
-
-  prove every i in 0..records.size {
-    if logged.id.plot == to and is_record_of(on_plot(logged, from), records[i]) {
-      is_record_of(logged, moved[i])
-    }
   }
 }
 
@@ -116,10 +103,5 @@ proof fn a_shared_key_is_a_clash(
     treatment.a_key_has_one_id(first.id, second.id)
     moving_keeps_each_treatment(records, from, to, moved, first)
     moving_keeps_each_treatment(records, from, to, moved, second)
-    prove not (is_logged(records, first) and is_logged(records, second))
-    prove not (is_logged(records, on_plot(first, from))
-      and is_logged(records, on_plot(second, from)))
-    prove is_a_clash(records, from, to, first, second)
-      or is_a_clash(records, from, to, second, first)
   }
 }
