@@ -2,11 +2,11 @@
 
 ## Open questions
 - What should `rename` do if both plots have a treatment of the same date and name? For now it does
-  as `import` does. With the same note they become one, which still counts as renamed. With different
-  notes, even if one is empty, the whole rename is refused with 1, since either note's loss would
-  break rule 1 or 12.
-- What should renaming a plot to itself do? Rule 12 can't hold if that's reported as done, so for now
-  it's refused with 1.
+  as `import` does. With the same note they become one, which still counts as renamed. With
+  different notes, even if one is empty, the whole rename is refused with 1, since either note's
+  loss would break rule 1 or 12.
+- What should renaming a plot to itself do? Rule 12 can't hold if that's reported as done, so for
+  now it's refused with 1.
 
 ## Rules that must always hold
 1. A treatment that I was told was added is still there after a crash.
@@ -56,6 +56,8 @@
   skipped. A refused one or a dry run neither recovers nor converts the log.
 - `rename` reports any damage that a `scan` of all plots would, even in another plot, and does so
   ahead of any refusal.
+- A rename is refused with 1 if a treatment's plot, date and name would come to 4 GiB or more, since
+  a node's sizes have 32 bits.
 - A dry run doesn't find out whether the disk would take the change. If its counts can't be printed
   it still exits with 0, as the real run would.
 - A sheet's line gets one reason, even if it has several faults. A line of only spaces or tabs is

@@ -12,6 +12,7 @@ A log of turf treatments for a golf course, kept in a crash-safe skip list in a 
     tmp/turf course remove green-7 2027-03-15 spray
     tmp/turf course import treatments.txt
     tmp/turf course apply corrections.txt --dry-run
+    tmp/turf course rename nursery green-19
     tmp/turf course recover
     tmp/turf course salvage
 
@@ -23,18 +24,18 @@ In a script, put `--` before the plot, as in `tmp/turf course add -- "$plot" "$d
 Otherwise a word such as `-h` is taken as an option, and help exits with 0 having done nothing.
 
 After a crash, just carry on: the next `add` or `remove` recovers first. `recover` does that on
-request, and so does every accepted sheet. It also frees the space of removed treatments, which
-nothing else reuses.
+request, and so does every accepted sheet or rename. It also frees the space of removed treatments,
+which nothing else reuses.
 
 A log in the first file format still opens, and its first `add`, `remove`, `recover` or accepted
-sheet converts it, all or nothing. Older builds of turf can't read it after that.
+sheet or rename converts it, all or nothing. Older builds of turf can't read it after that.
 
 | Exit code | Meaning |
 |-|-|
 | 0 | It's done, and any change is on the disk, even if `added` or the like couldn't be printed. |
-| 1 | That treatment is already logged (`add`), or isn't logged (`find`, `remove`), or a sheet has a refused line. |
+| 1 | That treatment is already logged (`add`), or isn't logged (`find`, `remove`), or a sheet has a refused line, or a rename is refused. |
 | 2 | The command line is wrong, or a sheet is unreadable or has a malformed line. |
-| 3 | The log is missing or damaged, or the disk failed. No treatment was added or removed. Only `salvage` prints treatments with this code. |
+| 3 | The log is missing or damaged, or the disk failed. No treatment was added, removed or moved. Only `salvage` prints treatments with this code. |
 | 4 | The disk failed partway, and the change may have been saved. It's safe to run it again. |
 | 101, 141 | `find`, `scan` or `salvage` couldn't print all of its lines. 141 is for a closed pipe. |
 
@@ -44,7 +45,8 @@ all of its change or none.
 With a million treatments (83 MB), `add`, `remove`, `find` and a year's `scan` of one plot each took
 about 2 ms, on a disk with quick syncs. `recover` and a `scan` of all plots took 1.5 s and 240 MB.
 `salvage` took as long, and 370 MB if the log was damaged. A sheet of one line took up to 40% longer
-than `recover`, and one of a million shuffled lines 2 to 3 s and up to 460 MB.
+than `recover`, and one of a million shuffled lines 2 to 3 s and up to 460 MB. A rename took about a
+quarter longer than `recover` and as much memory, whether it moved one treatment or all of them.
 
 ## Sheets
 `import` and `apply` read a sheet from a file, or from standard input for `-`, and carry out all of
@@ -73,14 +75,35 @@ Its lines act in order, as those commands would. To correct a date:
   line, and `apply` is refused or leaves the same treatments.
 - A sheet rewrites the whole file, so even a small one needs the time and disk room of `recover`.
 
+## Renaming a plot
+`rename OLD NEW` moves all of plot OLD's treatments to plot NEW, or none of them. Each keeps its
+date, name and note. To put right a plot that was mistyped as `Green-7`:
+
+    tmp/turf course add Green-7 2027-03-08 mow
+    tmp/turf course rename Green-7 green-7
+    # renamed 1 treatment
+    tmp/turf course scan green-7    # now shows the mowing, among the rest
+
+- OLD is matched exactly, so that leaves `Green-70` alone. It isn't remembered, so a later `add` to
+  OLD starts that plot afresh.
+- If NEW already has treatments, the two histories become one. A treatment that both have, with the
+  same date, name and note, is kept once, and counts as renamed.
+- If both have a date and name with different notes, the rename is refused with 1, and standard
+  error lists each such date and name. Remove the one that you don't want, and run it again.
+- It's also refused with 1 if OLD has no treatments, or is the same as NEW. A missing log gives 3,
+  and so does any damage that a `scan` of all plots would report.
+- After a crash or exit code 4, run it again. If it had taken effect, it's refused because OLD has
+  no treatments.
+- A rename rewrites the whole file, so even a small one needs the time and disk room of `recover`.
+
 ## If the log is damaged
 A command that meets damage says so, exits with 3 and changes nothing. A command needn't notice a
 break that its search jumps past, so check the whole log with a `scan` of all plots.
 
-**A lost write is harder to see.** It leaves a link that was once right. Only `recover`, a sheet and
-a `scan` of all plots are sure to notice that, and they needn't if a crash has cut off a change
-since the last recovery. Other commands may miss the treatments that the link skips. In a log of the
-first format, a stale or misplaced link from before its conversion may go unnoticed.
+**A lost write is harder to see.** It leaves a link that was once right. Only `recover`, a sheet, a
+rename and a `scan` of all plots are sure to notice that, and they needn't if a crash has cut off a
+change since the last recovery. Other commands may miss the treatments that the link skips. In a log
+of the first format, a stale or misplaced link from before its conversion may go unnoticed.
 
 **`salvage` only reads.** Where a `scan` of all plots succeeds, it prints just the same. In a
 damaged log it prints every logged treatment whose own bytes are unharmed, even if the file's start
@@ -120,6 +143,8 @@ To start a new log from what's left:
   (src/store.stet). That also converts the first format (src/format.stet).
 - **A sheet** is read whole before any lock is taken (src/sheet.stet). Its lines act on all of the
   records in memory (src/batch.stet), and what they leave replaces the file, as in a recovery.
+- **A rename** gives the plot's records new keys in memory, and sorts them in among the rest
+  (src/rename.stet). That replaces the file in the same way.
 - **Salvage** tries every offset for a node, and keeps each key's latest (src/scavenge.stet). A
   node's checksum says whether it was removed, so that takes no link and no header.
 
@@ -172,6 +197,19 @@ erased node or nowhere. It's *settled* if it's sealed and its two tallies agree.
 - A dry run does nothing to files but lock and read them.
 - If a command runs to its end, an exit code other than 0 and 4 means that no save succeeded.
 
+**Renames**
+- A rename starts from the records of a whole bottom chain that matches a tally, or is whole and in
+  the first format, and is stopped if any isn't a treatment.
+- An accepted rename leaves OLD with no treatments, and NEW with just its own and OLD's, each with
+  the date, name and note that it had. Every other plot has just what it had. The count is the
+  number that OLD had. Printing that count is only tested.
+- It's only refused if OLD has no treatments, is the same as NEW, shares a date and name with NEW
+  under another note, or has a treatment whose plot, date and name would come to 4 GiB or more.
+  Which clashes a refusal lists is only tested.
+- The log's file is saved at most once, and only if the rename was accepted. The new file is sound
+  and settled, and has just those treatments. "renamed" is only given once that save has succeeded.
+- If a command runs to its end, an exit code other than 0 and 4 means that no save succeeded.
+
 **Damage and salvage**
 - In the current format, a link or either copy of one is unreadable anywhere but where it was
   written. A `scan` of all plots only succeeds if the chain is whole and matches a tally.
@@ -204,8 +242,9 @@ erased node or nowhere. It's *settled* if it's sealed and its two tallies agree.
   doesn't pass its 64-bit check. They cover files of up to 128 TB.
 - Other nodes could have the same 56-bit tally by chance, and damaged bytes the same 32-bit
   checksum.
-- Recovery and sheets rely on `io.save` to replace the file atomically. A sheet's exit code 3 also
-  relies on it to have changed nothing if it reports a lack of room or of permission.
+- Recovery, sheets and renames rely on `io.save` to replace the file atomically. Exit code 3 from a
+  sheet or a rename also relies on it to have changed nothing if it reports a lack of room or of
+  permission.
 - It isn't proved that no bytes off the chain read as a node. A value could spell one, but that
   takes control characters, which a treatment can't have.
 - They say nothing of a run that panics or never ends.
@@ -215,6 +254,9 @@ erased node or nowhere. It's *settled* if it's sealed and its two tallies agree.
   write, and a power cut or a failure at every operation, as do recoveries, conversions and sheets.
   That includes failed syncs, and keeping the names of the folder and the file. The built program is
   also killed at random while several writers share a log.
+- That a rename is all or nothing after a kill, a power cut or a failure at any operation, and is
+  safe to run again. That it agrees with a sheet that moves each treatment, and that `salvage` finds
+  nothing under the old name.
 - That after an add or a remove each upper link leads to the next node that's as tall, which is what
   keeps searches quick.
 - Runs of adds and removes that follow wrong upper links.
