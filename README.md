@@ -149,79 +149,80 @@ To start a new log from what's left:
   node's checksum says whether it was removed, so that takes no link and no header.
 
 ## What's proved
-src/model.stet says what a file's bytes mean, and src/crash.stet what a crash may leave. A file is
-*sound* if it's in the current format, its bottom chain is whole and matches a tally, its nodes
-don't overlap, and either its seal is broken or each upper link leads to a node on the chain, to an
-erased node or nowhere. It's *settled* if it's sealed and its two tallies agree.
+src/model.stet says what a file's bytes mean, and src/crash.stet what a crash may leave. The rules
+below use three terms:
+- The bottom chain *checks out* if it's unbroken and matches a tally in the header. The first format
+  has no tally, so there it need only be unbroken.
+- A file is *sound* if it's in the current format, its chain checks out and its nodes don't overlap.
+  If it's sealed, each upper link also has to lead to a node on the chain, to a removed node that's
+  been made unreadable, or nowhere.
+- A file is *settled* if it's sealed and its two tallies agree, as a finished change leaves it.
 
 **Searches**
-- In a sound file of treatments, `find` gives just the treatment that was asked for, and `scan` just
-  those of that plot and those dates, in the chain's order. Otherwise they report a disk error, or
-  that there's no such treatment. They do nothing to files but lock and read them, and never
-  recover. The same holds in the first format.
-- That stays true whatever the upper links hold, unless the file is sealed and a link leads to a
-  readable node that's off the chain. No link that the program writes ever does, even one that goes
-  back to a target that it had since the last recovery.
+- In a sound file of treatments, `find` gives just the treatment that was asked for, or says that
+  there's none. `scan` gives just those of that plot and those dates, in the chain's order. Only a
+  disk error stops either. The same holds in the first format.
+- Wrong upper links don't change those answers, unless the file is sealed and one leads to a
+  readable node that's off the chain. No change or crash leaves such a link, but a lost write can.
+- Searches do nothing to files but lock and read them, and never recover.
 
-**Adds and removes**
-- In a sound, settled file, an add leaves the old records and the new one, and a remove leaves all
-  but the one that was named. The file is then sound and settled again. Only a disk error, or a key
-  that's taken or missing, stops either, and a refusal writes nothing.
-- Wherever a crash stops one, the file is sound, and has all of the change or none. From the third
-  stage on it has all of it. That holds whatever is left in the bytes that were being written.
-- With wrong upper links that a search can bear, the bottom chain comes out just the same.
-- Counting a record in or out never makes a wrong tally right.
-- The planned writes are the only ones, and are made in order. So the new node and the broken seal
-  are synced before the link is written. After a failure nothing more is written, though a
-  half-written node is cut off.
-- "added" and "removed" are only given after the last stage's sync. If a command runs to its end,
-  an exit code other than 0 and 4 means that the link was never written, even if output was lost.
+**Adds and removes**, in a sound, settled file
+- An add leaves the old records and the new one, and a remove leaves all but the one that was named.
+  The file is then sound and settled again.
+- Only a disk error, or a key that's taken or missing, stops either. A refusal writes nothing.
+- Wherever a crash stops one, the file is sound, and has all of the change or none. Once the bottom
+  link is synced it has all of it. That holds whatever is left in the bytes that were being written.
+- Only the planned writes are made, and in order. So the new node and the broken seal are synced
+  before the link is written. After a failure nothing more is written, though a half-written node is
+  cut off.
+- "added" and "removed" are only given after the last sync.
+- Even if the tally or the upper links are wrong, the bottom chain comes out just the same, and a
+  wrong tally stays wrong. As for searches, no upper link may lead to a readable node off the chain.
 
 **Recovery**
-- It only replaces the file if the bottom chain is whole and matches a tally, or is whole and in the
-  first format. The new file is sound and settled, it has just that chain's records, and each upper
-  link leads to the next node that's as tall. A new log starts out the same way, with no records.
-- With such a chain, only a disk error stops the rebuild.
+- It only replaces the file if the chain checks out, and then only a disk error stops it.
+- The new file is sound and settled, it has just that chain's records, and each upper link leads to
+  the next node that's as tall. A new log starts out the same way, with no records.
 
 **Sheets**, once their lines have been read
-- A sheet starts from the records of a whole bottom chain that matches a tally, or is whole and in
-  the first format, and is stopped if any isn't a treatment. It only starts from nothing if it found
-  no file. That only `import` may do so is tested.
+- A sheet starts from the records of a chain that checks out, and is stopped if any isn't a
+  treatment. It only starts from nothing if it found no file. That only `import` may do so is
+  tested.
 - A line is refused just if, after the lines before it, its treatment is logged (`add`), is logged
   with another note (`import`) or isn't logged (`remove`). A refusal lists all such lines, in order.
 - An accepted sheet has the right counts. It leaves each treatment as its last line about it says,
   and every other as it was.
-- The log's file is saved at most once, and only if the sheet was accepted. The new file is sound
-  and settled, and has just those treatments. Outside a dry run, counts are only given once that
-  save has succeeded.
-- A dry run does nothing to files but lock and read them.
-- If a command runs to its end, an exit code other than 0 and 4 means that no save succeeded.
+- A dry run does nothing to files but lock and read them. Its answer is only tested.
 
 **Renames**
-- A rename starts from the records of a whole bottom chain that matches a tally, or is whole and in
-  the first format, and is stopped if any isn't a treatment.
+- A rename starts from the records of a chain that checks out, and is stopped if any isn't a
+  treatment.
 - An accepted rename leaves OLD with no treatments, and NEW with just its own and OLD's, each with
   the date, name and note that it had. Every other plot has just what it had. The count is the
-  number that OLD had. Printing that count is only tested.
+  number that OLD had.
 - It's only refused if OLD has no treatments, is the same as NEW, shares a date and name with NEW
   under another note, or has a treatment whose plot, date and name would come to 4 GiB or more.
   Which clashes a refusal lists is only tested.
-- The log's file is saved at most once, and only if the rename was accepted. The new file is sound
-  and settled, and has just those treatments. "renamed" is only given once that save has succeeded.
-- If a command runs to its end, an exit code other than 0 and 4 means that no save succeeded.
+
+**Saving and exit codes**
+- A sheet or a rename saves the log's file at most once, and only if it was accepted. The new file
+  is sound and settled, and has just the treatments that the rules above give. You're only told that
+  it's done once that save has succeeded.
+- If a command runs to its end and exits with neither 0 nor 4, then no add or remove wrote its link,
+  and no sheet or rename was saved. That holds even if the output was lost.
 
 **Damage and salvage**
-- In the current format, a link or either copy of one is unreadable anywhere but where it was
-  written. A `scan` of all plots only succeeds if the chain is whole and matches a tally.
+- In the current format, a bottom link, or either copy of one, is unreadable anywhere but where it
+  was written.
+- A `scan` of all plots and `salvage` only succeed if the chain checks out.
 - `salvage` does nothing to files but lock and read them. In a sound file it gives every treatment's
-  line, unless the disk fails. It only succeeds if the chain is whole and matches a tally, or is
-  whole and in the first format.
-- In a damaged file, its search finds a treatment's node if the checksum, sizes, key and note are
-  unharmed and in place, whatever else is lost. In the first format it needs the link too, with
-  both copies alike.
+  line, unless the disk fails.
+- Once `salvage` has noticed damage, it finds each node whose checksum, sizes, key and note are
+  unharmed and in place, whatever else is lost. In the first format it needs the link too, with both
+  copies alike.
+- Of the nodes that it finds for one treatment, the latest decides: it keeps that one, unless it's
+  marked as removed. It keeps nothing else, and what it keeps is in order, once each.
 - A node that a removal has marked reads as removed, whatever becomes of its link.
-- The search gives a key's record if its latest readable node isn't removed, and gives no others.
-  They're in order, once each.
 
 **Formats**
 - A node reads back as it was written, and so does a treatment. No two treatments have one key
@@ -232,9 +233,15 @@ erased node or nowhere. It's *settled* if it's sealed and its two tallies agree.
   new one.
 
 ## Where the proofs stop
-- Each is about one step on one file: a search, a change or a rebuild. What one leaves is what the
-  next needs, but no claim covers a whole run of commands, or a change together with the recovery
-  that it may start with.
+- **A chain that checks out may still not be the log that you left.** If the disk loses writes to
+  both the header and the links, an older chain matches an older tally. No command then notices, and
+  a recovery drops the newer treatments for good. That's bug 1 in REVIEWS.md.
+- **A file whose chain checks out may still not be sound.** If the disk loses a removal's writes, an
+  upper link can lead to the removed node. A search may then give a removed treatment, and an `add`
+  may miss the chain. That's bug 2 in REVIEWS.md.
+- Each proof is about one step on one file: a search, a change or a rebuild. What one leaves is what
+  the next needs, but no claim covers a whole run of commands, or a change together with the
+  recovery that it may start with.
 - They assume that nothing else changes the file meanwhile. A change or a recovery is proved to take
   the lock before it opens the file. That locks are held for long enough is only tested.
 - The crash proofs assume that what was read is on the disk, that a sync keeps its word, and that a
@@ -261,7 +268,8 @@ erased node or nowhere. It's *settled* if it's sealed and its two tallies agree.
   keeps searches quick.
 - Runs of adds and removes that follow wrong upper links.
 - That a changed byte, an overwritten link or a file that's cut short is harmless or reported, and
-  that a lost write shows in the tally. Those rely on checksums and hashes.
+  that a lost write shows in the tally, as long as the header wasn't lost with it. Those rely on
+  checksums and hashes.
 - That what `salvage` prints in a damaged log is what you were told was logged: that each removal
   leaves its mark and time, that later changes leave those alone, and that the records found become
   the lines. That's tried after drawn damage, lost writes and power cuts.
@@ -272,4 +280,5 @@ erased node or nowhere. It's *settled* if it's sealed and its two tallies agree.
 - That a sheet agrees with real runs of `add` and `remove`, and a dry run with a real one. That a
   refused `import` makes no folder, and that `salvage` finds nothing that a sheet removed.
 - That the order of keys is by plot, date and name.
-- Reading the command line, printing the lines, and which exit code each error has.
+- Reading the command line, printing the lines, counts and refusals, and which exit code each error
+  has.
