@@ -78,3 +78,85 @@ These are as documented, but could hurt.
 - Two writers and a reader beside renames that were killed at random, and a lock held for 40 s.
 - A million lines that were new, skipped or malformed, and half a million clashes, each in under
   3 s. A log of 2.2 GB, on which `salvage` was slowest, at 20 s.
+
+## 2027-01-07, at 024564b
+A second review of the same code, which looked where the first didn't. Three more bugs, none of
+which needs a disk that loses synced writes. Bugs 1 and 2 are still open.
+
+### Bug 3: if the folder's name moves to another log during a command, that log is overwritten
+Here `course` is a link to the season's log, and is pointed at the next season during a rename.
+
+    seq 1000000 | sed 's/.*/green-1\t2026-03-10\tspray &/' | turf 2026 import -
+    turf 2027 add tee-1 2027-01-05 seed
+    ln -s 2026 course
+    turf course rename green-1 green-19 &
+    sleep 0.3; ln -sfn 2027 course; wait
+    turf 2027 scan tee-1
+    turf 2026 scan green-19
+
+**Right answer:** the rename acts on one of the two logs, or fails and changes neither. Either way
+2027 keeps its seeding, by rules 1 and 13. README.md's proofs assume that nothing else changes the
+file, and here nothing but turf wrote to either.
+
+**What it did:** it printed `renamed 1,000,000 treatments` and exited with 0, but 2026 wasn't
+renamed. Instead all of 2027 was replaced by a renamed copy of 2026. The seeding was gone, even from
+`salvage`, and no command reported anything.
+
+It needs no link. `mv course old; mv new course`, as when a backup is put in place, did the same to
+the new log during `rename`, `recover`, `import`, `apply`, and an `add` or `remove` that had to
+recover first. It also erased an `add` that was reported as done after the move. The large log only
+makes the moment easy to hit.
+
+### Bug 4: commands that reach one file through two folders don't take turns
+    turf course/2027 add green-1 2027-03-01 spray
+    ln -s 2027/records.skip course/records.skip
+    for f in course course/2027; do
+      for i in $(seq 200); do turf $f add $f 2027-03-01 mow-$i; done &
+    done; wait
+    turf course scan
+
+**Right answer:** 400 adds succeed and `scan` prints 401 treatments, by rules 1 and 7. Refusing the
+link would do too, as turf does with one that leads out of its folder. But it accepts this one, and
+either name works when it's used alone.
+
+**What it did:** in each of six runs the log ended up damaged, so that `scan` exited with 3. From 1
+to 9 treatments that were reported as added were gone, even from `salvage`.
+
+### Bug 5: a kill and then a power cut can leave a log that recovery refuses
+One `add` is killed just before its last sync, and the power fails just before the next one's first
+sync of the file. The `dd` stands for that power cut. It only undoes bytes that were never synced.
+
+    turf course add green-1 2027-03-01 spray
+    cp course/records.skip old
+    strace -e inject=fsync:signal=KILL:when=6 turf course add green-2 2027-03-01 spray
+    strace -e inject=fsync:signal=KILL:when=3 turf course add green-3 2027-03-01 spray
+    dd if=old of=course/records.skip bs=16 skip=2 seek=2 count=1 conv=notrunc
+    turf course recover
+
+**Right answer:** `recovered 2 treatments`. The bottom chain is whole, and SPEC.md and rule 5 say
+that recovery trusts it. These are just two crashes as NOTES.md defines them, and README.md says to
+"just carry on" after one.
+
+**What it did:** `recover`, `scan`, `add` and `remove` all said that the file is damaged, and exited
+with 3. Only a new log from `salvage` gets past that, and it also has green-3, which was never on
+the chain. Nothing that was reported as done was lost.
+
+The tests' own `FakeDisk` gets there with no bytes changed by hand, and also if the first `add`
+fails on its last write instead of being killed. On a real disk it should be rare, since the power
+cut has to keep a later write to a sector and lose an earlier one.
+
+### For the owner to decide
+- **One unreadable block stops all of `salvage`.** With a read error near the end of a log of 342
+  treatments, it printed none and exited with 3. Its ticket allows that for a failing disk, but a
+  bad sector is a likely way for an old log to be damaged. Should it read around one, or should
+  README.md say to copy what's readable first?
+
+### What else I tried
+None of these gave a wrong answer.
+- Seven kinds of error, and SIGINT, SIGTERM and SIGKILL, at each file call of every command: 8,970
+  runs, on whole, crashed, damaged and missing logs. Each exit code kept its promise.
+- A bit flipped in each byte, and a cut at each byte, of a first-format log and of 12 logs whose
+  `add` or `remove` was killed partway: 31,214 cases, through `scan`, `salvage` and `recover`.
+- Folders and files that can't be read or written, and a parent that can't be listed.
+- Misplaced and repeated options, `help` as a plot, a folder name that isn't UTF-8, a sheet on
+  standard input whose heading had already been read, and printing to a terminal.
