@@ -1,4 +1,6 @@
 // These tests run the real main on a simulated machine.
+import file_details
+import sim
 import tasks
 import server/scenarios {
   CommandResult, check_all_or_nothing, check_concurrent, power_loss, read_file_bytes, run_command,
@@ -841,5 +843,46 @@ test "a full disk stops a rename with 3" with scenarios {
     outcome = run_command(Action.rename.arguments)
     expect outcome.exit_code == 3 and outcome.stdout == ""
     expect saved_bytes() == before
+  })
+}
+
+// Changes names on the machine's disk, as `mv` and `ln` do.
+fn move(from: Path, to: Path) {
+  scenarios.main_host().edit_disk((edit disk) => {
+    with Fs, Disk, FileInfo, FileControl = edit disk {
+      expect Fs.rename(:path(from), :path(to)) is :done
+    }
+  })
+}
+
+fn make_symlink(target: Path, at: Path) {
+  scenarios.main_host().edit_disk((edit disk) => {
+    with Fs, Disk, FileInfo, FileControl = edit disk { file_details.make_symlink(target, at) }
+  })
+}
+
+const seeding = "tee-1\t2027-01-05\tseed\t\n"
+
+// This is more than any command makes, even if it has to recover first.
+const max_file_operations = 70
+
+test "a log isn't overwritten if a link is pointed at it during a rename" with scenarios {
+  scenarios.run(main, autostart: false, () => {
+    expect_counts("2026 import -", mowing, "added 1, skipped 0")
+    expect_counts("2027 import -", seeding, "added 1, skipped 0")
+    make_symlink("2026", "course")
+    make_symlink("2027", "next")
+    operation = each(1..=max_file_operations)
+    (renamed, moved) = sim.pause_at_file_operation(
+      operation,
+      1m,
+      () => run_command("course rename green-7 green-19"),
+      _ => move("next", "course"),
+    )
+
+    expect moved is none or operation < max_file_operations
+    expect_output("2027 scan", seeding)
+    plot = if renamed.exit_code == 0 { "green-19" } else { "green-7" }
+    expect_output("2026 scan", mowing.replace("green-7", plot))
   })
 }
