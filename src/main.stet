@@ -310,6 +310,16 @@ fn report_clashes(ids: [Id]) -> u8 {
 fn main() -> u8 {
   claim never uses files except [run]
   claim run.calls.size <= 1
+
+  // A name can move to another log at any moment. So a run looks up one folder at most, and nothing
+  // in it is locked, opened or saved by its path.
+  claim io.Folder.open_to_edit.calls.size + io.Folder.open_to_read.calls.size <= 1
+  claim io.lock never called
+    and io.open never called
+    and io.open_to_write never called
+    and io.save never called
+    and io.save_new never called
+
   claim if run failed _ { result != 0 }
 
   // The one way to exit with 0 without doing the command is to ask for help.

@@ -886,3 +886,84 @@ test "a log isn't overwritten if a link is pointed at it during a rename" with s
     expect_output("2026 scan", mowing.replace("green-7", plot))
   })
 }
+
+// One command of each kind, less its folder.
+table Use | arguments: Str                    | input: Text {
+  add     | "add green-7 2027-03-09 mow"      | ""
+  remove  | "remove green-7 2027-03-15 spray" | ""
+  import  | "import -"                        | aeration
+  apply   | "apply -"                         | correction
+  dry_run | "import - --dry-run"              | mowing
+  rename  | "rename green-7 green-19"         | ""
+  recover | "recover"                         | ""
+  scan    | "scan green-7"                    | ""
+  salvage | "salvage"                         | ""
+}
+
+fn Use.run_on(self, folder: Str) -> CommandResult { run_command("{folder} {@arguments}", @input) }
+
+// Returns the file that an import of these lines makes.
+fn log_of(lines: Str) -> List<u8> {
+  expect run_command("new import -", lines).exit_code == 0
+  bytes = read_file_bytes("new/records.skip") else panic("there's no file")
+  scenarios.remove_file("new/records.skip")
+  bytes
+}
+
+fn lines_in(folder: Str) -> Text { run_command("{folder} salvage").stdout }
+
+type LogState = settled | crashed | damaged
+
+fn LogState.applied_to(self, bytes: [u8]) -> List<u8> {
+  match self {
+    :settled => copy bytes
+    :crashed => bytes + [7]
+    :damaged => [0] + bytes[1..]
+  }
+}
+
+test "whenever a folder's name moves to another log, a command keeps to one" with scenarios {
+  set_time_limit(120s)
+  scenarios.run(main, autostart: false, () => {
+    (tried, state, is_link) = (each(Use.all), each(LogState.all), each(false, true))
+    first = state.applied_to(log_of(mowing + fungicide))
+    second = log_of(iron + fungicide + seeding)
+
+    // An outcome is the exit code, the output, and then what each log has.
+    write_file("a/records.skip", first)
+    write_file("b/records.skip", second)
+    (in_first, in_second) = (lines_in("a"), lines_in("b"))
+    (on_first, on_second) = (tried.run_on("a"), tried.run_on("b"))
+    allowed = [
+      (on_first.exit_code, on_first.stdout, lines_in("a"), in_second),
+      (on_second.exit_code, on_second.stdout, in_first, lines_in("b")),
+      (3, "", in_first, in_second),
+    ]
+
+    for operation in 1..=max_file_operations {
+      top = "{operation}"
+      write_file("{top}/{if is_link { "old" } else { "course" }}/records.skip", first)
+      write_file("{top}/{if is_link { "new" } else { "next" }}/records.skip", second)
+      if is_link {
+        make_symlink("old", "./{top}/course")
+        make_symlink("new", "./{top}/next")
+      }
+
+      (outcome, moved) = sim.pause_at_file_operation(
+        operation,
+        1m,
+        () => tried.run_on("{top}/course"),
+        _ => {
+          if not is_link { move("./{top}/course", "./{top}/old") }
+          move("./{top}/next", "./{top}/course")
+        },
+      )
+
+      if moved is none { return }
+      (left, right) = (lines_in("{top}/old"), lines_in("{top}/course"))
+      expect allowed.has((outcome.exit_code, outcome.stdout, left, right))
+    }
+
+    panic("the command has more file operations than were tried")
+  })
+}
