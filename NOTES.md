@@ -1,12 +1,7 @@
 # Notes
 
 ## Open questions
-- What should `rename` do if both plots have a treatment of the same date and name? For now it does
-  as `import` does. With the same note they become one, which still counts as renamed. With
-  different notes, even if one is empty, the whole rename is refused with 1, since either note's
-  loss would break rule 1 or 12.
-- What should renaming a plot to itself do? Rule 12 can't hold if that's reported as done, so for
-  now it's refused with 1.
+None.
 
 ## Rules that must always hold
 1. A treatment that I was told was added is still there after a crash.
@@ -35,6 +30,9 @@
     treatments with the date, name and note that it had, and all of its own.
 13. A rename changes no plot but those two. It takes effect wholly or not at all, and never hides
     damage or makes its loss final, within rule 6's limits for a recovery.
+14. No command overwrites one log with another's treatments, or loses a reported change because of
+    the name by which the log was reached. It acts wholly on one log, or fails with 3 and changes
+    none.
 
 ## Other rules
 - A treatment is its plot, date and name, so two sprayings of one plot on one day need two names,

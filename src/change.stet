@@ -3,6 +3,7 @@
 import io
 import ./crash
 import ./layout
+import ./log_folder { LogFolder }
 import ./model { records_on }
 import ./node { Entry, Record }
 import ./plan { Plan, Write }
@@ -114,19 +115,21 @@ fn save(file: io.File, writes: [Write]) {
 }
 
 // Puts a fresh file with these records in the old one's place.
-pub fn replace_file(file: Path, records: [Record]) {
-  claim never uses files except [io.save]
-  claim io.save.calls.size <= 1
-  claim before io.save(path, bytes, durable) {
-    path == file and durable and if model.are_in_order(records) { model.is_fresh(bytes, records) }
+pub fn replace_file(log: LogFolder, records: [Record]) {
+  claim never uses files except [LogFolder.save]
+  claim LogFolder.save.calls.size <= 1
+  claim before LogFolder.save(into, bytes) {
+    into == log and if model.are_in_order(records) { model.is_fresh(bytes, records) }
   }
 
-  claim if succeeds { io.save returned _ }
-  claim if fails io.Error(cause) { cause.reason is not :other and io.save never returned _ }
+  claim if succeeds { LogFolder.save returned _ }
+  claim if fails io.Error(cause) {
+    cause.reason is not :other and LogFolder.save never returned _
+  }
 
-  io.save(file, layout.build(records)) catch cause {
+  log.save(layout.build(records)) catch cause {
     // A save only fails in these ways before its rename.
-    if cause.reason is :full | :too_large | :denied | :read_only { fail cause }
+    if cause.reason is :full | :too_large | :denied | :read_only | :changed { fail cause }
     fail Unconfirmed { cause }
   }
 }

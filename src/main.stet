@@ -179,7 +179,7 @@ spec fn lines_for(query: Query, logged: [Treatment]) -> [[u8]] {
 }
 
 fn find(folder: Path, id: Id) -> Text {
-  claim never uses files except [files.read, io.lock]
+  claim never uses files except [files.read, io.Folder.lock]
   claim every contents: List<u8>, chain: List<Entry>, logged: List<Treatment> {
     if has_logged(folder, contents, chain, logged) {
       fails io.Error
@@ -200,7 +200,7 @@ fn find(folder: Path, id: Id) -> Text {
 }
 
 fn scan(folder: Path, query: Query) -> List<Text> {
-  claim never uses files except [files.read, io.lock]
+  claim never uses files except [files.read, io.Folder.lock]
   claim every contents: List<u8>, chain: List<Entry>, logged: List<Treatment> {
     if has_logged(folder, contents, chain, logged)
         and (query.plot is not none or model.has_tally(contents, chain)) {
@@ -250,7 +250,7 @@ fn matching_lines(query: Query, records: [Record]) -> List<Text> {
 }
 
 fn salvage(folder: Path) -> List<Text> {
-  claim never uses files except [files.read, io.lock]
+  claim never uses files except [files.read, io.Folder.lock]
   claim every contents: List<u8>, chain: List<Entry>, logged: List<Treatment> {
     if has_logged(folder, contents, chain, logged) and model.has_tally(contents, chain) {
       fails io.Error or (succeeds and result == logged.map(found => line_of(found)))

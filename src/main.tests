@@ -967,3 +967,34 @@ test "whenever a folder's name moves to another log, a command keeps to one" wit
     panic("the command has more file operations than were tried")
   })
 }
+
+test "a file that's moved into the log's place during a command isn't overwritten" with scenarios {
+  scenarios.run(main, autostart: false, () => {
+    tried = each(Use.add, Use.import, Use.rename, Use.recover)
+    (first, backup) = (log_of(mowing) + [7], log_of(seeding))
+    var overwritten_at = List<Int>()
+    for operation in 1..=max_file_operations {
+      write_file(file, first)
+      write_file("backup", backup)
+      (outcome, moved) = sim.pause_at_file_operation(
+        operation,
+        1m,
+        () => tried.run_on("log"),
+        _ => move("backup", file),
+      )
+
+      if moved is none { break }
+      if outcome.exit_code != 0 { expect saved_bytes() == backup }
+
+      // An add that's already writing in place finds that it can't sync the file that has gone.
+      if outcome.exit_code == 4 {
+        expect tried is :add and outcome.stderr.contains("no such file")
+      }
+
+      if not lines_in("log").contains(seeding) { overwritten_at.push(operation) }
+    }
+
+    // No check can cover the library's commit, which takes five quick operations up to its rename.
+    expect overwritten_at.size <= 5
+  })
+}

@@ -4,6 +4,7 @@ import io
 import ./batch { Counts }
 import ./change
 import ./layout
+import ./log_folder { LogFolder, lock_to_change, lock_to_read, name_of_file }
 import ./model { records_on }
 import ./node { Entry, Record }
 import ./rename
@@ -13,31 +14,24 @@ import ./sheet { Sheet }
 import ./skip_list { SkipList }
 import ./treatment { Name }
 
-fn file_in(folder: Path) -> Path { "{folder}/records.skip" }
-
-// The lock is on the folder, because a rebuild puts a new file in the old one's place.
-fn lock_for(folder: Path) -> Path { "{folder}/" }
-
 // Whether all that's been read of the store was of this file.
-pub spec fn holds(folder: Path, contents: [u8]) -> Bool {
-  io.holds(file_in(folder).display(), contents)
-}
+pub spec fn holds(folder: Path, contents: [u8]) -> Bool { io.holds(name_of_file(folder), contents) }
 
 pub spec fn has_chain(folder: Path, contents: [u8], chain: [Entry]) -> Bool {
   holds(folder, contents) and model.is_searchable(contents, chain)
 }
 
-spec fn is_locked_to_change(folder: Path) -> Bool {
-  any io.lock(path, _, shared) returned _ { path == lock_for(folder) and not shared }
+spec fn is_locked_to_change(folder: Path, log: LogFolder) -> Bool {
+  log.path == folder and lock_to_change returned log
 }
 
 fn read_with<T: Owned, E>(folder: Path, look: fn(SkipList) -> T fails E) -> T {
-  _lock = io.lock(lock_for(folder), shared: true)
-  look(skip_list.open(io.open(file_in(folder))))
+  log = lock_to_read(folder)
+  look(skip_list.open(log.open()))
 }
 
 pub fn find(folder: Path, key: [u8]) -> Record? {
-  claim never uses files except [files.read, io.lock]
+  claim never uses files except [files.read, lock_to_read]
   claim every contents: List<u8>, chain: List<Entry> {
     if has_chain(folder, contents, chain) {
       fails io.Error
@@ -50,7 +44,7 @@ pub fn find(folder: Path, key: [u8]) -> Record? {
 
 // Returns the records whose keys are at least `from` and less than `below`, in order.
 pub fn range(folder: Path, from: [u8], below: [u8]) -> List<Record> {
-  claim never uses files except [files.read, io.lock]
+  claim never uses files except [files.read, lock_to_read]
   claim every contents: List<u8>, chain: List<Entry> {
     if has_chain(folder, contents, chain) {
       fails io.Error or (succeeds and result == search.between(records_on(chain), from, below))
@@ -62,7 +56,7 @@ pub fn range(folder: Path, from: [u8], below: [u8]) -> List<Record> {
 
 // Returns every record, in order. Unlike a search, this notices a link that's out of date.
 pub fn all(folder: Path) -> List<Record> {
-  claim never uses files except [files.read, io.lock]
+  claim never uses files except [files.read, lock_to_read]
   claim every contents: List<u8>, chain: List<Entry> {
     if has_chain(folder, contents, chain) and model.has_tally(contents, chain) {
       fails io.Error or (succeeds and result == records_on(chain))
@@ -80,7 +74,7 @@ pub data Salvaged { records: List<Record>, is_damaged: Bool }
 
 // Returns what `all` does, or if that would report damage, the records that are left.
 pub fn salvage(folder: Path) -> Salvaged {
-  claim never uses files except [files.read, io.lock]
+  claim never uses files except [files.read, lock_to_read]
   claim every contents: List<u8>, chain: List<Entry> {
     if has_chain(folder, contents, chain) and model.has_tally(contents, chain) {
       fails io.Error or (succeeds and not result.is_damaged and result.records == records_on(chain))
@@ -97,9 +91,9 @@ pub fn salvage(folder: Path) -> Salvaged {
     }
   }
 
-  _lock = io.lock(lock_for(folder), shared: true)
-  records = skip_list.open(io.open(file_in(folder))).records() catch skip_list.Unreadable(_) {
-    contents = io.open(file_in(folder)).read_all()
+  log = lock_to_read(folder)
+  records = skip_list.open(log.open()).records() catch skip_list.Unreadable(_) {
+    contents = log.open().read_all()
     return Salvaged { records: scavenge.records_in(contents), is_damaged: true }
   }
 
@@ -118,12 +112,12 @@ spec fn is_rebuilt_from(contents: [u8], rebuilt: [u8]) -> Bool {
 
 // Writes a new file from the bottom chain alone. Repairs in place wouldn't do, since after a failed
 // sync a file can read back bytes that will never reach the disk.
-fn rebuild(folder: Path, take list: SkipList) -> Size {
-  claim never uses files except [files.read, io.save]
-  claim if succeeds { io.save returned _ }
-  claim io.save.calls.size <= 1
-  claim before io.save(path, rebuilt, durable) {
-    path == file_in(folder) and durable and every contents: List<u8> {
+fn rebuild(log: LogFolder, take list: SkipList) -> Size {
+  claim never uses files except [files.read, LogFolder.save]
+  claim if succeeds { LogFolder.save returned _ }
+  claim LogFolder.save.calls.size <= 1
+  claim before LogFolder.save(into, rebuilt) {
+    into == log and every contents: List<u8> {
       if list.holds(contents) { is_rebuilt_from(contents, rebuilt) }
     }
   }
@@ -138,51 +132,56 @@ fn rebuild(folder: Path, take list: SkipList) -> Size {
   }
 
   records = list.records()
-  io.save(file_in(folder), layout.build(records))
+  log.save(layout.build(records))
   records.size
 }
 
 // Rebuilds the upper links, frees the space of removed records, and returns how many records there
 // are. A change does this first if the one before it was cut off, or the file's format is old.
 pub fn recover(folder: Path) -> Size {
-  claim never uses files except [files.read, io.lock, rebuild]
-  claim before io.open(_) { is_locked_to_change(folder) }
+  claim never uses files except [files.read, lock_to_change, rebuild]
+  claim before LogFolder.open(log) { is_locked_to_change(folder, log) }
   claim if succeeds { rebuild returned result }
   claim before rebuild(into, list) {
-    into == folder and list.file.name == file_in(folder).display()
+    is_locked_to_change(folder, into) and list.file.name == name_of_file(folder)
   }
 
-  _lock = io.lock(lock_for(folder))
-  rebuild(folder, skip_list.open(io.open(file_in(folder))))
+  log = lock_to_change(folder)
+  rebuild(log, skip_list.open(log.open()))
 }
 
-// The caller has to hold the lock.
-fn open_to_change(folder: Path) -> SkipList {
-  claim never uses files except [files.read, io.sync_parent, io.open_to_write, rebuild]
+fn open_to_change(log: LogFolder) -> SkipList {
+  claim never uses files except [files.read, LogFolder.sync, LogFolder.open_to_write, rebuild]
   claim if succeeds {
-    result.is_settled() and result.file.name == file_in(folder).display()
+    result.is_settled() and result.file.name == name_of_file(log.path)
   }
 
   claim before rebuild(into, list) {
-    into == folder and list.file.name == file_in(folder).display() and not list.is_settled()
+    into == log and list.file.name == name_of_file(log.path) and not list.is_settled()
   }
 
   // A settled file is handed on as it is, and only a failing disk stops that.
   claim every contents: List<u8> {
-    if holds(folder, contents) and model.is_settled(contents) {
+    if holds(log.path, contents) and model.is_settled(contents) {
       fails io.Error or (succeeds and result.holds(contents))
     }
   }
 
-  file = file_in(folder)
-  io.sync_parent(file)  // An earlier rebuild may have been killed before its rename was durable.
-  list = skip_list.open(io.open_to_write(file, create: false))
+  log.sync()
+  list = skip_list.open(log.open_to_write())
   if list.is_settled() { return list }
 
-  _ = rebuild(folder, list)
-  rebuilt = skip_list.open(io.open_to_write(file, create: false))
+  _ = rebuild(log, list)
+  rebuilt = skip_list.open(log.open_to_write())
   if not rebuilt.is_settled() { fail skip_list.Unreadable.damaged(layout.seal_at) }
   rebuilt
+}
+
+fn create(log: LogFolder) {
+  claim never uses files except [LogFolder.save]
+  claim before LogFolder.save(into, bytes) { into == log and model.is_fresh(bytes, []) }
+
+  log.save(layout.build([]))
 }
 
 // Makes the store if there's none. Returns false, and changes nothing, if the key is taken.
@@ -195,15 +194,15 @@ pub fn insert(folder: Path, record: Record) -> Bool {
   claim never uses files except [
     files.read,
     io.make_folders,
-    io.lock,
-    io.save_new,
+    lock_to_change,
+    create,
     open_to_change,
     change.insert,
   ]
-  claim before io.save_new(path, bytes) { path == file_in(folder) and model.is_fresh(bytes, []) }
-  claim before open_to_change(_) { is_locked_to_change(folder) }
+  claim before create(log) { is_locked_to_change(folder, log) and not log.has_file() }
+  claim before open_to_change(log) { is_locked_to_change(folder, log) }
   claim before change.insert(list, added) {
-    added == record and list.file.name == file_in(folder).display()
+    added == record and list.file.name == name_of_file(folder)
   }
 
   claim change.insert.calls.size <= 1
@@ -215,10 +214,10 @@ pub fn insert(folder: Path, record: Record) -> Bool {
   claim if fails { fails change.Unconfirmed or change.has_changed_nothing() }
 
   io.make_folders(folder)
-  _lock = io.lock(lock_for(folder))
-  if not io.exists(file_in(folder)) { io.save_new(file_in(folder), layout.build([])) }
+  log = lock_to_change(folder)
+  if not log.has_file() { create(log) }
 
-  change.insert(open_to_change(folder), record)
+  change.insert(open_to_change(log), record)
 }
 
 // Returns the record that was removed, or none if no record has this key.
@@ -227,10 +226,10 @@ pub fn remove(folder: Path, key: [u8]) -> Record? {
     after io.File.write_at(_, _, _) returned _ { io.File.sync returned _ }
   }
 
-  claim never uses files except [io.lock, open_to_change, change.remove]
-  claim before open_to_change(_) { is_locked_to_change(folder) }
+  claim never uses files except [lock_to_change, open_to_change, change.remove]
+  claim before open_to_change(log) { is_locked_to_change(folder, log) }
   claim before change.remove(list, removed) {
-    removed == key and list.file.name == file_in(folder).display()
+    removed == key and list.file.name == name_of_file(folder)
   }
 
   claim change.remove.calls.size <= 1
@@ -241,41 +240,38 @@ pub fn remove(folder: Path, key: [u8]) -> Record? {
 
   claim if fails { fails change.Unconfirmed or change.has_changed_nothing() }
 
-  _lock = io.lock(lock_for(folder))
-  change.remove(open_to_change(folder), key)
+  log = lock_to_change(folder)
+  change.remove(open_to_change(log), key)
 }
 
 // Whether a sheet starts from these records: all that the file vouches for, or none if the sheet
 // may make the log and that was found missing.
-spec fn starts_from(folder: Path, given: Sheet, contents: [u8], records: [Record]) -> Bool {
+spec fn starts_from(log: LogFolder, given: Sheet, contents: [u8], records: [Record]) -> Bool {
   model.vouches_for(contents, records)
-    or (records.size == 0
-      and given.may_make_log()
-      and any io.exists(path) returned found { path == file_in(folder) and not found })
+    or (records.size == 0 and given.may_make_log() and not log.has_file())
 }
 
-// The caller has to hold the lock.
-fn records_before(folder: Path, given: Sheet) -> List<Record> {
+fn records_before(log: LogFolder, given: Sheet) -> List<Record> {
   claim never uses files except [files.read]
   claim every contents: List<u8> {
-    if succeeds and holds(folder, contents) {
-      starts_from(folder, given, contents, result) and model.are_in_order(result)
+    if succeeds and holds(log.path, contents) {
+      starts_from(log, given, contents, result) and model.are_in_order(result)
     }
   }
 
   // Neither a crash nor the first format stops it.
   claim every contents: List<u8>, chain: List<Entry> {
-    if has_chain(folder, contents, chain) and model.has_tally(contents, chain) {
+    if has_chain(log.path, contents, chain) and model.has_tally(contents, chain) {
       fails io.Error or succeeds
     }
   }
 
-  if given.may_make_log() and not io.exists(file_in(folder)) { return [] }
-  list = skip_list.open(io.open(file_in(folder)))
+  if given.may_make_log() and not log.has_file() { return [] }
+  list = skip_list.open(log.open())
   records = list.records()
 
   prove every contents: List<u8> {
-    if holds(folder, contents) { model.vouches_for(contents, records) }
+    if holds(log.path, contents) { model.vouches_for(contents, records) }
   }
 
   records
@@ -287,12 +283,12 @@ pub fn apply(folder: Path, given: Sheet) -> Counts {
   claim never uses files except [
     files.read,
     io.make_folders,
-    io.lock,
-    io.sync_parent,
+    lock_to_change,
+    LogFolder.sync,
     change.replace_file,
   ]
   claim before records_before(from, wanted) {
-    from == folder and wanted == given and is_locked_to_change(folder)
+    is_locked_to_change(folder, from) and wanted == given
   }
 
   claim before batch.apply(records, lines) {
@@ -304,7 +300,8 @@ pub fn apply(folder: Path, given: Sheet) -> Counts {
   // The one write is of what the accepted sheet leaves.
   claim change.replace_file.calls.size <= 1
   claim before change.replace_file(into, left) {
-    into == file_in(folder) and any batch.apply returned outcome { left == outcome.records }
+    is_locked_to_change(folder, into)
+      and any batch.apply returned outcome { left == outcome.records }
   }
 
   claim if succeeds {
@@ -319,20 +316,20 @@ pub fn apply(folder: Path, given: Sheet) -> Counts {
     io.make_folders(folder)
   }
 
-  _lock = io.lock(lock_for(folder))
+  log = lock_to_change(folder)
 
   // If this sheet was cut off just after its rename, it may now be refused as already done.
-  io.sync_parent(file_in(folder))
-  outcome = batch.apply(records_before(folder, given), given.lines)
-  change.replace_file(file_in(folder), outcome.records)
+  log.sync()
+  outcome = batch.apply(records_before(log, given), given.lines)
+  change.replace_file(log, outcome.records)
   outcome.counts
 }
 
 // Gives the answer that `apply` would, but only reads.
 pub fn preview(folder: Path, given: Sheet) -> Counts {
-  claim never uses files except [files.read, io.lock]
+  claim never uses files except [files.read, lock_to_read]
 
-  _lock = io.lock(lock_for(folder), shared: true) catch e {
+  log = lock_to_read(folder) catch e {
     if e.reason is :missing and given.may_make_log() {
       return batch.count_on_empty_log(given.lines)
     }
@@ -340,13 +337,13 @@ pub fn preview(folder: Path, given: Sheet) -> Counts {
     fail e
   }
 
-  batch.apply(records_before(folder, given), given.lines).counts
+  batch.apply(records_before(log, given), given.lines).counts
 }
 
 // Moves all of a plot's treatments or none, by replacing the file. Returns how many it had.
 pub fn rename_plot(folder: Path, from: Name, to: Name) -> Size {
-  claim never uses files except [files.read, io.lock, io.sync_parent, change.replace_file]
-  claim before io.open(_) { is_locked_to_change(folder) }
+  claim never uses files except [files.read, lock_to_change, LogFolder.sync, change.replace_file]
+  claim before LogFolder.open(log) { is_locked_to_change(folder, log) }
   claim before rename.apply(records, old_plot, new_plot) {
     old_plot == from and new_plot == to and every contents: List<u8> {
       if holds(folder, contents) { model.vouches_for(contents, records) }
@@ -363,7 +360,8 @@ pub fn rename_plot(folder: Path, from: Name, to: Name) -> Size {
   // The one write is of what the accepted rename leaves.
   claim change.replace_file.calls.size <= 1
   claim before change.replace_file(into, left) {
-    into == file_in(folder) and any rename.apply returned outcome { left == outcome.records }
+    is_locked_to_change(folder, into)
+      and any rename.apply returned outcome { left == outcome.records }
   }
 
   claim if succeeds {
@@ -372,11 +370,11 @@ pub fn rename_plot(folder: Path, from: Name, to: Name) -> Size {
 
   claim if fails { fails change.Unconfirmed or change.has_changed_nothing() }
 
-  _lock = io.lock(lock_for(folder))
+  log = lock_to_change(folder)
 
   // If this was cut off just after it replaced the file, it's now refused as already done.
-  io.sync_parent(file_in(folder))
-  outcome = rename.apply(skip_list.open(io.open(file_in(folder))).records(), from, to)
-  change.replace_file(file_in(folder), outcome.records)
+  log.sync()
+  outcome = rename.apply(skip_list.open(log.open()).records(), from, to)
+  change.replace_file(log, outcome.records)
   outcome.count
 }

@@ -198,3 +198,9 @@ test "a file that's still unsealed after a rebuild is reported as damaged" {
   expect remove("log", key_for(1)) fails skip_list.Unreadable.damaged(_)
   expect all_records() == [record_for(1)]
 }
+
+test "the store works on a disk that can't sync a folder" {
+  Disk.can_sync_folders = false
+  expect insert("log", record_for(1)) and recover("log") == 1
+  expect remove("log", key_for(1)) == record_for(1)
+}
