@@ -861,6 +861,12 @@ fn make_symlink(target: Path, at: Path) {
   })
 }
 
+fn make_hard_link(from: Path, at: Path) {
+  scenarios.main_host().edit_disk((edit disk) => {
+    with Fs, Disk, FileInfo, FileControl = edit disk { file_details.make_hard_link(from, at) }
+  })
+}
+
 const seeding = "tee-1\t2027-01-05\tseed\t\n"
 
 // This is more than any command makes, even if it has to recover first.
@@ -996,5 +1002,28 @@ test "a file that's moved into the log's place during a command isn't overwritte
 
     // No check can cover the library's commit, which takes five quick operations up to its rename.
     expect overwritten_at.size <= 5
+  })
+}
+
+test "adds through two folders that share a file aren't lost" with scenarios {
+  scenarios.run(main, autostart: false, () => {
+    expect_counts("course/2027 import -", mowing, "added 1, skipped 0")
+    if each(false, true) {
+      make_symlink("2027/records.skip", "course/records.skip")
+    } else {
+      make_hard_link("course/2027/records.skip", "course/records.skip")
+    }
+
+    (first, second) = sim.pause_at_file_operation(
+      each(1..=max_file_operations),
+      1m,
+      () => run_command("course add tee-1 2027-01-05 seed"),
+      _ => run_command("course/2027 add tee-1 2027-03-10 aerate"),
+    )
+
+    var logged: Text = mowing
+    if first.exit_code == 0 { logged += seeding }
+    if second?.exit_code == 0 { logged += aeration }
+    expect_output("course/2027 scan", logged)
   })
 }
