@@ -1027,3 +1027,67 @@ test "adds through two folders that share a file aren't lost" with scenarios {
     expect_output("course/2027 scan", logged)
   })
 }
+
+type FileOperation = Int where 1 <= it <= 40
+
+// Returns what these commands give and leave, run in turn on a log with this file.
+fn run_in_turn(bytes: [u8], commands: [(Use, CommandResult)]) -> Text? {
+  write_file("alone/records.skip", bytes)
+  for (tried, outcome) in commands {
+    if outcome.exit_code != 3 and tried.run_on("alone") != outcome { return none }
+  }
+
+  lines_in("alone")
+}
+
+test "commands through two names of one file take turns, or are refused and change nothing" (
+  first: Use,
+  second: Use,
+  operation: FileOperation,
+) with scenarios {
+  scenarios.run(main, autostart: false, () => {
+    bytes = each(LogState.settled, LogState.crashed).applied_to(log_of(iron + fungicide))
+    write_file("course/2027/records.skip", bytes)
+    is_hard = each(false, true)
+    if is_hard {
+      make_hard_link("course/2027/records.skip", "course/records.skip")
+    } else {
+      make_symlink("2027/records.skip", "course/records.skip")
+    }
+
+    (outcome, meanwhile) = sim.pause_at_file_operation(
+      operation,
+      1m,
+      () => first.run_on("course/2027"),
+      _ => second.run_on("course"),
+    )
+
+    commands = [(first, outcome), (second, meanwhile else second.run_on("course"))]
+    left = run_command("course/2027 scan").stdout
+    expect run_in_turn(bytes, commands) == left or run_in_turn(bytes, commands.reversed()) == left
+    if is_hard { expect_output("course scan", left) }
+  })
+}
+
+test "a file that's moved to another folder during a change is still locked" with scenarios {
+  scenarios.run(main, autostart: false, () => {
+    write_file(file, log_of(iron + fungicide))
+    write_file("other/notes.txt", "")
+    (removed, added) = sim.pause_at_file_operation(
+      each(1..=max_file_operations),
+      1m,
+      () => Use.remove.run_on("log"),
+      _ => {
+        move(file, "other/records.skip")
+        run_command("other add tee-1 2027-03-10 aerate")
+      },
+    )
+
+    if added is none { return }
+    expect added?.exit_code == 0 and removed.exit_code is 0 | 3
+    expect_output(
+      "other scan",
+      iron + (if removed.exit_code == 0 { "" } else { fungicide }) + aeration,
+    )
+  })
+}
