@@ -78,5 +78,8 @@ None.
 - A treatment's own bytes are its checksum, sizes, plot, date, name and note. In the first format
   they also include its link. If a lost write let it be added twice, `salvage` gives the
   later note.
+- A log's folder may be a link, but every command refuses a `records.skip` that's a symbolic link.
+- While a log's file has a second hard link, `find`, `scan` and `salvage` work. Every other command
+  is refused with 3, even `recover` and a dry run.
 - A command waits for as long as another is changing the log. A change also waits for readers, so
   lookups that keep overlapping may hold it up.

@@ -1,6 +1,8 @@
 // A log's folder, held open and locked for one command. Its name is looked up only once, so the
-// command keeps to this log even if the name moves to another.
+// command keeps to this log even if the name moves to another. A symbolic link in the file's
+// place isn't followed, since the folder's lock wouldn't cover what it leads to.
 import file_changes
+import file_details
 import io
 import system
 
@@ -12,6 +14,8 @@ pub type LogFolder {
   lock: io.Lock,    // It's on the folder, because a save puts a new file in the old one's place.
   found: io.Stat?,  // the log's file, as it was when the lock was taken
 }
+
+pub data HardLinked {}
 
 // The name that the file of the log at this path has in errors and claims.
 pub fn name_of_file(path: Path) -> Text {
@@ -36,18 +40,32 @@ pub fn lock_to_change(path: Path) -> LogFolder {
 
   folder = io.Folder.open_to_edit("{path}/")
   lock = folder.lock()
-  LogFolder { path, found: folder.stat(file_name), folder, lock }
+  log = LogFolder { path, found: folder.stat(file_name), folder, lock }
+  log.refuse_hard_links()
+  log
+}
+
+// A change in place would show by every name of the file, and a save by only this one. So it would
+// depend on the name whether a change was kept.
+pub fn LogFolder.refuse_hard_links(self) {
+  if file_details.metadata_in(@folder, file_name) is some(file)
+      and file.kind is :file
+      and file.links > 1 {
+    fail HardLinked {}
+  }
 }
 
 pub fn LogFolder.has_file(self) -> Bool { @found is not none }
 
-pub fn LogFolder.open(self) -> io.File { @named(@folder.open(file_name)) }
+pub fn LogFolder.open(self) -> io.File { @locked(@folder.open(file_name), shared: true) }
 
 pub fn LogFolder.open_to_write(self) -> io.File {
-  @named(@folder.open_to_write(file_name, create: false))
+  @locked(@folder.open_to_write(file_name, create: false), shared: false)
 }
 
-fn LogFolder.named(self, take file: io.File) -> io.File {
+// The file has a lock too, since it may be moved or linked into another folder during a command.
+fn LogFolder.locked(self, take file: io.File, shared: Bool) -> io.File {
+  file.lock(shared: shared)
   io.File.of(file.into_handle(), name_of_file(@path))
 }
 

@@ -7,6 +7,7 @@ import system
 import time { Date }
 import ./batch
 import ./change
+import ./log_folder
 import ./model { records_on }
 import ./node { Entry, Record }
 import ./rename
@@ -179,7 +180,7 @@ spec fn lines_for(query: Query, logged: [Treatment]) -> [[u8]] {
 }
 
 fn find(folder: Path, id: Id) -> Text {
-  claim never uses files except [files.read, io.Folder.lock]
+  claim never uses files except [files.read, io.Folder.lock, io.File.lock]
   claim every contents: List<u8>, chain: List<Entry>, logged: List<Treatment> {
     if has_logged(folder, contents, chain, logged) {
       fails io.Error
@@ -200,7 +201,7 @@ fn find(folder: Path, id: Id) -> Text {
 }
 
 fn scan(folder: Path, query: Query) -> List<Text> {
-  claim never uses files except [files.read, io.Folder.lock]
+  claim never uses files except [files.read, io.Folder.lock, io.File.lock]
   claim every contents: List<u8>, chain: List<Entry>, logged: List<Treatment> {
     if has_logged(folder, contents, chain, logged)
         and (query.plot is not none or model.has_tally(contents, chain)) {
@@ -250,7 +251,7 @@ fn matching_lines(query: Query, records: [Record]) -> List<Text> {
 }
 
 fn salvage(folder: Path) -> List<Text> {
-  claim never uses files except [files.read, io.Folder.lock]
+  claim never uses files except [files.read, io.Folder.lock, io.File.lock]
   claim every contents: List<u8>, chain: List<Entry>, logged: List<Treatment> {
     if has_logged(folder, contents, chain, logged) and model.has_tally(contents, chain) {
       fails io.Error or (succeeds and result == logged.map(found => line_of(found)))
@@ -337,6 +338,8 @@ fn main() -> u8 {
     return match failure {
       Refusal(refusal) => io.report(refusal.exit_code, "turf: {refusal.message}")
       skip_list.Unreadable(reason) => io.report(3, "turf: {reason}")
+      log_folder.HardLinked(_) =>
+        io.report(3, "turf: the log can't be changed while its file has another name (a hard link)")
       UnreadableSheet(unread) => io.report(2, "turf: the sheet can't be read: {unread.cause}")
       sheet.Malformed(malformed) =>
         report_lines(2, malformed.lines.map(((number, flaw)) => (number, "{flaw.message}")))

@@ -1091,3 +1091,52 @@ test "a file that's moved to another folder during a change is still locked" wit
     )
   })
 }
+
+test "a hard-linked log can be read, and changed again once it has one name" with scenarios {
+  with_log(() => {
+    make_hard_link(file, "copy.skip")
+    (before, tried) = (saved_bytes(), each(Use.all))
+    outcome = tried.run_on("log")
+    if tried is :scan | :salvage {
+      expect outcome.exit_code == 0 and outcome.stdout.starts_with(iron + fungicide)
+    } else {
+      expect outcome.exit_code == 3
+        and outcome.stdout == ""
+        and outcome.stderr.contains("hard link")
+    }
+
+    expect saved_bytes() == before
+    write_file("empty", "")
+    move("empty", "copy.skip")
+    expect tried.run_on("log").exit_code == 0
+  })
+}
+
+test "a linked folder works, and a linked file is refused" with scenarios {
+  with_log(() => {
+    (before, tried) = (saved_bytes(), each(Use.all))
+    make_symlink("log/records.skip", "records.skip")
+    refused = tried.run_on(".")
+    expect refused.exit_code == 3 and refused.stdout == "" and refused.stderr.contains("link")
+    expect saved_bytes() == before
+
+    make_symlink("log", "course")
+    expect tried.run_on("course").exit_code == 0
+  })
+}
+
+test "a log that's inside another's folder is a log of its own" with scenarios {
+  scenarios.run(main, autostart: false, () => {
+    (sprayed, other) = ("green-7\t2027-03-01\tspray\tfungicide\n", "green 7\t2027-03-01\tspray\t\n")
+    input = (sprayed + mowing).replace("green", "Green") + sprayed + "green 7\t2027-03-01\tspray\n"
+    expect_counts("course import -", input, "added 4, skipped 0")
+    clash = "both plots have 2027-03-01 spray, with different notes"
+    expect_error("course rename 'green 7' green-7", 1, clash)
+    expect_error("course rename green-7 green-7", 1, "that plot already has that name")
+    expect_output("course/2027 add tee-1 2027-01-05 seed", "added\n")
+    expect_output("course rename Green-7 green-7", "renamed 2 treatments\n")
+    expect_output("course/ recover", "recovered 3 treatments\n")
+    expect_output("course scan", other + sprayed + mowing)
+    expect_output("course/2027 scan", seeding)
+  })
+}

@@ -31,7 +31,7 @@ fn read_with<T: Owned, E>(folder: Path, look: fn(SkipList) -> T fails E) -> T {
 }
 
 pub fn find(folder: Path, key: [u8]) -> Record? {
-  claim never uses files except [files.read, lock_to_read]
+  claim never uses files except [files.read, lock_to_read, io.File.lock]
   claim every contents: List<u8>, chain: List<Entry> {
     if has_chain(folder, contents, chain) {
       fails io.Error
@@ -44,7 +44,7 @@ pub fn find(folder: Path, key: [u8]) -> Record? {
 
 // Returns the records whose keys are at least `from` and less than `below`, in order.
 pub fn range(folder: Path, from: [u8], below: [u8]) -> List<Record> {
-  claim never uses files except [files.read, lock_to_read]
+  claim never uses files except [files.read, lock_to_read, io.File.lock]
   claim every contents: List<u8>, chain: List<Entry> {
     if has_chain(folder, contents, chain) {
       fails io.Error or (succeeds and result == search.between(records_on(chain), from, below))
@@ -56,7 +56,7 @@ pub fn range(folder: Path, from: [u8], below: [u8]) -> List<Record> {
 
 // Returns every record, in order. Unlike a search, this notices a link that's out of date.
 pub fn all(folder: Path) -> List<Record> {
-  claim never uses files except [files.read, lock_to_read]
+  claim never uses files except [files.read, lock_to_read, io.File.lock]
   claim every contents: List<u8>, chain: List<Entry> {
     if has_chain(folder, contents, chain) and model.has_tally(contents, chain) {
       fails io.Error or (succeeds and result == records_on(chain))
@@ -74,7 +74,7 @@ pub data Salvaged { records: List<Record>, is_damaged: Bool }
 
 // Returns what `all` does, or if that would report damage, the records that are left.
 pub fn salvage(folder: Path) -> Salvaged {
-  claim never uses files except [files.read, lock_to_read]
+  claim never uses files except [files.read, lock_to_read, io.File.lock]
   claim every contents: List<u8>, chain: List<Entry> {
     if has_chain(folder, contents, chain) and model.has_tally(contents, chain) {
       fails io.Error or (succeeds and not result.is_damaged and result.records == records_on(chain))
@@ -139,7 +139,7 @@ fn rebuild(log: LogFolder, take list: SkipList) -> Size {
 // Rebuilds the upper links, frees the space of removed records, and returns how many records there
 // are. A change does this first if the one before it was cut off, or the file's format is old.
 pub fn recover(folder: Path) -> Size {
-  claim never uses files except [files.read, lock_to_change, rebuild]
+  claim never uses files except [files.read, lock_to_change, io.File.lock, rebuild]
   claim before LogFolder.open(log) { is_locked_to_change(folder, log) }
   claim if succeeds { rebuild returned result }
   claim before rebuild(into, list) {
@@ -252,7 +252,7 @@ spec fn starts_from(log: LogFolder, given: Sheet, contents: [u8], records: [Reco
 }
 
 fn records_before(log: LogFolder, given: Sheet) -> List<Record> {
-  claim never uses files except [files.read]
+  claim never uses files except [files.read, io.File.lock]
   claim every contents: List<u8> {
     if succeeds and holds(log.path, contents) {
       starts_from(log, given, contents, result) and model.are_in_order(result)
@@ -284,6 +284,7 @@ pub fn apply(folder: Path, given: Sheet) -> Counts {
     files.read,
     io.make_folders,
     lock_to_change,
+    io.File.lock,
     LogFolder.sync,
     change.replace_file,
   ]
@@ -327,7 +328,7 @@ pub fn apply(folder: Path, given: Sheet) -> Counts {
 
 // Gives the answer that `apply` would, but only reads.
 pub fn preview(folder: Path, given: Sheet) -> Counts {
-  claim never uses files except [files.read, lock_to_read]
+  claim never uses files except [files.read, lock_to_read, io.File.lock]
 
   log = lock_to_read(folder) catch e {
     if e.reason is :missing and given.may_make_log() {
@@ -337,12 +338,19 @@ pub fn preview(folder: Path, given: Sheet) -> Counts {
     fail e
   }
 
+  log.refuse_hard_links()
   batch.apply(records_before(log, given), given.lines).counts
 }
 
 // Moves all of a plot's treatments or none, by replacing the file. Returns how many it had.
 pub fn rename_plot(folder: Path, from: Name, to: Name) -> Size {
-  claim never uses files except [files.read, lock_to_change, LogFolder.sync, change.replace_file]
+  claim never uses files except [
+    files.read,
+    lock_to_change,
+    io.File.lock,
+    LogFolder.sync,
+    change.replace_file,
+  ]
   claim before LogFolder.open(log) { is_locked_to_change(folder, log) }
   claim before rename.apply(records, old_plot, new_plot) {
     old_plot == from and new_plot == to and every contents: List<u8> {
