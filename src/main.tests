@@ -1140,3 +1140,43 @@ test "a log that's inside another's folder is a log of its own" with scenarios {
     expect_output("course/2027 scan", seeding)
   })
 }
+
+// Runs a test's commands on a log in which 18 greens were each sprayed on 19 days.
+fn with_sprayings(scene: fn(Text)) {
+  scenarios.run(main, autostart: false, () => {
+    var lines = List<Text>()
+    for green in 1..=18 {
+      for day in 10..=28 { lines.push("green-{green}\t2027-03-{day}\tspray\t\n") }
+    }
+
+    expect_counts("log import -", lines.join(""), "added 342, skipped 0")
+    scene(lines.sorted().join(""))
+  })
+}
+
+test "adds that a stale first block hides are reported, salvaged and never erased" with scenarios {
+  with_sprayings(sprayings => {
+    earlier = saved_bytes()
+    var mowings = ""
+    for day in 1..=5 {
+      expect_output("log add green-1 2027-04-0{day} mow", "added\n")
+      mowings.add("green-1\t2027-04-0{day}\tmow\t\n")
+    }
+
+    overwrite(0, earlier[..4096])
+    for command in [
+      "scan",
+      "recover",
+      "import -",
+      "apply - --dry-run",
+      "rename green-2 green-19",
+      "add tee-1 2027-03-01 seed",
+      "remove green-9 2027-03-10 spray",
+    ] {
+      expect_damage_report("log {command}")
+    }
+
+    next = "green-10\t2027-03-10"
+    expect_salvaged(sprayings.replace(next, mowings + next))
+  })
+}
