@@ -259,3 +259,36 @@ test "a failed read stops salvage, and isn't taken for damage" {
   Disk.read_at.answer_next(:failed(:other))
   expect store.salvage("log") fails io.Error(_)
 }
+
+type History = List<Number> where it.size <= 8
+
+// Makes the changes. Then puts each block back in turn to the bytes that it had before each change,
+// and calls `check` with the records that should be logged. The blocks are as small as a sector.
+fn with_each_stale_block<E>(history: History, check: fn([Record]) fails E) {
+  var numbers = start(), versions = List<List<u8>>()
+  for number in history {
+    versions.push(Fs.files[file])
+    toggle(edit numbers, number)
+  }
+
+  latest = copy Fs.files[file]
+  for earlier in versions {
+    for at in 0..earlier.size by 512 {
+      io.save(file, latest)
+      overwrite(at, earlier[at..].first_items(512))
+      check(records_for(numbers))
+    }
+  }
+}
+
+test "whichever block goes back, one record at most is lost, as in a crash" (history: History) {
+  with_each_stale_block(history, logged => {
+    if unless_reported(() => store.all("log")) is some(records) {
+      expect logged.count(record => not records.has(record)) <= 1
+    }
+
+    _ = unless_reported(() => store.insert("log", record_for(16)))
+    salvaged = store.salvage("log").records
+    expect logged.count(record => not salvaged.has(record)) <= 1
+  })
+}

@@ -5,6 +5,7 @@ import ./format { Format }
 import ./layout
 import ./link
 import ./node { Entry, Node, Record }
+import ./scavenge
 import ./tally { Tally }
 import ./word
 
@@ -49,6 +50,25 @@ pub spec fn has_tally(contents: [u8], chain: [Entry]) -> Bool {
   not is_current(contents)
     or is_tally_of(tally_in(contents), chain)
     or is_tally_of(next_tally_in(contents), chain)
+}
+
+// Whether a treatment was added here after all of these entries, and hasn't been removed.
+pub spec fn is_left_off(contents: [u8], entries: [Entry], at: Size) -> Bool {
+  scavenge.is_logged_at(contents, at) and every entry in entries { entry.at < at }
+}
+
+// Whether more has been left off the chain than the one node that a crash can leave. A seal that's
+// whole shows that nothing has been added since the tally was written.
+pub spec fn has_lost_adds(contents: [u8], entries: [Entry]) -> Bool {
+  not is_sealed(contents) and any second in 0..contents.size {
+    is_left_off(contents, entries, second)
+      and any first in 0..second { is_left_off(contents, entries, first) }
+  }
+}
+
+// Whether nothing in the file shows that this chain is out of date.
+pub spec fn checks_out(contents: [u8], chain: [Entry]) -> Bool {
+  chain.size > 0 and has_tally(contents, chain) and not has_lost_adds(contents, chain[1..])
 }
 
 // Whether the header is as a finished change leaves it.
@@ -109,7 +129,9 @@ pub spec fn has_nodes(contents: [u8], nodes: [Node]) -> Bool {
 // Whether these are the records of a whole bottom chain that the header vouches for.
 pub spec fn vouches_for(contents: [u8], records: [Record]) -> Bool {
   any chain: List<Entry> {
-    is_bottom_chain(contents, chain) and has_tally(contents, chain) and records_on(chain) == records
+    is_bottom_chain(contents, chain)
+      and checks_out(contents, chain)
+      and records_on(chain) == records
   }
 }
 

@@ -31,6 +31,11 @@ fn remains_at(contents: [u8], at: Size) -> Remains? {
   node.remains(at, body)
 }
 
+// Whether a treatment's node is here, and isn't marked as removed.
+pub fn is_logged_at(contents: [u8], at: Size) -> Bool {
+  remains_at(contents, at) is some(found) and not found.is_removed
+}
+
 // A treatment is found if its checksum, sizes, key and note are unharmed, whatever else is. In the
 // first format it also needs its link, as a finished change leaves that.
 pub proof fn an_untouched_treatment_has_remains(
