@@ -13,7 +13,8 @@ None.
 6. If the file is damaged, I'm told so. Damage is never passed off as a shorter or different log,
    and recovery never makes such a loss final. But a link that was once right, as a lost write
    leaves, need only be noticed by recovery and by a `scan` of all plots, and not even by those if a
-   crash has cut off a change since the last recovery.
+   crash has cut off a change since the last recovery. Nor need they notice if the header went back
+   too and no more than one treatment is left off the chain, since a crash can leave that.
 7. Commands that run at the same time act as if they took turns.
 8. `salvage` gives me every treatment that the damage didn't touch, and none that I removed, unless
    the damage put its old bytes back, or in README.md's two cases where the file no longer shows the
@@ -73,6 +74,8 @@ None.
 - Once a lost write has changed which nodes are on the chain, `recover`, sheets and a `scan` of all
   plots keep failing, whatever is added or removed. They also fail if both of the header's tallies
   are lost.
+- If the header went back with the links, and left two or more treatments off the chain, every `add`
+  and `remove` fails too. `find` and a plot's `scan` just miss those treatments.
 - Where a `scan` of all plots succeeds, `salvage` prints just the same. Otherwise it prints what it
   can in the same form and order, says that treatments may be missing, and exits with 3.
 - A treatment's own bytes are its checksum, sizes, plot, date, name and note. In the first format

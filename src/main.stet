@@ -204,7 +204,7 @@ fn scan(folder: Path, query: Query) -> List<Text> {
   claim never uses files except [files.read, io.Folder.lock, io.File.lock]
   claim every contents: List<u8>, chain: List<Entry>, logged: List<Treatment> {
     if has_logged(folder, contents, chain, logged)
-        and (query.plot is not none or model.has_tally(contents, chain)) {
+        and (query.plot is not none or model.checks_out(contents, chain)) {
       fails io.Error or (succeeds and result == lines_for(query, logged))
     }
   }
@@ -253,7 +253,7 @@ fn matching_lines(query: Query, records: [Record]) -> List<Text> {
 fn salvage(folder: Path) -> List<Text> {
   claim never uses files except [files.read, io.Folder.lock, io.File.lock]
   claim every contents: List<u8>, chain: List<Entry>, logged: List<Treatment> {
-    if has_logged(folder, contents, chain, logged) and model.has_tally(contents, chain) {
+    if has_logged(folder, contents, chain, logged) and model.checks_out(contents, chain) {
       fails io.Error or (succeeds and result == logged.map(found => line_of(found)))
     }
   }

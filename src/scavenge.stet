@@ -36,6 +36,19 @@ pub fn is_logged_at(contents: [u8], at: Size) -> Bool {
   remains_at(contents, at) is some(found) and not found.is_removed
 }
 
+// Returns the first such offset, from this one on.
+pub fn next_logged(contents: [u8], from: Int) -> Size? {
+  require from >= 0
+  claim if result is some(at) { from <= at < contents.size and is_logged_at(contents, at) }
+  claim every at in from..(result else contents.size) { not is_logged_at(contents, at) }
+
+  for at in from..contents.size {
+    if is_logged_at(contents, at) { return at }
+  }
+
+  none
+}
+
 // A treatment is found if its checksum, sizes, key and note are unharmed, whatever else is. In the
 // first format it also needs its link, as a finished change leaves that.
 pub proof fn an_untouched_treatment_has_remains(

@@ -5,10 +5,11 @@ import ./layout
 import ./link
 import ./model { follows, is_bottom_chain, is_on_chain, node_in, records_on }
 import ./node { Entry, Node, Record }
+import ./scavenge
 import ./tally { Tally }
 import ./word
 
-pub type Unreadable = not_a_skip_list | damaged(at: Size) | wrong_tally
+pub type Unreadable = not_a_skip_list | damaged(at: Size) | wrong_tally | lost_adds
 
 pub Unreadable is Shown {
   fn text(self) -> LogLine {
@@ -16,6 +17,7 @@ pub Unreadable is Shown {
       :not_a_skip_list => "the file isn't a skip list in this program's format"
       :damaged(at) => "the file is damaged in the part that starts at byte {at}"
       :wrong_tally => "the file is damaged: its records aren't the ones that its header vouches for"
+      :lost_adds => "the file is damaged: it has newer records than its header knows of"
     }
   }
 }
@@ -173,11 +175,29 @@ pub fn SkipList.walk(self) -> List<Node> {
   }
 }
 
+// If the header went back along with the links, an older chain matches its tally. But the nodes
+// that were added since still lie past all of that chain's. A crash leaves only one there, since
+// the next change recovers first.
+fn SkipList.has_lost_adds(self, nodes: [Node]) -> Bool {
+  claim never uses files except [files.read]
+  claim every contents: List<u8> {
+    if succeeds and @holds(contents) {
+      result == model.has_lost_adds(contents, nodes.map(found => found.entry()))
+    }
+  }
+
+  if @is_sealed { return false }
+  from = if nodes.map(found => found.at).max() is some(newest) { newest + 1 } else { 0 }
+  bytes = @file.read_all()
+  first = scavenge.next_logged(bytes, from) else return false
+  scavenge.next_logged(bytes, first + 1) is not none
+}
+
 // Returns every record, if the header vouches for them.
 pub fn SkipList.records(self) -> List<Record> {
   claim never uses files except [files.read]
   claim every contents: List<u8>, chain: List<Entry> {
-    if @holds(contents) and is_bottom_chain(contents, chain) and model.has_tally(contents, chain) {
+    if @holds(contents) and is_bottom_chain(contents, chain) and model.checks_out(contents, chain) {
       fails io.Error or (succeeds and result == records_on(chain))
     }
   }
@@ -193,5 +213,6 @@ pub fn SkipList.records(self) -> List<Record> {
     fail Unreadable.wrong_tally
   }
 
+  if @has_lost_adds(nodes) { fail Unreadable.lost_adds }
   nodes.map(found => found.record())
 }

@@ -58,7 +58,7 @@ pub fn range(folder: Path, from: [u8], below: [u8]) -> List<Record> {
 pub fn all(folder: Path) -> List<Record> {
   claim never uses files except [files.read, lock_to_read, io.File.lock]
   claim every contents: List<u8>, chain: List<Entry> {
-    if has_chain(folder, contents, chain) and model.has_tally(contents, chain) {
+    if has_chain(folder, contents, chain) and model.checks_out(contents, chain) {
       fails io.Error or (succeeds and result == records_on(chain))
     }
   }
@@ -76,7 +76,7 @@ pub data Salvaged { records: List<Record>, is_damaged: Bool }
 pub fn salvage(folder: Path) -> Salvaged {
   claim never uses files except [files.read, lock_to_read, io.File.lock]
   claim every contents: List<u8>, chain: List<Entry> {
-    if has_chain(folder, contents, chain) and model.has_tally(contents, chain) {
+    if has_chain(folder, contents, chain) and model.checks_out(contents, chain) {
       fails io.Error or (succeeds and not result.is_damaged and result.records == records_on(chain))
     }
   }
@@ -100,12 +100,12 @@ pub fn salvage(folder: Path) -> Salvaged {
   Salvaged { records, is_damaged: false }
 }
 
-// Whether the old file has a whole bottom chain with the right tally, and the new one has just that
+// Whether the old file has a whole bottom chain that checks out, and the new one has just that
 // chain's records.
 spec fn is_rebuilt_from(contents: [u8], rebuilt: [u8]) -> Bool {
   any chain: List<Entry> {
     model.is_bottom_chain(contents, chain)
-      and model.has_tally(contents, chain)
+      and model.checks_out(contents, chain)
       and model.is_fresh(rebuilt, records_on(chain))
   }
 }
@@ -122,11 +122,11 @@ fn rebuild(log: LogFolder, take list: SkipList) -> Size {
     }
   }
 
-  // Only a failing disk, a broken bottom chain or a wrong tally stops it.
+  // Only a failing disk, or a bottom chain that's broken or out of date, stops it.
   claim every contents: List<u8>, chain: List<Entry> {
     if list.holds(contents)
         and model.is_bottom_chain(contents, chain)
-        and model.has_tally(contents, chain) {
+        and model.checks_out(contents, chain) {
       fails io.Error or (succeeds and result == records_on(chain).size)
     }
   }
@@ -261,7 +261,7 @@ fn records_before(log: LogFolder, given: Sheet) -> List<Record> {
 
   // Neither a crash nor the first format stops it.
   claim every contents: List<u8>, chain: List<Entry> {
-    if has_chain(log.path, contents, chain) and model.has_tally(contents, chain) {
+    if has_chain(log.path, contents, chain) and model.checks_out(contents, chain) {
       fails io.Error or succeeds
     }
   }
@@ -360,7 +360,7 @@ pub fn rename_plot(folder: Path, from: Name, to: Name) -> Size {
 
   // Neither a crash nor the first format is taken for damage.
   claim every contents: List<u8>, chain: List<Entry> {
-    if has_chain(folder, contents, chain) and model.has_tally(contents, chain) {
+    if has_chain(folder, contents, chain) and model.checks_out(contents, chain) {
       never fails skip_list.Unreadable
     }
   }

@@ -194,7 +194,9 @@ test "a full disk refuses an insert, and records can still be removed" {
 
 test "a file that's still unsealed after a rebuild is reported as damaged" {
   expect insert("log", record_for(1))
-  for _ in 0..2 { Disk.size.answer_next(:ok(1000)) }
+
+  // The size is asked for as the file is opened, read whole, and opened again.
+  for _ in 0..3 { Disk.size.answer_next(:ok(1000)) }
   expect remove("log", key_for(1)) fails skip_list.Unreadable.damaged(_)
   expect all_records() == [record_for(1)]
 }
