@@ -1180,3 +1180,50 @@ test "adds that a stale first block hides are reported, salvaged and never erase
     expect_salvaged(sprayings.replace(next, mowings + next))
   })
 }
+
+// Removes two sprayings, and then puts back the block that has them and an upper link to the first.
+// The scene gets the lines that are left.
+fn with_stale_upper_link(scene: fn(Text)) {
+  with_sprayings(sprayings => {
+    expect_output("log add green-2 2027-03-10 water", "added\n")
+    earlier = saved_bytes()
+    for day in 11..=12 {
+      expect_output("log remove green-2 2027-03-{day} spray", "removed\n")
+    }
+
+    overwrite(3 * 4096, earlier[3 * 4096..][..4096])
+
+    removed = "green-2\t2027-03-11\tspray\t\ngreen-2\t2027-03-12\tspray\t\n"
+    scene(sprayings.replace(removed, "green-2\t2027-03-10\twater\t\n"))
+  })
+}
+
+test "an upper link to a removed treatment is reported, and recovery mends it" with scenarios {
+  with_stale_upper_link(left => {
+    for command in ["scan", "import -", "apply - --dry-run", "rename green-3 green-19"] {
+      expect_damage_report("log {command}")
+    }
+
+    expect_salvaged(left)
+    expect_output("log recover", "recovered 341 treatments\n")
+    expect_output("log scan", left)
+    expect_error("log find green-2 2027-03-12 spray", 1, "no such treatment is logged")
+    expect_output(
+      "log scan green-2 --from 2027-03-12 --to 2027-03-13",
+      "green-2\t2027-03-13\tspray\t\n",
+    )
+  })
+}
+
+test "an upper link to a removed treatment doesn't lead a change off the chain" with scenarios {
+  with_stale_upper_link(left => {
+    if each(false, true) {
+      expect_error("log remove green-2 2027-03-12 spray", 1, "no such treatment is logged")
+    }
+
+    expect_output("log add green-2 2027-03-12 mow", "added\n")
+    (mowed, next) = ("green-2\t2027-03-12\tmow\t\n", "green-2\t2027-03-13")
+    expect_output("log scan green-2 --from 2027-03-12 --to 2027-03-12", mowed)
+    expect_output("log scan", left.replace(next, mowed + next))
+  })
+}
