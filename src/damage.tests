@@ -19,8 +19,9 @@ type Number = u8 where it < 16
 type Numbers = List<Number> where it.size <= 16
 
 // Starts a log that has the even numbers, and returns them.
-fn start() -> List<u8> {
-  numbers = List.filled_by(8, half => u8(2 * half))
+fn start() -> List<u8> { start_with(List.filled_by(8, half => u8(2 * half))) }
+
+fn start_with(take numbers: List<u8>) -> List<u8> {
   io.make_folders("log")
   io.save(file, layout.build(records_for(numbers)))
   numbers
@@ -265,7 +266,9 @@ type History = List<Number> where it.size <= 8
 // Makes the changes. Then puts each block back in turn to the bytes that it had before each change,
 // and calls `check` with the records that should be logged. The blocks are as small as a sector.
 fn with_each_stale_block<E>(history: History, check: fn([Record]) fails E) {
-  var numbers = start(), versions = List<List<u8>>()
+  // This puts 9 and 14 in the second block, and what's added in the third.
+  var numbers = start_with([0, 2, 4, 6, 8, 9, 10, 14, 20, 21, 22, 23, 24, 25])
+  var versions = List<List<u8>>()
   for number in history {
     versions.push(Fs.files[file])
     toggle(edit numbers, number)
@@ -290,5 +293,42 @@ test "whichever block goes back, one record at most is lost, as in a crash" (his
     _ = unless_reported(() => store.insert("log", record_for(16)))
     salvaged = store.salvage("log").records
     expect logged.count(record => not salvaged.has(record)) <= 1
+  })
+}
+
+// Changes next to a tall node are the ones that write upper links.
+fn near_tall(history: History) -> History { history.map(number => Number(9 + number % 7)) }
+
+test "whichever block goes back, searches agree with a whole scan that passes" (history: History) {
+  with_each_stale_block(each(history, near_tall(history)), _ => {
+    records = unless_reported(() => store.all("log")) else return
+    for number in 0..16 {
+      key = key_for(number)
+      expect store.find("log", key) == records.first_where(record => record.key == key)
+      expect store.range("log", key, key_for(99)) == records.filter(record => record.key >= key)
+    }
+  })
+}
+
+test "whichever block goes back, a chain that's still right can be changed and recovered" (
+  history: History,
+  number: Number,
+) {
+  with_each_stale_block(each(history, near_tall(history)), logged => {
+    if unless_reported(() => skip_list.open(io.open(file)).records()) != some(copy logged) {
+      return
+    }
+
+    record = record_for(number)
+    var left = logged.filter(other => other != record)
+    if logged.has(record) {
+      expect store.remove("log", record.key) == record
+    } else {
+      expect store.insert("log", record)
+      left.push(record)
+    }
+
+    expect store.recover("log") == left.size
+    expect store.all("log") == left.sorted_by(kept => kept.key[..])
   })
 }

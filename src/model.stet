@@ -193,6 +193,12 @@ pub spec fn is_searchable(contents: [u8], chain: [Entry]) -> Bool {
     and (not is_sealed(contents) or no_link_leads_astray(contents, chain))
 }
 
+pub spec fn is_searchable_for(contents: [u8], records: [Record]) -> Bool {
+  any chain: List<Entry> {
+    is_searchable(contents, chain) and records_on(chain) == records
+  }
+}
+
 // Whether no node overlaps the header or another node, so that a write to one harms no other.
 pub spec fn nodes_are_apart(chain: [Entry]) -> Bool {
   (every entry in chain { layout.head_at <= entry.at })

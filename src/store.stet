@@ -67,6 +67,11 @@ pub fn all(folder: Path) -> List<Record> {
     if succeeds and holds(folder, contents) { model.vouches_for(contents, result) }
   }
 
+  // If this succeeds, the file is one on which `find` and `range` give just these records.
+  claim every contents: List<u8> {
+    if succeeds and holds(folder, contents) { model.is_searchable_for(contents, result) }
+  }
+
   read_with(folder, list => list.records())
 }
 
