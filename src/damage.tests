@@ -1,6 +1,7 @@
 // These tests damage a log from outside, in ways that no crash does.
 import io
 import system { FakeDisk }
+import ./change
 import ./helpers { key_for, record_for, records_for }
 import ./layout
 import ./link
@@ -226,7 +227,10 @@ test "a removal that reaches a key's older node also counts for its newer one" {
 
   // Once the second 9 has gone, an upper link leads to the first again, and so to the first 10.
   expect store.remove("log", key_for(9)) is not none
-  expect store.remove("log", key_for(10)) == record_for(10)
+
+  // The store notices that in so small a file, so this goes round it.
+  expect unless_reported(() => store.remove("log", key_for(10))) is none
+  expect change.remove(skip_list.open(io.open_to_write(file)), key_for(10)) == record_for(10)
   expect store.salvage("log").records == records
 }
 
@@ -331,4 +335,20 @@ test "whichever block goes back, a chain that's still right can be changed and r
     expect store.recover("log") == left.size
     expect store.all("log") == left.sorted_by(kept => kept.key[..])
   })
+}
+
+test "in a file of several blocks, a stale one leads no add off the chain" {
+  numbers = List.filled_by(128, half => u8(2 * half))
+  tall = each(numbers[1..127].filter(number => layout.height_for(key_for(number)) > 0))
+  var left = start_with(numbers)
+  toggle(edit left, tall - 1)
+  earlier = copy Fs.files[file]
+  for number in [tall, tall + 2] { toggle(edit left, number) }
+
+  at = each(0, 4096, 8192)
+  overwrite(at, earlier[at..].first_items(4096))
+  if unless_reported(() => skip_list.open(io.open(file)).records()) != records_for(left) { return }
+  toggle(edit left, tall + 1)
+  expect store.recover("log") == left.size
+  expect store.all("log") == records_for(left)
 }

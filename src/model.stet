@@ -52,6 +52,17 @@ pub spec fn has_tally(contents: [u8], chain: [Entry]) -> Bool {
     or is_tally_of(next_tally_in(contents), chain)
 }
 
+// Whether these nodes are just as the file has them.
+pub spec fn were_read(contents: [u8], nodes: [Node]) -> Bool {
+  every found in nodes { node_in(contents, found.at) == found }
+}
+
+pub spec fn is_walk_of(contents: [u8], chain: [Entry], nodes: [Node]) -> Bool {
+  is_bottom_chain(contents, chain)
+    and chain[1..] == nodes.map(found => found.entry())
+    and were_read(contents, nodes)
+}
+
 // Whether a treatment was added here after all of these entries, and hasn't been removed.
 pub spec fn is_left_off(contents: [u8], entries: [Entry], at: Size) -> Bool {
   scavenge.is_logged_at(contents, at) and every entry in entries { entry.at < at }
@@ -172,10 +183,12 @@ pub spec fn upper_link_in(contents: [u8], owner: Entry, level: Int) -> u64 {
 // All that a search needs of the upper links. They may lead to any node of the chain, or to bytes
 // that aren't a node, but not to a readable node that's off the chain.
 pub spec fn no_link_leads_astray(contents: [u8], chain: [Entry]) -> Bool {
-  every owner in chain {
-    every level in 0..owner.height {
-      not is_stray(contents, chain, upper_link_in(contents, owner, level))
-    }
+  every owner in chain { not leads_astray(contents, chain, owner) }
+}
+
+pub spec fn leads_astray(contents: [u8], chain: [Entry], owner: Entry) -> Bool {
+  any level in 0..owner.height {
+    is_stray(contents, chain, upper_link_in(contents, owner, level))
   }
 }
 

@@ -164,6 +164,9 @@ pub fn Node.upper_link_at(self, level: Int) -> Int {
   @at + @bytes.size - upper_link_size * (@height - level)
 }
 
+// Returns where the checksum is in the file, which a removal changes.
+pub fn Node.checksum_offset(self) -> Int { @at + checksum_at }
+
 pub fn Node.is_head(self) -> Bool { @key_size == 0 and @height == max_height }
 
 // Whether the bottom link's second copy could stand in while the first is being overwritten.

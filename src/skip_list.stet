@@ -9,7 +9,7 @@ import ./scavenge
 import ./tally { Tally }
 import ./word
 
-pub type Unreadable = not_a_skip_list | damaged(at: Size) | wrong_tally | lost_adds
+pub type Unreadable = not_a_skip_list | damaged(at: Size) | wrong_tally | lost_adds | stray_link
 
 pub Unreadable is Shown {
   fn text(self) -> LogLine {
@@ -18,6 +18,7 @@ pub Unreadable is Shown {
       :damaged(at) => "the file is damaged in the part that starts at byte {at}"
       :wrong_tally => "the file is damaged: its records aren't the ones that its header vouches for"
       :lost_adds => "the file is damaged: it has newer records than its header knows of"
+      :stray_link => "the file is damaged: an upper link leads off the chain, which `recover` mends"
     }
   }
 }
@@ -74,6 +75,7 @@ pub fn SkipList.settled_tally(self) -> Tally {
 // Whether the list's reads so far have all been of a file with these contents.
 pub spec fn SkipList.holds(self, contents: [u8]) -> Bool {
   io.holds(@file.name, contents)
+    and model.has_header(contents)
     and @size == contents.size
     and @version == model.format_of(contents)
     and @is_sealed == model.is_sealed(contents)
@@ -130,7 +132,9 @@ pub fn SkipList.walk(self) -> List<Node> {
 
   // A walk never passes off part of a broken chain as the whole.
   claim every contents: List<u8> {
-    if succeeds and @holds(contents) { model.has_nodes(contents, result) }
+    if succeeds and @holds(contents) {
+      model.has_nodes(contents, result) and model.were_read(contents, result)
+    }
   }
 
   var nodes = List<Node>(), current = @head()
@@ -140,6 +144,7 @@ pub fn SkipList.walk(self) -> List<Node> {
     invariant every contents: List<u8> {
       if @holds(contents) {
         model.is_chain_up_to(contents, passed + [current.entry()], current.next)
+          and model.were_read(contents, nodes)
       }
     }
 
@@ -208,11 +213,104 @@ pub fn SkipList.records(self) -> List<Record> {
   }
 
   nodes = @walk()
+  @check_chain(nodes)
+  nodes.map(found => found.record())
+}
+
+// Like `records`, but also makes sure that every search of the file agrees with them.
+pub fn SkipList.searchable_records(self) -> List<Record> {
+  claim never uses files except [files.read]
+  claim every contents: List<u8>, chain: List<Entry> {
+    if @holds(contents)
+        and model.is_searchable(contents, chain)
+        and model.checks_out(contents, chain) {
+      fails io.Error or (succeeds and result == records_on(chain))
+    }
+  }
+
+  claim every contents: List<u8> {
+    if succeeds and @holds(contents) {
+      model.vouches_for(contents, result) and model.is_searchable_for(contents, result)
+    }
+  }
+
+  nodes = @walk()
+  @check_chain(nodes)
+  if @is_sealed and @has_stray_link(nodes) { fail Unreadable.stray_link }
+  nodes.map(found => found.record())
+}
+
+// Whether an upper link leads to a readable node that's off the chain, as when the writes that
+// removed it were lost.
+fn SkipList.has_stray_link(self, nodes: [Node]) -> Bool {
+  claim never uses files except [files.read]
+  claim every contents: List<u8>, chain: List<Entry> {
+    if @holds(contents) and model.is_walk_of(contents, chain, nodes) {
+      fails io.Error or (succeeds and result == not model.no_link_leads_astray(contents, chain))
+    }
+  }
+
+  head = @head()
+  on_chain = Set.of([head.at] + nodes.map(found => found.at))
+  prove every contents: List<u8>, chain: List<Entry> {
+    if @holds(contents) and model.is_walk_of(contents, chain, nodes) {
+      head.entry() == chain[0] and are_offsets_of(on_chain, chain)
+    }
+  }
+
+  if @leads_astray(head, on_chain) { return true }
+  for done, owner in nodes {
+    invariant every contents: List<u8>, chain: List<Entry> {
+      if @holds(contents) and model.is_walk_of(contents, chain, nodes) {
+        every i in 0..done + 1 { not model.leads_astray(contents, chain, chain[i]) }
+      }
+    }
+
+    if @leads_astray(owner, on_chain) { return true }
+  }
+
+  false
+}
+
+spec fn are_offsets_of(offsets: Set<Size>, chain: [Entry]) -> Bool {
+  (every entry in chain { offsets.has(entry.at) }) and every at in offsets {
+    any entry in chain { entry.at == at }
+  }
+}
+
+fn SkipList.leads_astray(self, owner: Node, on_chain: Set<Size>) -> Bool {
+  claim never uses files except [files.read]
+  claim every contents: List<u8>, chain: List<Entry> {
+    if @holds(contents)
+        and is_bottom_chain(contents, chain)
+        and are_offsets_of(on_chain, chain)
+        and node_in(contents, owner.at) == owner {
+      fails io.Error or (succeeds and result == model.leads_astray(contents, chain, owner.entry()))
+    }
+  } by {
+    if node_in(contents, owner.at) == owner { model.a_node_is_its_bytes(contents, owner) }
+  }
+
+  for level in 0..owner.height {
+    invariant every contents: List<u8>, chain: List<Entry> {
+      if @holds(contents) and is_bottom_chain(contents, chain) and are_offsets_of(on_chain, chain) {
+        every lower in 0..level { not model.is_stray(contents, chain, owner.upper_link(lower)) }
+      }
+    }
+
+    at = Size.of(owner.upper_link(level)) else continue
+    if at != link.end and not on_chain.has(at) and @node_at(at) is not none { return true }
+  }
+
+  false
+}
+
+// Fails unless the header vouches for a walk's nodes.
+fn SkipList.check_chain(self, nodes: [Node]) {
   total = tally.add_up(nodes)
   if @version is :current and @tally != total and @next_tally != total {
     fail Unreadable.wrong_tally
   }
 
   if @has_lost_adds(nodes) { fail Unreadable.lost_adds }
-  nodes.map(found => found.record())
 }

@@ -72,7 +72,7 @@ pub fn all(folder: Path) -> List<Record> {
     if succeeds and holds(folder, contents) { model.is_searchable_for(contents, result) }
   }
 
-  read_with(folder, list => list.records())
+  read_with(folder, list => list.searchable_records())
 }
 
 pub data Salvaged { records: List<Record>, is_damaged: Bool }
@@ -88,16 +88,18 @@ pub fn salvage(folder: Path) -> Salvaged {
 
   claim every contents: List<u8> {
     if succeeds and holds(folder, contents) {
-      if result.is_damaged {
-        result.records == scavenge.records_in(contents)
-      } else {
-        model.vouches_for(contents, result.records)
-      }
+      model.vouches_for(contents, result.records)
+        or (result.is_damaged and result.records == scavenge.records_in(contents))
     }
   }
 
   log = lock_to_read(folder)
-  records = skip_list.open(log.open()).records() catch skip_list.Unreadable(_) {
+  records = skip_list.open(log.open()).searchable_records() catch skip_list.Unreadable(reason) {
+    // The chain is still right, and a search of every offset would bring back the removed nodes.
+    if reason is :stray_link {
+      return Salvaged { records: skip_list.open(log.open()).records(), is_damaged: true }
+    }
+
     contents = log.open().read_all()
     return Salvaged { records: scavenge.records_in(contents), is_damaged: true }
   }
@@ -155,26 +157,31 @@ pub fn recover(folder: Path) -> Size {
   rebuild(log, skip_list.open(log.open()))
 }
 
-fn open_to_change(log: LogFolder) -> SkipList {
+// Recovers first if the file isn't settled, or if a stale upper link would lead a change of this
+// key off the chain.
+fn open_to_change(log: LogFolder, key: [u8]) -> SkipList {
   claim never uses files except [files.read, LogFolder.sync, LogFolder.open_to_write, rebuild]
   claim if succeeds {
     result.is_settled() and result.file.name == name_of_file(log.path)
   }
 
   claim before rebuild(into, list) {
-    into == log and list.file.name == name_of_file(log.path) and not list.is_settled()
+    into == log
+      and list.file.name == name_of_file(log.path)
+      and (not list.is_settled() or search.starts_on_chain returned false)
   }
 
-  // A settled file is handed on as it is, and only a failing disk stops that.
-  claim every contents: List<u8> {
-    if holds(log.path, contents) and model.is_settled(contents) {
+  // A settled file that searches can trust is handed on as it is, and only a failing disk stops
+  // that.
+  claim every contents: List<u8>, chain: List<Entry> {
+    if has_chain(log.path, contents, chain) and model.is_settled(contents) {
       fails io.Error or (succeeds and result.holds(contents))
     }
   }
 
   log.sync()
   list = skip_list.open(log.open_to_write())
-  if list.is_settled() { return list }
+  if list.is_settled() and search.starts_on_chain(list, key) { return list }
 
   _ = rebuild(log, list)
   rebuilt = skip_list.open(log.open_to_write())
@@ -205,7 +212,7 @@ pub fn insert(folder: Path, record: Record) -> Bool {
     change.insert,
   ]
   claim before create(log) { is_locked_to_change(folder, log) and not log.has_file() }
-  claim before open_to_change(log) { is_locked_to_change(folder, log) }
+  claim before open_to_change(log, _) { is_locked_to_change(folder, log) }
   claim before change.insert(list, added) {
     added == record and list.file.name == name_of_file(folder)
   }
@@ -222,7 +229,7 @@ pub fn insert(folder: Path, record: Record) -> Bool {
   log = lock_to_change(folder)
   if not log.has_file() { create(log) }
 
-  change.insert(open_to_change(log), record)
+  change.insert(open_to_change(log, record.key), record)
 }
 
 // Returns the record that was removed, or none if no record has this key.
@@ -232,7 +239,7 @@ pub fn remove(folder: Path, key: [u8]) -> Record? {
   }
 
   claim never uses files except [lock_to_change, open_to_change, change.remove]
-  claim before open_to_change(log) { is_locked_to_change(folder, log) }
+  claim before open_to_change(log, _) { is_locked_to_change(folder, log) }
   claim before change.remove(list, removed) {
     removed == key and list.file.name == name_of_file(folder)
   }
@@ -246,7 +253,7 @@ pub fn remove(folder: Path, key: [u8]) -> Record? {
   claim if fails { fails change.Unconfirmed or change.has_changed_nothing() }
 
   log = lock_to_change(folder)
-  change.remove(open_to_change(log), key)
+  change.remove(open_to_change(log, key), key)
 }
 
 // Whether a sheet starts from these records: all that the file vouches for, or none if the sheet
@@ -273,7 +280,7 @@ fn records_before(log: LogFolder, given: Sheet) -> List<Record> {
 
   if given.may_make_log() and not log.has_file() { return [] }
   list = skip_list.open(log.open())
-  records = list.records()
+  records = list.searchable_records()
 
   prove every contents: List<u8> {
     if holds(log.path, contents) { model.vouches_for(contents, records) }
@@ -387,7 +394,7 @@ pub fn rename_plot(folder: Path, from: Name, to: Name) -> Size {
 
   // If this was cut off just after it replaced the file, it's now refused as already done.
   log.sync()
-  outcome = rename.apply(skip_list.open(log.open()).records(), from, to)
+  outcome = rename.apply(skip_list.open(log.open()).searchable_records(), from, to)
   change.replace_file(log, outcome.records)
   outcome.count
 }
