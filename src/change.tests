@@ -194,3 +194,16 @@ test "in a file of many blocks, the changes that follow a failure survive a powe
     or (not was_done and records == unchanged.sorted().map(number => large_record(number)))
   expect_exact_links(saved_list())
 }
+
+test "an add that's killed, and a power cut in the next, leave a log that recovers" {
+  expect store.insert("log", record_for(1))
+  Disk.snapshot_at = each(0..max_operations)
+  expect store.insert("log", record_for(2))
+  with Fs, Disk, FileInfo, FileControl = Disk.at_snapshot() {
+    Disk.power_loss_after = each(0..8)
+    _ = Change { number: 3, is_insert: true }.attempt()
+    Disk.restart(each(0..8))
+    records = saved_list().walk().map(found => found.record())
+    expect records.has(record_for(1)) and store.recover("log") == records.size
+  }
+}
