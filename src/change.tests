@@ -133,35 +133,86 @@ test "what's done after a failed write or sync survives a power cut" {
 }
 
 type Operation = Int where 0 <= it < max_operations
-type Fault = no_fault | failure(Operation) | power_cut(Operation, seed: u8)
 
-test "through any run of faults, what was reported as done holds" (steps: List<(Change, Fault)>) {
-  start()
-  Disk.garbles_torn_writes = true
+// A change that's stopped late leaves the most that isn't on the disk, so those faults count back
+// from its end.
+type Fault =
+  | no_fault
+  | failure(Operation)
+  | power_cut(Operation, seed: u8)
+  | kill(Operation)
+  | late_failure(Margin, drops_cache: Bool)
+  | late_kill(Margin)
+  | early_power_cut(Margin, seed: u8)
 
-  // Whether each key has to be there. It's none while the last change to it is in doubt.
-  var promised = List.filled_by(16, number => some(starting.has(u8(number))))
-  for (change, fault) in steps {
-    if fault is :failure(operation) { Fs.failing_changes = [operation] }
-    if fault is :power_cut(operation, _) { Disk.power_loss_after = operation }
-    was_done = change.attempt()
-    Fs.failing_changes = []
-    if fault is :power_cut(_, seed) { Disk.restart(seed) }
+type Margin = Int where 0 <= it < 4
 
-    expect was_done or fault is not :no_fault
-    if was_done {
-      promised[change.number] = change.is_insert
-    } else if promised[change.number] != change.is_insert {
-      promised[change.number] = none
-    }
+// Returns how many operations the change would make, by trying it on a copy of the disk.
+fn Change.operations(self) -> Int {
+  with Fs, Disk, FileInfo, FileControl = Disk.at_snapshot() {
+    before = Disk.changes_tried
+    _ = @attempt()
+    Disk.changes_tried - before
+  }
+}
 
+// Makes each change under its fault. `promised` says whether each key has to be there, and is none
+// while the last change to it is in doubt.
+fn run_with_faults(steps: [(Change, Fault)], take promised: List<Bool?>) {
+  (change, fault) = steps.first() else return
+  last = max(change.operations() - 1, 0)
+  match fault {
+    :no_fault => {}
+    :failure(operation) => Fs.failing_changes = [operation]
+    :power_cut(operation, _) => Disk.power_loss_after = operation
+    :kill(operation) => Disk.snapshot_at = operation
+    :late_failure(margin, _) => Fs.failing_changes = [max(last - margin, 0)]
+    :late_kill(margin) => Disk.snapshot_at = max(last - margin, 0)
+    :early_power_cut(margin, _) => Disk.power_loss_after = 3 + 2 * margin
+  }
+
+  was_done = change.attempt() and not Disk.has_snapshot()
+  Fs.failing_changes = []
+  Disk.snapshot_at = -1
+  if fault is :power_cut(_, seed) | :early_power_cut(_, seed) { Disk.restart(seed) }
+  if fault is :late_failure(_, true) { Disk.drop_cache() }
+
+  expect was_done or fault is not :no_fault
+  if was_done {
+    promised[change.number] = change.is_insert
+  } else if promised[change.number] != change.is_insert {
+    promised[change.number] = none
+  }
+
+  with Fs, Disk, FileInfo, FileControl = Disk.at_snapshot() {
     records = records_in(saved_list())
+    expect store.all("log") == records
     expect records == records_for(
       List
         .filled_by(16, number => u8(number))
         .filter(number => promised[number] else records.has(record_for(number)))
     )
+
+    run_with_faults(steps[1..], promised)
   }
+}
+
+fn start_run(steps: [(Change, Fault)]) {
+  start()
+  Disk.garbles_torn_writes = true
+  run_with_faults(steps, List.filled_by(16, number => some(starting.has(u8(number)))))
+}
+
+test "through any run of faults, what was reported as done holds" (steps: List<(Change, Fault)>) {
+  start_run(steps)
+}
+
+test "no power cut damages a log, however late the change before it was stopped" {
+  first = each(Change { number: 9, is_insert: true }, Change { number: 14, is_insert: false })
+  second = each(Change { number: 3, is_insert: true }, Change { number: 8, is_insert: false })
+  margin = Margin(each(0..2))
+  stop = each(Fault.late_kill(margin), Fault.late_failure(margin, false))
+  start_run([(first, stop), (second, :power_cut(Operation(each(0..12)), u8(each(0..8))))])
 }
 
 // A failed sync loses whole blocks. These records put the seal and the links in different ones.
