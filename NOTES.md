@@ -36,6 +36,8 @@ None.
 14. No command overwrites one log with another's treatments, or loses a reported change because of
     the name by which the log was reached. It acts wholly on one log, or fails with 3 and changes
     none.
+15. No run of kills, power cuts and failed writes, however long, leaves a log that's reported as
+    damaged.
 
 ## Other rules
 - A treatment is its plot, date and name, so two sprayings of one plot on one day need two names,

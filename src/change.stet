@@ -81,6 +81,29 @@ fn carry_out(file: io.File, steps: Plan) {
   }
 }
 
+// Repeats the last stage of the change before, which may have been killed or failed before that was
+// on the disk. Otherwise a power cut could lose its tally while this change overwrites the next
+// tally, and leave neither right. A sync alone wouldn't save what a failed one had lost.
+fn reseal(list: SkipList) {
+  require list.is_settled()
+  claim never uses files except [io.File.write_at, io.File.sync]
+
+  // It only writes what the file already has.
+  claim before io.File.write_at(to, at, bytes) {
+    to == list.file and at == layout.seal_at and every contents: List<u8> {
+      if list.holds(contents) { bytes == contents[layout.seal_at..layout.next_tally_at] }
+    }
+  }
+
+  claim before io.File.sync(synced) { synced == list.file }
+  claim if succeeds {
+    io.File.write_at returned _
+      and after io.File.write_at(_, _, _) returned _ { io.File.sync returned _ }
+  }
+
+  save(list.file, [plan.seal(list.size, list.settled_tally())])
+}
+
 // Makes one stage's writes, and syncs them.
 fn save(file: io.File, writes: [Write]) {
   claim before io.File.write_at(to, at, bytes) {
@@ -143,6 +166,8 @@ pub spec fn has_changed_nothing() -> Bool {
     and replace_file never failed Unconfirmed(_)
 }
 
+spec fn has_written_nothing() -> Bool { reseal never called and carry_out never called }
+
 // Whether the list is a file that can be changed in place. Its upper links may be stale or wrong.
 spec fn can_change(list: SkipList, contents: [u8], chain: [Entry]) -> Bool {
   search.has_chain(list, contents, chain)
@@ -153,11 +178,12 @@ spec fn can_change(list: SkipList, contents: [u8], chain: [Entry]) -> Bool {
 // Returns false, and changes nothing, if the key is taken.
 pub fn insert(take list: SkipList, record: Record) -> Bool {
   require list.is_settled(), not record.key.is_empty()
-  claim never uses files except [files.read, carry_out]
+  claim never uses files except [files.read, reseal, carry_out]
+  claim before carry_out(_, _) { reseal returned _ }
   claim carry_out.calls.size <= 1
   claim if fails { fails Unconfirmed or has_changed_nothing() }
   claim if succeeds {
-    if result { carry_out returned _ } else { carry_out never called }
+    if result { carry_out returned _ } else { has_written_nothing() }
   }
 
   // All that's written is a plan that adds this record, and keeps the others.
@@ -180,6 +206,7 @@ pub fn insert(take list: SkipList, record: Record) -> Bool {
 
   place = search.locate(list, record.key)
   if place.after is some(next) and next.key() == record.key { return false }
+  reseal(list)
   carry_out(list.file, plan.insertion(list.size, list.settled_tally(), place, record))
   true
 }
@@ -187,11 +214,12 @@ pub fn insert(take list: SkipList, record: Record) -> Bool {
 // Returns the record that was removed, or none if no record has this key.
 pub fn remove(take list: SkipList, key: [u8]) -> Record? {
   require list.is_settled()
-  claim never uses files except [files.read, carry_out]
+  claim never uses files except [files.read, reseal, carry_out]
+  claim before carry_out(_, _) { reseal returned _ }
   claim carry_out.calls.size <= 1
   claim if fails { fails Unconfirmed or has_changed_nothing() }
   claim if succeeds {
-    if result is none { carry_out never called } else { carry_out returned _ }
+    if result is none { has_written_nothing() } else { carry_out returned _ }
   }
 
   // All that's written is a plan that removes this key's record, and keeps the others.
@@ -215,6 +243,7 @@ pub fn remove(take list: SkipList, key: [u8]) -> Record? {
   place = search.locate(list, key)
   next = try place.after
   if next.key() != key { return none }
+  reseal(list)
   carry_out(list.file, plan.removal(list.size, list.settled_tally(), place, next))
   next.record()
 }

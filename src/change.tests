@@ -161,6 +161,7 @@ fn Change.operations(self) -> Int {
 fn run_with_faults(steps: [(Change, Fault)], take promised: List<Bool?>) {
   (change, fault) = steps.first() else return
   last = max(change.operations() - 1, 0)
+  expect last < max_operations
   match fault {
     :no_fault => {}
     :failure(operation) => Fs.failing_changes = [operation]

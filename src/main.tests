@@ -184,7 +184,7 @@ test "of several commands that race to make the log, none is lost" with scenario
 
 test "a change that may have been saved has its own exit code" with scenarios {
   with_log(() => {
-    scenarios.main_host().edit_disk((edit disk) => disk.syncs_before_failure = 2)
+    scenarios.main_host().edit_disk((edit disk) => disk.syncs_before_failure = 3)
     outcome = run_command(Action.remove.arguments)
     expect outcome.exit_code == 4 and outcome.stderr.contains("may not have been saved")
   })

@@ -50,6 +50,14 @@ fn upper_link_write(owner: Node, level: Int, target: u64) -> Write {
   Write { at: owner.upper_link_at(level), bytes: target.le_bytes() }
 }
 
+// Returns the write that ends a change.
+pub fn seal(size: Size, total: Tally) -> Write {
+  Write {
+    at: layout.seal_at,
+    bytes: word.encode(layout.seal_at, size) + word.encode(layout.tally_at, total),
+  }
+}
+
 // Points the bottom link of `owner` at `target`, and then makes the `rest` of the writes.
 fn relink(
   take new_node: Write?,
@@ -74,10 +82,27 @@ fn relink(
     preparation,
     commit: word_write(owner.at, target),
     follow_up: [word_write(second_copy_at, target)] + rest,
-    seal: Write {
-      at: layout.seal_at,
-      bytes: word.encode(layout.seal_at, final_size) + word.encode(layout.tally_at, final_tally),
-    },
+    seal: seal(final_size, final_tally),
+  }
+}
+
+// Wherever a crash stops a settled file's seal from being written again, the file is still sound.
+pub proof fn a_torn_seal_is_harmless(contents: [u8], chain: [Entry], write: Write, left: [u8]) {
+  require left.size <= Size.max_items()
+  require model.is_sound(contents, chain), model.is_settled(contents)
+  require fills(write, layout.seal_at, layout.next_tally_at), may_leave(contents, [write], left)
+  claim model.is_sound(left, chain)
+
+  prove has_node(contents, chain[0], offset_after(chain, 0))
+
+  if model.node_in(contents, chain[0].at) is some(head) {
+    a_whole_chain_has_any_owner(contents, chain, head)
+    seal_and_link_writes_spare(contents, chain, chain[0], head.next)
+    model.a_node_is_its_bytes(contents, head)
+    crash.a_missed_part_stays(contents, [write], left, layout.next_tally_at, layout.head_at)
+    crash.a_missed_part_stays(contents, [write], left, head.at, head.at + link.size)
+    a_spared_chain_stays(contents, [write], left, chain, chain[0], head.next)
+    seal_and_link_writes_keep_upper_links(contents, [write], left, chain, chain[0], head.next)
   }
 }
 
