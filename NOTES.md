@@ -78,6 +78,9 @@ None.
 - Once a lost write has changed which nodes are on the chain, `recover`, sheets and a `scan` of all
   plots keep failing, whatever is added or removed. They also fail if both of the header's tallies
   are lost.
+- Older builds could leave neither tally right after two crashes. Such a log counts as whole if its
+  chain is one finished change past the first tally. It's still refused if the second tally is
+  unreadable, or the second change was removing what the first had added.
 - If the header went back with the links, and left two or more treatments off the chain, every `add`
   and `remove` fails too. `find` and a plot's `scan` just miss those treatments.
 - If all that's wrong is an upper link to a readable node off the chain, `recover` succeeds, but

@@ -352,3 +352,34 @@ test "in a file of several blocks, a stale one leads no add off the chain" {
   expect store.recover("log") == left.size
   expect store.all("log") == records_for(left)
 }
+
+// Breaks the seal, and puts in the tallies that these files have.
+fn leave_header(with_tally: [u8], with_next_tally: [u8]) {
+  overwrite(layout.seal_at, List.filled(word.size, u8(0)))
+  overwrite(layout.tally_at, with_tally[layout.tally_at..][..word.size])
+  overwrite(layout.next_tally_at, with_next_tally[layout.next_tally_at..][..word.size])
+}
+
+test "tallies that are two changes apart vouch for the chain between them" {
+  var numbers = start()
+  before = copy Fs.files[file]
+  toggle(edit numbers, each(u8(5), u8(6)))
+  (between, logged) = (copy Fs.files[file], records_for(numbers))
+  toggle(edit numbers, each(u8(9), u8(10)))
+  after = copy Fs.files[file]
+
+  io.save(file, between + after[between.size..])
+  leave_header(before, after)
+  expect store.all("log") == logged
+}
+
+test "a header from the middle of a lost add doesn't vouch for a later change" {
+  var numbers = start()
+  before = copy Fs.files[file]
+  add_and_lose([5])
+  during = copy Fs.files[file]
+  toggle(edit numbers, each(u8(11), u8(12)))
+
+  leave_header(before, during)
+  expect unless_reported(() => store.recover("log")) is none
+}

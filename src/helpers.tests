@@ -19,6 +19,10 @@ pub fn records_for(numbers: [u8]) -> List<Record> {
 pub const first_format_log: [u8] = embed "../test/format-1.skip"
 pub const second_format_log: [u8] = embed "../test/format-2.skip"
 
+// An older build wrote this. Green 1 was added, the add of green 2 was killed before its last sync,
+// and the power failed early in the add of green 3.
+pub const twice_crashed_log: [u8] = embed "../test/two-crashes.skip"
+
 pub fn open_bytes(bytes: [u8]) -> SkipList {
   io.save("list", bytes, durable: false)
   skip_list.open(io.open("list"))

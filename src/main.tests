@@ -6,7 +6,7 @@ import server/scenarios {
   CommandResult, check_all_or_nothing, check_concurrent, power_loss, read_file_bytes, run_command,
   start_command, write_file,
 }
-import ./helpers { first_format_log, second_format_log }
+import ./helpers { first_format_log, second_format_log, twice_crashed_log }
 import ./layout
 import ./link
 
@@ -1225,5 +1225,15 @@ test "an upper link to a removed treatment doesn't lead a change off the chain" 
     (mowed, next) = ("green-2\t2027-03-12\tmow\t\n", "green-2\t2027-03-13")
     expect_output("log scan green-2 --from 2027-03-12 --to 2027-03-12", mowed)
     expect_output("log scan", left.replace(next, mowed + next))
+  })
+}
+
+test "a log that two crashes left under an older build is whole" with scenarios {
+  scenarios.run(main, autostart: false, () => {
+    write_file(file, twice_crashed_log)
+    if each(false, true) { write_file(file, twice_crashed_log[..node_of_green(3) + 20]) }
+    expect_output("log scan", lines_of_greens([1, 2]))
+    expect_output("log recover", "recovered 2 treatments\n")
+    expect_output("log scan", lines_of_greens([1, 2]))
   })
 }

@@ -77,9 +77,19 @@ pub spec fn has_lost_adds(contents: [u8], entries: [Entry]) -> Bool {
   }
 }
 
+// Whether two crashes left the header of an older build's file one change behind these entries.
+pub spec fn has_late_tally(contents: [u8], entries: [Entry]) -> Bool {
+  not is_sealed(contents)
+    and tally_in(contents) is some(stated)
+    and next_tally_in(contents) is some(next)
+    and scavenge.is_one_change_behind(contents, stated, next, Tally(tally.of(entries)))
+}
+
 // Whether nothing in the file shows that this chain is out of date.
 pub spec fn checks_out(contents: [u8], chain: [Entry]) -> Bool {
-  chain.size > 0 and has_tally(contents, chain) and not has_lost_adds(contents, chain[1..])
+  chain.size > 0
+    and (has_tally(contents, chain) or has_late_tally(contents, chain[1..]))
+    and not has_lost_adds(contents, chain[1..])
 }
 
 // Whether the header is as a finished change leaves it.

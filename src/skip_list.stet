@@ -308,9 +308,19 @@ fn SkipList.leads_astray(self, owner: Node, on_chain: Set<Size>) -> Bool {
 // Fails unless the header vouches for a walk's nodes.
 fn SkipList.check_chain(self, nodes: [Node]) {
   total = tally.add_up(nodes)
-  if @version is :current and @tally != total and @next_tally != total {
+  if @version is :current
+      and @tally != total
+      and @next_tally != total
+      and not @has_late_tally(total) {
     fail Unreadable.wrong_tally
   }
 
   if @has_lost_adds(nodes) { fail Unreadable.lost_adds }
+}
+
+fn SkipList.has_late_tally(self, total: Tally) -> Bool {
+  not @is_sealed
+    and @tally is some(stated)
+    and @next_tally is some(next)
+    and scavenge.is_one_change_behind(@file.read_all(), stated, next, total)
 }
