@@ -151,8 +151,8 @@ pub fn replace_file(log: LogFolder, records: [Record]) {
   }
 
   log.save(layout.build(records)) catch cause {
-    // A save only fails in these ways before its rename.
-    if cause.reason is :full | :too_large | :denied | :read_only | :changed { fail cause }
+    // Once the new file may have its name, a save only fails with :other.
+    if cause.reason is not :other { fail cause }
     fail Unconfirmed { cause }
   }
 }

@@ -847,11 +847,11 @@ test "a full disk stops a rename with 3" with scenarios {
 }
 
 // Changes names on the machine's disk, as `mv` and `ln` do.
-fn move(from: Path, to: Path) {
+fn move(from: Path, to: Path) { expect try_to_move(from, to) }
+
+fn try_to_move(from: Path, to: Path) -> Bool {
   scenarios.main_host().edit_disk((edit disk) => {
-    with Fs, Disk, FileInfo, FileControl = edit disk {
-      expect Fs.rename(:path(from), :path(to)) is :done
-    }
+    with Fs, Disk, FileInfo, FileControl = edit disk { Fs.rename(:path(from), :path(to)) is :done }
   })
 }
 
@@ -1235,5 +1235,23 @@ test "a log that two crashes left under an older build is whole" with scenarios 
     expect_output("log scan", lines_of_greens([1, 2]))
     expect_output("log recover", "recovered 2 treatments\n")
     expect_output("log scan", lines_of_greens([1, 2]))
+  })
+}
+
+test "a rename whose folder is removed before it can save exits with 3" with scenarios {
+  scenarios.run(main, autostart: false, () => {
+    write_file(file, log_of(mowing))
+    write_file("other/notes.txt", "")
+    (outcome, was_removed) = sim.pause_at_file_operation(
+      each(1..=max_file_operations),
+      1m,
+      () => Use.rename.run_on("log"),
+      _ => {
+        move(file, "records.skip")
+        try_to_move("other", "log")  // This only works until the new file is begun.
+      },
+    )
+
+    if was_removed == true and lines_in(".") == mowing { expect outcome.exit_code == 3 }
   })
 }
