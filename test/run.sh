@@ -71,3 +71,19 @@ mkfifo pipe
 printf 'remove\t%s\t9999-12-31\t%s\n' "$long" "$long" > pipe &
 expect 0 'added 0, removed 1' new apply pipe
 expect 0 'green-7\t2027-03-01\tfertilize\t' new scan
+
+# A linked folder works. A linked file is refused, and a hard-linked one can only be read.
+ln -s new season
+expect 0 added season add tee-1 2027-03-10 aerate
+expect 0 'recovered 2 treatments' season recover
+mkdir top
+mv new top/2027
+ln -s 2027/records.skip top/records.skip
+expect 3 '' top scan
+expect 3 '' top remove tee-1 2027-03-10 aerate
+cp -al top/2027 copy
+expect 0 'tee-1\t2027-03-10\taerate\t' copy scan tee-1
+expect 3 '' copy remove tee-1 2027-03-10 aerate
+expect 3 '' top/2027 recover
+rm -r copy
+expect 0 removed top/2027 remove tee-1 2027-03-10 aerate
