@@ -10,7 +10,8 @@ None.
    my other records are untouched.
 4. A search gives just what a walk along the bottom chain gives, whatever the upper links say. The
    one exception is a link that a lost write left leading to a readable node off the chain, and a
-   `scan` of all plots reports that. So if that scan succeeds, every `find` and `scan` agrees with it.
+   `scan` of all plots reports that. So if that scan succeeds, every `find` and `scan` agrees with
+   it.
 5. Recovery keeps exactly the records on the bottom chain, and rebuilds every upper link from them.
 6. If the file is damaged, I'm told so. Damage is never passed off as a shorter or different log,
    and recovery never makes such a loss final. But a link that was once right, as a lost write
@@ -84,8 +85,8 @@ None.
 - If the header went back with the links, and left two or more treatments off the chain, every `add`
   and `remove` fails too. `find` and a plot's `scan` just miss those treatments.
 - If all that's wrong is an upper link to a readable node off the chain, `recover` succeeds, but
-  sheets and renames fail with 3 as a `scan` of all plots does. `salvage` then prints just the chain's
-  treatments, and exits with 3.
+  sheets and renames fail with 3 as a `scan` of all plots does. `salvage` then prints just the
+  chain's treatments, and exits with 3.
 - Where a `scan` of all plots succeeds, `salvage` prints just the same. Otherwise it prints what it
   can in the same form and order, says that treatments may be missing, and exits with 3.
 - A treatment's own bytes are its checksum, sizes, plot, date, name and note. In the first format

@@ -1,4 +1,5 @@
 # Reviews
+Bugs 1 to 5 have since been fixed, within the limits that README.md gives.
 
 ## 2027-01-07, at 7e310b0
 Two bugs. Each needs one block of the file to go back to its earlier bytes, as when a disk loses
