@@ -38,6 +38,10 @@ pub fn lock_to_change(path: Path) -> LogFolder {
     result.path == path and any io.Folder.lock(_, _, shared) returned _ { not shared }
   }
 
+  claim if succeeds {
+    any io.Folder.stat(_, name) returned found { name == file_name and found == result.found }
+  }
+
   folder = io.Folder.open_to_edit("{path}/")
   lock = folder.lock()
   log = LogFolder { path, found: folder.stat(file_name), folder, lock }
@@ -75,8 +79,16 @@ pub fn LogFolder.sync(self) { @folder.sync() }
 // Atomically makes the log's file, or replaces it. Fails with :changed, having changed nothing, if
 // that's no longer the file that was found, as when a backup has been moved into its place.
 pub fn LogFolder.save(self, bytes: [u8]) {
+  claim file_changes.PendingFile.commit.calls.size <= 1
+  claim before file_changes.with_uncommitted_file_in(folder, name, _, _) {
+    folder == @folder and name == file_name
+  }
+
   claim before Disk.write_at(_, at, data) { at == 0 and data == bytes }
-  claim before file_changes.PendingFile.commit(_) { Disk.write_at returned :done }
+  claim before file_changes.PendingFile.commit(_) {
+    Disk.write_at returned :done and last io.Folder.stat returned now and now == @found
+  }
+
   claim if succeeds { file_changes.PendingFile.commit returned _ }
 
   options = file_changes.SaveOptions { mode: 0o666 }
