@@ -97,8 +97,6 @@ pub proof fn a_torn_seal_is_harmless(contents: [u8], chain: [Entry], write: Writ
 
   if model.node_in(contents, chain[0].at) is some(head) {
     a_whole_chain_has_any_owner(contents, chain, head)
-    seal_and_link_writes_spare(contents, chain, chain[0], head.next)
-    model.a_node_is_its_bytes(contents, head)
     crash.a_missed_part_stays(contents, [write], left, layout.next_tally_at, layout.head_at)
     crash.a_missed_part_stays(contents, [write], left, head.at, head.at + link.size)
     a_spared_chain_stays(contents, [write], left, chain, chain[0], head.next)
