@@ -1228,6 +1228,21 @@ test "an upper link to a removed treatment doesn't lead a change off the chain" 
   })
 }
 
+test "an add recovers if a stale upper link leads its search to a dead end" with scenarios {
+  with_sprayings(_ => {
+    expect_output("log add green-9 2027-03-21 water", "added\n")
+    earlier = saved_bytes()
+    for day in 22..=23 {
+      expect_output("log remove green-9 2027-03-{day} spray", "removed\n")
+    }
+
+    // The 22nd is in this block, and leads to the 23rd, whose mark is in the next.
+    overwrite(5 * 4096, earlier[5 * 4096..][..4096])
+    expect_output("log add green-9 2027-03-23 mow", "added\n")
+    expect run_command("log scan").stdout.lines().size == 342
+  })
+}
+
 test "a log that two crashes left under an older build is whole" with scenarios {
   scenarios.run(main, autostart: false, () => {
     write_file(file, twice_crashed_log)

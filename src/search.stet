@@ -134,14 +134,15 @@ pub fn starts_on_chain(list: SkipList, key: [u8]) -> Bool {
     if has_chain(list, contents, chain) { fails io.Error or (succeeds and result) }
   }
 
-  var start = locate(list, key).start()
+  // A removed node may also lead to one that's unreadable.
+  var start = (locate(list, key) catch skip_list.Unreadable(_) { return false }).start()
   block = start.checksum_offset() / block_size
   while not start.is_head() and start.checksum_offset() / block_size == block {
     invariant every contents: List<u8>, chain: List<Entry> {
       if has_chain(list, contents, chain) { is_on_chain(contents, chain, start) }
     }
 
-    earlier = locate(list, start.key())
+    earlier = locate(list, start.key()) catch skip_list.Unreadable(_) { return false }
     if earlier.after?.at != start.at { return false }
     start = earlier.start()
   }
