@@ -58,6 +58,28 @@ test "a scan takes a plot and dates, which are included" with scenarios {
   })
 }
 
+test "a month of one plot is looked up, and an odd name is logged beside it" with scenarios {
+  scenarios.run(main, autostart: false, () => {
+    (mowed, aerated) = ("green-1\t2024-02-29\tmow", "green-1\t2027-03-31\taerate")
+    (sprayed, other) = ("green-1\t2027-03-01\tspray\tfungicide\n", "green-10\t2027-03-01\tspray")
+    input = "green-1\t2027-04-01\tmow\n{other}\n{aerated}\n{sprayed}{mowed}\n"
+    expect_counts("course import -", input, "added 5, skipped 0")
+    expect_output("course scan green-1 --from 2027-03-01 --to 2027-03-31", "{sprayed}{aerated}\t\n")
+
+    expect_error("course add green-1 2027-03-01 spray iron", 1, "that treatment is already logged")
+    removal = "remove\tgreen-1\t2027-03-01\tspray\n"
+    expect_counts("course apply - --dry-run", removal, "dry run: added 0, removed 1")
+    expect_output("course find green-1 2027-03-01 spray", sprayed)
+
+    expect_output("course add -- green-1 2027-03-01 -h --help", "added\n")
+    odd = "green-1\t2027-03-01\t-h\t--help\n"
+    expect_output("course scan --to 2027-03-01", "{mowed}\t\n{odd}{sprayed}{other}\t\n")
+
+    backward = run_command("course scan green-1 --from 2027-03-02 --to 2027-03-01")
+    expect backward.exit_code == 2 and backward.stdout == "" and backward.stderr.contains("--from")
+  })
+}
+
 test "a wrong command line changes nothing" with scenarios {
   with_log(() => {
     before = read_file_bytes(file)
