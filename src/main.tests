@@ -144,28 +144,45 @@ test "a record that isn't a treatment is reported, and not taken for a missing o
   })
 }
 
-table Action | arguments: Str {
-  add        | "log add green-7 2027-03-08 mow"
-  add_beside | "log add green-7 2027-03-09 mow"
-  remove     | "log remove green-7 2027-03-01 fertilize"
-  rename     | "log rename green-7 tee-1"
-  recover    | "log recover"
-  scan       | "log scan green-7"
-  salvage    | "log salvage"
+const mowing = "green-7\t2027-03-08\tmow\t\n"
+const correction = "remove\tgreen-7\t2027-03-15\tspray\nadd\tgreen-7\t2027-03-16\tspray\n"
+
+// Commands of every kind, less their folder. Each works on the log that `with_log` makes.
+table Action   | arguments: Str                        | input: Text {
+  add          | "add green-7 2027-03-08 mow"          | ""
+  add_beside   | "add green-7 2027-03-09 mow"          | ""
+  remove       | "remove green-7 2027-03-15 spray"     | ""
+  remove_first | "remove green-7 2027-03-01 fertilize" | ""
+  import       | "import -"                            | mowing + iron + "tee-2\t2027-03-08\tmow\n"
+  apply        | "apply -"                             | correction
+  dry_run      | "import - --dry-run"                  | mowing
+  rename       | "rename green-7 tee-1"                | ""
+  recover      | "recover"                             | ""
+  scan         | "scan green-7"                        | ""
+  salvage      | "salvage"                             | ""
 }
 
-// Leaves the start of a node at the end of the file, as a kill in the middle of an add does.
-fn leave_half_a_node() {
-  bytes = read_file_bytes(file) else panic("there's no file")
-  write_file(file, bytes + List.filled(20, u8(7)))
+fn Action.command(self, folder: Str = "log") -> Text { "{folder} {@arguments}" }
+
+fn Action.run(self, folder: Str = "log") -> CommandResult { run_command(@command(folder), @input) }
+
+fn each_sheet() -> Action { each(Action.import, Action.apply) }
+
+// Returns the file with the start of a node at its end, as a kill in the middle of an add leaves
+// it.
+fn crashed(bytes: [u8]) -> List<u8> { bytes + List.filled(20, u8(7)) }
+
+// Has the test run twice, the second time as if an add had just crashed.
+fn perhaps_crash() {
+  if each(false, true) { write_file(file, crashed(saved_bytes())) }
 }
 
 test "whatever fails, a command does all of its work or none" with scenarios {
   set_time_limit(120s)
   with_log(() => {
-    if each(false, true) { leave_half_a_node() }
-    action = each(Action.add, Action.remove, Action.rename, Action.recover)
-    check_all_or_nothing(action.arguments, reads: [
+    perhaps_crash()
+    action = each(Action.add, Action.remove_first, Action.rename, Action.recover)
+    check_all_or_nothing(action.command(), reads: [
       "log scan",
       "log scan green-7 --from 2027-03-02",
     ])
@@ -189,7 +206,14 @@ test "whatever fails as the log is made, the first treatment can be added for go
 test "two commands at once act as if one ran after the other" with scenarios {
   set_time_limit(120s)
   with_log(() => {
-    check_concurrent(each(Action.all).arguments, each(Action.all).arguments, reads: ["log scan"])
+    (first, second) = (each(Action.all), each(Action.all))
+    check_concurrent(
+      first.command(),
+      second.command(),
+      reads: ["log scan"],
+      first_input: first.input,
+      second_input: second.input,
+    )
   })
 }
 
@@ -207,7 +231,7 @@ test "of several commands that race to make the log, none is lost" with scenario
 test "a change that may have been saved has its own exit code" with scenarios {
   with_log(() => {
     scenarios.main_host().edit_disk((edit disk) => disk.syncs_before_failure = 3)
-    outcome = run_command(Action.remove.arguments)
+    outcome = Action.remove_first.run()
     expect outcome.exit_code == 4 and outcome.stderr.contains("may not have been saved")
   })
 }
@@ -224,12 +248,12 @@ test "a change that's saved exits with 0, even if it can't print that" with scen
   with_log(() => {
     (action, left) = each(
       (Action.add, iron + "green-7\t2027-03-08\tmow\t\n" + fungicide),
-      (Action.remove, "{fungicide}"),
+      (Action.remove_first, "{fungicide}"),
       (Action.rename, ""),
       (Action.recover, iron + fungicide),
     )
 
-    outcome = run_unread(action.arguments)
+    outcome = run_unread(action.command())
     expect_output("log scan green-7", left)
     expect outcome.exit_code == 0
     expect outcome.stderr.starts_with("turf: it's done, but that couldn't be printed: ")
@@ -321,7 +345,7 @@ fn with_old_log(scene: fn()) {
 test "lookups read a log in either format, and leave it as it is" with scenarios {
   with_old_log(() => {
     if each(false, true) { write_file(file, second_format_log) }
-    if each(false, true) { leave_half_a_node() }
+    perhaps_crash()
     before = saved_bytes()
     expect_output("log scan", lines_of_greens(old_greens))
     expect_output("log salvage", lines_of_greens(old_greens))
@@ -396,7 +420,7 @@ test "a flipped bit costs just the treatment that it's in" with scenarios {
     expect_damage_report("log scan")
     expect_damage_report("log recover")
     expect_output("log add tee-1 2027-03-02 seed", "added\n")
-    leave_half_a_node()
+    write_file(file, crashed(saved_bytes()))
 
     others = List.filled_by(60, index => index + 1).filter(number => number != 11)
     expect_salvaged(lines_of_greens(others) + "tee-1\t2027-03-02\tseed\t\n")
@@ -542,14 +566,6 @@ test "a day's sheet is imported, and then corrected" with scenarios {
   })
 }
 
-const mowing = "green-7\t2027-03-08\tmow\t\n"
-const correction = "remove\tgreen-7\t2027-03-15\tspray\nadd\tgreen-7\t2027-03-16\tspray\n"
-
-table Batch  | arguments: Str | input: Text {
-  treatments | "log import -" | mowing + iron + "tee-2\t2027-03-08\tmow\n"
-  commands   | "log apply -"  | correction
-}
-
 test "each refused line has its reason" with scenarios {
   with_log(() => {
     outcome = run_command("log apply -", "add\t{iron}{correction}{correction}")
@@ -564,7 +580,7 @@ test "each refused line has its reason" with scenarios {
 test "only an accepted import makes a log, even from an empty sheet" with scenarios {
   scenarios.run(main, autostart: false, () => {
     expect_lines_named("log import -", "{iron}green-7\t2027-03-01\tfertilize\n{iron}", 1, [2])
-    expect_lines_named(each(Batch.all).arguments, "nonsense\n", 2, [1])
+    expect_lines_named(each_sheet().command(), "nonsense\n", 2, [1])
     expect run_command("log import no-sheet.txt").exit_code == 2
     expect run_command("log apply -", each("", "add\t{iron}")).exit_code == 3
     expect_error("log scan", 3, "\"log/\": no such file or folder")
@@ -583,10 +599,10 @@ test "a sheet reports damage after malformed lines, and before refused ones" wit
       else => {}
     }
 
-    (before, scanned, tried) = (saved_bytes(), run_command("log scan"), each(Batch.all))
+    (before, scanned, tried) = (saved_bytes(), run_command("log scan"), each_sheet())
     expect scanned.exit_code == 3
-    expect run_command(tried.arguments, each("", tried.input)) == scanned
-    expect_lines_named(tried.arguments, "nonsense\n", 2, [1])
+    expect run_command(tried.command(), each("", tried.input)) == scanned
+    expect_lines_named(tried.command(), "nonsense\n", 2, [1])
     expect saved_bytes() == before
   })
 }
@@ -594,7 +610,7 @@ test "a sheet reports damage after malformed lines, and before refused ones" wit
 test "a sheet works in either format and after a crash, and removes for good" with scenarios {
   with_old_log(() => {
     if each(false, true) { write_file(file, second_format_log) }
-    if each(false, true) { leave_half_a_node() }
+    perhaps_crash()
     expect_lines_named("log apply -", "remove\tgreen-2\t2027-03-01\tspray\n", 1, [1])
     if each(false, true) {
       expect_counts("log import -", lines_of_greens([3]), "added 0, skipped 1")
@@ -619,9 +635,9 @@ test "what salvage printed starts a log that scans the same" with scenarios {
 test "whatever fails, a sheet takes effect wholly or not at all" with scenarios {
   set_time_limit(120s)
   with_log(() => {
-    if each(false, true) { leave_half_a_node() }
-    tried = each(Batch.all)
-    check_all_or_nothing(tried.arguments, tried.input, reads: ["log scan"])
+    perhaps_crash()
+    tried = each_sheet()
+    check_all_or_nothing(tried.command(), tried.input, reads: ["log scan"])
   })
 }
 
@@ -667,7 +683,7 @@ test "whatever fails, an import leaves a whole new log or none" with scenarios {
 test "a skipped treatment stays, even if its add was cut off" with scenarios {
   set_time_limit(120s)
   with_log(() => {
-    _ = simulate(() => run_command(Action.add.arguments))
+    _ = simulate(() => Action.add.run())
     expect run_command("log import -", mowing).exit_code == 0
     power_loss()
     expect_output("log scan green-7", iron + mowing + fungicide)
@@ -676,9 +692,9 @@ test "a skipped treatment stays, even if its add was cut off" with scenarios {
 
 test "a full disk stops a sheet with 3" with scenarios {
   with_log(() => {
-    (before, tried) = (saved_bytes(), each(Batch.all))
+    (before, tried) = (saved_bytes(), each_sheet())
     scenarios.main_host().edit_disk((edit disk) => disk.free_bytes = 100)
-    expect run_command(tried.arguments, tried.input).exit_code == 3
+    expect tried.run().exit_code == 3
     expect saved_bytes() == before
   })
 }
@@ -691,22 +707,12 @@ test "a sheet that's saved exits with 0, even if it can't print its counts" with
   })
 }
 
-test "other commands see all of a sheet or none" with scenarios {
-  set_time_limit(120s)
-  with_log(() => {
-    write_file("sheet.txt", correction)
-    other = each(Action.all.map(action => action.arguments) + ["log apply sheet.txt"])
-    (first, second) = each(("log apply sheet.txt", other), (other, "log apply sheet.txt"))
-    check_concurrent(first, second, reads: ["log scan"])
-  })
-}
-
 test "an import that races to make the log loses nothing" with scenarios {
   set_time_limit(120s)
   scenarios.run(main, autostart: false, () => {
     check_concurrent(
       "log import -",
-      each("log import -", "log add tee-1 2027-03-10 aerate deeply", Action.add.arguments),
+      each("log import -", "log add tee-1 2027-03-10 aerate deeply", Action.add.command()),
       reads: ["log scan"],
       first_input: aeration + iron,
       second_input: iron + mowing,
@@ -719,7 +725,7 @@ test "waiting for a sheet holds nobody up" with scenarios {
     process = start_command("log import -")
     process.type_text(mowing)
     expect process.wait_for_exit(1s) is none
-    expect_output(Action.add.arguments, "added\n")
+    expect_output(Action.add.command(), "added\n")
     process.close_input()
     expect process.wait_for_exit(1m) == 0 and process.stdout() == "added 0, skipped 1\n"
   })
@@ -729,21 +735,21 @@ test "a dry run gives the real run's answer, and changes nothing" with scenarios
   scenarios.run(main, autostart: false, () => {
     match each(0..6) {
       0 => write_file(file, first_format_log)
-      1 => write_file(file, second_format_log + [7])
+      1 => write_file(file, crashed(second_format_log))
       2 => write_file(file, second_format_log[..500])
       3 => write_file("log/other.txt", "")
       4 => write_file("log", "")
       else => {}
     }
 
-    tried = each(Batch.all)
+    tried = each_sheet()
     clash = "{iron}green-7\t2027-03-01\tfertilize\n"
     input = each("", tried.input, lines_of_greens([1, 2]), "add\t{iron}", clash)
     before = (read_file_bytes(file), run_command("log scan"))
-    dry = run_command("{tried.arguments} --dry-run", input)
+    dry = run_command("{tried.command()} --dry-run", input)
     expect (read_file_bytes(file), run_command("log scan")) == before
 
-    real = run_command(tried.arguments, input)
+    real = run_command(tried.command(), input)
     expect dry.exit_code == real.exit_code and (real.exit_code == 3 or dry.stderr == real.stderr)
     expect dry.stdout == if real.exit_code == 0 { "dry run: {real.stdout}" } else { "" }
   })
@@ -785,7 +791,7 @@ test "a refused rename says why, and changes nothing" with scenarios {
   with_log(() => {
     input = (iron.replace("2 kg", "3 kg") + mowing + "green-7\t2027-03-15\tspray\tlate\n")
     expect_counts("log import -", input.replace("green", "Green"), "added 3, skipped 0")
-    if each(false, true) { leave_half_a_node() }
+    perhaps_crash()
     before = saved_bytes()
 
     stderr = "turf: both plots have 2027-03-01 fertilize, with different notes\n"
@@ -826,7 +832,7 @@ test "a rename reports the damage that a scan of all plots does, and leaves it" 
 test "a rename works in either format and after a crash, and leaves no old name" with scenarios {
   with_old_log(() => {
     if each(false, true) { write_file(file, second_format_log) }
-    if each(false, true) { leave_half_a_node() }
+    perhaps_crash()
     expect_error("log rename green-2 green-1", 1, "that plot has no treatments")
     expect_output("log rename green-4 green-2", "renamed 1 treatment\n")
     expect_output("log rename green-1 green-3", "renamed 1 treatment\n")
@@ -862,7 +868,7 @@ test "a full disk stops a rename with 3" with scenarios {
   with_log(() => {
     before = saved_bytes()
     scenarios.main_host().edit_disk((edit disk) => disk.free_bytes = 100)
-    outcome = run_command(Action.rename.arguments)
+    outcome = Action.rename.run()
     expect outcome.exit_code == 3 and outcome.stdout == ""
     expect saved_bytes() == before
   })
@@ -915,21 +921,6 @@ test "a log isn't overwritten if a link is pointed at it during a rename" with s
   })
 }
 
-// One command of each kind, less its folder.
-table Use | arguments: Str                    | input: Text {
-  add     | "add green-7 2027-03-09 mow"      | ""
-  remove  | "remove green-7 2027-03-15 spray" | ""
-  import  | "import -"                        | aeration
-  apply   | "apply -"                         | correction
-  dry_run | "import - --dry-run"              | mowing
-  rename  | "rename green-7 green-19"         | ""
-  recover | "recover"                         | ""
-  scan    | "scan green-7"                    | ""
-  salvage | "salvage"                         | ""
-}
-
-fn Use.run_on(self, folder: Str) -> CommandResult { run_command("{folder} {@arguments}", @input) }
-
 // Returns the file that an import of these lines makes.
 fn log_of(lines: Str) -> List<u8> {
   expect run_command("new import -", lines).exit_code == 0
@@ -940,28 +931,19 @@ fn log_of(lines: Str) -> List<u8> {
 
 fn lines_in(folder: Str) -> Text { run_command("{folder} salvage").stdout }
 
-type LogState = settled | crashed | damaged
-
-fn LogState.applied_to(self, bytes: [u8]) -> List<u8> {
-  match self {
-    :settled => copy bytes
-    :crashed => bytes + [7]
-    :damaged => [0] + bytes[1..]
-  }
-}
-
 test "whenever a folder's name moves to another log, a command keeps to one" with scenarios {
   set_time_limit(120s)
   scenarios.run(main, autostart: false, () => {
-    (tried, state, is_link) = (each(Use.all), each(LogState.all), each(false, true))
-    first = state.applied_to(log_of(mowing + fungicide))
+    (tried, is_link) = (each(Action.all), each(false, true))
+    whole = log_of(mowing + fungicide)
+    first = each(copy whole, crashed(whole), [0] + whole[1..])
     second = log_of(iron + fungicide + seeding)
 
     // An outcome is the exit code, the output, and then what each log has.
     write_file("a/records.skip", first)
     write_file("b/records.skip", second)
     (in_first, in_second) = (lines_in("a"), lines_in("b"))
-    (on_first, on_second) = (tried.run_on("a"), tried.run_on("b"))
+    (on_first, on_second) = (tried.run("a"), tried.run("b"))
     allowed = [
       (on_first.exit_code, on_first.stdout, lines_in("a"), in_second),
       (on_second.exit_code, on_second.stdout, in_first, lines_in("b")),
@@ -980,7 +962,7 @@ test "whenever a folder's name moves to another log, a command keeps to one" wit
       (outcome, moved) = sim.pause_at_file_operation(
         operation,
         1m,
-        () => tried.run_on("{top}/course"),
+        () => tried.run("{top}/course"),
         _ => {
           if not is_link { move("./{top}/course", "./{top}/old") }
           move("./{top}/next", "./{top}/course")
@@ -998,25 +980,21 @@ test "whenever a folder's name moves to another log, a command keeps to one" wit
 
 test "a file that's moved into the log's place during a command isn't overwritten" with scenarios {
   scenarios.run(main, autostart: false, () => {
-    tried = each(Use.add, Use.import, Use.rename, Use.recover)
-    (first, backup) = (log_of(mowing) + [7], log_of(seeding))
+    tried = each(Action.add_beside, Action.import, Action.rename, Action.recover)
+    (first, backup) = (crashed(log_of(mowing)), log_of(seeding))
     var overwritten_at = List<Int>()
     for operation in 1..=max_file_operations {
       write_file(file, first)
       write_file("backup", backup)
-      (outcome, moved) = sim.pause_at_file_operation(
-        operation,
-        1m,
-        () => tried.run_on("log"),
-        _ => move("backup", file),
-      )
+      (outcome, moved) =
+        sim.pause_at_file_operation(operation, 1m, () => tried.run(), _ => move("backup", file))
 
       if moved is none { break }
       if outcome.exit_code != 0 { expect saved_bytes() == backup }
 
       // An add that's already writing in place finds that it can't sync the file that has gone.
       if outcome.exit_code == 4 {
-        expect tried is :add and outcome.stderr.contains("no such file")
+        expect tried is :add_beside and outcome.stderr.contains("no such file")
       }
 
       if not lines_in("log").contains(seeding) { overwritten_at.push(operation) }
@@ -1053,22 +1031,23 @@ test "adds through two folders that share a file aren't lost" with scenarios {
 type FileOperation = Int where 1 <= it <= 40
 
 // Returns what these commands give and leave, run in turn on a log with this file.
-fn run_in_turn(bytes: [u8], commands: [(Use, CommandResult)]) -> Text? {
+fn run_in_turn(bytes: [u8], commands: [(Action, CommandResult)]) -> Text? {
   write_file("alone/records.skip", bytes)
   for (tried, outcome) in commands {
-    if outcome.exit_code != 3 and tried.run_on("alone") != outcome { return none }
+    if outcome.exit_code != 3 and tried.run("alone") != outcome { return none }
   }
 
   lines_in("alone")
 }
 
 test "commands through two names of one file take turns, or are refused and change nothing" (
-  first: Use,
-  second: Use,
+  first: Action,
+  second: Action,
   operation: FileOperation,
 ) with scenarios {
   scenarios.run(main, autostart: false, () => {
-    bytes = each(LogState.settled, LogState.crashed).applied_to(log_of(iron + fungicide))
+    whole = log_of(iron + fungicide)
+    bytes = each(copy whole, crashed(whole))
     write_file("course/2027/records.skip", bytes)
     is_hard = each(false, true)
     if is_hard {
@@ -1080,11 +1059,11 @@ test "commands through two names of one file take turns, or are refused and chan
     (outcome, meanwhile) = sim.pause_at_file_operation(
       operation,
       1m,
-      () => first.run_on("course/2027"),
-      _ => second.run_on("course"),
+      () => first.run("course/2027"),
+      _ => second.run("course"),
     )
 
-    commands = [(first, outcome), (second, meanwhile else second.run_on("course"))]
+    commands = [(first, outcome), (second, meanwhile else second.run("course"))]
     left = run_command("course/2027 scan").stdout
     expect run_in_turn(bytes, commands) == left or run_in_turn(bytes, commands.reversed()) == left
     if is_hard { expect_output("course scan", left) }
@@ -1098,7 +1077,7 @@ test "a file that's moved to another folder during a change is still locked" wit
     (removed, added) = sim.pause_at_file_operation(
       each(1..=max_file_operations),
       1m,
-      () => Use.remove.run_on("log"),
+      () => Action.remove.run(),
       _ => {
         move(file, "other/records.skip")
         run_command("other add tee-1 2027-03-10 aerate")
@@ -1117,8 +1096,8 @@ test "a file that's moved to another folder during a change is still locked" wit
 test "a hard-linked log can be read, and changed again once it has one name" with scenarios {
   with_log(() => {
     make_hard_link(file, "copy.skip")
-    (before, tried) = (saved_bytes(), each(Use.all))
-    outcome = tried.run_on("log")
+    (before, tried) = (saved_bytes(), each(Action.all))
+    outcome = tried.run()
     if tried is :scan | :salvage {
       expect outcome.exit_code == 0 and outcome.stdout.starts_with(iron + fungicide)
     } else {
@@ -1130,20 +1109,20 @@ test "a hard-linked log can be read, and changed again once it has one name" wit
     expect saved_bytes() == before
     write_file("empty", "")
     move("empty", "copy.skip")
-    expect tried.run_on("log").exit_code == 0
+    expect tried.run().exit_code == 0
   })
 }
 
 test "a linked folder works, and a linked file is refused" with scenarios {
   with_log(() => {
-    (before, tried) = (saved_bytes(), each(Use.all))
+    (before, tried) = (saved_bytes(), each(Action.all))
     make_symlink("log/records.skip", "records.skip")
-    refused = tried.run_on(".")
+    refused = tried.run(".")
     expect refused.exit_code == 3 and refused.stdout == "" and refused.stderr.contains("link")
     expect saved_bytes() == before
 
     make_symlink("log", "course")
-    expect tried.run_on("course").exit_code == 0
+    expect tried.run("course").exit_code == 0
   })
 }
 
@@ -1282,7 +1261,7 @@ test "a rename whose folder is removed before it can save exits with 3" with sce
     (outcome, was_removed) = sim.pause_at_file_operation(
       each(1..=max_file_operations),
       1m,
-      () => Use.rename.run_on("log"),
+      () => Action.rename.run(),
       _ => {
         move(file, "records.skip")
         try_to_move("other", "log")  // This only works until the new file is begun.
