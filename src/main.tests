@@ -335,16 +335,19 @@ test "zeros and then ones in a link's first copy don't end the chain" with scena
 // These are in both of the saved logs.
 const old_greens: List<Int> = [1, 3, 4, 5, 6, 7, 8, 9, 10, 11]
 
-fn with_old_log(scene: fn()) {
+fn with_saved_log(bytes: [u8], scene: fn()) {
   scenarios.run(main, autostart: false, () => {
-    write_file(file, first_format_log)
+    write_file(file, bytes)
     scene()
   })
 }
 
+fn with_either_format(scene: fn()) {
+  with_saved_log(each(first_format_log, second_format_log), scene)
+}
+
 test "lookups read a log in either format, and leave it as it is" with scenarios {
-  with_old_log(() => {
-    if each(false, true) { write_file(file, second_format_log) }
+  with_either_format(() => {
     perhaps_crash()
     before = saved_bytes()
     expect_output("log scan", lines_of_greens(old_greens))
@@ -368,7 +371,7 @@ table Conversion | arguments: Str                        | greens: List<Int> {
 }
 
 test "a change converts an old log, and its links are then checked" with scenarios {
-  with_old_log(() => {
+  with_saved_log(first_format_log, () => {
     conversion = each(Conversion.all)
     expect run_command(conversion.arguments).exit_code == 0
     expect_output("log scan", lines_of_greens(conversion.greens))
@@ -380,7 +383,7 @@ test "a change converts an old log, and its links are then checked" with scenari
 
 test "whatever fails as an old log is converted, a command does all or nothing" with scenarios {
   set_time_limit(120s)
-  with_old_log(() => {
+  with_saved_log(first_format_log, () => {
     check_all_or_nothing(each(Conversion.all).arguments, reads: ["log scan", "log scan green-4"])
   })
 }
@@ -506,8 +509,7 @@ test "salvage prints what a scan does, and nothing of a file that's been replace
 }
 
 test "salvage reads either format without its header, and leaves out removals" with scenarios {
-  with_old_log(() => {
-    if each(false, true) { write_file(file, second_format_log) }
+  with_either_format(() => {
     overwrite(0, List.filled(100, u8(0xff)))
     overwrite(node_of_green(2) + 3, [1])  // This one was removed.
     overwrite(node_of_green(7) + node.fixed_size, "f")
@@ -591,25 +593,31 @@ test "only an accepted import makes a log, even from an empty sheet" with scenar
   })
 }
 
-test "a sheet reports damage after malformed lines, and before refused ones" with scenarios {
+test "a sheet or a rename reports the damage that a scan of all plots does" with scenarios {
   with_lost_link(() => {
-    match each(0..3) {
+    match each(0..4) {
       0 => overwrite(0, "damage")
-      1 => write_file(file, layout.build([helpers.record_for(1)]))
+      1 => overwrite(node_of_green(3) + node.fixed_size, "f")
+      2 => write_file(file, layout.build([helpers.record_for(1)]))
       else => {}
     }
 
-    (before, scanned, tried) = (saved_bytes(), run_command("log scan"), each_sheet())
+    (before, scanned) = (saved_bytes(), run_command("log scan"))
     expect scanned.exit_code == 3
-    expect run_command(tried.command(), each("", tried.input)) == scanned
-    expect_lines_named(tried.command(), "nonsense\n", 2, [1])
+
+    // Damage is reported after malformed lines, and before any refusal.
+    for tried in [Action.import, Action.apply] {
+      expect_lines_named(tried.command(), "nonsense\n", 2, [1])
+      expect tried.run() == scanned and run_command(tried.command(), "") == scanned
+    }
+
+    for plot in ["green-1", "green-4"] { expect run_command("log rename {plot} tee-1") == scanned }
     expect saved_bytes() == before
   })
 }
 
 test "a sheet works in either format and after a crash, and removes for good" with scenarios {
-  with_old_log(() => {
-    if each(false, true) { write_file(file, second_format_log) }
+  with_either_format(() => {
     perhaps_crash()
     expect_lines_named("log apply -", "remove\tgreen-2\t2027-03-01\tspray\n", 1, [1])
     if each(false, true) {
@@ -641,19 +649,27 @@ test "whatever fails, a sheet takes effect wholly or not at all" with scenarios 
   })
 }
 
-test "whatever fails, a sheet's exit code is true, and it's safe to run again" with scenarios {
+test "whatever fails, a sheet or a rename exits truthfully, and can be run again" with scenarios {
   set_time_limit(120s)
-  with_old_log(() => {
-    input = "remove\tgreen-4\t2027-03-01\tspray\nadd\t{aeration}"
-    (before, after) =
-      (lines_of_greens(old_greens), lines_of_greens(Conversion.remove.greens) + aeration)
-    first = simulate(() => run_command("log apply -", input))
+  with_either_format(() => {
+    (command, input, after) = each(
+      (
+        "log apply -",
+        "remove\tgreen-4\t2027-03-01\tspray\nadd\t{aeration}",
+        lines_of_greens(Conversion.remove.greens) + aeration,
+      ),
+      ("log rename green-4 green-2", "", lines_of_greens([1, 2, 3, 5, 6, 7, 8, 9, 10, 11])),
+    )
+
+    before = lines_of_greens(old_greens)
+    first = simulate(() => run_command(command, input))
     left = run_command("log scan").stdout
     expect (left == before and first.exit_code != 0) or (left == after and first.exit_code != 3)
+    if first.exit_code is 3 | 4 { expect first.stdout == "" and first.stderr != "" }
 
-    // A late power cut may still undo a sheet that wasn't confirmed. But once a second run is
-    // refused, the sheet has to stay.
-    second = run_command("log apply -", input).exit_code
+    // A late power cut may still undo a change that wasn't confirmed. But once a second run is
+    // refused, the change has to stay.
+    second = run_command(command, input).exit_code
     expect (second == 0 and first.exit_code != 0) or (second == 1 and left == after)
     power_loss()
     expect_output("log scan", after)
@@ -690,11 +706,12 @@ test "a skipped treatment stays, even if its add was cut off" with scenarios {
   })
 }
 
-test "a full disk stops a sheet with 3" with scenarios {
+test "a full disk stops a sheet or a rename with 3" with scenarios {
   with_log(() => {
-    (before, tried) = (saved_bytes(), each_sheet())
+    before = saved_bytes()
     scenarios.main_host().edit_disk((edit disk) => disk.free_bytes = 100)
-    expect tried.run().exit_code == 3
+    outcome = each(Action.import, Action.apply, Action.rename).run()
+    expect outcome.exit_code == 3 and outcome.stdout == ""
     expect saved_bytes() == before
   })
 }
@@ -813,25 +830,8 @@ test "a rename makes no log" with scenarios {
   })
 }
 
-test "a rename reports the damage that a scan of all plots does, and leaves it" with scenarios {
-  with_lost_link(() => {
-    match each(0..4) {
-      0 => overwrite(0, "damage")
-      1 => overwrite(node_of_green(3) + node.fixed_size, "f")
-      2 => write_file(file, layout.build([helpers.record_for(1)]))
-      else => {}
-    }
-
-    (before, scanned) = (saved_bytes(), run_command("log scan"))
-    expect scanned.exit_code == 3
-    expect run_command("log rename {each("green-1", "green-4")} tee-1") == scanned
-    expect saved_bytes() == before
-  })
-}
-
 test "a rename works in either format and after a crash, and leaves no old name" with scenarios {
-  with_old_log(() => {
-    if each(false, true) { write_file(file, second_format_log) }
+  with_either_format(() => {
     perhaps_crash()
     expect_error("log rename green-2 green-1", 1, "that plot has no treatments")
     expect_output("log rename green-4 green-2", "renamed 1 treatment\n")
@@ -841,36 +841,6 @@ test "a rename works in either format and after a crash, and leaves no old name"
 
     overwrite(0, "damage")
     expect_salvaged(left)
-  })
-}
-
-test "whatever fails, a rename's exit code is true, and it's safe to run again" with scenarios {
-  set_time_limit(120s)
-  with_old_log(() => {
-    if each(false, true) { write_file(file, second_format_log) }
-    command = "log rename green-4 green-2"
-    before = lines_of_greens(old_greens)
-    after = lines_of_greens([1, 2, 3, 5, 6, 7, 8, 9, 10, 11])
-    first = simulate(() => run_command(command))
-    left = run_command("log scan").stdout
-    expect (left == before and first.exit_code != 0) or (left == after and first.exit_code != 3)
-    if first.exit_code is 3 | 4 { expect first.stdout == "" and first.stderr != "" }
-
-    // Once a second run is refused, the rename has to stay.
-    second = run_command(command).exit_code
-    expect (second == 0 and first.exit_code != 0) or (second == 1 and left == after)
-    power_loss()
-    expect_output("log scan", after)
-  })
-}
-
-test "a full disk stops a rename with 3" with scenarios {
-  with_log(() => {
-    before = saved_bytes()
-    scenarios.main_host().edit_disk((edit disk) => disk.free_bytes = 100)
-    outcome = Action.rename.run()
-    expect outcome.exit_code == 3 and outcome.stdout == ""
-    expect saved_bytes() == before
   })
 }
 
@@ -1126,19 +1096,26 @@ test "a linked folder works, and a linked file is refused" with scenarios {
   })
 }
 
-test "a log that's inside another's folder is a log of its own" with scenarios {
+test "a rename merges a treatment that both plots have, unless its notes differ" with scenarios {
   scenarios.run(main, autostart: false, () => {
     (sprayed, other) = ("green-7\t2027-03-01\tspray\tfungicide\n", "green 7\t2027-03-01\tspray\t\n")
     input = (sprayed + mowing).replace("green", "Green") + sprayed + "green 7\t2027-03-01\tspray\n"
-    expect_counts("course import -", input, "added 4, skipped 0")
+    expect_counts("log import -", input, "added 4, skipped 0")
     clash = "both plots have 2027-03-01 spray, with different notes"
-    expect_error("course rename 'green 7' green-7", 1, clash)
-    expect_error("course rename green-7 green-7", 1, "that plot already has that name")
-    expect_output("course/2027 add tee-1 2027-01-05 seed", "added\n")
-    expect_output("course rename Green-7 green-7", "renamed 2 treatments\n")
-    expect_output("course/ recover", "recovered 3 treatments\n")
-    expect_output("course scan", other + sprayed + mowing)
-    expect_output("course/2027 scan", seeding)
+    expect_error("log rename 'green 7' green-7", 1, clash)
+    expect_error("log rename green-7 green-7", 1, "that plot already has that name")
+    expect_output("log rename Green-7 green-7", "renamed 2 treatments\n")
+    expect_output("log scan", other + sprayed + mowing)
+  })
+}
+
+test "a log that's inside another's folder is a log of its own" with scenarios {
+  with_log(() => {
+    expect_output("log/2027 add tee-1 2027-01-05 seed", "added\n")
+    expect_output("log rename tee-1 tee-2", "renamed 1 treatment\n")
+    expect_output("log/ recover", "recovered 3 treatments\n")
+    expect_output("log scan", iron + fungicide + aeration.replace("tee-1", "tee-2"))
+    expect_output("log/2027 scan", seeding)
   })
 }
 
@@ -1245,8 +1222,7 @@ test "an add recovers if a stale upper link leads its search to a dead end" with
 }
 
 test "a log that two crashes left under an older build is whole" with scenarios {
-  scenarios.run(main, autostart: false, () => {
-    write_file(file, twice_crashed_log)
+  with_saved_log(twice_crashed_log, () => {
     if each(false, true) { write_file(file, twice_crashed_log[..node_of_green(3) + 20]) }
     expect_output("log scan", lines_of_greens([1, 2]))
     expect_output("log recover", "recovered 2 treatments\n")
