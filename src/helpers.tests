@@ -3,6 +3,8 @@ import ./link
 import ./node { Node, Record }
 import ./skip_list { SkipList }
 
+pub const file = "log/records.skip"
+
 pub fn key_for(number: Int) -> List<u8> { copy "key {number.zero_pad(3)}".bytes }
 
 pub fn record_for(number: Int) -> Record {
