@@ -1,7 +1,6 @@
-import io
 import system { FakeDisk }
 import time { Date }
-import ./layout
+import ./helpers { start_with }
 import ./store
 import ./treatment { Id, Treatment }
 
@@ -41,8 +40,7 @@ fn Step.run_alone(self) -> Verdict {
 }
 
 test "a sheet does what its lines do as single commands in turn" (history: Steps, steps: Steps) {
-  io.make_folders("log")
-  io.save("log/records.skip", layout.build([]))
+  start_with([])
   for step in history { _ = step.run_alone() }
   before = store.all("log")
 

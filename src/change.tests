@@ -1,20 +1,20 @@
 // These tests stop a change at each of its disk operations in turn.
 import system { FakeDisk }
-import ./helpers { expect_exact_links, expect_sound, key_for, open_bytes, record_for, records_for }
+import ./helpers {
+  Number, expect_exact_links, expect_sound, file, key_for, open_bytes, record_for, records_for,
+  saved_list, start_with,
+}
 import ./layout
 import ./store
 import ./word
 
 with Fs, Disk, FileInfo, FileControl = FakeDisk.new()
 
-const file = "log/records.skip"
 const starting: List<u8> = [2, 4, 6, 8, 10, 12, 14]
 
 // This is more than a change makes, even if it has to recover first.
 const max_operations = 25
 
-// There are few keys, so that changes often name the same one. Only 9 and 14 have upper links.
-type Number = u8 where it < 16
 data Change { number: Number, is_insert: Bool }
 
 // Inserts and removes at the start of the chain, at its end, and at a tall node.
@@ -40,13 +40,8 @@ fn Change.applied_to(self, numbers: [u8]) -> List<u8> {
   if @is_insert { numbers + [@number] } else { numbers.filter(number => number != @number) }
 }
 
-fn start() {
-  io.make_folders("log")
-  io.save(file, layout.build(records_for(starting)))
-}
-
 // Returns the list's records, once a search for each key has agreed with the walk.
-fn records_in(list: SkipList) -> List<Record> {
+fn agreed_records(list: SkipList) -> List<Record> {
   records = list.records()
   for number in 0..16 {
     expect search.find(list, key_for(number)).map(found => found.record())
@@ -56,17 +51,15 @@ fn records_in(list: SkipList) -> List<Record> {
   records
 }
 
-fn saved_list() -> SkipList { skip_list.open(io.open(file)) }
-
 fn expect_all_or_nothing(list: SkipList, change: Change, was_done: Bool) {
-  records = records_in(list)
+  records = agreed_records(list)
   expect records == records_for(change.applied_to(starting))
     or (not was_done and records == records_for(starting))
   if list.is_sealed { expect_sound(list) }
 }
 
 test "a kill at any byte of any write leaves all of the change or none" {
-  start()
+  start_with(starting)
   change = each_change()
   var bytes = copy Fs.files[file]
 
@@ -91,7 +84,7 @@ test "a kill at any byte of any write leaves all of the change or none" {
     for index, byte in write.bytes {
       at = write.at + index
       if at == bytes.size { bytes.push(byte) } else { bytes[at] = byte }
-      expect outcomes.has(records_in(open_bytes(bytes)))
+      expect outcomes.has(agreed_records(open_bytes(bytes)))
     }
   }
 
@@ -100,7 +93,7 @@ test "a kill at any byte of any write leaves all of the change or none" {
 }
 
 test "a power cut at any moment leaves all of the change or none, and recovery keeps that" {
-  start()
+  start_with(starting)
   change = each_change()
   Disk.garbles_torn_writes = true
   Disk.power_loss_after = each(0..=max_operations)
@@ -110,14 +103,14 @@ test "a power cut at any moment leaves all of the change or none, and recovery k
   Disk.restart(each(0..8))
   expect_all_or_nothing(saved_list(), change, was_done)
 
-  records = records_in(saved_list())
+  records = agreed_records(saved_list())
   expect store.recover("log") == records.size
-  expect records_in(saved_list()) == records
+  expect agreed_records(saved_list()) == records
   expect_sound(saved_list())
 }
 
 test "what's done after a failed write or sync survives a power cut" {
-  start()
+  start_with(starting)
   change = each_change()
   Fs.failing_changes = [each(0..max_operations)]
   was_done = change.attempt()
@@ -128,7 +121,7 @@ test "what's done after a failed write or sync survives a power cut" {
 
   expect change.attempt() and store.insert("log", record_for(7))
   Disk.restart(0)
-  expect records_in(saved_list()) == records_for(change.applied_to(starting) + [7])
+  expect agreed_records(saved_list()) == records_for(change.applied_to(starting) + [7])
   expect_sound(saved_list())
 }
 
@@ -186,7 +179,7 @@ fn run_with_faults(steps: [(Change, Fault)], take promised: List<Bool?>) {
   }
 
   with Fs, Disk, FileInfo, FileControl = Disk.at_snapshot() {
-    records = records_in(saved_list())
+    records = agreed_records(saved_list())
     expect store.all("log") == records
     expect records == records_for(
       List
@@ -199,7 +192,7 @@ fn run_with_faults(steps: [(Change, Fault)], take promised: List<Bool?>) {
 }
 
 fn start_run(steps: [(Change, Fault)]) {
-  start()
+  start_with(starting)
   Disk.garbles_torn_writes = true
   run_with_faults(steps, List.filled_by(16, number => some(starting.has(u8(number)))))
 }
@@ -241,7 +234,7 @@ test "in a file of many blocks, the changes that follow a failure survive a powe
 
   unchanged = starting.filter(number => number != 4) + [7]
   changed = change.applied_to(unchanged).sorted()
-  records = records_in(saved_list())
+  records = agreed_records(saved_list())
   expect records == changed.map(number => large_record(number))
     or (not was_done and records == unchanged.sorted().map(number => large_record(number)))
   expect_exact_links(saved_list())

@@ -2,7 +2,9 @@
 import io
 import system { FakeDisk }
 import ./change
-import ./helpers { key_for, record_for, records_for }
+import ./helpers {
+  Number, chain_of, file, key_for, record_for, records_for, saved_list, start_with, toggle,
+}
 import ./layout
 import ./link
 import ./node { Node, Record }
@@ -13,37 +15,13 @@ import ./word
 
 with Fs, Disk, FileInfo, FileControl = FakeDisk.new()
 
-const file = "log/records.skip"
-
-// There are few keys, so that changes often name the same one. Only 9 and 14 have upper links.
-type Number = u8 where it < 16
 type Numbers = List<Number> where it.size <= 16
 
 // Starts a log that has the even numbers, and returns them.
-fn start() -> List<u8> { start_with(List.filled_by(8, half => u8(2 * half))) }
-
-fn start_with(take numbers: List<u8>) -> List<u8> {
-  io.make_folders("log")
-  io.save(file, layout.build(records_for(numbers)))
-  numbers
-}
-
-// Adds the number's record if it's missing, and otherwise removes it.
-fn toggle(edit numbers: List<u8>, number: u8) {
-  if numbers.has(number) {
-    removed = store.remove("log", key_for(number))
-    expect removed == record_for(number)
-    numbers.retain(other => other != number)
-  } else {
-    was_added = store.insert("log", record_for(number))
-    expect was_added
-    numbers.push(number)
-  }
-}
-
-fn saved_chain() -> List<Node> {
-  list = skip_list.open(io.open(file))
-  [list.head()] + list.walk()
+fn start_with_evens() -> List<u8> {
+  evens = List.filled_by(8, half => u8(2 * half))
+  start_with(evens)
+  evens
 }
 
 fn overwrite(at: Int, take bytes: List<u8>) { Fs.files[file][at..][..bytes.size].copy_from(bytes) }
@@ -72,10 +50,10 @@ test "whatever is written over a link, a command is right or reports damage" (
   damage: Overwrite,
   later: Numbers,
 ) {
-  var numbers = start()
+  var numbers = start_with_evens()
   for number in history { toggle(edit numbers, number) }
 
-  links = saved_chain().map(found => found.at)
+  links = chain_of(saved_list()).map(found => found.at)
   (at, bytes) = (links[Int(victim) % links.size], copy Fs.files[file])
   match damage {
     :whole_link(from) => overwrite(at, bytes[links[Int(from) % links.size]..][..link.size])
@@ -120,8 +98,8 @@ fn try_toggle(edit numbers: List<u8>, number: u8) {
 
 // Makes the changes that the damage allows, and returns the numbers that should then be logged.
 fn lose_writes(steps: Steps) -> List<u8> {
-  var numbers = start(), versions = List<List<u8>>()
-  var nodes = saved_chain().map(found => found.at)
+  var numbers = start_with_evens(), versions = List<List<u8>>()
+  var nodes = chain_of(saved_list()).map(found => found.at)
   for step in steps {
     versions.push(Fs.files[file])
     nodes.push_unique(Fs.files[file].size)
@@ -162,7 +140,7 @@ test "a lost add and a lost removal of the same record don't cancel out" {
 }
 
 test "a lost write is still noticed once the seal is broken, so no change recovers over it" {
-  var numbers = start()
+  var numbers = start_with_evens()
   earlier = copy Fs.files[file][layout.head_at..]
   toggle(edit numbers, 5)
   overwrite(layout.head_at, earlier)
@@ -177,7 +155,7 @@ test "a lost write is still noticed once the seal is broken, so no change recove
 }
 
 test "a tally that's damaged or out of date is put right by the next change" {
-  var numbers = start()
+  var numbers = start_with_evens()
   earlier = copy Fs.files[file]
   toggle(edit numbers, 4)
   at = each(layout.tally_at, layout.next_tally_at)
@@ -199,14 +177,14 @@ test "whichever writes are lost, salvage gives what was reported as logged" (ste
 
 // Adds these records, and then loses the write that linked the first of them in.
 fn add_and_lose(numbers: [u8]) {
-  owner = search.locate(skip_list.open(io.open(file)), key_for(numbers[0])).before
+  owner = search.locate(saved_list(), key_for(numbers[0])).before
   earlier = copy Fs.files[file][owner.at..][..link.size]
   for number in numbers { expect store.insert("log", record_for(number)) }
   overwrite(owner.at, earlier)
 }
 
 test "a record that's added again after a lost write is salvaged once, until it's removed" {
-  records = records_for(start())
+  records = records_for(start_with_evens())
   add_and_lose([15])
   again = Record { key: key_for(15), value: copy "another note".bytes }
   expect store.insert("log", again)
@@ -218,7 +196,7 @@ test "a record that's added again after a lost write is salvaged once, until it'
 
 // This is why a removal records its time.
 test "a removal that reaches a key's older node also counts for its newer one" {
-  records = records_for(start().filter(number => number <= 8))
+  records = records_for(start_with_evens().filter(number => number <= 8))
   io.save(file, layout.build(records))
   add_and_lose([9, 10])
   for number in [9, 10] {
@@ -235,7 +213,7 @@ test "a removal that reaches a key's older node also counts for its newer one" {
 }
 
 test "after a power cut and then damage, only the change that was cut off is in doubt" {
-  before = start()
+  before = start_with_evens()
   number = each(u8(9), u8(14))
   var after = before.filter(other => other != number)
   if not before.has(number) { after.push(number) }
@@ -259,7 +237,7 @@ test "after a power cut and then damage, only the change that was cut off is in 
 }
 
 test "a failed read stops salvage, and isn't taken for damage" {
-  _ = start()
+  _ = start_with_evens()
   if each(false, true) { overwrite(0, [0]) }
   Disk.read_at.answer_next(:failed(:other))
   expect store.salvage("log") fails io.Error(_)
@@ -271,7 +249,8 @@ type History = List<Number> where it.size <= 8
 // and calls `check` with the records that should be logged. The blocks are as small as a sector.
 fn with_each_stale_block<E>(history: History, check: fn([Record]) fails E) {
   // This puts 9 and 14 in the second block, and what's added in the third.
-  var numbers = start_with([0, 2, 4, 6, 8, 9, 10, 14, 20, 21, 22, 23, 24, 25])
+  var numbers: List<u8> = [0, 2, 4, 6, 8, 9, 10, 14, 20, 21, 22, 23, 24, 25]
+  start_with(numbers)
   var versions = List<List<u8>>()
   for number in history {
     versions.push(Fs.files[file])
@@ -319,9 +298,7 @@ test "whichever block goes back, a chain that's still right can be changed and r
   number: Number,
 ) {
   with_each_stale_block(each(history, near_tall(history)), logged => {
-    if unless_reported(() => skip_list.open(io.open(file)).records()) != some(copy logged) {
-      return
-    }
+    if unless_reported(() => saved_list().records()) != some(copy logged) { return }
 
     record = record_for(number)
     var left = logged.filter(other => other != record)
@@ -340,14 +317,15 @@ test "whichever block goes back, a chain that's still right can be changed and r
 test "in a file of several blocks, a stale one leads no add off the chain" {
   numbers = List.filled_by(128, half => u8(2 * half))
   tall = each(numbers[1..127].filter(number => layout.height_for(key_for(number)) > 0))
-  var left = start_with(numbers)
+  start_with(numbers)
+  var left = copy numbers
   toggle(edit left, tall - 1)
   earlier = copy Fs.files[file]
   for number in [tall, tall + 2] { toggle(edit left, number) }
 
   at = each(0, 4096, 8192)
   overwrite(at, earlier[at..].first_items(4096))
-  if unless_reported(() => skip_list.open(io.open(file)).records()) != records_for(left) { return }
+  if unless_reported(() => saved_list().records()) != records_for(left) { return }
   toggle(edit left, tall + 1)
   expect store.recover("log") == left.size
   expect store.all("log") == records_for(left)
@@ -361,7 +339,7 @@ fn leave_header(with_tally: [u8], with_next_tally: [u8]) {
 }
 
 test "tallies that are two changes apart vouch for the chain between them" {
-  var numbers = start()
+  var numbers = start_with_evens()
   before = copy Fs.files[file]
   toggle(edit numbers, each(u8(5), u8(6)))
   (between, logged) = (copy Fs.files[file], records_for(numbers))
@@ -374,7 +352,7 @@ test "tallies that are two changes apart vouch for the chain between them" {
 }
 
 test "a header from the middle of a lost add doesn't vouch for a later change" {
-  var numbers = start()
+  var numbers = start_with_evens()
   before = copy Fs.files[file]
   add_and_lose([5])
   during = copy Fs.files[file]

@@ -1,9 +1,15 @@
+// What the tests of several modules share.
 import io
+import ./layout
 import ./link
 import ./node { Node, Record }
 import ./skip_list { SkipList }
+import ./store
 
 pub const file = "log/records.skip"
+
+// There are few keys, so that changes often name the same one. Only 9 and 14 have upper links.
+pub type Number = u8 where it < 16
 
 pub fn key_for(number: Int) -> List<u8> { copy "key {number.zero_pad(3)}".bytes }
 
@@ -30,6 +36,30 @@ pub fn open_bytes(bytes: [u8]) -> SkipList {
   skip_list.open(io.open("list"))
 }
 
+// Makes a fresh log with these numbers' records.
+pub fn start_with(numbers: [u8]) {
+  io.make_folders("log")
+  io.save(file, layout.build(records_for(numbers)))
+}
+
+// Adds the number's record to the log if it's missing, and otherwise removes it.
+pub fn toggle(edit numbers: List<u8>, number: u8) {
+  if numbers.has(number) {
+    removed = store.remove("log", key_for(number))
+    expect removed == record_for(number)
+    numbers.retain(other => other != number)
+  } else {
+    was_added = store.insert("log", record_for(number))
+    expect was_added
+    numbers.push(number)
+  }
+}
+
+pub fn saved_list() -> SkipList { skip_list.open(io.open(file)) }
+
+// Returns the head, and then the other nodes of the bottom chain.
+pub fn chain_of(list: SkipList) -> List<Node> { [list.head()] + list.walk() }
+
 pub fn point_upper_links(edit bytes: List<u8>, owner: Node, target: u64) {
   for level in 0..owner.height { bytes.store_le64(owner.upper_link_at(level), target) }
 }
@@ -38,7 +68,7 @@ pub fn point_upper_links(edit bytes: List<u8>, owner: Node, target: u64) {
 // tall.
 pub fn expect_exact_links(list: SkipList) {
   expect list.is_sealed
-  chain = [list.head()] + list.walk()
+  chain = chain_of(list)
   for index, owner in chain {
     expect owner.has_spare_link()
     for level in 0..owner.height {

@@ -1,5 +1,5 @@
 import system { FakeDisk }
-import ./helpers { key_for, open_bytes, point_upper_links, record_for, records_for }
+import ./helpers { chain_of, key_for, open_bytes, point_upper_links, record_for, records_for }
 import ./layout
 import ./node { Record }
 import ./word
@@ -24,8 +24,7 @@ type WrongTarget = other_node(u8) | offset(u64)
 test "wrong upper links don't change an answer" (wrong: List<(u8, WrongTarget)>, from: u8) {
   records = List.filled_by(60, index => record_for(4 * index))
   var bytes = layout.build(records)
-  sound = open_bytes(bytes)
-  nodes = [sound.head()] + sound.walk()
+  nodes = chain_of(open_bytes(bytes))
   for (owner, target) in wrong {
     point_upper_links(edit bytes, nodes[Int(owner) % nodes.size], match target {
       :other_node(index) => u64(nodes[Int(index) % nodes.size].at)

@@ -3,7 +3,7 @@ import ./helpers { open_bytes, record_for, records_for }
 
 with Fs, Disk, FileInfo, FileControl = FakeDisk.new()
 
-fn records_in(bytes: [u8]) -> List<node.Record> { open_bytes(bytes).records() }
+fn read_back(bytes: [u8]) -> List<node.Record> { open_bytes(bytes).records() }
 
 test "a walk finds the records that a file was built from" (numbers: List<u8>) {
   records = records_for(numbers)
@@ -20,14 +20,14 @@ test "bytes after the last node break the seal, and aren't a record" {
 
 test "a file that's cut short is refused" {
   bytes = layout.build(records_for([1, 2]))
-  expect records_in(bytes[..each(0..bytes.size)]) fails Unreadable(_)
+  expect read_back(bytes[..each(0..bytes.size)]) fails Unreadable(_)
 }
 
 test "a changed byte is harmless or is reported" {
   records = records_for([1, 2, 3])
   var bytes = layout.build(records)
   bytes[each(0..bytes.size)] ^= each(u8(1), u8(0xff))
-  found = records_in(bytes) catch Unreadable(_) { return }
+  found = read_back(bytes) catch Unreadable(_) { return }
   expect found == records
 }
 

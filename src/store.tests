@@ -1,20 +1,21 @@
 import system { FakeDisk }
-import ./helpers { expect_sound, key_for, point_upper_links, record_for, records_for }
+import ./helpers {
+  Number, chain_of, expect_sound, file, key_for, point_upper_links, record_for, records_for,
+  saved_list, start_with, toggle,
+}
 import ./link
 
 with Fs, Disk, FileInfo, FileControl = FakeDisk.new()
 
-const file = "log/records.skip"
-
 fn all_records() -> List<Record> { all("log") }
 
 // There are few keys, so that steps often name the same one.
-type Number = u8 where it < 24
-type Step = insert(Number, value: List<u8>) | remove(Number) | find(Number) | recover
+type MapKey = u8 where it < 24
+type Step = insert(MapKey, value: List<u8>) | remove(MapKey) | find(MapKey) | recover
 
 test "the store acts like a map, and stays a sound skip list" (steps: List<Step>) {
   expect insert("log", record_for(12))
-  var model = Map.of_pairs([(Number(12), record_for(12))])
+  var model = Map.of_pairs([(MapKey(12), record_for(12))])
   for step in steps {
     match step {
       :insert(number, value) => {
@@ -29,25 +30,24 @@ test "the store acts like a map, and stays a sound skip list" (steps: List<Step>
   }
 
   expect all_records() == model.values().sorted_by(record => record.key[..])
-  expect_sound(skip_list.open(io.open(file)))
+  expect_sound(saved_list())
 }
 
 test "tall nodes are linked in and out on every level" {
   for step in 0..200 { expect insert("log", record_for(step * 73 % 200)) }
-  expect_sound(skip_list.open(io.open(file)))
+  expect_sound(saved_list())
   expect all_records().any(record => layout.height_for(record.key) >= 3)
 
   for step in 0..200 {
     number = step * 37 % 200
     expect remove("log", key_for(number)) == record_for(number)
-    if step % 50 == 49 { expect_sound(skip_list.open(io.open(file))) }
+    if step % 50 == 49 { expect_sound(saved_list()) }
   }
 }
 
 test "a stale upper link doesn't bring back a removed record" {
   for number in 0..30 { expect insert("log", record_for(number)) }
-  before = skip_list.open(io.open(file))
-  nodes = [before.head()] + before.walk()
+  nodes = chain_of(saved_list())
   for number in 0..30 by 2 { expect remove("log", key_for(number)) is not none }
   expect remove("log", key_for(7)) is not none
 
@@ -58,7 +58,7 @@ test "a stale upper link doesn't bring back a removed record" {
     }
   }
 
-  expect skip_list.open(io.open(file)).is_sealed
+  expect saved_list().is_sealed
   for number in 0..30 {
     expect (find("log", key_for(number)) is not none) == (number % 2 == 1 and number != 7)
   }
@@ -78,19 +78,11 @@ fn numbers_of_height(height: Int, count: Size) -> List<u8> {
 // A wrong link leads to a node, which may have been removed, to just beside one, to where the next
 // node will be added, or to any offset at all.
 type WrongTarget = node(u8) | beside_node(u8, by: i8) | end_of_file | offset(u64)
-type Pick = u8 where it < 16
 
-// Adds the key if it's missing and otherwise removes it, and then checks every record and search.
-fn toggle(edit numbers: List<u8>, number: u8) {
-  if numbers.has(number) {
-    expect remove("log", key_for(number)) == record_for(number)
-    numbers.retain(other => other != number)
-  } else {
-    expect insert("log", record_for(number))
-    numbers.push(number)
-  }
-
-  list = skip_list.open(io.open(file))
+// Adds or removes the key, and then checks every record and search.
+fn toggle_and_check(edit numbers: List<u8>, number: u8) {
+  toggle(edit numbers, number)
+  list = saved_list()
   expect list.is_settled() and list.records() == records_for(numbers)
   for other in tall_and_short {
     expect search.find(list, key_for(other)).map(found => found.record())
@@ -98,24 +90,14 @@ fn toggle(edit numbers: List<u8>, number: u8) {
   }
 }
 
-fn start_with(numbers: [u8]) -> List<node.Node> {
-  io.make_folders("log")
-  io.save(file, layout.build(records_for(numbers)))
-  saved_chain()
-}
-
-fn saved_chain() -> List<node.Node> {
-  list = skip_list.open(io.open(file))
-  [list.head()] + list.walk()
-}
-
-type Misled = List<(List<(u8, WrongTarget)>, Pick)> where it.size <= 24
+type Misled = List<(List<(u8, WrongTarget)>, Number)> where it.size <= 24
 
 test "changes that follow wrong upper links harm no record" (steps: Misled) {
   var numbers = copy tall_and_short
-  var offsets = Set.of(start_with(numbers).map(found => found.at))
+  start_with(numbers)
+  var offsets = Set<Size>()
   for (wrong, pick) in steps {
-    chain = saved_chain()
+    chain = chain_of(saved_list())
     offsets.extend(chain.map(found => found.at))
     (owners, nodes) = (chain.filter(found => found.height > 0), offsets.keys())
     for (owner, target) in wrong {
@@ -129,7 +111,7 @@ test "changes that follow wrong upper links harm no record" (steps: Misled) {
       point_upper_links(edit Fs.files[file], owners[Int(owner) % owners.size], offset)
     }
 
-    toggle(edit numbers, tall_and_short[pick])
+    toggle_and_check(edit numbers, tall_and_short[pick])
   }
 
   expect recover("log") == numbers.size
@@ -138,25 +120,26 @@ test "changes that follow wrong upper links harm no record" (steps: Misled) {
 
 test "a node is removed and added again while every upper link leads to one node" {
   var numbers = copy tall_and_short
-  chain = start_with(numbers)
+  start_with(numbers)
+  chain = chain_of(saved_list())
   target = chain[each(0..chain.size)]
   for owner in chain {
     point_upper_links(edit Fs.files[file], owner, u64(target.at))
   }
 
   number = tall_and_short[each(0, 8, 12, 15)]
-  for _ in 0..2 { toggle(edit numbers, number) }
+  for _ in 0..2 { toggle_and_check(edit numbers, number) }
 }
 
 // This is why the claims are about where links lead, and not about which bytes read as a node.
 test "a value that spells a node doesn't become a record" {
   var numbers: List<u8> = [0]
-  _ = start_with(numbers)
+  start_with(numbers)
   key = key_for(300)
   value_at = Fs.files[file].size + node.fixed_size + key.size
   carrier = Record { key, value: node.encode(value_at, record_for(400), link.end, [0; 15]) }
   expect insert("log", carrier)
-  expect skip_list.open(io.open(file)).node_at(value_at) is not none
+  expect saved_list().node_at(value_at) is not none
 
   for number in tall_and_short.filter(number => number != 0) {
     expect insert("log", record_for(number))
@@ -177,7 +160,7 @@ test "recovery frees the space of removed records" {
 
 test "recovery leaves a file with a broken bottom chain as it is" {
   for number in 0..3 { expect insert("log", record_for(number)) }
-  second = skip_list.open(io.open(file)).walk()[1]
+  second = saved_list().walk()[1]
   Fs.files[file][second.at + node.fixed_size] ^= 1
   damaged = copy Fs.files[file]
   expect recover("log") fails skip_list.Unreadable.damaged(_)

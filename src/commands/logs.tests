@@ -1,10 +1,10 @@
 // The logs and commands that these tests share, and ways to harm a log.
 import server/scenarios { CommandResult, read_file_bytes, run_command, write_file }
 import ../helpers { file, first_format_log, second_format_log }
+import ../link
 import ../main { with_machine }
 import ../node
 import ./expectations { expect_output }
-import ../link
 
 pub const iron = "green-7\t2027-03-01\tfertilize\tiron, 2 kg\n"
 pub const fungicide = "green-7\t2027-03-15\tspray\t\n"
@@ -13,7 +13,7 @@ pub const mowing = "green-7\t2027-03-08\tmow\t\n"
 pub const seeding = "tee-1\t2027-01-05\tseed\t\n"
 pub const correction = "remove\tgreen-7\t2027-03-15\tspray\nadd\tgreen-7\t2027-03-16\tspray\n"
 
-// Runs a test's commands on a log that has those three treatments.
+// Runs a test's commands on a log that has the iron, the fungicide and the aeration.
 pub fn with_log(scene: fn()) {
   with_machine(() => {
     expect_output("log add tee-1 2027-03-10 aerate", "added\n")
