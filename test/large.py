@@ -7,9 +7,9 @@ import datetime
 import os
 import random
 import struct
-import subprocess
 import sys
-import time
+
+from turf import expect
 
 COUNT = int(sys.argv[1]) if len(sys.argv) > 1 else 100_000
 PLOTS = 100
@@ -41,14 +41,6 @@ def add_node(file, key, value, height, is_last):
     file += 2 * word(0 if is_last else len(file) + 32 + len(rest)) + rest
 
 
-def expect(arguments, lines, code=0, errors=""):
-    start = time.monotonic()
-    done = subprocess.run([os.environ["PROGRAM"], "log", *arguments], capture_output=True, text=True)
-    print(f"{time.monotonic() - start:7.3f} s  {' '.join(arguments)}")
-    assert (done.returncode, done.stderr) == (code, errors), done.stderr
-    assert done.stdout.splitlines() == lines
-
-
 def expect_salvaged(damaged, kept):
     with open("log/records.skip", "wb") as out:
         out.write(damaged)
@@ -57,7 +49,7 @@ def expect_salvaged(damaged, kept):
 
 
 def lines_of(rows):
-    return ["\t".join(row) for row in rows]
+    return "".join("\t".join(row) + "\n" for row in rows)
 
 
 days = [str(datetime.date(2000, 1, 1) + datetime.timedelta(day)) for day in range(COUNT // PLOTS)]
@@ -74,10 +66,10 @@ expect_salvaged(bytes(100) + file[100:-1], rows[:-1])
 with open("log/records.skip", "wb") as out:
     out.write(file)
 expect(["find", *last], lines_of(rows[-1:]))
-expect(["recover"], [f"recovered {len(rows):,} treatments"])
+expect(["recover"], f"recovered {len(rows):,} treatments\n")
 expect(["find", *last], lines_of(rows[-1:]))
-expect(["remove", *last], ["removed"])
-expect(["add", *rows[-1]], ["added"])
+expect(["remove", *last], "removed\n")
+expect(["add", *rows[-1]], "added\n")
 expect(["scan"], lines_of(rows))
 expect(["scan", "--from", days[-1]], lines_of(row for row in rows if row[1] == days[-1]))
 expect(

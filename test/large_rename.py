@@ -1,17 +1,8 @@
 #!/usr/bin/env python3
 """Renames small and large plots among a million treatments, whether they merge or clash."""
 import datetime
-import os
-import subprocess
-import time
 
-
-def expect(arguments, output, code=0, errors="", sheet=""):
-    command = [os.environ["PROGRAM"], "log", *arguments.split()]
-    start = time.monotonic()
-    done = subprocess.run(command, input=sheet, capture_output=True, text=True, timeout=60)
-    print(f"{time.monotonic() - start:7.3f} s  {arguments}, exit code {code}")
-    assert (done.returncode, done.stdout, done.stderr) == (code, output, errors), done.stderr[:200]
+from turf import expect
 
 
 def lines_of(plot, days, note="iron"):
@@ -24,10 +15,11 @@ sheet = lines_of("Green-7", mistyped) + lines_of("green-7", right) + lines_of("n
 tee = lines_of("tee-1", limed, "lime")
 clashes = "".join(f"turf: both plots have {day} spray, with different notes\n" for day in limed)
 
-expect("import -", "added 976,620, skipped 0\n", sheet=sheet + tee)
-expect("recover", "recovered 976,620 treatments\n")
-expect("rename nursery green-19", "renamed 1,620 treatments\n")
-expect("rename Green-7 green-7", "renamed 450,000 treatments\n")
-expect("rename green-7 tee-1", "", 1, clashes)
-expect("rename green-7 verge", "renamed 600,000 treatments\n")
-expect("scan", lines_of("green-19", seeded) + tee + lines_of("verge", sorted({*mistyped, *right})))
+expect(["import", "-"], "added 976,620, skipped 0\n", sheet=sheet + tee)
+expect(["recover"], "recovered 976,620 treatments\n")
+expect(["rename", "nursery", "green-19"], "renamed 1,620 treatments\n")
+expect(["rename", "Green-7", "green-7"], "renamed 450,000 treatments\n")
+expect(["rename", "green-7", "tee-1"], "", 1, clashes)
+expect(["rename", "green-7", "verge"], "renamed 600,000 treatments\n")
+verge = lines_of("verge", sorted({*mistyped, *right}))
+expect(["scan"], lines_of("green-19", seeded) + tee + verge)
