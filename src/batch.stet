@@ -4,7 +4,7 @@ part batch_proofs
 import ./model
 import ./node { Record }
 import ./sheet { Action, Line }
-import ./treatment { Refusal }
+import ./treatment { ForeignRecord, Refusal }
 
 type Verdict = added | skipped | removed | refused(Refusal)
 data Answer { number: Int, verdict: Verdict }
@@ -13,6 +13,10 @@ pub data Outcome { records: List<Record>, counts: Counts }
 
 // The number and the reason of each refused line, in order.
 pub data Refused { lines: List<(Int, Refusal)> }
+
+pub fn Refused.messages(self) -> List<Text> {
+  @lines.map(((number, refusal)) => "line {number}: {refusal}")
+}
 
 // Returns the records that the lines leave, in order. Fails if any line is refused.
 pub fn apply(take records: List<Record>, lines: [Line]) -> Outcome {
@@ -24,9 +28,9 @@ pub fn apply(take records: List<Record>, lines: [Line]) -> Outcome {
     is_refused(old records, lines, refused)
   }
 
-  claim (fails Refusal) == any record in old records { treatment.from_record(record) is none }
+  claim (fails ForeignRecord) == any record in old records { treatment.from_record(record) is none }
 
-  if records.any(record => treatment.from_record(record) is none) { fail Refusal.not_a_treatment }
+  if records.any(record => treatment.from_record(record) is none) { fail ForeignRecord {} }
   (logged, counts) = act_in_turn(records, lines)
   Outcome { records: in_order(logged), counts }
 }

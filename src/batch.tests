@@ -75,5 +75,5 @@ test "a record that isn't a treatment stops a sheet, even one that would remove 
   sprayed = spraying(:green, :calm)
   record = Record { key: sprayed.id.key(), value: copy "two\nlines".bytes }
   line = Line { number: 1, action: each(Action.remove(sprayed.id), Action.add(sprayed)) }
-  expect apply([record], [line]) fails Refusal.not_a_treatment
+  expect apply([record], [line]) fails ForeignRecord(_)
 }

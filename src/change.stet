@@ -13,6 +13,12 @@ import ./skip_list { SkipList }
 // The disk failed after the first stage, or perhaps after a rename. The change may have happened.
 pub data Unconfirmed { cause: io.Error }
 
+pub Unconfirmed is Shown {
+  fn text(self) -> LogLine {
+    "the change may not have been saved, so run it again: {@cause}"
+  }
+}
+
 // Each stage ends with a sync, so the syncs so far tell which one is under way.
 spec fn current_stage() -> Int { io.File.sync.calls.size + 1 }
 

@@ -17,6 +17,12 @@ pub type LogFolder {
 
 pub data HardLinked {}
 
+pub HardLinked is Shown {
+  fn text(self) -> LogLine {
+    "the log can't be changed while its file has another name (a hard link)"
+  }
+}
+
 // The name that the file of the log at this path has in errors and claims.
 pub fn name_of_file(path: Path) -> Text {
   file: Path = "{path}/{file_name}"

@@ -51,6 +51,10 @@ data Incomplete { lines: List<Text> }
 
 data UnreadableSheet { cause: io.Error }
 
+UnreadableSheet is Shown {
+  fn text(self) -> LogLine { "the sheet can't be read: {@cause}" }
+}
+
 // Returns the lines to print. By then the lock is free, so a slow reader holds nobody up.
 fn run(folder: Path, command: Command) -> List<Text> {
   claim never uses files except [
@@ -293,19 +297,11 @@ fn print_salvaged(lines: [Text]) -> u8 {
   io.report(3, "turf: the log is damaged, so treatments may be missing")
 }
 
-fn report_lines(code: u8, lines: [(Int, Text)]) -> u8 {
+fn report_each(code: u8, messages: [Text]) -> u8 {
   claim result == code
 
-  io.print_error(lines.map(((number, reason)) => "turf: line {number}: {reason}").join("\n"))
+  io.print_error("turf: {messages.join("\nturf: ")}")
   code
-}
-
-fn report_clashes(ids: [Id]) -> u8 {
-  claim result == 1
-
-  lines = ids.map(id => "turf: both plots have {id.date} {id.name}, with different notes")
-  io.print_error(lines.join("\n"))
-  1
 }
 
 fn main() -> u8 {
@@ -335,21 +331,20 @@ fn main() -> u8 {
 
   options = cli.read<Options>("turf") catch e { return cli.report(e) }
   lines = run(options.folder.path(), options.command) catch failure {
+    // Each failure is worded where it's declared, and gets its exit code here.
     return match failure {
-      Refusal(refusal) => io.report(refusal.exit_code, "turf: {refusal.message}")
+      Refusal(reason) => io.report(1, "turf: {reason}")
+      rename.Refusal(reason) => io.report(1, "turf: {reason}")
+      rename.Clashing(clashing) => report_each(1, clashing.messages())
+      batch.Refused(refused) => report_each(1, refused.messages())
+      UnreadableSheet(reason) => io.report(2, "turf: {reason}")
+      sheet.Malformed(malformed) => report_each(2, malformed.messages())
       skip_list.Unreadable(reason) => io.report(3, "turf: {reason}")
-      log_folder.HardLinked(_) =>
-        io.report(3, "turf: the log can't be changed while its file has another name (a hard link)")
-      UnreadableSheet(unread) => io.report(2, "turf: the sheet can't be read: {unread.cause}")
-      sheet.Malformed(malformed) =>
-        report_lines(2, malformed.lines.map(((number, flaw)) => (number, "{flaw.message}")))
-      batch.Refused(refused) =>
-        report_lines(1, refused.lines.map(((number, reason)) => (number, "{reason.message}")))
-      rename.Clashing(clashing) => report_clashes(clashing.ids)
-      Incomplete(salvaged) => print_salvaged(salvaged.lines)
+      treatment.ForeignRecord(reason) => io.report(3, "turf: {reason}")
+      log_folder.HardLinked(reason) => io.report(3, "turf: {reason}")
       io.Error(reason) => io.report(3, "turf: {reason}")
-      change.Unconfirmed(lost) =>
-        io.report(4, "turf: the change may not have been saved, so run it again: {lost.cause}")
+      Incomplete(salvaged) => print_salvaged(salvaged.lines)
+      change.Unconfirmed(reason) => io.report(4, "turf: {reason}")
     }
   }
 

@@ -3,13 +3,29 @@ part rename_proofs
 
 import ./model
 import ./node { Record }
-import ./treatment { Id, Name, Refusal, Treatment, is_record_of }
+import ./treatment { ForeignRecord, Id, Name, Treatment, is_record_of }
 
 // The count is of the treatments that the old plot had.
 pub data Outcome { records: List<Record>, count: Size }
 
+pub type Refusal = empty_plot | same_plot | too_long
+
+pub Refusal is Shown {
+  fn text(self) -> LogLine {
+    match self {
+      :empty_plot => "that plot has no treatments"
+      :same_plot => "that plot already has that name"
+      :too_long => "a treatment would be too long to store"
+    }
+  }
+}
+
 // The new plot's treatments that the old plot has with another note, in order.
 pub data Clashing { ids: List<Id> }
+
+pub fn Clashing.messages(self) -> List<Text> {
+  @ids.map(id => "both plots have {id.date} {id.name}, with different notes")
+}
 
 // Returns the records that are left, in order. A treatment that both plots have is kept once.
 pub fn apply(take records: List<Record>, from: Name, to: Name) -> Outcome {
@@ -40,13 +56,12 @@ pub fn apply(take records: List<Record>, from: Name, to: Name) -> Outcome {
     have_a_clash(old records, from, to)
   }
 
+  claim if fails ForeignRecord(_) { not are_treatments(old records) }
   claim if fails Refusal(refusal) {
     match refusal {
-      :not_a_treatment => not are_treatments(old records)
       :too_long => any record in old records { would_be_too_long(record, from, to) }
       :empty_plot => had == 0
       :same_plot => from == to
-      else => false
     }
   }
 
@@ -85,7 +100,7 @@ fn move_plot(edit records: List<Record>, from: Name, to: Name) -> Size {
   }
 
   claim if fails {
-    (fails Refusal.not_a_treatment and not are_treatments(old records))
+    (fails ForeignRecord and not are_treatments(old records))
       or (fails Refusal.too_long
         and any record in old records { would_be_too_long(record, from, to) })
   }

@@ -82,5 +82,5 @@ test "neither plot's note is dropped for the other's, even if one is empty" {
 
 test "a record that isn't a treatment stops a rename, even one that would be refused" {
   records = log_of([spraying(:first, 1)]) + [Record { key: copy "other".bytes, value: [] }]
-  expect apply(records, each(Plot.all).text, each(Plot.all).text) fails Refusal.not_a_treatment
+  expect apply(records, each(Plot.all).text, each(Plot.all).text) fails ForeignRecord(_)
 }

@@ -33,6 +33,10 @@ pub table Flaw    | message: Str {
 // The number and the flaw of each malformed line, in order.
 pub data Malformed { lines: List<(Int, Flaw)> }
 
+pub fn Malformed.messages(self) -> List<Text> {
+  @lines.map(((number, flaw)) => "line {number}: {flaw.message}")
+}
+
 const byte_order_mark = "\u{feff}"
 
 pub fn parse(kind: Kind, contents: [u8]) -> Sheet {

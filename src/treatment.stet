@@ -18,14 +18,24 @@ pub type Name = Note
 pub data Id { plot: Name, date: Date, name: Name }
 pub data Treatment { id: Id, note: Note }
 
-pub table Refusal | exit_code: u8 | message: LogLine {
-  already_logged  | 1             | "that treatment is already logged"
-  other_note      | 1             | "that treatment is already logged or listed with another note"
-  not_logged      | 1             | "no such treatment is logged"
-  empty_plot      | 1             | "that plot has no treatments"
-  same_plot       | 1             | "that plot already has that name"
-  too_long        | 1             | "a treatment would be too long to store"
-  not_a_treatment | 3             | "the file has a record that isn't a treatment"
+// Why one treatment can't be added, removed or found.
+pub type Refusal = already_logged | other_note | not_logged
+
+pub Refusal is Shown {
+  fn text(self) -> LogLine {
+    match self {
+      :already_logged => "that treatment is already logged"
+      :other_note => "that treatment is already logged or listed with another note"
+      :not_logged => "no such treatment is logged"
+    }
+  }
+}
+
+// The log has a record that something else put there, which counts as damage.
+pub data ForeignRecord {}
+
+pub ForeignRecord is Shown {
+  fn text(self) -> LogLine { "the file has a record that isn't a treatment" }
 }
 
 pub fn Id.key(self) -> List<u8> {
@@ -72,7 +82,7 @@ pub fn from_record(record: Record) -> Treatment? {
   Treatment { id, note: try Note.of(try record.value.utf8()) }
 }
 
-pub fn read(record: Record) -> Treatment { from_record(record) else fail Refusal.not_a_treatment }
+pub fn read(record: Record) -> Treatment { from_record(record) else fail ForeignRecord {} }
 
 pub fn Treatment.line(self) -> Text {
   claim result == line_of(self)
