@@ -220,9 +220,8 @@ fn scan(folder: Path, query: Query) -> List<Text> {
     }
   }
 
-  if query.plot is none { return matching_lines(query, store.all(folder)) }
-
-  (from, below) = query.key_range()
+  plot = query.plot else return matching_lines(query, store.all(folder))
+  (from, below) = treatment.key_range(plot, query.from, query.to)
   records = store.range(folder, from, below)
   prove every contents: List<u8>, chain: List<Entry>, logged: List<Treatment> {
     if has_logged(folder, contents, chain, logged) {

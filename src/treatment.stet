@@ -109,19 +109,21 @@ pub fn Query.matches(self, id: Id) -> Bool {
   (@plot is none or @plot == id.plot) and (@from else id.date) <= id.date <= (@to else id.date)
 }
 
-// Every match has a key that's at least the first of these and less than the second.
-pub fn Query.key_range(self) -> (List<u8>, List<u8>) {
+// Each of a plot's treatments between these dates has a key that's at least the first of these and
+// less than the second.
+pub fn key_range(plot: Name, from: Date?, to: Date?) -> (List<u8>, List<u8>) {
+  spec query = Query { plot, from, to }
+
   claim every id: Id {
-    if is_wanted(self, id) { result.0 <= key_of(id) < result.1 }
+    if is_wanted(query, id) { result.0 <= key_of(id) < result.1 }
   } by {
-    if is_wanted(self, id) { a_wanted_key_is_in_range(self, id) }
+    if is_wanted(query, id) { a_wanted_key_is_in_range(query, id) }
   }
 
   past_any_text: List<u8> = [0xff]  // UTF-8 never has this byte.
-  plot = @plot else return ([], past_any_text)
   (
-    concat(["{plot}\t", date_or_nothing(@from)]),
-    concat(["{plot}\t", date_or_nothing(@to), past_any_text]),
+    concat(["{plot}\t", date_or_nothing(from)]),
+    concat(["{plot}\t", date_or_nothing(to), past_any_text]),
   )
 }
 

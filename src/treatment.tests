@@ -25,14 +25,9 @@ test "a plot's key range has just the treatments that match" (
   to: Date?,
 ) {
   query = Query { plot: wanted.text, from: each(from, some(date)), to: each(to, some(date)) }
-  (low, high) = query.key_range()
+  (low, high) = key_range(wanted.text, query.from, query.to)
   id = id_for(plot, date)
   expect (low <= id.key() < high) == query.matches(id)
-}
-
-test "with no plot, the key range has every treatment" (id: Id, from: Date?, to: Date?) {
-  (low, high) = Query { plot: none, from, to }.key_range()
-  expect low <= id.key() < high
 }
 
 test "a name can't break a key or a line of output" {

@@ -45,7 +45,6 @@ spec fn date_bytes(date: Date?) -> [u8] {
 
 proof fn a_wanted_key_is_in_range(query: Query, id: Id) {
   require is_wanted(query, id)
-  claim key_of(id) < [0xff]
   claim id.plot.bytes + ['\t'] + date_bytes(query.from) <= key_of(id)
   claim key_of(id) < id.plot.bytes + ['\t'] + date_bytes(query.to) + [0xff]
 
