@@ -1,8 +1,8 @@
 // These tests stop a change at each of its disk operations in turn.
 import system { FakeDisk }
 import ./helpers {
-  Number, expect_exact_links, expect_sound, file, key_for, open_bytes, record_for, records_for,
-  saved_list, start_with,
+  Number, chain_records, expect_exact_links, expect_sound, file, key_for, open_bytes, record_for,
+  records_for, saved_list, start_with,
 }
 import ./layout
 import ./store
@@ -42,7 +42,7 @@ fn Change.applied_to(self, numbers: [u8]) -> List<u8> {
 
 // Returns the list's records, once a search for each key has agreed with the walk.
 fn agreed_records(list: SkipList) -> List<Record> {
-  records = list.records()
+  records = chain_records(list)
   for number in 0..16 {
     expect search.find(list, key_for(number)).map(found => found.record())
       == records.first_where(record => record.key == key_for(number))

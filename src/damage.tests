@@ -3,7 +3,8 @@ import io
 import system { FakeDisk }
 import ./change
 import ./helpers {
-  Number, chain_of, file, key_for, record_for, records_for, saved_list, start_with, toggle,
+  Number, chain_of, chain_records, file, key_for, record_for, records_for, saved_list, start_with,
+  toggle,
 }
 import ./layout
 import ./link
@@ -298,7 +299,7 @@ test "whichever block goes back, a chain that's still right can be changed and r
   number: Number,
 ) {
   with_each_stale_block(each(history, near_tall(history)), logged => {
-    if unless_reported(() => saved_list().records()) != some(copy logged) { return }
+    if unless_reported(() => chain_records(saved_list())) != some(copy logged) { return }
 
     record = record_for(number)
     var left = logged.filter(other => other != record)
@@ -325,7 +326,7 @@ test "in a file of several blocks, a stale one leads no add off the chain" {
 
   at = each(0, 4096, 8192)
   overwrite(at, earlier[at..].first_items(4096))
-  if unless_reported(() => saved_list().records()) != records_for(left) { return }
+  if unless_reported(() => chain_records(saved_list())) != records_for(left) { return }
   toggle(edit left, tall + 1)
   expect store.recover("log") == left.size
   expect store.all("log") == records_for(left)

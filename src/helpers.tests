@@ -5,6 +5,7 @@ import ./link
 import ./node { Node, Record }
 import ./skip_list { SkipList }
 import ./store
+import ./trust
 
 pub const file = "log/records.skip"
 
@@ -59,6 +60,11 @@ pub fn saved_list() -> SkipList { skip_list.open(io.open(file)) }
 
 // Returns the head, and then the other nodes of the bottom chain.
 pub fn chain_of(list: SkipList) -> List<Node> { [list.head()] + list.walk() }
+
+// Returns the records that a recovery would keep.
+pub fn chain_records(list: SkipList) -> List<Record> {
+  trust.checked_walk(list).map(found => found.record())
+}
 
 pub fn point_upper_links(edit bytes: List<u8>, owner: Node, target: u64) {
   for level in 0..owner.height { bytes.store_le64(owner.upper_link_at(level), target) }

@@ -7,6 +7,7 @@ import ./link
 import ./node { Entry, Node, Record }
 import ./scavenge
 import ./tally { Tally }
+import ./trust
 import ./word
 
 pub spec fn has_format(contents: [u8], version: Format) -> Bool {
@@ -82,7 +83,7 @@ pub spec fn has_late_tally(contents: [u8], entries: [Entry]) -> Bool {
   not is_sealed(contents)
     and tally_in(contents) is some(stated)
     and next_tally_in(contents) is some(next)
-    and scavenge.is_one_change_behind(contents, stated, next, Tally(tally.of(entries)))
+    and trust.is_one_change_behind(contents, stated, next, Tally(tally.of(entries)))
 }
 
 // Whether nothing in the file shows that this chain is out of date.

@@ -3,7 +3,6 @@
 import ./link
 import ./model
 import ./node { Entry, Record, Remains }
-import ./tally { Tally }
 import ./treatment { Treatment }
 import ./word
 
@@ -24,7 +23,8 @@ fn could_be_treatment(fields: [u8]) -> Bool {
 
 spec fn controls_in(bytes: [u8]) -> Int { bytes.count(byte => byte < ' ') }
 
-fn remains_at(contents: [u8], at: Size) -> Remains? {
+// Returns what's left of a treatment's node at this offset, whether or not it was removed.
+pub fn remains_at(contents: [u8], at: Size) -> Remains? {
   claim if result is some(found) { not found.record.key.is_empty() }
 
   body = try node.stated_body(contents, at)
@@ -178,20 +178,4 @@ fn logged_records(latest: Map<List<u8>, Remains>) -> List<Record> {
   var records = latest.values().filter(last => not last.is_removed).map(last => last.record)
   records.sort_by(record => record.key[..])
   records
-}
-
-// Whether one change that finished leads from a header's tally to this total, and none leads to its
-// next tally. Older builds could leave that after two crashes, by losing one change's last write
-// and keeping the next one's first. A stale block can't, since it has both tallies from one moment.
-pub fn is_one_change_behind(contents: [u8], stated: Tally, next: Tally, total: Tally) -> Bool {
-  if stated == next { return false }
-  var is_behind = false
-  for at in 0..contents.size {
-    found = remains_at(contents, at) else continue
-    (added, removed) = (tally.plus(stated, at, found.record), tally.minus(stated, at, found.record))
-    if next == added or next == removed { return false }
-    if total == if found.is_removed { removed } else { added } { is_behind = true }
-  }
-
-  is_behind
 }

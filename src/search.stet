@@ -21,7 +21,7 @@ pub data Place {
 }
 
 // Returns the node where the search left the upper links.
-fn Place.start(self) -> Node { @above[0] }
+pub fn Place.start(self) -> Node { @above[0] }
 
 // Returns the node that an upper link leads to, if it's safe to jump there on the way to `key`.
 // Without the seal, the file may hold whole nodes that aren't on the chain, so no link is.
@@ -120,34 +120,6 @@ spec fn are_above(key: [u8], contents: [u8], chain: [Entry], above: [Node], lowe
   lowest + above.size == node.max_height and every i, owner in above {
     is_start_for(key, contents, chain, owner) and lowest + i < owner.height
   }
-}
-
-// A disk that loses writes puts back whole blocks, or sectors within them.
-const block_size = 4096
-
-// Whether a search for `key` starts its walk from a node on the chain, even if one block has gone
-// back to its earlier bytes. Only that block can have a removed node that's still readable. So the
-// start is on the chain if the bottom links lead to it from another block, or from the head.
-pub fn starts_on_chain(list: SkipList, key: [u8]) -> Bool {
-  claim never uses files except [files.read]
-  claim every contents: List<u8>, chain: List<Entry> {
-    if has_chain(list, contents, chain) { fails io.Error or (succeeds and result) }
-  }
-
-  // A removed node may also lead to one that's unreadable.
-  var start = (locate(list, key) catch skip_list.Unreadable(_) { return false }).start()
-  block = start.checksum_offset() / block_size
-  while not start.is_head() and start.checksum_offset() / block_size == block {
-    invariant every contents: List<u8>, chain: List<Entry> {
-      if has_chain(list, contents, chain) { is_on_chain(contents, chain, start) }
-    }
-
-    earlier = locate(list, start.key()) catch skip_list.Unreadable(_) { return false }
-    if earlier.after?.at != start.at { return false }
-    start = earlier.start()
-  }
-
-  true
 }
 
 spec fn record_of(found: Node?) -> Record? {

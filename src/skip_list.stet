@@ -1,11 +1,11 @@
-// Reads a skip list where it lies in its file, a node at a time.
+// Reads a skip list where it lies in its file, a node at a time. Whether what it finds can be
+// trusted is decided in trust.stet.
 import io
 import ./format { Format }
 import ./layout
 import ./link
-import ./model { follows, is_bottom_chain, is_on_chain, node_in, records_on }
-import ./node { Entry, Node, Record }
-import ./scavenge
+import ./model { follows, is_bottom_chain, is_on_chain, node_in }
+import ./node { Entry, Node }
 import ./tally { Tally }
 import ./word
 
@@ -29,8 +29,8 @@ pub type SkipList {
   pub readonly size: Size,
   pub readonly version: Format,
   pub readonly is_sealed: Bool,
-  tally: Tally?,
-  next_tally: Tally?,
+  pub readonly tally: Tally?,
+  pub readonly next_tally: Tally?,
 }
 
 pub fn open(take file: io.File) -> SkipList {
@@ -178,149 +178,4 @@ pub fn SkipList.walk(self) -> List<Node> {
     current = after else return nodes
     nodes.push(current)
   }
-}
-
-// If the header went back along with the links, an older chain matches its tally. But the nodes
-// that were added since still lie past all of that chain's. A crash leaves only one there, since
-// the next change recovers first.
-fn SkipList.has_lost_adds(self, nodes: [Node]) -> Bool {
-  claim never uses files except [files.read]
-  claim every contents: List<u8> {
-    if succeeds and @holds(contents) {
-      result == model.has_lost_adds(contents, nodes.map(found => found.entry()))
-    }
-  }
-
-  if @is_sealed { return false }
-  from = if nodes.map(found => found.at).max() is some(newest) { newest + 1 } else { 0 }
-  bytes = @file.read_all()
-  first = scavenge.next_logged(bytes, from) else return false
-  scavenge.next_logged(bytes, first + 1) is not none
-}
-
-// Returns every record, if the header vouches for them.
-pub fn SkipList.records(self) -> List<Record> {
-  claim never uses files except [files.read]
-  claim every contents: List<u8>, chain: List<Entry> {
-    if @holds(contents) and is_bottom_chain(contents, chain) and model.checks_out(contents, chain) {
-      fails io.Error or (succeeds and result == records_on(chain))
-    }
-  }
-
-  // A chain that's whole, but isn't the one that the changes left, isn't passed off either.
-  claim every contents: List<u8> {
-    if succeeds and @holds(contents) { model.vouches_for(contents, result) }
-  }
-
-  nodes = @walk()
-  @check_chain(nodes)
-  nodes.map(found => found.record())
-}
-
-// Like `records`, but also makes sure that every search of the file agrees with them.
-pub fn SkipList.searchable_records(self) -> List<Record> {
-  claim never uses files except [files.read]
-  claim every contents: List<u8>, chain: List<Entry> {
-    if @holds(contents)
-        and model.is_searchable(contents, chain)
-        and model.checks_out(contents, chain) {
-      fails io.Error or (succeeds and result == records_on(chain))
-    }
-  }
-
-  claim every contents: List<u8> {
-    if succeeds and @holds(contents) {
-      model.vouches_for(contents, result) and model.is_searchable_for(contents, result)
-    }
-  }
-
-  nodes = @walk()
-  @check_chain(nodes)
-  if @is_sealed and @has_stray_link(nodes) { fail Unreadable.stray_link }
-  nodes.map(found => found.record())
-}
-
-// Whether an upper link leads to a readable node that's off the chain, as when the writes that
-// removed it were lost.
-fn SkipList.has_stray_link(self, nodes: [Node]) -> Bool {
-  claim never uses files except [files.read]
-  claim every contents: List<u8>, chain: List<Entry> {
-    if @holds(contents) and model.is_walk_of(contents, chain, nodes) {
-      fails io.Error or (succeeds and result == not model.no_link_leads_astray(contents, chain))
-    }
-  }
-
-  head = @head()
-  on_chain = Set.of([head.at] + nodes.map(found => found.at))
-  prove every contents: List<u8>, chain: List<Entry> {
-    if @holds(contents) and model.is_walk_of(contents, chain, nodes) {
-      head.entry() == chain[0] and are_offsets_of(on_chain, chain)
-    }
-  }
-
-  if @leads_astray(head, on_chain) { return true }
-  for done, owner in nodes {
-    invariant every contents: List<u8>, chain: List<Entry> {
-      if @holds(contents) and model.is_walk_of(contents, chain, nodes) {
-        every i in 0..done + 1 { not model.leads_astray(contents, chain, chain[i]) }
-      }
-    }
-
-    if @leads_astray(owner, on_chain) { return true }
-  }
-
-  false
-}
-
-spec fn are_offsets_of(offsets: Set<Size>, chain: [Entry]) -> Bool {
-  (every entry in chain { offsets.has(entry.at) }) and every at in offsets {
-    any entry in chain { entry.at == at }
-  }
-}
-
-fn SkipList.leads_astray(self, owner: Node, on_chain: Set<Size>) -> Bool {
-  claim never uses files except [files.read]
-  claim every contents: List<u8>, chain: List<Entry> {
-    if @holds(contents)
-        and is_bottom_chain(contents, chain)
-        and are_offsets_of(on_chain, chain)
-        and node_in(contents, owner.at) == owner {
-      fails io.Error or (succeeds and result == model.leads_astray(contents, chain, owner.entry()))
-    }
-  } by {
-    if node_in(contents, owner.at) == owner { model.a_node_is_its_bytes(contents, owner) }
-  }
-
-  for level in 0..owner.height {
-    invariant every contents: List<u8>, chain: List<Entry> {
-      if @holds(contents) and is_bottom_chain(contents, chain) and are_offsets_of(on_chain, chain) {
-        every lower in 0..level { not model.is_stray(contents, chain, owner.upper_link(lower)) }
-      }
-    }
-
-    at = Size.of(owner.upper_link(level)) else continue
-    if at != link.end and not on_chain.has(at) and @node_at(at) is not none { return true }
-  }
-
-  false
-}
-
-// Fails unless the header vouches for a walk's nodes.
-fn SkipList.check_chain(self, nodes: [Node]) {
-  total = tally.add_up(nodes)
-  if @version is :current
-      and @tally != total
-      and @next_tally != total
-      and not @has_late_tally(total) {
-    fail Unreadable.wrong_tally
-  }
-
-  if @has_lost_adds(nodes) { fail Unreadable.lost_adds }
-}
-
-fn SkipList.has_late_tally(self, total: Tally) -> Bool {
-  not @is_sealed
-    and @tally is some(stated)
-    and @next_tally is some(next)
-    and scavenge.is_one_change_behind(@file.read_all(), stated, next, total)
 }

@@ -1,21 +1,21 @@
 import system { FakeDisk }
-import ./helpers { open_bytes, record_for, records_for }
+import ./helpers { chain_records, open_bytes, record_for, records_for }
 
 with Fs, Disk, FileInfo, FileControl = FakeDisk.new()
 
-fn read_back(bytes: [u8]) -> List<node.Record> { open_bytes(bytes).records() }
+fn read_back(bytes: [u8]) -> List<node.Record> { chain_records(open_bytes(bytes)) }
 
 test "a walk finds the records that a file was built from" (numbers: List<u8>) {
   records = records_for(numbers)
   list = open_bytes(layout.build(records))
-  expect list.is_sealed and list.records() == records
+  expect list.is_sealed and chain_records(list) == records
 }
 
 test "bytes after the last node break the seal, and aren't a record" {
   records = records_for([1, 2])
   bytes = layout.build(records)
   list = open_bytes(bytes + node.encode(bytes.size, record_for(3), link.end, []))
-  expect not list.is_sealed and list.records() == records
+  expect not list.is_sealed and chain_records(list) == records
 }
 
 test "a file that's cut short is refused" {

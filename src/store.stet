@@ -13,6 +13,7 @@ import ./search
 import ./sheet { Sheet }
 import ./skip_list { SkipList }
 import ./treatment { Name }
+import ./trust
 
 // Whether all that's been read of the store was of this file.
 pub spec fn holds(folder: Path, contents: [u8]) -> Bool { io.holds(name_of_file(folder), contents) }
@@ -72,7 +73,7 @@ pub fn all(folder: Path) -> List<Record> {
     if succeeds and holds(folder, contents) { model.is_searchable_for(contents, result) }
   }
 
-  read_with(folder, list => list.searchable_records())
+  read_with(folder, list => trust.records(list))
 }
 
 pub data Salvaged { records: List<Record>, is_damaged: Bool }
@@ -94,17 +95,18 @@ pub fn salvage(folder: Path) -> Salvaged {
   }
 
   log = lock_to_read(folder)
-  records = skip_list.open(log.open()).searchable_records() catch skip_list.Unreadable(reason) {
-    // The chain is still right, and a search of every offset would bring back the removed nodes.
-    if reason is :stray_link {
-      return Salvaged { records: skip_list.open(log.open()).records(), is_damaged: true }
-    }
+  {
+    list = skip_list.open(log.open())
+    nodes = trust.checked_walk(list)
 
+    // A stray upper link is damage, but the chain is still right. A search of every offset would
+    // bring back the removed nodes.
+    is_damaged = trust.has_stray_link(list, nodes)
+    Salvaged { records: nodes.map(found => found.record()), is_damaged }
+  } catch skip_list.Unreadable(_) {
     contents = log.open().read_all()
-    return Salvaged { records: scavenge.records_in(contents), is_damaged: true }
+    Salvaged { records: scavenge.records_in(contents), is_damaged: true }
   }
-
-  Salvaged { records, is_damaged: false }
 }
 
 // Whether the old file has a whole bottom chain that checks out, and the new one has just that
@@ -138,7 +140,7 @@ fn rebuild(log: LogFolder, take list: SkipList) -> Size {
     }
   }
 
-  records = list.records()
+  records = trust.checked_walk(list).map(found => found.record())
   log.save(layout.build(records))
   records.size
 }
@@ -168,7 +170,7 @@ fn open_to_change(log: LogFolder, key: [u8]) -> SkipList {
   claim before rebuild(into, list) {
     into == log
       and list.file.name == name_of_file(log.path)
-      and (not list.is_settled() or search.starts_on_chain returned false)
+      and (not list.is_settled() or trust.change_starts_on_chain returned false)
   }
 
   // A settled file that searches can trust is handed on as it is, and only a failing disk stops
@@ -181,7 +183,7 @@ fn open_to_change(log: LogFolder, key: [u8]) -> SkipList {
 
   log.sync()
   list = skip_list.open(log.open_to_write())
-  if list.is_settled() and search.starts_on_chain(list, key) { return list }
+  if list.is_settled() and trust.change_starts_on_chain(list, key) { return list }
 
   _ = rebuild(log, list)
   rebuilt = skip_list.open(log.open_to_write())
@@ -280,7 +282,7 @@ fn records_before(log: LogFolder, given: Sheet) -> List<Record> {
 
   if given.may_make_log() and not log.has_file() { return [] }
   list = skip_list.open(log.open())
-  records = list.searchable_records()
+  records = trust.records(list)
 
   prove every contents: List<u8> {
     if holds(log.path, contents) { model.vouches_for(contents, records) }
@@ -394,7 +396,7 @@ pub fn rename_plot(folder: Path, from: Name, to: Name) -> Size {
 
   // If this was cut off just after it replaced the file, it's now refused as already done.
   log.sync()
-  outcome = rename.apply(skip_list.open(log.open()).searchable_records(), from, to)
+  outcome = rename.apply(trust.records(skip_list.open(log.open())), from, to)
   change.replace_file(log, outcome.records)
   outcome.count
 }

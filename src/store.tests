@@ -1,7 +1,7 @@
 import system { FakeDisk }
 import ./helpers {
-  Number, chain_of, expect_sound, file, key_for, point_upper_links, record_for, records_for,
-  saved_list, start_with, toggle,
+  Number, chain_of, chain_records, expect_sound, file, key_for, point_upper_links, record_for,
+  records_for, saved_list, start_with, toggle,
 }
 import ./link
 
@@ -83,7 +83,7 @@ type WrongTarget = node(u8) | beside_node(u8, by: i8) | end_of_file | offset(u64
 fn toggle_and_check(edit numbers: List<u8>, number: u8) {
   toggle(edit numbers, number)
   list = saved_list()
-  expect list.is_settled() and list.records() == records_for(numbers)
+  expect list.is_settled() and chain_records(list) == records_for(numbers)
   for other in tall_and_short {
     expect search.find(list, key_for(other)).map(found => found.record())
       == if numbers.has(other) { some(record_for(other)) } else { none }
