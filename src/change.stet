@@ -1,16 +1,17 @@
 // Changes a sealed file in place, by making a plan's writes a stage at a time. A change of many
-// records replaces the file instead.
+// records replaces the file instead, in fresh_file.stet.
 import io
 import ./crash
+import ./fresh_file
 import ./layout
-import ./log_folder { LogFolder }
 import ./model { records_on }
 import ./node { Entry, Record }
 import ./plan { Plan, Write }
 import ./search
 import ./skip_list { SkipList }
 
-// The disk failed after the first stage, or perhaps after a rename. The change may have happened.
+// The disk failed after the first stage, or perhaps after a fresh file took the old one's place.
+// The change may have happened.
 pub data Unconfirmed { cause: io.Error }
 
 pub Unconfirmed is Shown {
@@ -77,11 +78,11 @@ fn carry_out(file: io.File, steps: Plan) {
     }
   }
 
-  save(file, steps.preparation)
+  write_stage(file, steps.preparation)
   {
-    save(file, [steps.commit])
-    save(file, steps.follow_up)
-    save(file, [steps.seal])
+    write_stage(file, [steps.commit])
+    write_stage(file, steps.follow_up)
+    write_stage(file, [steps.seal])
   } catch cause {
     fail Unconfirmed { cause }
   }
@@ -107,11 +108,11 @@ fn reseal(list: SkipList) {
       and after io.File.write_at(_, _, _) returned _ { io.File.sync returned _ }
   }
 
-  save(list.file, [plan.seal(list.size, list.settled_tally())])
+  write_stage(list.file, [plan.seal(list.size, list.settled_tally())])
 }
 
 // Makes one stage's writes, and syncs them.
-fn save(file: io.File, writes: [Write]) {
+fn write_stage(file: io.File, writes: [Write]) {
   claim before io.File.write_at(to, at, bytes) {
     to == file
       and nothing_failed()
@@ -143,33 +144,13 @@ fn save(file: io.File, writes: [Write]) {
   file.sync()
 }
 
-// Puts a fresh file with these records in the old one's place.
-pub fn replace_file(log: LogFolder, records: [Record]) {
-  claim never uses files except [LogFolder.save]
-  claim LogFolder.save.calls.size <= 1
-  claim before LogFolder.save(into, bytes) {
-    into == log and if model.are_in_order(records) { model.is_fresh(bytes, records) }
-  }
-
-  claim if succeeds { LogFolder.save returned _ }
-  claim if fails io.Error(cause) {
-    cause.reason is not :other and LogFolder.save never returned _
-  }
-
-  log.save(layout.build(records)) catch cause {
-    // Once the new file may have its name, a save only fails with :other.
-    if cause.reason is not :other { fail cause }
-    fail Unconfirmed { cause }
-  }
-}
-
 // Whether no plan has got past its first stage, and no new file can have taken the old one's place,
 // so that the records are as they were.
 pub spec fn has_changed_nothing() -> Bool {
   carry_out never returned _
     and carry_out never failed Unconfirmed(_)
-    and replace_file never returned _
-    and replace_file never failed Unconfirmed(_)
+    and fresh_file.replace_records never returned _
+    and fresh_file.replace_records never failed Unconfirmed(_)
 }
 
 spec fn has_written_nothing() -> Bool { reseal never called and carry_out never called }

@@ -79,7 +79,7 @@ fn LogFolder.locked(self, take file: io.File, shared: Bool) -> io.File {
   io.File.of(file.into_handle(), name_of_file(@path))
 }
 
-// Makes the file's name durable, in case an earlier save was killed just after its rename.
+// Makes the file's name durable, in case a save was killed just after putting the file in place.
 pub fn LogFolder.sync(self) { @folder.sync() }
 
 // Atomically makes the log's file, or replaces it. Fails with :changed, having changed nothing, if
@@ -101,7 +101,7 @@ pub fn LogFolder.save(self, bytes: [u8]) {
   file_changes.with_uncommitted_file_in(@folder, file_name, options, draft => {
     if Disk.write_at(draft.file, 0, bytes) is :failed(reason) { fail @error(reason) }
 
-    // The commit syncs too, but that would leave a long gap between the check and the rename.
+    // The commit syncs too, but that would leave a long gap between the check and the swap.
     if Disk.sync(draft.file, false) is :failed(reason) { fail @error(reason) }
     if @folder.stat(file_name) != @found { fail @error(:changed) }
     draft.commit()

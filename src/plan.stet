@@ -1,8 +1,8 @@
 // Works out the writes that change a sealed file in place. Every change has the same four stages,
 // with a sync after each, so a crash can only tear the writes of one stage.
 //
-//   1. Break the seal, so that searches stop using the upper links. A new node is saved here too,
-//      and so is the next tally.
+//   1. Break the seal, so that searches stop using the upper links. A new node is written here
+//      too, and so is the next tally.
 //   2. Overwrite the first copy of one bottom link. This is the moment when the change happens.
 //   3. Bring the rest into line: that link's second copy, the upper links and a removed node.
 //   4. Seal the file again, and bring the other tally up to date.

@@ -3,6 +3,7 @@
 import io
 import ./batch { Counts }
 import ./change
+import ./fresh_file
 import ./layout
 import ./log_folder { LogFolder, lock_to_change, lock_to_read, name_of_file }
 import ./model { records_on }
@@ -109,65 +110,35 @@ pub fn salvage(folder: Path) -> Salvaged {
   }
 }
 
-// Whether the old file has a whole bottom chain that checks out, and the new one has just that
-// chain's records.
-spec fn is_rebuilt_from(contents: [u8], rebuilt: [u8]) -> Bool {
-  any chain: List<Entry> {
-    model.is_bottom_chain(contents, chain)
-      and model.checks_out(contents, chain)
-      and model.is_fresh(rebuilt, records_on(chain))
-  }
-}
-
-// Writes a new file from the bottom chain alone. Repairs in place wouldn't do, since after a failed
-// sync a file can read back bytes that will never reach the disk.
-fn rebuild(log: LogFolder, take list: SkipList) -> Size {
-  claim never uses files except [files.read, LogFolder.save]
-  claim if succeeds { LogFolder.save returned _ }
-  claim LogFolder.save.calls.size <= 1
-  claim before LogFolder.save(into, rebuilt) {
-    into == log and every contents: List<u8> {
-      if list.holds(contents) { is_rebuilt_from(contents, rebuilt) }
-    }
-  }
-
-  // Only a failing disk, or a bottom chain that's broken or out of date, stops it.
-  claim every contents: List<u8>, chain: List<Entry> {
-    if list.holds(contents)
-        and model.is_bottom_chain(contents, chain)
-        and model.checks_out(contents, chain) {
-      fails io.Error or (succeeds and result == records_on(chain).size)
-    }
-  }
-
-  records = trust.checked_walk(list).map(found => found.record())
-  log.save(layout.build(records))
-  records.size
-}
-
 // Rebuilds the upper links, frees the space of removed records, and returns how many records there
-// are. A change does this first if the one before it was cut off, or the file's format is old.
+// are. An add or a remove does this first if the change before it was cut off, if the file's format
+// is old or a tally is damaged, or if a stale upper link would lead it off the chain.
 pub fn recover(folder: Path) -> Size {
-  claim never uses files except [files.read, lock_to_change, io.File.lock, rebuild]
+  claim never uses files except [files.read, lock_to_change, io.File.lock, fresh_file.rebuild]
   claim before LogFolder.open(log) { is_locked_to_change(folder, log) }
-  claim if succeeds { rebuild returned result }
-  claim before rebuild(into, list) {
+  claim if succeeds { fresh_file.rebuild returned result }
+  claim before fresh_file.rebuild(into, list) {
     is_locked_to_change(folder, into) and list.file.name == name_of_file(folder)
   }
 
   log = lock_to_change(folder)
-  rebuild(log, skip_list.open(log.open()))
+  fresh_file.rebuild(log, skip_list.open(log.open()))
 }
 
 // Recovers first if the file isn't settled, or if a stale upper link would lead a change of this
 // key off the chain.
 fn open_to_change(log: LogFolder, key: [u8]) -> SkipList {
-  claim never uses files except [files.read, LogFolder.sync, LogFolder.open_to_write, rebuild]
+  claim never uses files except [
+    files.read,
+    LogFolder.sync,
+    LogFolder.open_to_write,
+    fresh_file.rebuild,
+  ]
   claim if succeeds {
     result.is_settled() and result.file.name == name_of_file(log.path)
   }
 
-  claim before rebuild(into, list) {
+  claim before fresh_file.rebuild(into, list) {
     into == log
       and list.file.name == name_of_file(log.path)
       and (not list.is_settled() or trust.change_starts_on_chain returned false)
@@ -185,17 +156,10 @@ fn open_to_change(log: LogFolder, key: [u8]) -> SkipList {
   list = skip_list.open(log.open_to_write())
   if list.is_settled() and trust.change_starts_on_chain(list, key) { return list }
 
-  _ = rebuild(log, list)
+  _ = fresh_file.rebuild(log, list)
   rebuilt = skip_list.open(log.open_to_write())
   if not rebuilt.is_settled() { fail skip_list.Unreadable.damaged(layout.seal_at) }
   rebuilt
-}
-
-fn create(log: LogFolder) {
-  claim never uses files except [LogFolder.save]
-  claim before LogFolder.save(into, bytes) { into == log and model.is_fresh(bytes, []) }
-
-  log.save(layout.build([]))
 }
 
 // Makes the store if there's none. Returns false, and changes nothing, if the key is taken.
@@ -209,11 +173,11 @@ pub fn insert(folder: Path, record: Record) -> Bool {
     files.read,
     io.make_folders,
     lock_to_change,
-    create,
+    fresh_file.create,
     open_to_change,
     change.insert,
   ]
-  claim before create(log) { is_locked_to_change(folder, log) and not log.has_file() }
+  claim before fresh_file.create(log) { is_locked_to_change(folder, log) and not log.has_file() }
   claim before open_to_change(log, _) { is_locked_to_change(folder, log) }
   claim before change.insert(list, added) {
     added == record and list.file.name == name_of_file(folder)
@@ -229,7 +193,7 @@ pub fn insert(folder: Path, record: Record) -> Bool {
 
   io.make_folders(folder)
   log = lock_to_change(folder)
-  if not log.has_file() { create(log) }
+  if not log.has_file() { fresh_file.create(log) }
 
   change.insert(open_to_change(log, record.key), record)
 }
@@ -300,7 +264,7 @@ pub fn apply(folder: Path, given: Sheet) -> Counts {
     lock_to_change,
     io.File.lock,
     LogFolder.sync,
-    change.replace_file,
+    fresh_file.replace_records,
   ]
   claim before records_before(from, wanted) {
     is_locked_to_change(folder, from) and wanted == given
@@ -313,14 +277,15 @@ pub fn apply(folder: Path, given: Sheet) -> Counts {
   claim before batch.count_on_empty_log(lines) { lines == given.lines and given.may_make_log() }
 
   // The one write is of what the accepted sheet leaves.
-  claim change.replace_file.calls.size <= 1
-  claim before change.replace_file(into, left) {
+  claim fresh_file.replace_records.calls.size <= 1
+  claim before fresh_file.replace_records(into, left) {
     is_locked_to_change(folder, into)
       and any batch.apply returned outcome { left == outcome.records }
   }
 
   claim if succeeds {
-    change.replace_file returned _ and any batch.apply returned outcome { result == outcome.counts }
+    fresh_file.replace_records returned _
+      and any batch.apply returned outcome { result == outcome.counts }
   }
 
   claim if fails { fails change.Unconfirmed or change.has_changed_nothing() }
@@ -336,7 +301,7 @@ pub fn apply(folder: Path, given: Sheet) -> Counts {
   // If this sheet was cut off just after its rename, it may now be refused as already done.
   log.sync()
   outcome = batch.apply(records_before(log, given), given.lines)
-  change.replace_file(log, outcome.records)
+  fresh_file.replace_records(log, outcome.records)
   outcome.counts
 }
 
@@ -363,7 +328,7 @@ pub fn rename_plot(folder: Path, from: Name, to: Name) -> Size {
     lock_to_change,
     io.File.lock,
     LogFolder.sync,
-    change.replace_file,
+    fresh_file.replace_records,
   ]
   claim before LogFolder.open(log) { is_locked_to_change(folder, log) }
   claim before rename.apply(records, old_plot, new_plot) {
@@ -380,14 +345,15 @@ pub fn rename_plot(folder: Path, from: Name, to: Name) -> Size {
   }
 
   // The one write is of what the accepted rename leaves.
-  claim change.replace_file.calls.size <= 1
-  claim before change.replace_file(into, left) {
+  claim fresh_file.replace_records.calls.size <= 1
+  claim before fresh_file.replace_records(into, left) {
     is_locked_to_change(folder, into)
       and any rename.apply returned outcome { left == outcome.records }
   }
 
   claim if succeeds {
-    change.replace_file returned _ and any rename.apply returned outcome { result == outcome.count }
+    fresh_file.replace_records returned _
+      and any rename.apply returned outcome { result == outcome.count }
   }
 
   claim if fails { fails change.Unconfirmed or change.has_changed_nothing() }
@@ -397,6 +363,6 @@ pub fn rename_plot(folder: Path, from: Name, to: Name) -> Size {
   // If this was cut off just after it replaced the file, it's now refused as already done.
   log.sync()
   outcome = rename.apply(trust.records(skip_list.open(log.open())), from, to)
-  change.replace_file(log, outcome.records)
+  fresh_file.replace_records(log, outcome.records)
   outcome.count
 }
