@@ -4,3 +4,5 @@ stet 55 sha384:26ddffcae810c9e652173bd82c143449b901fbec22662ef3d37be99e9c436ea6b
 limits src/main.stet
   may read $2
   may edit $1
+  only src/fresh_file may use src/log_folder.LogFolder.save
+  only src/fresh_file, src/store may use src/trust.checked_walk

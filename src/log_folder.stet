@@ -55,6 +55,10 @@ pub fn lock_to_change(path: Path) -> LogFolder {
   log
 }
 
+pub spec fn is_locked_to_change(folder: Path, log: LogFolder) -> Bool {
+  log.path == folder and lock_to_change returned log
+}
+
 // A change in place would show by every name of the file, and a save by only this one. So it would
 // depend on the name whether a change was kept.
 pub fn LogFolder.refuse_hard_links(self) {

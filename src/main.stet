@@ -6,6 +6,7 @@ import io
 import system
 import time { Date }
 import ./batch
+import ./bulk
 import ./change
 import ./log_folder
 import ./model { records_on }
@@ -64,7 +65,7 @@ fn run(folder: Path, command: Command) -> List<Text> {
     run_sheet,
     store.insert,
     store.remove,
-    store.rename_plot,
+    bulk.rename_plot,
     store.recover,
   ]
   claim before store.recover(rebuilt) { rebuilt == folder and command is :recover }
@@ -98,7 +99,7 @@ fn run(folder: Path, command: Command) -> List<Text> {
     }
   }
 
-  claim before store.rename_plot(into, from, to) { into == folder and command == :rename(from, to) }
+  claim before bulk.rename_plot(into, from, to) { into == folder and command == :rename(from, to) }
   claim before salvage(from) { from == folder and command is :salvage }
   claim if command.is_lookup() { change.has_changed_nothing() }
   claim if fails { fails change.Unconfirmed or change.has_changed_nothing() }
@@ -109,7 +110,7 @@ fn run(folder: Path, command: Command) -> List<Text> {
       :add(_, _, _, _) => store.insert returned true
       :remove(_, _, _) => store.remove returned some(_)
       :import(_, _) | :apply(_, _) => any run_sheet returned line { result == [line] }
-      :rename(_, _) => store.rename_plot returned _
+      :rename(_, _) => bulk.rename_plot returned _
       :find(_, _, _) => any find returned line { result == [line] }
       :scan(_, _) => scan returned result
       :recover => store.recover returned _
@@ -130,7 +131,7 @@ fn run(folder: Path, command: Command) -> List<Text> {
     :import(file, mode) => [run_sheet(folder, :treatments, file.path(), mode)]
     :apply(file, mode) => [run_sheet(folder, :commands, file.path(), mode)]
     :rename(from, to) => [
-      "renamed {store.rename_plot(folder, from, to).with_noun("treatment", "treatments")}",
+      "renamed {bulk.rename_plot(folder, from, to).with_noun("treatment", "treatments")}",
     ]
     :find(plot, date, name) => [find(folder, Id { plot, date, name })]
     :scan(plot, dates) => scan(folder, Query { plot, from: dates.from, to: dates.to })
@@ -146,21 +147,21 @@ fn read_sheet(kind: sheet.Kind, file: Path?) -> Sheet {
 
 // The whole sheet is read before the lock is taken, so a slow one holds nobody up.
 fn run_sheet(folder: Path, kind: sheet.Kind, file: Path?, mode: Mode) -> Text {
-  claim never uses files except [files.read, store.preview, store.apply]
-  claim before store.apply(into, applied) {
+  claim never uses files except [files.read, bulk.preview_sheet, bulk.apply_sheet]
+  claim before bulk.apply_sheet(into, applied) {
     into == folder and not mode.is_dry_run and read_sheet returned applied
   }
 
-  claim before store.preview(from, tried) { from == folder and read_sheet returned tried }
-  claim if succeeds { mode.is_dry_run or store.apply returned _ }
+  claim before bulk.preview_sheet(from, tried) { from == folder and read_sheet returned tried }
+  claim if succeeds { mode.is_dry_run or bulk.apply_sheet returned _ }
   claim if fails { fails change.Unconfirmed or change.has_changed_nothing() }
 
   given = read_sheet(kind, file)
   if mode.is_dry_run {
-    return "dry run: {summary(kind, store.preview(folder, given))}"
+    return "dry run: {summary(kind, bulk.preview_sheet(folder, given))}"
   }
 
-  summary(kind, store.apply(folder, given))
+  summary(kind, bulk.apply_sheet(folder, given))
 }
 
 fn summary(kind: sheet.Kind, counts: batch.Counts) -> Text {

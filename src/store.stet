@@ -1,19 +1,16 @@
 // The storage engine: an ordered set of records, kept in a folder. Each call takes the folder's
-// lock and opens the file afresh, so no state outlives a failure.
+// lock and opens the file afresh, so no state outlives a failure. Sheets and renames, which know
+// about treatments, are in bulk.stet.
 import io
-import ./batch { Counts }
 import ./change
 import ./fresh_file
 import ./layout
-import ./log_folder { LogFolder, lock_to_change, lock_to_read, name_of_file }
+import ./log_folder { LogFolder, is_locked_to_change, lock_to_change, lock_to_read, name_of_file }
 import ./model { records_on }
 import ./node { Entry, Record }
-import ./rename
 import ./scavenge
 import ./search
-import ./sheet { Sheet }
 import ./skip_list { SkipList }
-import ./treatment { Name }
 import ./trust
 
 // Whether all that's been read of the store was of this file.
@@ -21,10 +18,6 @@ pub spec fn holds(folder: Path, contents: [u8]) -> Bool { io.holds(name_of_file(
 
 pub spec fn has_chain(folder: Path, contents: [u8], chain: [Entry]) -> Bool {
   holds(folder, contents) and model.is_searchable(contents, chain)
-}
-
-spec fn is_locked_to_change(folder: Path, log: LogFolder) -> Bool {
-  log.path == folder and lock_to_change returned log
 }
 
 fn read_with<T: Owned, E>(folder: Path, look: fn(SkipList) -> T fails E) -> T {
@@ -220,149 +213,4 @@ pub fn remove(folder: Path, key: [u8]) -> Record? {
 
   log = lock_to_change(folder)
   change.remove(open_to_change(log, key), key)
-}
-
-// Whether a sheet starts from these records: all that the file vouches for, or none if the sheet
-// may make the log and that was found missing.
-spec fn starts_from(log: LogFolder, given: Sheet, contents: [u8], records: [Record]) -> Bool {
-  model.vouches_for(contents, records)
-    or (records.size == 0 and given.may_make_log() and not log.has_file())
-}
-
-fn records_before(log: LogFolder, given: Sheet) -> List<Record> {
-  claim never uses files except [files.read, io.File.lock]
-  claim every contents: List<u8> {
-    if succeeds and holds(log.path, contents) {
-      starts_from(log, given, contents, result) and model.are_in_order(result)
-    }
-  }
-
-  // Neither a crash nor the first format stops it.
-  claim every contents: List<u8>, chain: List<Entry> {
-    if has_chain(log.path, contents, chain) and model.checks_out(contents, chain) {
-      fails io.Error or succeeds
-    }
-  }
-
-  if given.may_make_log() and not log.has_file() { return [] }
-  list = skip_list.open(log.open())
-  records = trust.records(list)
-
-  prove every contents: List<u8> {
-    if holds(log.path, contents) { model.vouches_for(contents, records) }
-  }
-
-  records
-}
-
-// Makes all of a sheet's changes or none, by replacing the file. It does that even if every line is
-// skipped, since what was read may not be on the disk yet.
-pub fn apply(folder: Path, given: Sheet) -> Counts {
-  claim never uses files except [
-    files.read,
-    io.make_folders,
-    lock_to_change,
-    io.File.lock,
-    LogFolder.sync,
-    fresh_file.replace_records,
-  ]
-  claim before records_before(from, wanted) {
-    is_locked_to_change(folder, from) and wanted == given
-  }
-
-  claim before batch.apply(records, lines) {
-    records_before returned records and lines == given.lines
-  }
-
-  claim before batch.count_on_empty_log(lines) { lines == given.lines and given.may_make_log() }
-
-  // The one write is of what the accepted sheet leaves.
-  claim fresh_file.replace_records.calls.size <= 1
-  claim before fresh_file.replace_records(into, left) {
-    is_locked_to_change(folder, into)
-      and any batch.apply returned outcome { left == outcome.records }
-  }
-
-  claim if succeeds {
-    fresh_file.replace_records returned _
-      and any batch.apply returned outcome { result == outcome.counts }
-  }
-
-  claim if fails { fails change.Unconfirmed or change.has_changed_nothing() }
-
-  if given.may_make_log() {
-    // There's no lock without a folder, and a refused sheet mustn't leave one behind.
-    if not io.exists(folder) { _ = batch.count_on_empty_log(given.lines) }
-    io.make_folders(folder)
-  }
-
-  log = lock_to_change(folder)
-
-  // If this sheet was cut off just after its rename, it may now be refused as already done.
-  log.sync()
-  outcome = batch.apply(records_before(log, given), given.lines)
-  fresh_file.replace_records(log, outcome.records)
-  outcome.counts
-}
-
-// Gives the answer that `apply` would, but only reads.
-pub fn preview(folder: Path, given: Sheet) -> Counts {
-  claim never uses files except [files.read, lock_to_read, io.File.lock]
-
-  log = lock_to_read(folder) catch e {
-    if e.reason is :missing and given.may_make_log() {
-      return batch.count_on_empty_log(given.lines)
-    }
-
-    fail e
-  }
-
-  log.refuse_hard_links()
-  batch.apply(records_before(log, given), given.lines).counts
-}
-
-// Moves all of a plot's treatments or none, by replacing the file. Returns how many it had.
-pub fn rename_plot(folder: Path, from: Name, to: Name) -> Size {
-  claim never uses files except [
-    files.read,
-    lock_to_change,
-    io.File.lock,
-    LogFolder.sync,
-    fresh_file.replace_records,
-  ]
-  claim before LogFolder.open(log) { is_locked_to_change(folder, log) }
-  claim before rename.apply(records, old_plot, new_plot) {
-    old_plot == from and new_plot == to and every contents: List<u8> {
-      if holds(folder, contents) { model.vouches_for(contents, records) }
-    }
-  }
-
-  // Neither a crash nor the first format is taken for damage.
-  claim every contents: List<u8>, chain: List<Entry> {
-    if has_chain(folder, contents, chain) and model.checks_out(contents, chain) {
-      never fails skip_list.Unreadable
-    }
-  }
-
-  // The one write is of what the accepted rename leaves.
-  claim fresh_file.replace_records.calls.size <= 1
-  claim before fresh_file.replace_records(into, left) {
-    is_locked_to_change(folder, into)
-      and any rename.apply returned outcome { left == outcome.records }
-  }
-
-  claim if succeeds {
-    fresh_file.replace_records returned _
-      and any rename.apply returned outcome { result == outcome.count }
-  }
-
-  claim if fails { fails change.Unconfirmed or change.has_changed_nothing() }
-
-  log = lock_to_change(folder)
-
-  // If this was cut off just after it replaced the file, it's now refused as already done.
-  log.sync()
-  outcome = rename.apply(trust.records(skip_list.open(log.open())), from, to)
-  fresh_file.replace_records(log, outcome.records)
-  outcome.count
 }
