@@ -5,6 +5,7 @@ import ./helpers {
   records_for, saved_list, start_with,
 }
 import ./layout
+import ./scavenge
 import ./store
 import ./word
 
@@ -51,10 +52,23 @@ fn agreed_records(list: SkipList) -> List<Record> {
   records
 }
 
+// The proof that recovery accepts what a crash leaves has to assume that no bytes spell a node by
+// chance. This tries its conclusion on real ones.
+fn expect_few_orphans(list: SkipList) {
+  (bytes, on_chain) = (list.file.read_all(), list.walk().map(found => found.at))
+  var orphans = 0
+  for at in 0..bytes.size {
+    if scavenge.is_logged_at(bytes, at) and not on_chain.has(at) { orphans += 1 }
+  }
+
+  expect orphans <= if list.is_settled() { 0 } else { 1 }
+}
+
 fn expect_all_or_nothing(list: SkipList, change: Change, was_done: Bool) {
   records = agreed_records(list)
   expect records == records_for(change.applied_to(starting))
     or (not was_done and records == records_for(starting))
+  expect_few_orphans(list)
   if list.is_sealed { expect_sound(list) }
 }
 
@@ -181,6 +195,7 @@ fn run_with_faults(steps: [(Change, Fault)], take promised: List<Bool?>) {
   with Fs, Disk, FileInfo, FileControl = Disk.at_snapshot() {
     records = agreed_records(saved_list())
     expect store.all("log") == records
+    expect_few_orphans(saved_list())
     expect records == records_for(
       List
         .filled_by(16, number => u8(number))

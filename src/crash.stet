@@ -1,10 +1,12 @@
 // What a plan's writes do to a file, and what a crash may leave of them. Nothing here runs.
+import ./layout
 import ./model {
-  is_safe_target, is_sealed, is_settled, is_sound, is_tally_of, is_whole, next_tally_in, records_on,
-  tally_in, upper_links_are_safe, word_in,
+  has_few_orphans, has_node_at, is_safe_target, is_sealed, is_settled, is_sound, is_tally_of,
+  is_whole, next_tally_in, records_on, tally_in, upper_links_are_safe, word_in,
 }
 import ./node { Entry, Record }
 import ./plan { Plan, Write }
+import ./scavenge { is_logged_at }
 import ./tally { Tally }
 import ./word
 
@@ -41,8 +43,9 @@ pub spec fn word_of(write: Write) -> Size? {
   if write.bytes.size == word.size { word.decode(write.at, write.bytes) } else { none }
 }
 
-// The one thing that's asked of a checksum: a torn word doesn't read as some third offset. That's
-// proved of a write that's cut in two. Random garbage passes the check once in 2^64 tries.
+// All that's asked of a checksum to keep the chain whole: a torn word doesn't read as some third
+// offset. That's proved of a write that's cut in two. Random garbage passes the check once in 2^64
+// tries.
 pub spec fn tear_shows(was: [u8], write: Write, left: [u8]) -> Bool {
   word_in(left, write.at) is none
     or word_in(left, write.at) == word_in(was, write.at)
@@ -110,6 +113,28 @@ pub spec fn keeps_tally(contents: [u8], steps: Plan, was: [Entry], now: [Entry])
     and is_tally_of(tally_in(done), now) == is_tally_of(tally_in(contents), was)
 }
 
+// Whether the plan puts just the node at this offset on the chain or takes it off. A node that it
+// takes off is marked as removed before the file is sealed again.
+pub spec fn moves_one_node(
+  contents: [u8],
+  steps: Plan,
+  was: [Entry],
+  now: [Entry],
+  at: Size,
+) -> Bool {
+  opaque
+  (every other: Size {
+    other == at or has_node_at(was, other) == has_node_at(now, other)
+  })
+    and if steps.new_node is some(write) {
+      write.at == at and at == contents.size and has_node_at(now, at)
+    } else {
+      has_node_at(was, at) and every left: List<u8> {
+        if stage_may_leave(contents, steps, 4, left) { not is_logged_at(left, at) }
+      }
+    }
+}
+
 // Whether the plan atomically leaves the file with just these records, whatever its upper links
 // hold, and keeps those safe if they were.
 pub spec fn leaves_records(contents: [u8], steps: Plan, was: [Entry], records: [Record]) -> Bool {
@@ -118,6 +143,7 @@ pub spec fn leaves_records(contents: [u8], steps: Plan, was: [Entry], records: [
       and records_on(now) == records
       and is_atomic(contents, steps, was, now)
       and keeps_tally(contents, steps, was, now)
+      and (any at: Size { moves_one_node(contents, steps, was, now, at) })
       and (if upper_links_are_safe(contents, was) { keeps_links_safe(contents, steps, was, now) })
   }
 }
@@ -140,6 +166,88 @@ pub proof fn a_crash_leaves_all_or_nothing(
     is_sound(left, chain)
       and ((stage <= 2 and records_on(chain) == records_on(was))
         or (stage >= 2 and records_on(chain) == records))
+  }
+}
+
+// The first assumption behind recovery: the bytes that were written, torn or not, don't happen to
+// pass a checksum as some other node. Random garbage does that at most once in 2^31 offsets.
+pub spec fn spells_no_node(contents: [u8], new_node: Write?, left: [u8]) -> Bool {
+  every at in 0..left.size {
+    if is_logged_at(left, at) {
+      (at < contents.size and is_logged_at(contents, at)) or new_node?.at == at
+    }
+  }
+}
+
+// The second: a seal that's torn while it's being broken reads as its old size, or not at all. If
+// it read as the new size, the next change wouldn't recover first, and could leave a second orphan.
+pub spec fn broken_seal_shows(contents: [u8], left: [u8]) -> Bool {
+  word_in(left, layout.seal_at) is none or word_in(left, layout.seal_at) == contents.size
+}
+
+// Recovery accepts whatever a crash leaves, since that has a chain that checks out. If that file is
+// settled, the next change starts from this lemma's conditions again. Otherwise it starts from a
+// fresh file, which meets them too unless its bytes spell some other node.
+pub proof fn a_crash_leaves_what_recovery_accepts(
+  contents: [u8],
+  steps: Plan,
+  was: [Entry],
+  records: [Record],
+  stage: Int,
+  left: [u8],
+) {
+  require contents.size <= Size.max_items(),
+    was.size <= Size.max_items(),
+    left.size <= Size.max_items()
+  require is_sound(contents, was), is_settled(contents), has_few_orphans(contents, was)
+  require leaves_records(contents, steps, was, records)
+  require 1 <= stage <= 4, stage_may_leave(contents, steps, stage, left)
+  require spells_no_node(contents, steps.new_node, left),
+    stage > 1 or broken_seal_shows(contents, left)
+  claim any chain: List<Entry> {
+    is_sound(left, chain)
+      and has_few_orphans(left, chain)
+      and model.checks_out(left, chain)
+      and ((stage <= 2 and records_on(chain) == records_on(was))
+        or (stage >= 2 and records_on(chain) == records))
+  }
+
+  prove every chain: List<Entry> {
+    if is_sound(left, chain) and has_few_orphans(left, chain) { model.checks_out(left, chain) }
+  } by {
+    model.a_sound_file_with_few_orphans_checks_out(left, chain)
+  }
+
+  prove every now: List<Entry>, at: Size {
+    if moves_one_node(contents, steps, was, now, at) {
+      (if stage == 1 or not is_sealed(left) { has_few_orphans(left, was) })
+        and (if stage == 4 or not is_sealed(left) { has_few_orphans(left, now) })
+    }
+  } by {
+    only_the_moved_node_is_orphaned(contents, steps, was, now, at, stage, left)
+  }
+}
+
+proof fn only_the_moved_node_is_orphaned(
+  contents: [u8],
+  steps: Plan,
+  was: [Entry],
+  now: [Entry],
+  at: Size,
+  stage: Int,
+  left: [u8],
+) {
+  require contents.size <= Size.max_items(), left.size <= Size.max_items()
+  require is_settled(contents), has_few_orphans(contents, was)
+  require moves_one_node(contents, steps, was, now, at),
+    stage_may_leave(contents, steps, stage, left)
+  require spells_no_node(contents, steps.new_node, left),
+    stage != 1 or broken_seal_shows(contents, left)
+  claim if stage == 1 or not is_sealed(left) { has_few_orphans(left, was) }
+  claim if stage == 4 or not is_sealed(left) { has_few_orphans(left, now) }
+
+  prove every other in 0..left.size {
+    if model.is_orphan(left, was, other) or model.is_orphan(left, now, other) { other == at }
   }
 }
 

@@ -290,6 +290,35 @@ pub proof fn a_sound_file_is_searchable(contents: [u8], chain: [Entry]) {
   }
 }
 
+pub spec fn has_node_at(chain: [Entry], at: Size) -> Bool {
+  any i in 1..chain.size { chain[i].at == at }
+}
+
+// Whether a treatment's node lies here that's neither on the chain nor marked as removed.
+pub spec fn is_orphan(contents: [u8], chain: [Entry], at: Size) -> Bool {
+  at < contents.size and scavenge.is_logged_at(contents, at) and not has_node_at(chain, at)
+}
+
+// What the program also keeps true of its file: a settled one has no orphan, and any other has one
+// at most.
+pub spec fn has_few_orphans(contents: [u8], chain: [Entry]) -> Bool {
+  every at in 0..contents.size {
+    if is_orphan(contents, chain, at) {
+      not is_settled(contents) and every other in 0..at { not is_orphan(contents, chain, other) }
+    }
+  }
+}
+
+// So the claims on recovery apply to every file that the program leaves.
+pub proof fn a_sound_file_with_few_orphans_checks_out(contents: [u8], chain: [Entry]) {
+  require is_sound(contents, chain), has_few_orphans(contents, chain)
+  claim checks_out(contents, chain)
+
+  prove every at in 0..contents.size {
+    if is_left_off(contents, chain[1..], at) { is_orphan(contents, chain, at) }
+  }
+}
+
 // Whether this is what recovery should make of these records.
 pub spec fn is_fresh(contents: [u8], records: [Record]) -> Bool {
   any chain: List<Entry> {

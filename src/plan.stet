@@ -6,7 +6,7 @@
 //   2. Overwrite the first copy of one bottom link. This is the moment when the change happens.
 //   3. Bring the rest into line: that link's second copy, the upper links and a removed node.
 //   4. Seal the file again, and bring the other tally up to date.
-part chain_proofs, plan_proofs, tally_proofs, upper_link_proofs
+part chain_proofs, orphan_proofs, plan_proofs, tally_proofs, upper_link_proofs
 
 import ./crash {
   after_stage, applied, end_of, fills, may_leave, misses, overwritten, stage_may_leave,
@@ -18,6 +18,7 @@ import ./model {
   upper_link_in, upper_links_are_safe, word_in,
 }
 import ./node { Entry, Node, Record }
+import ./scavenge
 import ./search { Place }
 import ./tally { Tally }
 import ./word
@@ -93,6 +94,11 @@ pub proof fn a_torn_seal_is_harmless(contents: [u8], chain: [Entry], write: Writ
   require fills(write, layout.seal_at, layout.next_tally_at), may_leave(contents, [write], left)
   claim model.is_sound(left, chain)
 
+  // Recovery accepts it too, on the same assumption as after any other crash.
+  claim if model.has_few_orphans(contents, chain) and crash.spells_no_node(contents, none, left) {
+    model.has_few_orphans(left, chain) and model.checks_out(left, chain)
+  }
+
   prove has_node(contents, chain[0], offset_after(chain, 0))
 
   if model.node_in(contents, chain[0].at) is some(head) {
@@ -101,6 +107,10 @@ pub proof fn a_torn_seal_is_harmless(contents: [u8], chain: [Entry], write: Writ
     crash.a_missed_part_stays(contents, [write], left, head.at, head.at + link.size)
     a_spared_chain_stays(contents, [write], left, chain, chain[0], head.next)
     seal_and_link_writes_keep_upper_links(contents, [write], left, chain, chain[0], head.next)
+  }
+
+  if model.has_few_orphans(contents, chain) and crash.spells_no_node(contents, none, left) {
+    model.a_sound_file_with_few_orphans_checks_out(left, chain)
   }
 }
 

@@ -53,6 +53,8 @@ spec fn is_removal(
     )
     and rest.size == 1 + removed.height
     and is_erasure(rest[0], removed.at)
+    and size > 0
+    and rest[0].bytes == removed.erasure(size - 1)
     and removed.height <= place.above.size
     and every level in 0..removed.height {
       is_upper_link(rest[level + 1], place.above[level], level, removed.upper_link(level))
@@ -222,6 +224,7 @@ proof fn an_insertion_adds_its_record(
     a_relink_is_atomic(change)
     an_inserted_entry_keeps_the_order(chain, i, added)
     an_insertion_keeps_the_tally(change, i, added, total)
+    an_insertion_moves_one_node(change, i, added)
     if upper_links_are_safe(contents, chain) {
       prove every level in 0..added.height {
         change.knows(upper_link_in(change.grown(), added, level)) and change.redirects(rest[level])
@@ -291,6 +294,13 @@ proof fn a_removal_drops_its_record(
     a_relink_is_atomic(change)
     a_removed_entry_keeps_the_order(chain, i + 1)
     a_removal_keeps_the_tally(change, i + 1, total)
+    prove every j in 1..rest.size { misses(rest[j], removed.at, removed.entry().end()) } by {
+      spec owner = place.above[j - 1].entry()
+      prove chain.has(owner) and owner != removed.entry()
+      prove owner.end() <= removed.at or removed.entry().end() <= owner.at
+    }
+
+    a_removal_moves_one_node(change, i + 1, removed, Size(contents.size - 1))
     if upper_links_are_safe(contents, chain) {
       model.a_node_is_its_bytes(contents, removed)
       prove not now.has(removed.entry()) and change.erases(rest[0])

@@ -2,7 +2,7 @@
 // offset for a node.
 import ./link
 import ./model
-import ./node { Entry, Record, Remains }
+import ./node { Entry, Node, Record, Remains }
 import ./treatment { Treatment }
 import ./word
 
@@ -79,6 +79,24 @@ pub proof fn an_untouched_treatment_has_remains(
   )
   prove node.stated_body(damaged, entry.at) == body
   prove body[node.fixed_size..] == entry.record.key + entry.record.value
+}
+
+// Once a removal's mark is on a node, it isn't found as logged.
+pub proof fn a_marked_node_is_not_logged(contents: [u8], marked: [u8], found: Node, time: Size) {
+  spec (at, mark_end, end) = (found.at, found.at + node.erasure_size, found.entry().end())
+
+  require model.is_current(contents), model.node_in(contents, at) == found
+  require end <= contents.size, end <= marked.size <= Size.max_items()
+  require marked[at..mark_end] == found.erasure(time),
+    marked[mark_end..end] == contents[mark_end..end]
+
+  claim not is_logged_at(marked, at)
+
+  spec body = marked[at..found.entry().upper_link_at(0)]
+  prove found.matches(body, node.erasure_size)
+  prove body[..node.erasure_size] == found.erasure(time)
+  node.an_erased_node_reads_as_removed(at, contents[at..end], time, body)
+  prove node.stated_body(marked, at) is none or node.stated_body(marked, at) == body
 }
 
 // Whether these remains are somewhere in the file's first `size` bytes.
