@@ -246,6 +246,7 @@ proof fn only_the_moved_node_is_orphaned(
   claim if stage == 1 or not is_sealed(left) { has_few_orphans(left, was) }
   claim if stage == 4 or not is_sealed(left) { has_few_orphans(left, now) }
 
+  // Any other logged node was logged before, and so is on both chains.
   prove every other in 0..left.size {
     if model.is_orphan(left, was, other) or model.is_orphan(left, now, other) { other == at }
   }

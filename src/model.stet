@@ -314,6 +314,7 @@ pub proof fn a_sound_file_with_few_orphans_checks_out(contents: [u8], chain: [En
   require is_sound(contents, chain), has_few_orphans(contents, chain)
   claim checks_out(contents, chain)
 
+  // So two lost adds would be two orphans.
   prove every at in 0..contents.size {
     if is_left_off(contents, chain[1..], at) { is_orphan(contents, chain, at) }
   }

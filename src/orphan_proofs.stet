@@ -6,11 +6,6 @@ proof fn an_insertion_moves_one_node(change: Relinking, i: Int, added: Entry) {
   require change.is_right(), 0 <= i < change.was.size, change.now == inserted(change.was, i, added)
   require change.steps.new_node is some(write) and write.at == added.at
   claim crash.moves_one_node(change.contents, change.steps, change.was, change.now, added.at)
-
-  prove change.now[i + 1] == added
-  prove every j in 1..change.was.size {
-    change.was[j] == change.now[if j <= i { j } else { j + 1 }]
-  }
 }
 
 // Whether the first of the follow-ups marks this node as removed, and the others leave it alone.
@@ -31,7 +26,6 @@ proof fn a_removed_node_stays_marked(change: Relinking, removed: Node, time: Siz
 
   spec (contents, steps, owner) = (change.contents, change.steps, change.owner.entry())
   spec (at, mark_end, end) = (removed.at, removed.at + node.erasure_size, removed.entry().end())
-  only_the_new_node_adds_bytes(change)
   the_third_stage_is_its_writes(change)
   model.a_chain_fits_in_its_file(contents, change.was)
   prove layout.head_at <= at and (end <= owner.at or owner.end() <= at)
@@ -42,11 +36,8 @@ proof fn a_removed_node_stays_marked(change: Relinking, removed: Node, time: Siz
   crash.finished_writes_change_only_what_they_cover(change.after(1), [steps.commit])
   crash.a_missed_part_stays(change.after(1), [steps.commit], change.after(2), at, end)
   prove every write in steps.follow_up { misses(write, at, end) or write == change.rest[0] }
-  crash.a_missed_part_stays(change.after(2), steps.follow_up, change.after(3), mark_end, end)
   crash.a_filled_part_has_one_write(change.after(2), steps.follow_up, at, mark_end)
   crash.a_missed_part_stays(change.after(3), [steps.seal], left, at, end)
-  prove left[at..mark_end] == change.rest[0].bytes
-  prove left[mark_end..end] == contents[mark_end..end]
   scavenge.a_marked_node_is_not_logged(contents, left, removed, time)
 }
 
@@ -56,10 +47,6 @@ proof fn a_removal_moves_one_node(change: Relinking, i: Int, removed: Node, time
     change.was[i] == removed.entry(),
     change.now == change.was.without(i)
   claim crash.moves_one_node(change.contents, change.steps, change.was, change.now, removed.at)
-
-  prove every j in 1..change.was.size {
-    j == i or change.was[j] == change.now[if j < i { j } else { j - 1 }]
-  }
 
   prove every left: List<u8> {
     if stage_may_leave(change.contents, change.steps, 4, left) {

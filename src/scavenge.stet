@@ -93,10 +93,7 @@ pub proof fn a_marked_node_is_not_logged(contents: [u8], marked: [u8], found: No
   claim not is_logged_at(marked, at)
 
   spec body = marked[at..found.entry().upper_link_at(0)]
-  prove found.matches(body, node.erasure_size)
-  prove body[..node.erasure_size] == found.erasure(time)
   node.an_erased_node_reads_as_removed(at, contents[at..end], time, body)
-  prove node.stated_body(marked, at) is none or node.stated_body(marked, at) == body
 }
 
 // Whether these remains are somewhere in the file's first `size` bytes.
