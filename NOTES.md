@@ -33,11 +33,6 @@ None.
 13. The engine stores only treatments, never arbitrary bytes, so that no record can spell a node.
 
 ## Other rules
-- A treatment is its plot, date and name, so two sprayings of one plot on one day need two names,
-  such as `spray am` and `spray pm`.
-- A second `add` of a treatment is refused even if its note differs. To change a note, remove the
-  treatment and add it again, which `apply` does in one step.
-- Plots and names are compared byte by byte, so case matters and `green-10` sorts before `green-2`.
 - A plot or a name can't be empty, or start or end with an ASCII space. Nor can it, or a note, have
   a tab, a line break, a control character or a mark that changes the direction of text. Dates are
   YYYY-MM-DD, and may be in the future.
@@ -49,14 +44,14 @@ None.
   refused with 1 if a treatment's plot, date and name would come to that much.
 - A dry run doesn't find out whether the disk would take the change. If its counts can't be printed
   it still exits with 0, as the real run would.
-- `rename` reports damage ahead of any refusal.
+- A sheet reports malformed lines ahead of damage, and a sheet or a rename reports damage ahead of
+  any refusal.
 - A command waits for as long as another is changing the log. A change also waits for readers, so
   lookups that keep overlapping may hold it up.
 - A crash includes a power cut, as long as the disk honors a sync and a torn write harms only the
   bytes that were being written.
 - `find` and `scan` never recover, so they work on a full disk. After a crash they're slower until
   the next recovery.
-- Recovery needs room on the disk for a second copy of the records.
 - The first `add` or `remove` converts a log in the first format even if it's then refused. So
   neither works on such a log if the disk is full or the chain is broken.
 - Older builds could leave neither of the header's tallies right after two crashes. Such a log
@@ -72,4 +67,5 @@ None.
 - For `salvage`, a treatment's own bytes are its checksum, sizes, plot, date, name and note. In the
   first format they also include its link. If a lost write let it be added twice, `salvage` gives
   the later note.
-- A second hard link to a log's file stops even `recover` and a dry run, with 3.
+- `salvage` prints a damaged log's treatments in the same form and order as `scan`.
+- A second hard link to a log's file stops even `recover` and a dry run.
